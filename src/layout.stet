@@ -1,12 +1,102 @@
 // What a planner may change.
 import error
-import ./model { max_slots, Cabinet, Name, SlotNumber }
+import json { Json }
+import ./model { max_slots, Cabinet, Name, Place, Slot, SlotNumber, Tape }
 import ./state { State }
 
 // Adds a cabinet, or resizes one.
 pub fn set_cabinet(edit state: State, name: Name, slots: SlotNumber) {
+  for number in slots + 1..=(state.cabinets.get(name)?.slots else slots) {
+    slot = Slot { cabinet: name, number }
+    if state.occupant(slot) is not none or state.wanted_by(slot) is not none {
+      fail error.conflict("Slot {number} holds a tape, or is a tape's target.", code: "slot_in_use")
+    }
+  }
+
   state.cabinets.put(name, Cabinet { slots })
   if state.cabinets.all().values().sum(cabinet => cabinet.slots) > max_slots {
     fail error.conflict("The cabinets may have {max_slots} slots in all.", code: "too_many_slots")
   }
+}
+
+// What the planner says about one tape. A field that's left out stays as it is, and null clears it.
+pub data Entry is Json { barcode: Name, slot: Slot??, target: Slot??, copy_set: Name?? }
+
+// Adds or updates these tapes. If it fails, the caller has to discard the state.
+pub fn set_tapes(edit state: State, entries: [Entry]) {
+  var listed = Set<Text>()
+  for index, entry in entries {
+    if listed.has(entry.barcode) {
+      fail about(
+        index,
+        "barcode",
+        error.bad_request("That tape is listed twice.", code: "listed_twice"),
+      )
+    }
+
+    listed.add(entry.barcode)
+    state.tapes.put(entry.barcode, described_tape(state, index, entry))
+  }
+
+  // Clashes are looked for last, so that one request can exchange two tapes' targets.
+  for index, entry in reverse entries { check_no_clash(state, index, entry) }
+}
+
+fn described_tape(state: State, index: Int, entry: Entry) -> Tape {
+  check_slot_exists(state, index, "slot", entry.slot)
+  check_slot_exists(state, index, "target", entry.target)
+  var tape = state.tapes.get(entry.barcode) else Tape { place: first_place(index, entry) }
+
+  // A list that was drawn up before the latest scans mustn't undo them.
+  if entry.slot is some(slot) and slot != tape.slot() {
+    fail about(
+      index,
+      "slot",
+      error.conflict(
+        "That tape is recorded elsewhere, and only a scan can move it.",
+        code: "tape_elsewhere",
+      ),
+    )
+  }
+
+  if entry.target is some(target) { tape.target = target }
+  if entry.copy_set is some(copy_set) { tape.copy_set = copy_set }
+  tape
+}
+
+fn first_place(index: Int, entry: Entry) -> Place {
+  match entry.slot {
+    some(some(slot)) => :shelved(slot)
+    some(none) => :missing(none)
+    none => fail about(
+      index,
+      "slot",
+      error.bad_request("A new tape needs a slot, or null if it's missing.", code: "slot_needed"),
+    )
+  }
+}
+
+fn check_slot_exists(state: State, index: Int, field: Str, given: Slot??) {
+  if given is some(some(slot)) and not state.has_slot(slot) {
+    fail about(index, field, error.bad_request("There's no such slot.", code: "no_such_slot"))
+  }
+}
+
+fn check_no_clash(state: State, index: Int, entry: Entry) {
+  if entry.slot is some(some(slot)) and state.tapes.count_by(it => it.slot, slot) > 1 {
+    fail about(index, "slot", error.conflict("Another tape is in that slot.", code: "slot_taken"))
+  }
+
+  if entry.target is some(some(target)) and state.tapes.count_by(it => it.target, target) > 1 {
+    fail about(
+      index,
+      "target",
+      error.conflict("Another tape has that target.", code: "target_taken"),
+    )
+  }
+}
+
+// Says which entry a failure is about, since there may be thousands.
+fn about(index: Int, field: Str, take failure: error.Error) -> error.Error {
+  error.with_field(failure, "tapes[{index}].{field}")
 }

@@ -9,10 +9,12 @@ import server/http
 import server/saved_state
 import ./access { Roster }
 import ./layout_routes
+import ./report_routes
 import ./state { database }
 
 fn add_routes(edit router: http.Router<Text>) {
   layout_routes.add_routes(edit router)
+  report_routes.add_routes(edit router)
   router.health("/healthz", () => true)
 }
 

@@ -1,5 +1,5 @@
 // These tests run the real server on a simulated network, disk and clock.
-import server/scenarios { TestClient, anonymous, as_user, kill, start }
+import server/scenarios { Reply, TestClient, anonymous, as_user, kill, start }
 
 with scenarios
 
@@ -33,6 +33,84 @@ test "the limit on slots counts the cabinets from before a crash" {
     kill()
     start([])
     expect pat.put("/cabinets/B", `{"slots":2}`).text_at("error") == "too_many_slots"
+    expect pat.put("/cabinets/B", `{"slots":1}`).status() == 204
+  })
+}
+
+fn set_tapes(entries: Str) -> Reply { client("pat").post("/tapes", "\{\"tapes\":[{entries}]}") }
+
+// T1 and T2 duplicate each other, and have to change places. T3 stays, and B-2 is the spare slot.
+fn with_swap(scene: fn()) {
+  with_server(() => {
+    for name in ["A", "B"] {
+      expect client("pat").put("/cabinets/{name}", `{"slots":2}`).status() == 204
+    }
+
+    reply = set_tapes("""
+      \{"barcode":"T1","slot":"A-1","target":"B-1","copy_set":"run7"},
+      \{"barcode":"T2","slot":"B-1","target":"A-1","copy_set":"run7"},
+      \{"barcode":"T3","slot":"A-2"}
+      """)
+    expect reply.status() == 204
+    scene()
+  })
+}
+
+test "tapes are found by barcode, by status and by cabinet" {
+  with_swap(() => {
+    ann = client("ann")
+    expect set_tapes(`{"barcode":"T4","slot":null}`).status() == 204
+    expect ann.get("/tapes/T1").text_at("slot") == "A-1"
+    expect ann.get("/tapes/T9").status() == 404
+    expect ann.get("/tapes?status=to_move").int_at("tapes.size") == 2
+    expect ann.get("/tapes?status=missing").text_at("tapes.0.barcode") == "T4"
+    next = ann.get("/tapes?limit=2").text_at("next")
+    expect ann.get("/tapes?from={next}").text_at("tapes.0.barcode") == "T3"
+    expect ann.get("/cabinets/B").json_at("slots")
+      == `[{"slot":"B-1","tape":"T2","wanted_by":"T1"},{"slot":"B-2","tape":null,"wanted_by":null}]`
+  })
+}
+
+test "a field that's left out is kept, null clears it, and targets can be exchanged" {
+  with_swap(() => {
+    reply =
+      set_tapes(`{"barcode":"T1","target":"A-1"},{"barcode":"T2","target":"B-1","copy_set":null}`)
+    expect reply.status() == 204
+    tapes = client("pat").get("/tapes?status=settled")
+    expect tapes.int_at("tapes.size") == 3
+    expect tapes.text_at("tapes.0.copy_set") == "run7"
+      and tapes.json_at("tapes.1.copy_set") == "null"
+  })
+}
+
+test "a list with a bad entry is refused whole, and the entry is named" {
+  with_swap(() => {
+    before = client("pat").get("/tapes").body
+    for (entry, code, field) in [
+      (`{"barcode":"T3"}`, "listed_twice", "barcode"),
+      (`{"barcode":"T4"}`, "slot_needed", "slot"),
+      (`{"barcode":"T4","slot":"B-3"}`, "no_such_slot", "slot"),
+      (`{"barcode":"T1","target":"C-1"}`, "no_such_slot", "target"),
+      (`{"barcode":"T4","slot":"A-1"}`, "slot_taken", "slot"),
+      (`{"barcode":"T1","target":"A-1"}`, "target_taken", "target"),
+      (`{"barcode":"T1","slot":"B-2"}`, "tape_elsewhere", "slot"),
+      (`{"barcode":"T1","slot":null}`, "tape_elsewhere", "slot"),
+    ] {
+      reply = set_tapes(`{"barcode":"T3","target":"B-2"},` + entry)
+      expect reply.text_at("error") == code and reply.text_at("field") == "tapes[1].{field}"
+    }
+
+    expect client("pat").get("/tapes").body == before
+  })
+}
+
+test "a cabinet can only lose slots that are empty and unwanted" {
+  with_swap(() => {
+    pat = client("pat")
+    expect pat.put("/cabinets/A", `{"slots":1}`).text_at("error") == "slot_in_use"
+    _ = set_tapes(`{"barcode":"T3","target":"B-2"}`)
+    expect pat.put("/cabinets/B", `{"slots":1}`).text_at("error") == "slot_in_use"
+    _ = set_tapes(`{"barcode":"T3","target":null}`)
     expect pat.put("/cabinets/B", `{"slots":1}`).status() == 204
   })
 }

@@ -1,4 +1,5 @@
 // The things that the laboratory talks about.
+import json { Json }
 
 const name_characters = ascii_set_where(c => c is 'A'..='Z' | 'a'..='z' | '0'..='9' | '-' | '_')
 
@@ -14,3 +15,54 @@ pub const max_slots = 50_000
 
 // Its slots are numbered from 1.
 pub data Cabinet { slots: SlotNumber }
+
+// A slot is written as it is on its label, such as A-17.
+pub data Slot { cabinet: Name, number: SlotNumber }
+
+pub Slot is Ordered
+
+pub Slot is Shown {
+  fn text(self) -> Text { "{@cabinet}-{@number}" }
+}
+
+pub Slot is FromText {
+  misfit = "must be a slot, such as A-17"
+
+  fn read(text: Str) -> Slot? {
+    (cabinet, digits) = text.cut_last('-')
+    number = try (try digits).to_int()
+    Slot { cabinet: try Name.of(cabinet), number: try SlotNumber.of(number) }
+  }
+}
+
+// Where a tape is recorded as being. A missing tape keeps the slot that it vanished from, if any.
+pub type Place = shelved(Slot) | on_cart | missing(Slot?)
+
+pub data Tape {
+  place: Place,
+  target: Slot? = none,    // A tape with no target may be in any slot that no other tape needs.
+  copy_set: Name? = none,  // Tapes with the same one duplicate each other.
+}
+
+pub type Status = settled | to_move | on_cart | missing
+pub Status is Json
+
+pub fn Tape.slot(self) -> Slot? {
+  if @place is :shelved(slot) { slot } else { none }
+}
+
+pub fn Tape.status(self) -> Status {
+  match @place {
+    :shelved(slot) => if @target is some(target) and target != slot { :to_move } else { :settled }
+    :on_cart => :on_cart
+    :missing(_) => :missing
+  }
+}
+
+test "a slot's label reads back" (slot: Slot) { expect Slot.read("{slot}") == slot }
+
+expect Slot.read("hall-2-17") == Slot { cabinet: "hall-2", number: 17 }
+
+test "a label needs a cabinet and a number" {
+  expect Slot.read(each("", "A", "A-", "-1", "A-0", "A-x", "A B-1", "A-50001")) is none
+}

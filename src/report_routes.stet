@@ -1,0 +1,77 @@
+// The routes that only read the records.
+import error
+import json { Json }
+import server/http { Request, SignedIn }
+import server/verbs { Verbs }
+import ./model { Name, Slot, Status, Tape }
+import ./state { database }
+
+pub fn add_routes(edit router: http.Router<Text>) {
+  router.read("GET /tapes", list_tapes)
+  router.read("GET /tapes/:barcode", show_tape)
+  router.read("GET /cabinets/:name", show_cabinet)
+}
+
+type PageSize = Int where 1 <= it <= 1_000
+
+data TapeView {
+  barcode: Text,
+  status: Status,
+  slot: Slot?,
+  missing_from: Slot?,
+  target: Slot?,
+  copy_set: Name?,
+}
+
+TapeView is Json { writes_null = true }
+
+fn TapeView.new(barcode: Str, tape: Tape) -> TapeView {
+  TapeView {
+    barcode,
+    status: tape.status(),
+    slot: tape.slot(),
+    missing_from: if tape.place is :missing(slot) { slot } else { none },
+    target: tape.target,
+    copy_set: tape.copy_set,
+  }
+}
+
+data WantedTapes is http.Query { status: Status?, from: Text = "", limit: PageSize = 100 }
+
+data TapePage { tapes: List<TapeView>, next: Text? }
+TapePage is Json { writes_null = true }
+
+fn list_tapes(_: SignedIn<Text>, request: Request, wanted: WantedTapes) -> TapePage {
+  database.read(request, state => {
+    page = if wanted.status is some(status) {
+      rows = state.tapes.all_with_key(it => it.status, status.name)
+      rows.page(wanted.from, wanted.limit, (barcode, tape) => some(TapeView(barcode, tape)))
+    } else {
+      rows = state.tapes.all()
+      rows.page(wanted.from, wanted.limit, (barcode, tape) => some(TapeView(barcode, tape)))
+    }
+
+    TapePage { tapes: page.items, next: page.next }
+  })
+}
+
+fn show_tape(_: SignedIn<Text>, request: Request, barcode: Name) -> TapeView {
+  database.read(request, state => TapeView(barcode, error.found(state.tapes.get(barcode))))
+}
+
+data SlotView { slot: Slot, tape: Text?, wanted_by: Text? }
+SlotView is Json { writes_null = true }
+
+data CabinetView is Json { slots: List<SlotView> }
+
+fn show_cabinet(_: SignedIn<Text>, request: Request, name: Name) -> CabinetView {
+  database.read(request, state => {
+    var slots = List<SlotView>()
+    for number in 1..=error.found(state.cabinets.get(name)).slots {
+      slot = Slot { cabinet: name, number }
+      slots.push(SlotView { slot, tape: state.occupant(slot), wanted_by: state.wanted_by(slot) })
+    }
+
+    CabinetView { slots }
+  })
+}
