@@ -1,7 +1,7 @@
 // What a planner may change.
 import error
 import json { Json }
-import ./model { max_slots, Cabinet, Name, Place, Slot, SlotNumber, Tape }
+import ./model { max_slots, Cabinet, Capacity, Name, Place, Slot, SlotNumber, Tape }
 import ./state { State }
 
 // Adds a cabinet, or resizes one.
@@ -16,6 +16,34 @@ pub fn set_cabinet(edit state: State, name: Name, slots: SlotNumber) {
   state.cabinets.put(name, Cabinet { slots })
   if state.cabinets.all().values().sum(cabinet => cabinet.slots) > max_slots {
     fail error.conflict("The cabinets may have {max_slots} slots in all.", code: "too_many_slots")
+  }
+}
+
+pub fn set_cart_capacity(edit state: State, capacity: Capacity) {
+  load = state.cart_load()
+  if load > capacity {
+    fail error.conflict("The cart has {load} tapes on it.", code: "cart_too_small")
+  }
+
+  state.cart_capacity = capacity
+}
+
+// Forgets a missing tape, such as one that was destroyed or a barcode that was misread.
+pub fn write_off(edit state: State, barcode: Str) {
+  if error.found(state.tapes.get(barcode)).place is not :missing(_) {
+    fail error.conflict("Only a missing tape can be written off.", code: "not_missing")
+  }
+
+  state.tapes.remove(barcode)
+  check_copies(state)
+}
+
+fn check_copies(state: State) {
+  if state.carries_all_copies() {
+    fail error.conflict(
+      "The cart would have all the copies of some data. Have one put in a slot first.",
+      code: "all_copies_on_cart",
+    )
   }
 }
 
@@ -40,6 +68,7 @@ pub fn set_tapes(edit state: State, entries: [Entry]) {
 
   // Clashes are looked for last, so that one request can exchange two tapes' targets.
   for index, entry in reverse entries { check_no_clash(state, index, entry) }
+  check_copies(state)
 }
 
 fn described_tape(state: State, index: Int, entry: Entry) -> Tape {

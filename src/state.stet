@@ -1,13 +1,14 @@
 // The stored data, and the rules that every change to it has to keep.
 import server/saved_state { Tx }
 import server/store
-import ./model { Cabinet, Slot, Tape }
+import ./model { Cabinet, Capacity, Slot, Status, Tape }
 
 const max_tapes = 50_000
 
 pub type State {
   pub cabinets: store.Table<Text, Cabinet> = store.Table(),                         // by name
   pub tapes: store.Table<Text, Tape, store.InMemory, TapeIndexes> = store.Table(),  // by barcode
+  pub cart_capacity: Capacity = 1,
 }
 
 pub State is store.Tables
@@ -20,6 +21,8 @@ pub data TapeIndexes {
   slot: store.Index<Slot>,
   target: store.Index<Slot>,
   status: store.Index<Text>,
+  shelved_copies: store.Index<Text>,   // by copy set
+  copies_off_cart: store.Index<Text>,  // by copy set, including those that are missing
 }
 
 TapeIndexes is store.Indexes<Text, Tape> {
@@ -27,6 +30,10 @@ TapeIndexes is store.Indexes<Text, Tape> {
     if tape.place is :shelved(slot) { @slot.add_unique(slot) }
     if tape.target is some(target) { @target.add_unique(target) }
     @status.add(tape.status().name)
+    if tape.copy_set is some(copy_set) {
+      if tape.place is :shelved(_) { @shelved_copies.add(copy_set) }
+      if tape.place is not :on_cart { @copies_off_cart.add(copy_set) }
+    }
   }
 }
 
@@ -40,9 +47,51 @@ pub fn State.occupant(self, slot: Slot) -> Text? { (try @tapes.find(it => it.slo
 // Returns the barcode of the tape whose target this slot is.
 pub fn State.wanted_by(self, slot: Slot) -> Text? { (try @tapes.find(it => it.target, slot)).0 }
 
+// Returns the barcodes of the tapes on the cart.
+pub fn State.cart(self) -> List<Text> {
+  @tapes.all_with_key(it => it.status, Status.on_cart.name).keys()
+}
+
+pub fn State.cart_load(self) -> Int { @tapes.count_by(it => it.status, Status.on_cart.name) }
+
+pub fn State.shelved_copies(self, copy_set: Str) -> Int {
+  @tapes.count_by(it => it.shelved_copies, copy_set)
+}
+
+pub fn State.carries_all_copies(self) -> Bool {
+  carried = @tapes.all_with_key(it => it.status, Status.on_cart.name).values()
+  carried.any(
+    tape => tape.copy_set is some(copy_set)
+      and @tapes.count_by(it => it.copies_off_cart, copy_set) == 0
+  )
+}
+
 pub State is saved_state.Stored {
-  fn rules(_before: State, after: State, edit tx: Tx) {
-    State { cabinets: _, tapes } = after
+  fn rules(before: State, after: State, edit tx: Tx) {
+    State { cabinets: _, tapes, cart_capacity } = after
+
+    none_dropped = tapes.all_changes(before.tapes, (_, was, now) => {
+      now is not none or was?.place is some(:missing(_))
+    })
+
+    kept_none_dropped = tx.keeps_rule("only a missing tape can be forgotten", none_dropped)
+    proved require kept_none_dropped
+
+    copy_stays = tapes.all_changes(before.tapes, (_, was, now) => {
+      tape = now else return true
+      copy_set = tape.copy_set else return true
+      tape.place is not :on_cart
+        or was?.place is some(:on_cart)
+        or after.shelved_copies(copy_set) > 0
+    })
+
+    kept_copy_stays =
+      tx.keeps_rule("a tape is loaded only while a duplicate is in a slot", copy_stays)
+    proved require kept_copy_stays
+
+    load_fits = after.cart_load() <= cart_capacity
+    tx.guard_rule("the cart is never overfilled", load_fits)
+    tx.guard_rule("the cart never carries all the copies", not after.carries_all_copies())
 
     tx.guard_rule(
       "the number of tapes is limited",

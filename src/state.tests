@@ -1,0 +1,52 @@
+// Each test breaks a rule in `State.rules` on purpose. The routes never do, so nothing else would
+// notice if a rule were weakened.
+import ./model { Place }
+import ./samples { lab, slot }
+
+fn is_allowed(before: State, make_edit: fn(edit State)) -> Bool {
+  var after = copy before, tx = saved_state.fake_tx("ann", Moment.epoch())
+  make_edit(edit after)
+  saved_state.run_rules(before, after, edit tx)
+  tx.broken_rule is none
+}
+
+fn may_move(before: State, barcode: Str, place: Place) -> Bool {
+  is_allowed(before, state => {
+    _ = state.tapes.update(barcode, tape => { tape.place = place })
+  })
+}
+
+test "only a missing tape can be forgotten" {
+  before = lab(1, [1], ["T1 A-1", "T2 cart", "T3 missing"])
+  barcode = each("T1", "T2", "T3")
+  expect is_allowed(before, state => state.tapes.remove(barcode)) == (barcode == "T3")
+}
+
+test "the cart is never overfilled" {
+  before = lab(2, [1], ["T1 A-1", "T2 cart", "T3 cart"])
+  expect not may_move(before, "T1", :on_cart)
+  expect not is_allowed(before, state => { state.cart_capacity = 1 })
+  expect may_move(State { ..before, cart_capacity: 3 }, "T1", :on_cart)
+}
+
+test "a tape is loaded only while a duplicate is in a slot" {
+  expect may_move(lab(9, [2], ["T1 A-1 - x", "T2 A-2 - x"]), "T1", :on_cart)
+  expect not may_move(lab(9, [2], ["T1 A-1 - x", "T2 cart - x"]), "T1", :on_cart)
+  expect not may_move(lab(9, [2], ["T1 A-1 - x", "T2 missing - x"]), "T1", :on_cart)
+}
+
+test "the cart isn't left with all the copies by forgetting the others" {
+  before = lab(9, [1], ["T1 cart - x", "T2 missing - x"])
+  expect not is_allowed(before, state => state.tapes.remove("T2"))
+}
+
+test "the number of tapes is limited" {
+  count = each(max_tapes, max_tapes + 1)
+  is_kept = is_allowed(State {}, state => {
+    for number in 0..count {
+      state.tapes.insert("{number}", Tape { place: :missing(none) })
+    }
+  })
+
+  expect is_kept == (count == max_tapes)
+}
