@@ -69,3 +69,8 @@ expect Slot.read("hall-2-17") == Slot { cabinet: "hall-2", number: 17 }
 test "a label needs a cabinet and a number" {
   expect Slot.read(each("", "A", "A-", "-1", "A-0", "A-x", "A B-1", "A-50001")) is none
 }
+
+// Each holds a barcode. A tape is placed in its target, and parked in any other slot.
+pub type Action = pick(Text) | place(Text) | park(Text)
+
+pub data Step { action: Action, slot: Slot }

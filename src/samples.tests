@@ -1,5 +1,5 @@
 // Helpers that build small laboratories for the other tests.
-import ./model { Cabinet, Capacity, Name, Slot, SlotNumber, Tape }
+import ./model { Cabinet, Capacity, Name, Slot, SlotNumber, Step, Tape }
 import ./state { State }
 
 pub fn slot(label: Str) -> Slot { Slot.read(label) else panic("a test has a bad label") }
@@ -14,19 +14,30 @@ pub fn lab(capacity: Capacity, cabinets: [SlotNumber], tapes: [Str]) -> State {
   }
 
   for line in tapes {
-    words = line.words().list()
+    parts = line.words().list()
     var tape = Tape {
-      place: match words[1] {
+      place: match parts[1] {
         "cart" => :on_cart
         "missing" => :missing(none)
-        else => :shelved(slot(words[1]))
+        else => :shelved(slot(parts[1]))
       },
     }
 
-    if words.get(2) is some(label) and label != "-" { tape.target = slot(label) }
-    if words.get(3) is some(name) { tape.copy_set = Name.of(name) }
-    state.tapes.insert(words[0], tape)
+    if parts.get(2) is some(label) and label != "-" { tape.target = slot(label) }
+    if parts.get(3) is some(name) { tape.copy_set = Name.of(name) }
+    state.tapes.insert(parts[0], tape)
   }
 
   state
+}
+
+// Writes steps as in "pick T1 A-1, place T1 B-2".
+pub fn words(steps: [Step]) -> Text {
+  lines = steps.map(step => match step.action {
+    :pick(barcode) => "pick {barcode} {step.slot}"
+    :place(barcode) => "place {barcode} {step.slot}"
+    :park(barcode) => "park {barcode} {step.slot}"
+  })
+
+  lines.join(", ")
 }
