@@ -74,3 +74,11 @@ test "a label needs a cabinet and a number" {
 pub type Action = pick(Text) | place(Text) | park(Text)
 
 pub data Step { action: Action, slot: Slot }
+
+// Why a plan doesn't get a tape to its target, or off the cart.
+pub type Hold =
+  | only_copy       // It's alone in its copy set, or the others are missing.
+  | target_blocked  // The tape that's in its target can't be moved.
+  | no_spare_slot
+
+pub Hold is Json

@@ -143,3 +143,17 @@ pub fn Floor.put_down(edit self, tape: TapeId) {
   if @tapes[tape].goal is some(goal) and @slots[goal].occupant is none { return @put(tape, goal) }
   if @parking_slot() is some(slot) { @put(tape, slot) }
 }
+
+pub fn Floor.set_goal(edit self, tape: TapeId, goal: SlotId?) {
+  require if goal is some(slot) { @slots[slot].wanted_by is none }
+
+  if @tapes[tape].goal is some(slot) { @set_wanted_by(slot, none) }
+  if goal is some(slot) { @set_wanted_by(slot, tape) }
+  @tapes[tape].goal = goal
+}
+
+fn Floor.set_wanted_by(edit self, slot: SlotId, tape: TapeId?) {
+  is_free = @free.remove(@free_key(slot))
+  @slots[slot].wanted_by = tape
+  if is_free { _ = @free.add(@free_key(slot)) }
+}

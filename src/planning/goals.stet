@@ -1,0 +1,59 @@
+// Decides where a plan leaves each tape.
+import ../model { Hold }
+import ./floor { Floor, TapeId }
+
+// Returns why this tape can't leave its slot, if it can't.
+fn pin(floor: Floor, tape: TapeId) -> Hold? {
+  if floor.tapes[tape].slot is none { return none }
+  if floor.present_copies(tape) == 1 { :only_copy } else { none }
+}
+
+// Gives every tape a goal of its own, which no pinned tape is in the way of.
+//
+// A tape whose target holds a pinned one still makes way for the tape that needs its slot.
+// Otherwise one pinned tape could hold up a circle of thousands.
+pub fn assign(edit floor: Floor) {
+  require floor.tapes.size <= floor.slots.size
+
+  for tape in floor.tape_ids() {
+    slot = floor.tapes[tape].slot else continue
+    if pin(floor, tape) is none { continue }
+    if floor.slots[slot].wanted_by is some(blocked) { floor.set_goal(blocked, none) }
+    floor.set_goal(tape, slot)
+  }
+
+  for tape in without_goals(floor) {
+    slot = floor.tapes[tape].slot else continue
+    if floor.slots[slot].wanted_by is none { floor.set_goal(tape, slot) }
+  }
+
+  house_the_displaced(edit floor)
+}
+
+fn without_goals(floor: Floor) -> List<TapeId> {
+  floor.tape_ids().filter(tape => floor.tapes[tape].goal is none)
+}
+
+// They get the spare slots, and then the unwanted ones that other tapes are leaving.
+fn house_the_displaced(edit floor: Floor) {
+  occupied = floor.tapes.filter_map(tape => tape.slot)
+  var leaving = occupied.filter(slot => floor.slots[slot].wanted_by is none)
+  for tape in without_goals(floor) {
+    if floor.parking_slot() is some(spare) and floor.slots[spare].wanted_by is none {
+      floor.set_goal(tape, spare)
+    } else {
+      floor.set_goal(tape, leaving.pop() else panic("there's a slot for every tape"))
+    }
+  }
+}
+
+// Once the moves have been rehearsed, returns why they left this tape out of place, if they did.
+pub fn hold(floor: Floor, id: TapeId) -> Hold? {
+  tape = floor.tapes[id]
+  slot = tape.slot else return :no_spare_slot
+  target = try tape.target
+  if slot == target { return none }
+  if pin(floor, id) is some(reason) { return reason }
+  is_blocked = floor.slots[target].occupant is some(other) and pin(floor, other) is not none
+  if is_blocked { :target_blocked } else { :no_spare_slot }
+}

@@ -1,0 +1,28 @@
+import ../samples { lab }
+import ../state { State }
+
+// Returns the tapes' goals, in the order of their barcodes.
+fn goals_in(state: State) -> Text {
+  var floor = Floor(state)
+  assign(edit floor)
+  floor.tapes.filter_map(tape => "{floor.slots[try tape.goal].label}").join(" ")
+}
+
+test "a tape with no target stays, unless its slot is needed" {
+  expect goals_in(lab(1, [4], ["T1 A-1 A-2", "T2 A-2", "T3 A-3"])) == "A-2 A-4 A-3"
+}
+
+test "with no spare slot, a displaced tape gets one that's being left" {
+  expect goals_in(lab(1, [2], ["T1 A-1 A-2", "T2 A-2"])) == "A-2 A-1"
+}
+
+test "an only copy stays, and holds up just the tape that wants its slot" {
+  state = lab(1, [4], ["T1 A-1 A-2 x", "T2 A-2 A-3", "T3 A-3 A-1", "T4 missing - x"])
+  expect goals_in(state) == "A-1 A-3 A-4"
+}
+
+test "each tape that's left out of place has a reason" {
+  floor = Floor(lab(1, [3], ["T1 A-1 A-2 x", "T2 A-2 A-1", "T3 A-3 A-3 y", "T4 cart"]))
+  expected: List<Hold?> = [:only_copy, :target_blocked, none, :no_spare_slot]
+  expect floor.tape_ids().map(tape => hold(floor, tape)) == expected
+}
