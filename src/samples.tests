@@ -1,4 +1,5 @@
 // Helpers that build small laboratories for the other tests.
+import random
 import ./model { Cabinet, Capacity, Name, Slot, SlotNumber, Step, Tape }
 import ./state { State }
 
@@ -40,4 +41,35 @@ pub fn words(steps: [Step]) -> Text {
   })
 
   lines.join(", ")
+}
+
+// A small, crowded laboratory, caught at any point in a job.
+pub fn random_lab(edit rng: random.Rng) -> State {
+  var sizes = List<SlotNumber>()
+  for _ in 0..=rng.below(4) { sizes.push(1 + rng.below(5)) }
+  var state = lab(1 + rng.below(4), sizes, [])
+  var places = all_slots(state), targets = all_slots(state)
+  rng.shuffle(edit places)
+  rng.shuffle(edit targets)
+  copy_sets = 1 + rng.below(places.size / 2 + 1)
+  for number in 0..places.size + 1 - rng.below(4) {
+    var tape = Tape { place: :missing(none) }
+    if rng.below(8) == 0 and state.cart_load() < state.cart_capacity {
+      tape.place = :on_cart
+    } else if rng.below(20) > 0 and places.pop() is some(place) {
+      tape.place = :shelved(place)
+    }
+
+    if rng.below(8) > 0 { tape.target = targets.pop() }
+    if rng.below(4) > 0 { tape.copy_set = Name.of("set{number % copy_sets}") }
+    state.tapes.insert("T{number}", tape)
+  }
+
+  state
+}
+
+pub fn all_slots(state: State) -> List<Slot> {
+  state.cabinets.all().to_list().flat_map(((name, cabinet)) => {
+    List.filled_by(cabinet.slots, index => slot("{name}-{index + 1}"))
+  })
 }

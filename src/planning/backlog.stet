@@ -1,0 +1,82 @@
+// The shelved tapes that still have to move, sorted so that the next one is found without a search.
+import sorted { SortedSet }
+import ./floor { Floor, SlotId, TapeId }
+
+// What it takes to get a tape into its goal.
+pub type Access =
+  | open      // The goal is free.
+  | exchange  // The tape that's there has to come onto the cart first.
+  | tangled   // That one can never be on the cart with it.
+
+// Returns the tape that's in this one's goal.
+pub fn blocker(floor: Floor, tape: TapeId) -> TapeId? { floor.slots[goal(floor, tape)].occupant }
+
+pub fn goal(floor: Floor, tape: TapeId) -> SlotId {
+  floor.tapes[tape].goal else panic("goals are assigned before moves are ordered")
+}
+
+// Returns the cabinet that a tape is bound for.
+pub fn destination(floor: Floor, tape: TapeId) -> Int { floor.slots[goal(floor, tape)].cabinet }
+
+pub fn are_copies(floor: Floor, a: TapeId, b: TapeId) -> Bool {
+  floor.tapes[a].copy_set is not none and floor.tapes[a].copy_set == floor.tapes[b].copy_set
+}
+
+pub fn access(floor: Floor, tape: TapeId) -> Access {
+  other = blocker(floor, tape) else return :open
+  is_pair = are_copies(floor, tape, other) and floor.present_copies(tape) == 2
+  if floor.capacity == 1 or is_pair { :tangled } else { :exchange }
+}
+
+// A tape's access, the cabinet that it's in, its destination and its id, all as numbers.
+type Key = (Int, Int, Int, Int)
+
+// A tape's key depends on the floor, so remove it before a move that affects it, and add it after.
+pub type Backlog { by_origin: SortedSet<Key> = SortedSet() }
+
+pub fn Backlog.new(floor: Floor) -> Backlog {
+  var backlog = Backlog {}
+  for tape in floor.tape_ids() { backlog.add(floor, tape) }
+  backlog
+}
+
+// Returns none for a tape that's on the cart or in its goal.
+fn key_of(floor: Floor, tape: TapeId) -> Key? {
+  slot = try floor.tapes[tape].slot
+  if slot == goal(floor, tape) { return none }
+  (Int(access(floor, tape)), floor.slots[slot].cabinet, destination(floor, tape), Int(tape))
+}
+
+pub fn Backlog.add(edit self, floor: Floor, tape: TapeId) {
+  key = key_of(floor, tape) else return
+  _ = @by_origin.add(key)
+}
+
+pub fn Backlog.remove(edit self, floor: Floor, tape: TapeId) {
+  key = key_of(floor, tape) else return
+  _ = @by_origin.remove(key)
+}
+
+// Returns a tape of this kind from the operator's cabinet, or else the next one round that has any.
+pub fn Backlog.nearest(self, floor: Floor, kind: Access, suits: fn(TapeId) -> Bool) -> TapeId? {
+  start = (Int(kind), 0, 0, 0)
+  here = (Int(kind), floor.here, 0, 0)
+  end = (Int(kind) + 1, 0, 0, 0)
+  first_between(floor, @by_origin, here, end, suits)
+    else first_between(floor, @by_origin, start, here, suits)
+}
+
+fn first_between(
+  floor: Floor,
+  keys: SortedSet<Key>,
+  low: Key,
+  high: Key,
+  suits: fn(TapeId) -> Bool,
+) -> TapeId? {
+  for key in keys.iter().at_least(low).less_than(high) {
+    tape = TapeId.at(floor.tapes, key.3)
+    if suits(tape) { return tape }
+  }
+
+  none
+}

@@ -1,0 +1,104 @@
+// Orders the moves that take every tape to its goal.
+//
+// It ends because a tape never leaves its goal, and a delivery is never far off. A tape is picked
+// only if it can then be delivered, to make way for a delivery, or to open a circle, which frees
+// another's goal. Parking happens only when nothing can be delivered, and empties the cart at
+// worst.
+import ../model { Hold, Step }
+import ../state { State }
+import ./backlog { Access, Backlog, access, blocker, goal }
+import ./floor { Floor, SlotId, TapeId }
+import ./goals
+
+pub data Plan { steps: List<Step>, holds: List<(Text, Hold)> }
+
+pub fn make_plan(state: State) -> Plan {
+  var floor = Floor(state)
+  shelve_last_copies(edit floor)
+  if floor.tapes.size > floor.slots.size {
+    // Unlisted tapes have turned up in all the spare slots, and more. Only unloading is safe.
+    for tape in copy floor.cart { floor.put_down(tape) }
+  } else {
+    goals.assign(edit floor)
+    var route = Route { backlog: Backlog(floor), floor }
+    while route.advance() {}
+    floor = route.floor
+  }
+
+  holds = floor.tape_ids()
+    .filter_map(tape => (copy floor.tapes[tape].barcode, try goals.hold(floor, tape)))
+  Plan { steps: floor.steps, holds }
+}
+
+// A carried tape's duplicates may have gone missing since it was picked.
+fn shelve_last_copies(edit floor: Floor) {
+  for tape in copy floor.cart {
+    if floor.shelved_copies(tape) == 0 { floor.put_down(tape) }
+  }
+}
+
+type Route { backlog: Backlog, floor: Floor }
+
+// Makes the next move or few. Returns false if there are none left.
+fn Route.advance(edit self) -> Bool {
+  if @next_delivery() is some(tape) {
+    @deliver(tape)
+  } else if not @floor.cart.is_empty() {
+    tangled = @floor.cart.find_where(tape => access(@floor, tape) is :tangled)
+    @park(@floor.cart[tangled else 0])
+  } else if @first_of_trip() is some(tape) {
+    @pick(tape)
+  } else {
+    return @open_circles()
+  }
+
+  true
+}
+
+fn Route.can_deliver(self, tape: TapeId) -> Bool {
+  @floor.may_pick(blocker(@floor, tape) else return true)
+}
+
+fn Route.next_delivery(self) -> TapeId? {
+  @floor.cart[try @floor.cart.find_where(tape => @can_deliver(tape))]
+}
+
+fn Route.first_of_trip(self) -> TapeId? {
+  @backlog.nearest(@floor, :open, _ => true) else @backlog.nearest(@floor, :exchange, _ => true)
+}
+
+// All that's left are circles that the cart can't turn by itself. Moving one tape of a circle to a
+// spare slot lets the others follow. Returns false if there's no circle, or no spare slot.
+fn Route.open_circles(edit self) -> Bool {
+  for _ in 0..min(@floor.capacity, @floor.free_count()) {
+    @pick(@backlog.nearest(@floor, :tangled, tape => @floor.may_pick(tape)) else break)
+  }
+
+  picked = copy @floor.cart
+  for tape in picked { @park(tape) }
+  not picked.is_empty()
+}
+
+fn Route.deliver(edit self, tape: TapeId) {
+  if blocker(@floor, tape) is some(other) { @pick(other) }
+  @floor.put(tape, goal(@floor, tape))
+}
+
+fn Route.pick(edit self, tape: TapeId) {
+  slot = @floor.tapes[tape].slot else panic("only a shelved tape is picked")
+  @move(tape, slot, floor => floor.pick(tape))
+}
+
+fn Route.park(edit self, tape: TapeId) {
+  slot = @floor.parking_slot() else panic("there's a slot for every tape")
+  @move(tape, slot, floor => floor.put(tape, slot))
+}
+
+// Moves a tape into or out of a slot, and keeps the backlog in step.
+fn Route.move(edit self, tape: TapeId, slot: SlotId, make_move: fn(edit Floor)) {
+  var affected: List<TapeId> = [tape]
+  if @floor.slots[slot].wanted_by is some(other) { affected.push(other) }
+  for each in affected { @backlog.remove(@floor, each) }
+  make_move(edit @floor)
+  for each in affected { @backlog.add(@floor, each) }
+}

@@ -1,0 +1,97 @@
+import random
+import ../model { Slot, Tape }
+import ../samples { lab, random_lab, words }
+
+fn steps_for(state: State) -> Text { words(checked_plan(state).steps) }
+
+// Follows the steps as an operator would, checking the spec's rules at each one. It shares no code
+// with the planner. Returns the tapes as they end up.
+fn replay(state: State, steps: [Step]) -> Map<Text, Tape> {
+  var tapes = state.tapes.all().to_map()
+  for step in steps {
+    expect state.has_slot(step.slot)
+    match step.action {
+      :pick(barcode) => {
+        edit tape = tapes.get(barcode) else panic("no such tape")
+        expect tape.place == :shelved(step.slot)
+        tape.place = :on_cart
+        if copy tape.copy_set is some(copy_set) {
+          expect tapes.any((_, other) => other.copy_set == copy_set and other.place is :shelved(_))
+        }
+      }
+      :place(barcode) | :park(barcode) => {
+        expect tapes.all((_, other) => other.place != :shelved(step.slot))
+        edit tape = tapes.get(barcode) else panic("no such tape")
+        expect tape.place is :on_cart and (step.action is :place(_)) == (tape.target == step.slot)
+        tape.place = :shelved(step.slot)
+      }
+    }
+
+    expect tapes.count((_, tape) => tape.place is :on_cart) <= state.cart_capacity
+  }
+
+  tapes
+}
+
+fn is_only_copy(tapes: Map<Text, Tape>, tape: Tape) -> Bool {
+  present =
+    tapes.count((_, other) => other.copy_set == tape.copy_set and other.place is not :missing(_))
+  tape.copy_set is not none and present == 1
+}
+
+// Makes a plan, and checks that it's safe and has a true reason for all that it leaves undone.
+fn checked_plan(state: State) -> Plan {
+  plan = make_plan(state)
+  (tapes, holds) = (replay(state, plan.steps), Map.of_pairs(plan.holds))
+  slots = state.cabinets.all().values().sum(cabinet => cabinet.slots)
+  for barcode, tape in tapes {
+    expect holds.has(barcode) == (tape.status() is :to_move | :on_cart)
+    match holds.get(barcode) else continue {
+      :only_copy => expect is_only_copy(tapes, tape)
+      :target_blocked =>
+        expect tapes.any((_, other) => other.slot() == tape.target and is_only_copy(tapes, other))
+      :no_spare_slot => expect tapes.count((_, other) => other.place is not :missing(_)) >= slots
+    }
+  }
+
+  plan
+}
+
+test "any plan is safe, and does all that can be done" (seed: u64) {
+  var rng = random.new(seed)
+  for _ in 0..20 { _ = checked_plan(random_lab(edit rng)) }
+}
+
+test "a circle is turned on the cart, with no spare slot" {
+  expect steps_for(lab(2, [3], ["T1 A-1 A-2", "T2 A-2 A-3", "T3 A-3 A-1"]))
+    == "pick T1 A-1, pick T2 A-2, place T1 A-2, pick T3 A-3, place T2 A-3, place T3 A-1"
+}
+
+test "a swap uses a spare slot if the cart holds one tape, or the two are duplicates" {
+  state =
+    each(lab(1, [3], ["T1 A-1 A-2", "T2 A-2 A-1"]), lab(9, [3], ["T1 A-1 A-2 x", "T2 A-2 A-1 x"]))
+  expect steps_for(state)
+    == "pick T1 A-1, park T1 A-3, pick T2 A-2, place T2 A-1, pick T1 A-3, place T1 A-2"
+}
+
+test "such a swap isn't begun if there's no spare slot" {
+  plan = checked_plan(lab(9, [2], ["T1 A-1 A-2 x", "T2 A-2 A-1 x"]))
+  expect plan.steps.is_empty() and plan.holds.size == 2
+}
+
+test "two copies may share the cart if a third stays" {
+  expect steps_for(lab(2, [3], ["T1 A-1 A-2 x", "T2 A-2 A-1 x", "T3 A-3 - x"]))
+    == "pick T1 A-1, pick T2 A-2, place T1 A-2, place T2 A-1"
+}
+
+test "a carried tape whose duplicate is missing is put down first, and stays there" {
+  state = lab(3, [3], ["T1 cart A-1", "T2 cart A-2 x", "T3 missing - x", "T4 A-2"])
+  expect steps_for(state) == "park T2 A-3, place T1 A-1"
+}
+
+test "a full cart whose goals are all taken makes room by parking" {
+  expect steps_for(lab(1, [3], ["T1 cart A-1", "T2 A-1 A-2"]))
+    == "park T1 A-3, pick T2 A-1, place T2 A-2, pick T1 A-3, place T1 A-1"
+}
+
+test "an empty laboratory needs no steps" { expect steps_for(State {}) == "" }
