@@ -32,7 +32,10 @@ pub fn access(floor: Floor, tape: TapeId) -> Access {
 type Key = (Int, Int, Int, Int)
 
 // A tape's key depends on the floor, so remove it before a move that affects it, and add it after.
-pub type Backlog { by_origin: SortedSet<Key> = SortedSet() }
+pub type Backlog {
+  by_origin: SortedSet<Key> = SortedSet(),
+  by_destination: SortedSet<Key> = SortedSet(),  // the same keys, with the two cabinets exchanged
+}
 
 pub fn Backlog.new(floor: Floor) -> Backlog {
   var backlog = Backlog {}
@@ -50,11 +53,13 @@ fn key_of(floor: Floor, tape: TapeId) -> Key? {
 pub fn Backlog.add(edit self, floor: Floor, tape: TapeId) {
   key = key_of(floor, tape) else return
   _ = @by_origin.add(key)
+  _ = @by_destination.add((key.0, key.2, key.1, key.3))
 }
 
 pub fn Backlog.remove(edit self, floor: Floor, tape: TapeId) {
   key = key_of(floor, tape) else return
   _ = @by_origin.remove(key)
+  _ = @by_destination.remove((key.0, key.2, key.1, key.3))
 }
 
 // Returns a tape of this kind from the operator's cabinet, or else the next one round that has any.
@@ -64,6 +69,40 @@ pub fn Backlog.nearest(self, floor: Floor, kind: Access, suits: fn(TapeId) -> Bo
   end = (Int(kind) + 1, 0, 0, 0)
   first_between(floor, @by_origin, here, end, suits)
     else first_between(floor, @by_origin, start, here, suits)
+}
+
+// Returns a tape of this kind that's in the operator's cabinet.
+pub fn Backlog.leaving(self, floor: Floor, kind: Access, suits: fn(TapeId) -> Bool) -> TapeId? {
+  first_between(
+    floor,
+    @by_origin,
+    (Int(kind), floor.here, 0, 0),
+    (Int(kind), floor.here + 1, 0, 0),
+    suits,
+  )
+}
+
+// Returns a tape of this kind that's in the operator's cabinet, and is bound for the cabinet `to`.
+pub fn Backlog.leaving_for(
+  self,
+  floor: Floor,
+  to: Int,
+  kind: Access,
+  suits: fn(TapeId) -> Bool,
+) -> TapeId? {
+  low = (Int(kind), floor.here, to, 0)
+  first_between(floor, @by_origin, low, (Int(kind), floor.here, to + 1, 0), suits)
+}
+
+// Returns a tape of this kind that's bound for the cabinet `to`, from anywhere.
+pub fn Backlog.bound_for(
+  self,
+  floor: Floor,
+  to: Int,
+  kind: Access,
+  suits: fn(TapeId) -> Bool,
+) -> TapeId? {
+  first_between(floor, @by_destination, (Int(kind), to, 0, 0), (Int(kind), to + 1, 0, 0), suits)
 }
 
 fn first_between(

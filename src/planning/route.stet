@@ -9,6 +9,7 @@ import ../state { State }
 import ./backlog { Access, Backlog, access, blocker, goal }
 import ./floor { Floor, SlotId, TapeId }
 import ./goals
+import ./trips
 
 pub data Plan { steps: List<Step>, holds: List<(Text, Hold)> }
 
@@ -41,30 +42,22 @@ type Route { backlog: Backlog, floor: Floor }
 
 // Makes the next move or few. Returns false if there are none left.
 fn Route.advance(edit self) -> Bool {
-  if @next_delivery() is some(tape) {
+  if trips.delivery_here(@floor) is some(tape) {
+    @deliver(tape)
+  } else if trips.top_up(@floor, @backlog) is some(tape) {
+    @pick(tape)
+  } else if trips.delivery_at_best_stop(@floor) is some(tape) {
     @deliver(tape)
   } else if not @floor.cart.is_empty() {
     tangled = @floor.cart.find_where(tape => access(@floor, tape) is :tangled)
     @park(@floor.cart[tangled else 0])
-  } else if @first_of_trip() is some(tape) {
+  } else if trips.first_load(@floor, @backlog) is some(tape) {
     @pick(tape)
   } else {
     return @open_circles()
   }
 
   true
-}
-
-fn Route.can_deliver(self, tape: TapeId) -> Bool {
-  @floor.may_pick(blocker(@floor, tape) else return true)
-}
-
-fn Route.next_delivery(self) -> TapeId? {
-  @floor.cart[try @floor.cart.find_where(tape => @can_deliver(tape))]
-}
-
-fn Route.first_of_trip(self) -> TapeId? {
-  @backlog.nearest(@floor, :open, _ => true) else @backlog.nearest(@floor, :exchange, _ => true)
 }
 
 // All that's left are circles that the cart can't turn by itself. Moving one tape of a circle to a

@@ -1,6 +1,6 @@
 import random
 import ../model { Slot, Tape }
-import ../samples { lab, random_lab, words }
+import ../samples { all_slots, lab, random_lab, words }
 
 fn steps_for(state: State) -> Text { words(checked_plan(state).steps) }
 
@@ -95,3 +95,51 @@ test "a full cart whose goals are all taken makes room by parking" {
 }
 
 test "an empty laboratory needs no steps" { expect steps_for(State {}) == "" }
+
+// Counts the visits to cabinets.
+fn stops(plan: Plan) -> Int {
+  var cabinets = plan.steps.map(step => copy step.slot.cabinet)
+  cabinets.dedup()
+  cabinets.size
+}
+
+// The cart holds 8, and there are six cabinets of 48 slots.
+fn plan_for(tapes: [Text]) -> Plan { checked_plan(lab(8, [48; 6], tapes.map(line => line[..]))) }
+
+test "tapes go in full loads, each to one cabinet" {
+  plan = plan_for(List.filled_by(32, i => "T{i} A-{i + 1} {["B", "C"][i % 2]}-{i + 1}"))
+  expect plan.steps.size == 64 and stops(plan) == 8
+}
+
+test "tapes for one cabinet are gathered before going there" {
+  plan = plan_for(["A", "B", "C", "D", "E"].map(name => "T{name} {name}-1 F-{name[0] - 64}"))
+  expect stops(plan) == 6
+}
+
+test "two full cabinets are exchanged seven tapes at a stop" {
+  tapes = List.filled_by(48, i => "A{i} A-{i + 1} B-{i + 1}")
+    + List.filled_by(48, i => "B{i} B-{i + 1} A-{i + 1}")
+  plan = plan_for(tapes)
+  expect plan.steps.size == 192 and stops(plan) == 15
+}
+
+test "swaps of duplicates share their trips to the spare slots" {
+  tapes = List.filled_by(48, i => "A{i} A-{i + 1} B-{i + 1} x{i}")
+    + List.filled_by(48, i => "B{i} B-{i + 1} A-{i + 1} x{i}")
+  plan = plan_for(tapes)
+  expect plan.steps.size == 288 and stops(plan) <= 36
+}
+
+test "a shuffle of thousands handles each tape once, and beats a stop for each" {
+  var state = lab(12, [500; 10], []), rng = random.new(1)
+  var places = all_slots(state), targets = all_slots(state)
+  rng.shuffle(edit targets)
+  for i in 0..4_990 {
+    state.tapes.insert("T{i}", Tape { place: :shelved(places[i]), target: targets[i] })
+  }
+
+  plan = make_plan(state)
+  expect plan.holds.is_empty()
+  expect plan.steps.size == 2 * state.tapes.count_by(it => it.status, "to_move")
+  expect stops(plan) < 4_990 / 2
+}

@@ -1,0 +1,76 @@
+// Chooses what to load and where to go next, so that there's little walking. These are rules of
+// thumb, and don't find the shortest route.
+import ./backlog { Access, Backlog, are_copies, blocker, destination }
+import ./floor { Floor, TapeId }
+
+fn can_deliver(floor: Floor, tape: TapeId) -> Bool {
+  floor.may_pick(blocker(floor, tape) else return true)
+}
+
+pub fn delivery_here(floor: Floor) -> TapeId? {
+  floor.cart.first_where(
+    tape => destination(floor, tape) == floor.here and can_deliver(floor, tape)
+  )
+}
+
+// Returns a tape for the cabinet where the most can be delivered.
+pub fn delivery_at_best_stop(floor: Floor) -> TapeId? {
+  deliverable = floor.cart.filter(tape => can_deliver(floor, tape))
+  stops = deliverable.group_by(tape => destination(floor, tape)).values()
+  (try stops.max_by(tapes => tapes.size))[0]
+}
+
+// Returns a tape to put on the empty cart.
+pub fn first_load(floor: Floor, backlog: Backlog) -> TapeId? {
+  backlog.nearest(floor, :open, _ => true) else backlog.nearest(floor, :exchange, _ => true)
+}
+
+// Returns a tape that's worth loading before the next delivery. The best is one here that's going
+// where the cart is, then any other here, and then one elsewhere that's going the same way.
+pub fn top_up(floor: Floor, backlog: Backlog) -> TapeId? {
+  kinds = kinds_that_fit(floor)
+  if kinds.is_empty() { return none }
+  var stops = Set.of([floor.here])
+  for tape in floor.cart { stops.add(destination(floor, tape)) }
+
+  for stop in stops {
+    for kind in kinds {
+      if backlog.leaving_for(floor, stop, kind, tape => can_join(floor, tape)) is some(tape) {
+        return tape
+      }
+    }
+  }
+
+  for kind in kinds {
+    if backlog.leaving(floor, kind, tape => can_join(floor, tape)) is some(tape) { return tape }
+  }
+
+  for carried in floor.cart {
+    stop = destination(floor, carried)
+    for kind in kinds {
+      if backlog.bound_for(floor, stop, kind, tape => can_join(floor, tape)) is some(tape) {
+        return tape
+      }
+    }
+  }
+
+  none
+}
+
+// An exchange needs a free place on the cart, so the last place is used only if there's none to
+// make.
+fn kinds_that_fit(floor: Floor) -> List<Access> {
+  if floor.room() > 1 { return [:open, :exchange] }
+  if floor.room() == 1 and floor.cart.all(tape => blocker(floor, tape) is none) {
+    [:open]
+  } else {
+    []
+  }
+}
+
+// Returns whether a copy would still be in a slot once this tape, and then its blocker, are picked.
+fn can_join(floor: Floor, tape: TapeId) -> Bool {
+  if not floor.may_pick(tape) { return false }
+  other = blocker(floor, tape) else return true
+  floor.may_pick(other) and not (are_copies(floor, tape, other) and floor.shelved_copies(tape) == 2)
+}
