@@ -22,18 +22,18 @@ test "only a planner adds a cabinet" {
     expect client("eve").put("/cabinets/A", `{"slots":3}`).status() == 401
     expect client("ann").put("/cabinets/A", `{"slots":3}`).status() == 403
     expect client("pat").put("/cabinets/A", `{"slots":0}`).status() == 400
-    expect client("pat").put("/cabinets/A", `{"slots":3}`).status() == 204
+    expect client("pat").put("/cabinets/A", `{"slots":3}`).status() == 200
   })
 }
 
 test "the limit on slots counts the cabinets from before a crash" {
   with_server(() => {
     pat = client("pat")
-    expect pat.put("/cabinets/A", `{"slots":49999}`).status() == 204
+    expect pat.put("/cabinets/A", `{"slots":49999}`).status() == 200
     kill()
     start([])
     expect pat.put("/cabinets/B", `{"slots":2}`).text_at("error") == "too_many_slots"
-    expect pat.put("/cabinets/B", `{"slots":1}`).status() == 204
+    expect pat.put("/cabinets/B", `{"slots":1}`).status() == 200
   })
 }
 
@@ -43,7 +43,7 @@ fn set_tapes(entries: Str) -> Reply { client("pat").post("/tapes", "\{\"tapes\":
 fn with_swap(scene: fn()) {
   with_server(() => {
     for name in ["A", "B"] {
-      expect client("pat").put("/cabinets/{name}", `{"slots":2}`).status() == 204
+      expect client("pat").put("/cabinets/{name}", `{"slots":2}`).status() == 200
     }
 
     reply = set_tapes("""
@@ -51,7 +51,7 @@ fn with_swap(scene: fn()) {
       \{"barcode":"T2","slot":"B-1","target":"A-1","copy_set":"run7"},
       \{"barcode":"T3","slot":"A-2"}
       """)
-    expect reply.status() == 204
+    expect reply.status() == 200
     scene()
   })
 }
@@ -59,7 +59,7 @@ fn with_swap(scene: fn()) {
 test "tapes are found by barcode, by status and by cabinet" {
   with_swap(() => {
     ann = client("ann")
-    expect set_tapes(`{"barcode":"T4","slot":null}`).status() == 204
+    expect set_tapes(`{"barcode":"T4","slot":null}`).status() == 200
     expect ann.get("/tapes/T1").text_at("slot") == "A-1"
     expect ann.get("/tapes/T9").status() == 404
     expect ann.get("/tapes?status=to_move").int_at("tapes.size") == 2
@@ -75,7 +75,7 @@ test "a field that's left out is kept, null clears it, and targets can be exchan
   with_swap(() => {
     reply =
       set_tapes(`{"barcode":"T1","target":"A-1"},{"barcode":"T2","target":"B-1","copy_set":null}`)
-    expect reply.status() == 204
+    expect reply.status() == 200
     tapes = client("pat").get("/tapes?status=settled")
     expect tapes.int_at("tapes.size") == 3
     expect tapes.text_at("tapes.0.copy_set") == "run7"
@@ -111,6 +111,24 @@ test "a cabinet can only lose slots that are empty and unwanted" {
     _ = set_tapes(`{"barcode":"T3","target":"B-2"}`)
     expect pat.put("/cabinets/B", `{"slots":1}`).text_at("error") == "slot_in_use"
     _ = set_tapes(`{"barcode":"T3","target":null}`)
-    expect pat.put("/cabinets/B", `{"slots":1}`).status() == 204
+    expect pat.put("/cabinets/B", `{"slots":1}`).status() == 200
+  })
+}
+
+test "the plan is revised by each change to the layout" {
+  with_swap(() => {
+    pat = client("pat")
+    first = pat.get("/plan?limit=2")
+    expect first.text_at("steps.1.say") == "Park T1 in B-2, and scan it."
+    expect pat.get("/plan?from={first.text_at("next")}").int_at("steps.size") == 4
+
+    expect pat.put("/cabinets/B", `{"slots":1}`).body
+      == `{"plan_revision":4,"steps_left":0,"held":2}`
+    expect pat.get("/holds").json_at("holds.0") == `{"barcode":"T1","reason":"no_spare_slot"}`
+
+    // With a larger cart and a third copy, they need no spare slot.
+    expect pat.put("/cart", `{"capacity":2}`).int_at("held") == 2
+    expect set_tapes(`{"barcode":"T3","copy_set":"run7"}`).int_at("steps_left") == 4
+    expect pat.get("/holds").int_at("holds.size") == 0
   })
 }

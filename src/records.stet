@@ -5,22 +5,8 @@
 import ./model { Slot, Tape }
 import ./state { State }
 
-pub type LoadRefusal = unknown_tape | already_on_cart | cart_full | last_copy
-
-pub fn load_refusal(state: State, barcode: Str) -> LoadRefusal? {
-  tape = state.tapes.get(barcode) else return :unknown_tape
-  if tape.place is :on_cart { return :already_on_cart }
-  if state.cart_load() >= state.cart_capacity { return :cart_full }
-  if tape.copy_set is some(copy_set) {
-    itself = if tape.place is :shelved(_) { 1 } else { 0 }
-    if state.shelved_copies(copy_set) <= itself { return :last_copy }
-  }
-
-  none
-}
-
 pub fn load(edit state: State, barcode: Str) {
-  if load_refusal(state, barcode) is some(refusal) { fail refusal }
+  if state.load_refusal(barcode) is some(refusal) { fail refusal }
   _ = state.tapes.update(barcode, tape => { tape.place = :on_cart })
 }
 

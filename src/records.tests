@@ -21,7 +21,7 @@ test "one copy stays in a slot, and a missing one doesn't count" {
 }
 
 test "a tape that's alone in its copy set stays off the cart" {
-  expect load_refusal(lab(9, [1], ["T1 A-1 - x"]), "T1") == :last_copy
+  expect lab(9, [1], ["T1 A-1 - x"]).load_refusal("T1") == :last_copy
 }
 
 test "a tape that's seen in another's slot makes that one missing" {

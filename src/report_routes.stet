@@ -3,13 +3,16 @@ import error
 import json { Json }
 import server/http { Request, SignedIn }
 import server/verbs { Verbs }
-import ./model { Name, Slot, Status, Tape }
+import ./guide { StepView }
+import ./model { Hold, Name, Slot, Status, Tape }
 import ./state { database }
 
 pub fn add_routes(edit router: http.Router<Text>) {
   router.read("GET /tapes", list_tapes)
   router.read("GET /tapes/:barcode", show_tape)
   router.read("GET /cabinets/:name", show_cabinet)
+  router.read("GET /plan", list_steps)
+  router.read("GET /holds", list_holds)
 }
 
 type PageSize = Int where 1 <= it <= 1_000
@@ -73,5 +76,31 @@ fn show_cabinet(_: SignedIn<Text>, request: Request, name: Name) -> CabinetView 
     }
 
     CabinetView { slots }
+  })
+}
+
+data WantedPage is http.Query { from: Text = "", limit: PageSize = 100 }
+
+// A cursor only makes sense within one revision of the plan.
+data StepPage { plan_revision: Int, steps: List<StepView>, next: Text? }
+StepPage is Json { writes_null = true }
+
+fn list_steps(_: SignedIn<Text>, request: Request, wanted: WantedPage) -> StepPage {
+  database.read(request, state => {
+    page = state.steps.all().page(wanted.from, wanted.limit, (_, step) => some(StepView(step)))
+    StepPage { plan_revision: state.plan_revision, steps: page.items, next: page.next }
+  })
+}
+
+data HoldView { barcode: Text, reason: Hold }
+
+data HoldPage { holds: List<HoldView>, next: Text? }
+HoldPage is Json { writes_null = true }
+
+fn list_holds(_: SignedIn<Text>, request: Request, wanted: WantedPage) -> HoldPage {
+  database.read(request, state => {
+    page = state.holds.all()
+      .page(wanted.from, wanted.limit, (barcode, reason) => some(HoldView { barcode, reason }))
+    HoldPage { holds: page.items, next: page.next }
   })
 }

@@ -1,7 +1,7 @@
 // The stored data, and the rules that every change to it has to keep.
 import server/saved_state { Tx }
 import server/store
-import ./model { Cabinet, Capacity, Slot, Status, Tape }
+import ./model { Cabinet, Capacity, Hold, Slot, Status, Step, Tape }
 
 const max_tapes = 50_000
 
@@ -9,6 +9,11 @@ pub type State {
   pub cabinets: store.Table<Text, Cabinet> = store.Table(),                         // by name
   pub tapes: store.Table<Text, Tape, store.InMemory, TapeIndexes> = store.Table(),  // by barcode
   pub cart_capacity: Capacity = 1,
+
+  // The plan. A step is removed once it's done, so the first is the operator's instruction.
+  pub steps: store.Table<Int, Step> = store.Table(),
+  pub holds: store.Table<Text, Hold> = store.Table(),  // by barcode
+  pub plan_revision: Int = 0,
 }
 
 pub State is store.Tables
@@ -66,9 +71,37 @@ pub fn State.carries_all_copies(self) -> Bool {
   )
 }
 
+pub type LoadRefusal = unknown_tape | already_on_cart | cart_full | last_copy
+
+pub fn State.load_refusal(self, barcode: Str) -> LoadRefusal? {
+  tape = @tapes.get(barcode) else return :unknown_tape
+  if tape.place is :on_cart { return :already_on_cart }
+  if @cart_load() >= @cart_capacity { return :cart_full }
+  if tape.copy_set is some(copy_set) {
+    itself = if tape.place is :shelved(_) { 1 } else { 0 }
+    if @shelved_copies(copy_set) <= itself { return :last_copy }
+  }
+
+  none
+}
+
+pub fn State.next_step(self) -> Step? { @steps.all().limit(1).values().first() }
+
+// Returns whether the operator could be told to take this step now.
+pub fn State.allows(self, step: Step) -> Bool {
+  match step.action {
+    :pick(barcode) => @occupant(step.slot) == barcode and @load_refusal(barcode) is none
+    :place(barcode) | :park(barcode) => {
+      @tapes.get(barcode)?.place is some(:on_cart)
+        and @has_slot(step.slot)
+        and @occupant(step.slot) is none
+    }
+  }
+}
+
 pub State is saved_state.Stored {
   fn rules(before: State, after: State, edit tx: Tx) {
-    State { cabinets: _, tapes, cart_capacity } = after
+    State { cabinets: _, tapes, cart_capacity, steps: _, holds: _, plan_revision: _ } = after
 
     none_dropped = tapes.all_changes(before.tapes, (_, was, now) => {
       now is not none or was?.place is some(:missing(_))
@@ -92,6 +125,10 @@ pub State is saved_state.Stored {
     load_fits = after.cart_load() <= cart_capacity
     tx.guard_rule("the cart is never overfilled", load_fits)
     tx.guard_rule("the cart never carries all the copies", not after.carries_all_copies())
+
+    // The planner isn't trusted. Each of its steps is checked as it becomes the instruction.
+    is_safe = if after.next_step() is some(step) { after.allows(step) } else { true }
+    tx.guard_rule("the next instruction is safe", is_safe)
 
     tx.guard_rule(
       "the number of tapes is limited",

@@ -1,6 +1,6 @@
 // Each test breaks a rule in `State.rules` on purpose. The routes never do, so nothing else would
 // notice if a rule were weakened.
-import ./model { Place }
+import ./model { Action, Place }
 import ./samples { lab, slot }
 
 fn is_allowed(before: State, make_edit: fn(edit State)) -> Bool {
@@ -49,4 +49,23 @@ test "the number of tapes is limited" {
   })
 
   expect is_kept == (count == max_tapes)
+}
+
+fn may_instruct(capacity: Capacity, action: Action, label: Str) -> Bool {
+  before = lab(capacity, [3], ["T1 A-1", "T2 A-2 - x", "T3 cart - x"])
+  is_allowed(before, state => state.steps.insert(0, Step { action, slot: slot(label) }))
+}
+
+test "an instruction puts a carried tape only in a free slot" {
+  action = each(Action.place("T3"), Action.park("T3"))
+  expect may_instruct(1, action, "A-3")
+  expect not may_instruct(1, action, "A-1") and not may_instruct(1, action, "A-4")
+  expect not may_instruct(1, :place("T1"), "A-3")
+}
+
+test "an instruction picks a tape only from its slot, and only if it may be loaded" {
+  expect may_instruct(2, :pick("T1"), "A-1")
+  expect not may_instruct(2, :pick("T1"), "A-3")
+  expect not may_instruct(1, :pick("T1"), "A-1")
+  expect not may_instruct(2, :pick("T2"), "A-2")
 }
