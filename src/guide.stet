@@ -1,6 +1,7 @@
 // What the operator is shown.
 import json { Json }
-import ./model { Slot, Step }
+import ./model { Slot, Status, Step }
+import ./state { State }
 
 pub data StepView { action: Text, tape: Text?, slot: Slot, say: Text }
 pub StepView is Json { writes_null = true }
@@ -21,5 +22,45 @@ pub fn StepView.new(step: Step) -> StepView {
       slot,
       say: "Park {tape} in {slot}, and scan it.",
     }
+  }
+}
+
+// A job is waiting if there's no step to take, but some tapes are held or missing.
+pub type Progress = working | waiting | done
+
+pub data CartView { capacity: Int, tapes: List<Text> }
+
+pub data Guide {
+  progress: Progress,
+  operator: Text?,
+  step: StepView?,
+  cart: CartView,
+  plan_revision: Int,
+  steps_left: Int,
+  held: Int,
+  missing: Int,
+}
+
+pub Guide is Json { writes_null = true }
+
+pub fn Guide.new(state: State) -> Guide {
+  step = state.next_step()
+  held = state.holds.size()
+  missing = state.tapes.count_by(it => it.status, Status.missing.name)
+  Guide {
+    progress: if step is not none {
+      :working
+    } else if held > 0 or missing > 0 {
+      :waiting
+    } else {
+      :done
+    },
+    operator: state.operator,
+    step: step.map(next => StepView(next)),
+    cart: CartView { capacity: state.cart_capacity, tapes: state.cart() },
+    plan_revision: state.plan_revision,
+    steps_left: state.steps.size(),
+    held,
+    missing,
   }
 }

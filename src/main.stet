@@ -9,11 +9,13 @@ import server/http
 import server/saved_state
 import ./access { Roster }
 import ./layout_routes
+import ./operator_routes
 import ./report_routes
 import ./state { database }
 
 fn add_routes(edit router: http.Router<Text>) {
   layout_routes.add_routes(edit router)
+  operator_routes.add_routes(edit router)
   report_routes.add_routes(edit router)
   router.health("/healthz", () => true)
 }

@@ -1,4 +1,5 @@
 // These tests run the real server on a simulated network, disk and clock.
+import tasks
 import server/scenarios { Reply, TestClient, anonymous, as_user, kill, start }
 
 with scenarios
@@ -130,5 +131,32 @@ test "the plan is revised by each change to the layout" {
     expect pat.put("/cart", `{"capacity":2}`).int_at("held") == 2
     expect set_tapes(`{"barcode":"T3","copy_set":"run7"}`).int_at("steps_left") == 4
     expect pat.get("/holds").int_at("holds.size") == 0
+  })
+}
+
+fn on_shift(name: Str) -> TestClient {
+  expect client(name).post("/shift", `{}`).text_at("operator") == name
+  client(name)
+}
+
+test "the cart is handed over, or taken over on purpose" {
+  with_swap(() => {
+    (ann, bo) = (on_shift("ann"), client("bo"))
+    expect bo.post("/shift", `{}`).text_at("error") == "cart_in_use"
+    expect bo.delete("/shift").text_at("error") == "not_your_shift"
+    expect ann.delete("/shift").json_at("operator") == "null"
+    _ = on_shift("bo")
+    expect ann.post("/shift", `{"take_over":true}`).text_at("step.say") == "Scan T1 in A-1."
+    expect bo.get("/guide").text_at("operator") == "ann"
+  })
+}
+
+test "when two operators reach for the cart, only one gets it" {
+  with_swap(() => {
+    statuses = simulate(only: [], () => {
+      tasks.map_index(2, i => client(["ann", "bo"][i]).post("/shift", `{}`).status())
+    })
+
+    expect statuses.sorted() == [200, 409]
   })
 }

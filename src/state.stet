@@ -9,6 +9,7 @@ pub type State {
   pub cabinets: store.Table<Text, Cabinet> = store.Table(),                         // by name
   pub tapes: store.Table<Text, Tape, store.InMemory, TapeIndexes> = store.Table(),  // by barcode
   pub cart_capacity: Capacity = 1,
+  pub operator: Text? = none,  // who has the cart
 
   // The plan. A step is removed once it's done, so the first is the operator's instruction.
   pub steps: store.Table<Int, Step> = store.Table(),
@@ -101,7 +102,8 @@ pub fn State.allows(self, step: Step) -> Bool {
 
 pub State is saved_state.Stored {
   fn rules(before: State, after: State, edit tx: Tx) {
-    State { cabinets: _, tapes, cart_capacity, steps: _, holds: _, plan_revision: _ } = after
+    State { cabinets: _, tapes, cart_capacity, operator: _, steps: _, holds: _, plan_revision: _ } =
+      after
 
     none_dropped = tapes.all_changes(before.tapes, (_, was, now) => {
       now is not none or was?.place is some(:missing(_))
