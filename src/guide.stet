@@ -33,6 +33,7 @@ pub data CartView { capacity: Int, tapes: List<Text> }
 pub data Guide {
   progress: Progress,
   operator: Text?,
+  scan_number: Int,
   step: StepView?,
   cart: CartView,
   plan_revision: Int,
@@ -56,6 +57,7 @@ pub fn Guide.new(state: State) -> Guide {
       :done
     },
     operator: state.operator,
+    scan_number: state.scan_number,
     step: step.map(next => StepView(next)),
     cart: CartView { capacity: state.cart_capacity, tapes: state.cart() },
     plan_revision: state.plan_revision,

@@ -1,6 +1,7 @@
 // These tests run the real server on a simulated network, disk and clock.
+import json
 import tasks
-import server/scenarios { Reply, TestClient, anonymous, as_user, kill, start }
+import server/scenarios { Reply, TestClient, anonymous, as_user, kill, power_loss, start }
 
 with scenarios
 
@@ -158,5 +159,80 @@ test "when two operators reach for the cart, only one gets it" {
     })
 
     expect statuses.sorted() == [200, 409]
+  })
+}
+
+// Returns the scan of an operator who does as the guide says.
+fn next_scan() -> Text {
+  guide = client("pat").get("/guide")
+  json.object()
+    .put("scan_number", guide.int_at("scan_number"))
+    .put("slot", guide.text_at("step.slot"))
+    .put("tape", guide.text_at("step.tape"))
+    .finish()
+}
+
+test "the next shift inherits the cart and the plan, even after a power loss" {
+  with_swap(() => {
+    ann = on_shift("ann")
+    for _ in 0..3 { expect ann.post("/scans", next_scan()).status() == 200 }
+    steps = ann.get("/plan").body
+    _ = ann.delete("/shift")
+    power_loss()
+    start([])
+
+    bo = client("bo")
+    expect bo.post("/shift", `{}`).json_at("cart.tapes") == `["T2"]`
+    expect bo.get("/plan").body == steps
+    expect ann.post("/scans", next_scan()).text_at("error") == "not_your_shift"
+    for _ in 0..3 { expect bo.post("/scans", next_scan()).status() == 200 }
+    expect bo.get("/guide").text_at("progress") == "done"
+    expect bo.get("/tapes/T1").text_at("slot") == "B-1"
+      and bo.get("/tapes/T2").text_at("slot") == "A-1"
+  })
+}
+
+test "a scan that's sent twice at once counts once" {
+  with_swap(() => {
+    (ann, scan) = (on_shift("ann"), next_scan())
+    statuses = simulate(only: [], () => tasks.map_index(2, _ => ann.post("/scans", scan).status()))
+    expect statuses.sorted() == [200, 409]
+    expect ann.get("/guide").json_at("cart.tapes") == `["T1"]`
+  })
+}
+
+test "if the planner cancels a move during its scan, the reply agrees with the cart" {
+  with_swap(() => {
+    (ann, scan) = (on_shift("ann"), next_scan())
+    cancel = `{"barcode":"T1","target":null},{"barcode":"T2","target":null}`
+    (scanned, _) =
+      simulate(only: [], () => tasks.all(() => ann.post("/scans", scan), () => set_tapes(cancel)))
+    carried = if scanned.text_at("outcome") == "picked" { 1 } else { 0 }
+    guide = ann.get("/guide")
+    expect guide.int_at("cart.tapes.size") == carried and guide.int_at("steps_left") == carried
+  })
+}
+
+test "whatever fails, an answered scan is kept and a retry doesn't count twice" {
+  with_swap(() => {
+    (ann, scan) = (on_shift("ann").with_header("idempotency-key", "first"), next_scan())
+    reply = simulate(() => ann.post("/scans", scan))
+    if reply.end is :status(200) { expect ann.get("/guide").int_at("scan_number") == 2 }
+    expect ann.post("/scans", scan).text_at("outcome") == "picked"
+    guide = ann.get("/guide")
+    expect guide.json_at("cart.tapes") == `["T1"]` and guide.int_at("steps_left") == 5
+  })
+}
+
+test "only an explicit null in a real slot makes a tape missing, and a planner can write it off" {
+  with_swap(() => {
+    ann = on_shift("ann")
+    expect ann.post("/scans", `{"scan_number":1,"slot":"A-1"}`).status() == 400
+    expect ann.post("/scans", `{"scan_number":1,"slot":"A-3","tape":"T1"}`).status() == 400
+    reply = ann.post("/scans", `{"scan_number":1,"slot":"A-1","tape":null}`)
+    expect reply.text_at("guide.progress") == "waiting" and reply.int_at("guide.missing") == 1
+    expect ann.get("/tapes/T1").text_at("missing_from") == "A-1"
+    expect client("pat").delete("/tapes/T1").int_at("held") == 1
+    expect set_tapes(`{"barcode":"T2","copy_set":null}`).int_at("steps_left") == 2
   })
 }

@@ -82,3 +82,9 @@ pub type Hold =
   | no_spare_slot
 
 pub Hold is Json
+
+pub fn Step.tape(self) -> Text? {
+  match @action {
+    :pick(barcode) | :place(barcode) | :park(barcode) => barcode
+  }
+}

@@ -1,8 +1,11 @@
 // The routes that an operator's scanner calls.
+import error
 import json { Json }
 import server/http { Request, Response, SignedIn }
 import server/verbs { Verbs }
 import ./guide { Guide }
+import ./model { Name, Slot }
+import ./scan
 import ./shift
 import ./state { database }
 
@@ -10,6 +13,7 @@ pub fn add_routes(edit router: http.Router<Text>) {
   router.read("GET /guide", show_guide)
   router.write("POST /shift", begin_shift)
   router.write("DELETE /shift", end_shift)
+  router.write("POST /scans", record_scan)
 }
 
 fn show_guide(_: SignedIn<Text>, request: Request) -> Guide {
@@ -29,5 +33,19 @@ fn end_shift(caller: SignedIn<Text>, request: Request) -> Response {
   database.write(request, caller, (state, tx) => {
     shift.end(edit state, tx.user_id)
     http.json_of(200, Guide(state))
+  })
+}
+
+// An empty slot is an explicit null, so that a forgotten field can't make a tape go missing.
+data Scan is Json { scan_number: Int, slot: Slot, tape: Name?? }
+
+data ScanReply is Json { outcome: scan.Outcome, say: Text, guide: Guide }
+
+fn record_scan(caller: SignedIn<Text>, request: Request, sent: Scan) -> Response {
+  seen = error.check_field("tape", sent.tape, "is needed, or null for an empty slot")
+  database.write(request, caller, (state, tx) => {
+    shift.check_has_cart(state, tx.user_id)
+    outcome = scan.record(edit state, sent.scan_number, sent.slot, seen)
+    http.json_of(200, ScanReply { outcome, say: outcome.say, guide: Guide(state) })
   })
 }

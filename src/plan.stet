@@ -11,3 +11,7 @@ pub fn revise(edit state: State) {
   for (barcode, hold) in plan.holds { state.holds.insert(barcode, hold) }
   state.plan_revision += 1
 }
+
+pub fn finish_step(edit state: State) {
+  for number in state.steps.all().limit(1).keys() { state.steps.remove(number) }
+}

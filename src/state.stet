@@ -9,7 +9,9 @@ pub type State {
   pub cabinets: store.Table<Text, Cabinet> = store.Table(),                         // by name
   pub tapes: store.Table<Text, Tape, store.InMemory, TapeIndexes> = store.Table(),  // by barcode
   pub cart_capacity: Capacity = 1,
-  pub operator: Text? = none,  // who has the cart
+  pub operator: Text? = none,      // who has the cart
+  pub scan_number: Int = 1,        // of the next scan
+  pub last_cabinet: Text? = none,  // where the latest scan was made
 
   // The plan. A step is removed once it's done, so the first is the operator's instruction.
   pub steps: store.Table<Int, Step> = store.Table(),
@@ -102,8 +104,17 @@ pub fn State.allows(self, step: Step) -> Bool {
 
 pub State is saved_state.Stored {
   fn rules(before: State, after: State, edit tx: Tx) {
-    State { cabinets: _, tapes, cart_capacity, operator: _, steps: _, holds: _, plan_revision: _ } =
-      after
+    State {
+      cabinets: _,
+      tapes,
+      cart_capacity,
+      operator: _,
+      scan_number: _,
+      last_cabinet: _,
+      steps: _,
+      holds: _,
+      plan_revision: _,
+    } = after
 
     none_dropped = tapes.all_changes(before.tapes, (_, was, now) => {
       now is not none or was?.place is some(:missing(_))

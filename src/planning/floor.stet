@@ -38,6 +38,7 @@ pub type Floor {
 pub fn Floor.new(state: State) -> Floor {
   var floor = Floor { capacity: state.cart_capacity }, ids = Map<Slot, SlotId>()
   for cabinet, (name, size) in state.cabinets.all().to_list() {
+    if state.last_cabinet == name { floor.here = cabinet }
     for number in 1..=size.slots {
       floor.slots.push(FloorSlot { label: Slot { cabinet: name, number }, cabinet })
     }

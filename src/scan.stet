@@ -1,0 +1,59 @@
+// A scan says what the operator sees in one slot. If that's what the instruction called for, the
+// step is done. Anything else is recorded as it was seen, and the plan is revised around it.
+import error
+import json { Json }
+import ./model { Slot, Step }
+import ./plan
+import ./records
+import ./state { State }
+
+pub table Outcome | say: Str {
+  picked          | "Put it on the cart."
+  shelved         | "Leave it there."
+  as_recorded     | "That matches the records. Leave the slot as it is."
+  revised         | "That wasn't expected, so the plan has changed. Leave the slot as it is."
+}
+
+pub Outcome is Json
+
+// `seen` is none for an empty slot.
+pub fn record(edit state: State, number: Int, slot: Slot, seen: Text?) -> Outcome {
+  // A pick's scan looks just like the tape being put back, so a repeat has to be told apart.
+  if number != state.scan_number {
+    fail error.conflict("The next scan is number {state.scan_number}.", code: "wrong_scan_number")
+  }
+
+  if not state.has_slot(slot) {
+    fail error.bad_request("There's no such slot.", code: "no_such_slot")
+  }
+
+  state.scan_number += 1
+  state.last_cabinet = slot.cabinet
+  if state.next_step() is some(step) and step.slot == slot and step.tape() == seen {
+    return take_step(edit state, step)
+  }
+
+  if state.occupant(slot) == seen { return :as_recorded }
+  if seen is some(barcode) {
+    records.shelve(edit state, barcode, slot)
+  } else {
+    records.vacate(edit state, slot)
+  }
+
+  plan.revise(edit state)
+  :revised
+}
+
+fn take_step(edit state: State, step: Step) -> Outcome {
+  plan.finish_step(edit state)
+  match step.action {
+    :pick(barcode) => {
+      records.load(edit state, barcode) catch _ { panic("the rules allow only a safe instruction") }
+      :picked
+    }
+    :place(barcode) | :park(barcode) => {
+      records.shelve(edit state, barcode, step.slot)
+      :shelved
+    }
+  }
+}

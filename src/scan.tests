@@ -1,0 +1,57 @@
+import ./samples { lab, slot, words }
+
+fn scan(edit state: State, label: Str, seen: Text?) -> Outcome {
+  record(edit state, state.scan_number, slot(label), seen)
+}
+
+fn steps_left(state: State) -> Text { words(state.steps.all().values()) }
+
+// T1 has been picked from A-1, on its way to A-3.
+fn carrying_t1() -> State {
+  var state = lab(2, [4], ["T1 A-1 A-3 x", "T2 A-2 - x"])
+  plan.revise(edit state)
+  expect scan(edit state, "A-1", "T1") == :picked
+  state
+}
+
+test "expected scans don't revise the plan" {
+  var state = carrying_t1()
+  expect scan(edit state, "A-2", "T2") == :as_recorded
+  expect scan(edit state, "A-3", none) == :as_recorded
+  expect scan(edit state, "A-3", "T1") == :shelved
+  expect steps_left(state) == "" and state.plan_revision == 1 and state.cart().is_empty()
+}
+
+test "an unlisted tape in a target is moved out of the way" {
+  var state = carrying_t1()
+  expect scan(edit state, "A-3", "X") == :revised
+  expect steps_left(state) == "pick X A-3, place T1 A-3, park X A-1"
+}
+
+test "a tape that's put in the wrong slot is fetched from there" {
+  var state = carrying_t1()
+  expect scan(edit state, "A-4", "T1") == :revised
+  expect steps_left(state) == "pick T1 A-4, place T1 A-3"
+}
+
+test "a carried tape's duplicate that turns up in its target isn't picked beside it" {
+  var state = carrying_t1()
+  expect scan(edit state, "A-3", "T2") == :revised
+  expect steps_left(state) == "park T1 A-2, pick T2 A-3, park T2 A-1, pick T1 A-2, place T1 A-3"
+}
+
+test "a tape that isn't there is missing, and its duplicate waits until it's found" {
+  var state = lab(2, [4], ["T1 A-1 A-3 x", "T2 A-2 A-4 x"])
+  plan.revise(edit state)
+  expect scan(edit state, "A-1", none) == :revised
+  expect state.tapes.get("T1")?.place == :missing(slot("A-1"))
+  expect steps_left(state) == "" and state.holds.get("T2") == :only_copy
+  expect scan(edit state, "A-3", "T1") == :revised
+  expect steps_left(state) == "pick T2 A-2, place T2 A-4"
+}
+
+test "a revised plan starts where the operator is standing" {
+  var state = lab(1, [2, 3], ["T1 A-1 A-2", "T2 B-1 B-2"])
+  _ = scan(edit state, "B-3", "X")
+  expect steps_left(state).starts_with("pick T2 B-1")
+}
