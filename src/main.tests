@@ -236,3 +236,15 @@ test "only an explicit null in a real slot makes a tape missing, and a planner c
     expect set_tapes(`{"barcode":"T2","copy_set":null}`).int_at("steps_left") == 2
   })
 }
+
+test "a busy tape holds up its swap until it's released" {
+  with_swap(() => {
+    ann = on_shift("ann")
+    expect ann.put("/tapes/T1/busy", `{"busy":true}`).text_at("progress") == "waiting"
+    expect ann.get("/holds").json_at("holds")
+      == `[{"barcode":"T1","reason":"busy"},{"barcode":"T2","reason":"target_blocked"}]`
+    expect client("bo").put("/tapes/T1/busy", `{"busy":false}`).int_at("steps_left") == 6
+    _ = ann.post("/scans", next_scan())
+    expect ann.put("/tapes/T1/busy", `{"busy":true}`).text_at("error") == "on_cart"
+  })
+}

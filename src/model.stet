@@ -45,6 +45,7 @@ pub data Tape {
   place: Place,
   target: Slot? = none,    // A tape with no target may be in any slot that no other tape needs.
   copy_set: Name? = none,  // Tapes with the same one duplicate each other.
+  is_busy: Bool = false,   // It's in use. It keeps its slot, though it may be away in a drive.
 }
 
 pub type Status = settled | to_move | on_cart | missing
@@ -77,6 +78,7 @@ pub data Step { action: Action, slot: Slot }
 
 // Why a plan doesn't get a tape to its target, or off the cart.
 pub type Hold =
+  | busy
   | only_copy       // It's alone in its copy set, or the others are missing.
   | target_blocked  // The tape that's in its target can't be moved.
   | no_spare_slot

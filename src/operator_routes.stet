@@ -5,6 +5,8 @@ import server/http { Request, Response, SignedIn }
 import server/verbs { Verbs }
 import ./guide { Guide }
 import ./model { Name, Slot }
+import ./plan
+import ./records
 import ./scan
 import ./shift
 import ./state { database }
@@ -14,6 +16,7 @@ pub fn add_routes(edit router: http.Router<Text>) {
   router.write("POST /shift", begin_shift)
   router.write("DELETE /shift", end_shift)
   router.write("POST /scans", record_scan)
+  router.write("PUT /tapes/:barcode/busy", set_busy)
 }
 
 fn show_guide(_: SignedIn<Text>, request: Request) -> Guide {
@@ -47,5 +50,16 @@ fn record_scan(caller: SignedIn<Text>, request: Request, sent: Scan) -> Response
     shift.check_has_cart(state, tx.user_id)
     outcome = scan.record(edit state, sent.scan_number, sent.slot, seen)
     http.json_of(200, ScanReply { outcome, say: outcome.say, guide: Guide(state) })
+  })
+}
+
+data Busy is Json { busy: Bool }
+
+// This needs no shift, so that whatever runs the drives can call it too.
+fn set_busy(caller: SignedIn<Text>, request: Request, barcode: Name, sent: Busy) -> Response {
+  database.write(request, caller, (state, _) => {
+    records.set_busy(edit state, barcode, sent.busy)
+    plan.revise(edit state)
+    http.json_of(200, Guide(state))
   })
 }

@@ -1,7 +1,8 @@
-// The ways in which a tape's recorded place can change.
+// The ways in which an operator can change a tape's record.
 //
-// Putting a tape on the cart is a decision, and may be refused. Everything else here is a fact that
-// the operator has seen, so it's always recorded.
+// Putting a tape on the cart is a decision, and may be refused. What was seen in a slot is a fact,
+// so it's always recorded.
+import error
 import ./model { Slot, Tape }
 import ./state { State }
 
@@ -24,4 +25,14 @@ pub fn shelve(edit state: State, barcode: Str, slot: Slot) {
 pub fn vacate(edit state: State, slot: Slot) {
   barcode = state.occupant(slot) else return
   _ = state.tapes.update(barcode, tape => { tape.place = :missing(slot) })
+}
+
+pub fn set_busy(edit state: State, barcode: Str, is_busy: Bool) {
+  var tape = error.found(state.tapes.get(barcode))
+  if is_busy and tape.place is :on_cart {
+    fail error.conflict("That tape is on the cart. Scan it into a slot first.", code: "on_cart")
+  }
+
+  tape.is_busy = is_busy
+  state.tapes.put(barcode, tape)
 }

@@ -24,6 +24,7 @@ data TapeView {
   missing_from: Slot?,
   target: Slot?,
   copy_set: Name?,
+  busy: Bool,
 }
 
 TapeView is Json { writes_null = true }
@@ -36,6 +37,7 @@ fn TapeView.new(barcode: Str, tape: Tape) -> TapeView {
     missing_from: if tape.place is :missing(slot) { slot } else { none },
     target: tape.target,
     copy_set: tape.copy_set,
+    busy: tape.is_busy,
   }
 }
 

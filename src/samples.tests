@@ -58,6 +58,7 @@ pub fn random_lab(edit rng: random.Rng) -> State {
       tape.place = :on_cart
     } else if rng.below(20) > 0 and places.pop() is some(place) {
       tape.place = :shelved(place)
+      tape.is_busy = rng.below(12) == 0
     }
 
     if rng.below(8) > 0 { tape.target = targets.pop() }

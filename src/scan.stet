@@ -33,7 +33,7 @@ pub fn record(edit state: State, number: Int, slot: Slot, seen: Text?) -> Outcom
     return take_step(edit state, step)
   }
 
-  if state.occupant(slot) == seen { return :as_recorded }
+  if matches_records(state, slot, seen) { return :as_recorded }
   if seen is some(barcode) {
     records.shelve(edit state, barcode, slot)
   } else {
@@ -42,6 +42,11 @@ pub fn record(edit state: State, number: Int, slot: Slot, seen: Text?) -> Outcom
 
   plan.revise(edit state)
   :revised
+}
+
+fn matches_records(state: State, slot: Slot, seen: Text?) -> Bool {
+  barcode = state.occupant(slot) else return seen is none
+  seen == barcode or (seen is none and state.tapes.get(barcode)?.is_busy == true)
 }
 
 fn take_step(edit state: State, step: Step) -> Outcome {

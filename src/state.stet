@@ -74,11 +74,12 @@ pub fn State.carries_all_copies(self) -> Bool {
   )
 }
 
-pub type LoadRefusal = unknown_tape | already_on_cart | cart_full | last_copy
+pub type LoadRefusal = unknown_tape | already_on_cart | busy | cart_full | last_copy
 
 pub fn State.load_refusal(self, barcode: Str) -> LoadRefusal? {
   tape = @tapes.get(barcode) else return :unknown_tape
   if tape.place is :on_cart { return :already_on_cart }
+  if tape.is_busy { return :busy }
   if @cart_load() >= @cart_capacity { return :cart_full }
   if tape.copy_set is some(copy_set) {
     itself = if tape.place is :shelved(_) { 1 } else { 0 }
@@ -134,6 +135,13 @@ pub State is saved_state.Stored {
     kept_copy_stays =
       tx.keeps_rule("a tape is loaded only while a duplicate is in a slot", copy_stays)
     proved require kept_copy_stays
+
+    busy_stay = tapes.all_changes(before.tapes, (_, _, now) => {
+      not (now is some(tape) and tape.is_busy and tape.place is :on_cart)
+    })
+
+    kept_busy_stay = tx.keeps_rule("a busy tape is never on the cart", busy_stay)
+    proved require kept_busy_stay
 
     load_fits = after.cart_load() <= cart_capacity
     tx.guard_rule("the cart is never overfilled", load_fits)

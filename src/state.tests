@@ -69,3 +69,10 @@ test "an instruction picks a tape only from its slot, and only if it may be load
   expect not may_instruct(1, :pick("T1"), "A-1")
   expect not may_instruct(2, :pick("T2"), "A-2")
 }
+
+test "a busy tape is never on the cart" {
+  var before = lab(9, [1], ["T1 A-1"])
+  _ = before.tapes.update("T1", tape => { tape.is_busy = true })
+  expect not may_move(before, "T1", :on_cart)
+  expect not before.allows(Step { action: :pick("T1"), slot: slot("A-1") })
+}

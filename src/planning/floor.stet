@@ -18,6 +18,7 @@ pub data FloorTape {
   barcode: Text,
   target: SlotId?,
   copy_set: Text?,
+  is_busy: Bool,
   slot: SlotId? = none,  // none while it's on the cart
   goal: SlotId? = none,  // where this plan leaves it, which is its target unless that can't be had
 }
@@ -50,7 +51,14 @@ pub fn Floor.new(state: State) -> Floor {
     if tape.place is :missing(_) { continue }
     slot = tape.slot().map(label => ids.get(label) else panic("a tape's slot exists"))
     target = tape.target.map(label => ids.get(label) else panic("a tape's target exists"))
-    floor.add(FloorTape { barcode: row.key(), target, copy_set: tape.copy_set, slot, goal: target })
+    floor.add(FloorTape {
+      barcode: row.key(),
+      target,
+      copy_set: tape.copy_set,
+      is_busy: tape.is_busy,
+      slot,
+      goal: target,
+    })
   }
 
   for _, id in ids {

@@ -5,6 +5,7 @@ import ./floor { Floor, TapeId }
 // Returns why this tape can't leave its slot, if it can't.
 fn pin(floor: Floor, tape: TapeId) -> Hold? {
   if floor.tapes[tape].slot is none { return none }
+  if floor.tapes[tape].is_busy { return :busy }
   if floor.present_copies(tape) == 1 { :only_copy } else { none }
 }
 

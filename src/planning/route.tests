@@ -13,7 +13,7 @@ fn replay(state: State, steps: [Step]) -> Map<Text, Tape> {
     match step.action {
       :pick(barcode) => {
         edit tape = tapes.get(barcode) else panic("no such tape")
-        expect tape.place == :shelved(step.slot)
+        expect tape.place == :shelved(step.slot) and not tape.is_busy
         tape.place = :on_cart
         if copy tape.copy_set is some(copy_set) {
           expect tapes.any((_, other) => other.copy_set == copy_set and other.place is :shelved(_))
@@ -47,9 +47,11 @@ fn checked_plan(state: State) -> Plan {
   for barcode, tape in tapes {
     expect holds.has(barcode) == (tape.status() is :to_move | :on_cart)
     match holds.get(barcode) else continue {
+      :busy => expect tape.is_busy
       :only_copy => expect is_only_copy(tapes, tape)
-      :target_blocked =>
-        expect tapes.any((_, other) => other.slot() == tape.target and is_only_copy(tapes, other))
+      :target_blocked => expect tapes.any(
+        (_, other) => other.slot() == tape.target and (other.is_busy or is_only_copy(tapes, other))
+      )
       :no_spare_slot => expect tapes.count((_, other) => other.place is not :missing(_)) >= slots
     }
   }
