@@ -9,6 +9,7 @@ pub StepView is Json { writes_null = true }
 pub fn StepView.new(step: Step) -> StepView {
   slot = step.slot
   match step.action {
+    :check => StepView { action: "check", tape: none, slot, say: "Scan whatever is in {slot}." }
     :pick(tape) => StepView { action: "pick", tape, slot, say: "Scan {tape} in {slot}." }
     :place(tape) => StepView {
       action: "place",

@@ -71,8 +71,9 @@ test "a label needs a cabinet and a number" {
   expect Slot.read(each("", "A", "A-", "-1", "A-0", "A-x", "A B-1", "A-50001")) is none
 }
 
-// Each holds a barcode. A tape is placed in its target, and parked in any other slot.
-pub type Action = pick(Text) | place(Text) | park(Text)
+// A move holds a barcode. A tape is placed in its target, and parked in any other slot. A check
+// looks in a slot that's thought to be empty.
+pub type Action = pick(Text) | place(Text) | park(Text) | check
 
 pub data Step { action: Action, slot: Slot }
 
@@ -88,5 +89,6 @@ pub Hold is Json
 pub fn Step.tape(self) -> Text? {
   match @action {
     :pick(barcode) | :place(barcode) | :park(barcode) => barcode
+    :check => none
   }
 }

@@ -17,6 +17,7 @@ pub fn shelve(edit state: State, barcode: Str, slot: Slot) {
 
   vacate(edit state, slot)
   var tape = state.tapes.get(barcode) else Tape { place: :missing(none) }
+  if tape.place is :shelved(former) { state.doubtful_slots.put(former, ()) }
   tape.place = :shelved(slot)
   state.tapes.put(barcode, tape)
 }

@@ -35,6 +35,7 @@ pub fn lab(capacity: Capacity, cabinets: [SlotNumber], tapes: [Str]) -> State {
 // Writes steps as in "pick T1 A-1, place T1 B-2".
 pub fn words(steps: [Step]) -> Text {
   lines = steps.map(step => match step.action {
+    :check => "check {step.slot}"
     :pick(barcode) => "pick {barcode} {step.slot}"
     :place(barcode) => "place {barcode} {step.slot}"
     :park(barcode) => "park {barcode} {step.slot}"

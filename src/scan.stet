@@ -29,11 +29,17 @@ pub fn record(edit state: State, number: Int, slot: Slot, seen: Text?) -> Outcom
 
   state.scan_number += 1
   state.last_cabinet = slot.cabinet
+  was_doubtful = state.doubtful_slots.has(slot)
+  state.doubtful_slots.remove(slot)
   if state.next_step() is some(step) and step.slot == slot and step.tape() == seen {
     return take_step(edit state, step)
   }
 
-  if matches_records(state, slot, seen) { return :as_recorded }
+  if matches_records(state, slot, seen) {
+    if was_doubtful { plan.revise(edit state) }  // It no longer needs its check.
+    return :as_recorded
+  }
+
   if seen is some(barcode) {
     records.shelve(edit state, barcode, slot)
   } else {
@@ -52,6 +58,7 @@ fn matches_records(state: State, slot: Slot, seen: Text?) -> Bool {
 fn take_step(edit state: State, step: Step) -> Outcome {
   plan.finish_step(edit state)
   match step.action {
+    :check => :as_recorded
     :pick(barcode) => {
       records.load(edit state, barcode) catch _ { panic("the rules allow only a safe instruction") }
       :picked

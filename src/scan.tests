@@ -37,7 +37,8 @@ test "a tape that's put in the wrong slot is fetched from there" {
 test "a carried tape's duplicate that turns up in its target isn't picked beside it" {
   var state = carrying_t1()
   expect scan(edit state, "A-3", "T2") == :revised
-  expect steps_left(state) == "park T1 A-2, pick T2 A-3, park T2 A-1, pick T1 A-2, place T1 A-3"
+  expect steps_left(state)
+    == "check A-2, park T1 A-2, pick T2 A-3, park T2 A-1, pick T1 A-2, place T1 A-3"
 }
 
 test "a tape that isn't there is missing, and its duplicate waits until it's found" {
@@ -62,4 +63,23 @@ test "the rest of a circle is turned around a busy tape, whose empty slot is kep
   plan.revise(edit state)
   expect scan(edit state, "A-1", none) == :as_recorded
   expect steps_left(state) == "pick T3 A-3, park T3 A-4, pick T2 A-2, place T2 A-3"
+}
+
+test "when two tapes were mixed up, finding one leads to the other" {
+  var state = lab(2, [2, 1], ["T1 A-1 A-2", "T2 B-1"])
+  plan.revise(edit state)
+  expect scan(edit state, "A-1", "T2") == :revised
+  expect steps_left(state) == "check B-1"
+  expect scan(edit state, "B-1", "T1") == :revised
+  expect steps_left(state) == "pick T1 B-1, place T1 A-2"
+}
+
+test "a slot that's found empty needs no more checks, whether or not it was its turn" {
+  var state = lab(2, [2, 2], ["T1 B-1", "T2 B-2"])
+  _ = scan(edit state, "A-1", "T1")
+  _ = scan(edit state, "A-2", "T2")
+  expect scan(edit state, "B-2", none) == :as_recorded
+  expect steps_left(state) == "check B-1"
+  expect scan(edit state, "B-1", none) == :as_recorded
+  expect steps_left(state) == "" and state.doubtful_slots.size() == 0
 }

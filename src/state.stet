@@ -8,6 +8,8 @@ const max_tapes = 50_000
 pub type State {
   pub cabinets: store.Table<Text, Cabinet> = store.Table(),                         // by name
   pub tapes: store.Table<Text, Tape, store.InMemory, TapeIndexes> = store.Table(),  // by barcode
+  // Slots whose tapes turned up elsewhere. A missing tape is often in one, after a mix-up.
+  pub doubtful_slots: store.Table<Slot, ()> = store.Table(),
   pub cart_capacity: Capacity = 1,
   pub operator: Text? = none,      // who has the cart
   pub scan_number: Int = 1,        // of the next scan
@@ -94,6 +96,7 @@ pub fn State.next_step(self) -> Step? { @steps.all().limit(1).values().first() }
 // Returns whether the operator could be told to take this step now.
 pub fn State.allows(self, step: Step) -> Bool {
   match step.action {
+    :check => @has_slot(step.slot)
     :pick(barcode) => @occupant(step.slot) == barcode and @load_refusal(barcode) is none
     :place(barcode) | :park(barcode) => {
       @tapes.get(barcode)?.place is some(:on_cart)
@@ -108,6 +111,7 @@ pub State is saved_state.Stored {
     State {
       cabinets: _,
       tapes,
+      doubtful_slots: _,
       cart_capacity,
       operator: _,
       scan_number: _,

@@ -11,6 +11,7 @@ fn replay(state: State, steps: [Step]) -> Map<Text, Tape> {
   for step in steps {
     expect state.has_slot(step.slot)
     match step.action {
+      :check => panic("a route has only moves")
       :pick(barcode) => {
         edit tape = tapes.get(barcode) else panic("no such tape")
         expect tape.place == :shelved(step.slot) and not tape.is_busy
