@@ -248,3 +248,31 @@ test "a busy tape holds up its swap until it's released" {
     expect ann.put("/tapes/T1/busy", `{"busy":true}`).text_at("error") == "on_cart"
   })
 }
+
+test "a tape that's lost from the cart is missing until it's found" {
+  with_swap(() => {
+    ann = on_shift("ann")
+    _ = ann.post("/scans", next_scan())
+    expect client("bo").post("/tapes/T1/lost", "").text_at("error") == "not_your_shift"
+    expect ann.post("/tapes/T2/lost", "").text_at("error") == "not_on_cart"
+    lost = ann.post("/tapes/T1/lost", "")
+    expect lost.int_at("missing") == 1 and lost.int_at("cart.tapes.size") == 0
+    found = ann.post("/tapes/T1/found", "")
+    expect found.int_at("missing") == 0
+      and found.text_at("step.say") == "Park T1 in B-2, and scan it."
+  })
+}
+
+test "a stray tape goes on the cart only if that's safe, and its slot is then checked" {
+  with_swap(() => {
+    ann = on_shift("ann")
+    _ = ann.post("/scans", next_scan())
+    expect ann.post("/tapes/T3/found", "").text_at("error") == "cart_full"
+    _ = client("pat").put("/cart", `{"capacity":3}`)
+    expect ann.post("/tapes/T1/found", "").text_at("error") == "already_on_cart"
+    expect ann.post("/tapes/T2/found", "").text_at("error") == "last_copy"
+    expect ann.post("/tapes/T9/found", "").text_at("error") == "unknown_tape"
+    expect ann.post("/tapes/T3/found", "").json_at("cart.tapes") == `["T1","T3"]`
+    expect ann.get("/plan").contains("Scan whatever is in A-2.")
+  })
+}

@@ -9,13 +9,15 @@ import ./plan
 import ./records
 import ./scan
 import ./shift
-import ./state { database }
+import ./state { database, LoadRefusal }
 
 pub fn add_routes(edit router: http.Router<Text>) {
   router.read("GET /guide", show_guide)
   router.write("POST /shift", begin_shift)
   router.write("DELETE /shift", end_shift)
   router.write("POST /scans", record_scan)
+  router.write("POST /tapes/:barcode/found", report_found)
+  router.write("POST /tapes/:barcode/lost", report_lost)
   router.write("PUT /tapes/:barcode/busy", set_busy)
 }
 
@@ -50,6 +52,35 @@ fn record_scan(caller: SignedIn<Text>, request: Request, sent: Scan) -> Response
     shift.check_has_cart(state, tx.user_id)
     outcome = scan.record(edit state, sent.scan_number, sent.slot, seen)
     http.json_of(200, ScanReply { outcome, say: outcome.say, guide: Guide(state) })
+  })
+}
+
+fn report_found(caller: SignedIn<Text>, request: Request, barcode: Name) -> Response {
+  database.write(request, caller, (state, tx) => {
+    shift.check_has_cart(state, tx.user_id)
+    records.load_stray(edit state, barcode) catch refusal { fail refused_stray(refusal) }
+    plan.revise(edit state)
+    http.json_of(200, Guide(state))
+  })
+}
+
+fn refused_stray(refusal: LoadRefusal) -> error.Error {
+  if refusal is :already_on_cart {
+    return error.conflict("That tape belongs on the cart.", code: "{refusal}")
+  }
+
+  error.conflict(
+    "Keep that tape off the cart. Put it in an empty slot, and scan it.",
+    code: "{refusal}",
+  )
+}
+
+fn report_lost(caller: SignedIn<Text>, request: Request, barcode: Name) -> Response {
+  database.write(request, caller, (state, tx) => {
+    shift.check_has_cart(state, tx.user_id)
+    records.lose(edit state, barcode)
+    plan.revise(edit state)
+    http.json_of(200, Guide(state))
   })
 }
 

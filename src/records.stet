@@ -28,6 +28,24 @@ pub fn vacate(edit state: State, slot: Slot) {
   _ = state.tapes.update(barcode, tape => { tape.place = :missing(slot) })
 }
 
+// The operator has come across this tape outside any slot, and wants to put it on the cart.
+pub fn load_stray(edit state: State, barcode: Str) {
+  former = state.tapes.get(barcode)?.slot()
+  load(edit state, barcode)
+  if former is some(slot) { state.doubtful_slots.put(slot, ()) }
+}
+
+// The tape should be on the cart, and isn't.
+pub fn lose(edit state: State, barcode: Str) {
+  var tape = error.found(state.tapes.get(barcode))
+  if tape.place is not :on_cart {
+    fail error.conflict("That tape isn't recorded as on the cart.", code: "not_on_cart")
+  }
+
+  tape.place = :missing(none)
+  state.tapes.put(barcode, tape)
+}
+
 pub fn set_busy(edit state: State, barcode: Str, is_busy: Bool) {
   var tape = error.found(state.tapes.get(barcode))
   if is_busy and tape.place is :on_cart {

@@ -147,6 +147,15 @@ pub State is saved_state.Stored {
     kept_busy_stay = tx.keeps_rule("a busy tape is never on the cart", busy_stay)
     proved require kept_busy_stay
 
+    by_operator = before.operator == tx.user_id
+      or tapes.all_changes(before.tapes, (_, was, now) => {
+        tape = now else return true
+        if was is some(former) { tape.place == former.place } else { tape.place is not :on_cart }
+      })
+
+    kept_by_operator = tx.keeps_rule("only the operator who has the cart moves a tape", by_operator)
+    proved require kept_by_operator
+
     load_fits = after.cart_load() <= cart_capacity
     tx.guard_rule("the cart is never overfilled", load_fits)
     tx.guard_rule("the cart never carries all the copies", not after.carries_all_copies())

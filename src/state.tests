@@ -10,7 +10,9 @@ fn is_allowed(before: State, make_edit: fn(edit State)) -> Bool {
   tx.broken_rule is none
 }
 
-fn may_move(before: State, barcode: Str, place: Place) -> Bool {
+fn may_move(start: State, barcode: Str, place: Place, operator: Text? = "ann") -> Bool {
+  var before = copy start
+  before.operator = operator
   is_allowed(before, state => {
     _ = state.tapes.update(barcode, tape => { tape.place = place })
   })
@@ -75,4 +77,12 @@ test "a busy tape is never on the cart" {
   _ = before.tapes.update("T1", tape => { tape.is_busy = true })
   expect not may_move(before, "T1", :on_cart)
   expect not before.allows(Step { action: :pick("T1"), slot: slot("A-1") })
+}
+
+test "only the operator who has the cart moves a tape" {
+  before = lab(9, [1], ["T1 A-1"])
+  expect may_move(before, "T1", :on_cart)
+  expect not may_move(before, "T1", :on_cart, operator: "bo")
+  expect not may_move(before, "T1", :missing(none), operator: none)
+  expect not is_allowed(before, state => state.tapes.insert("T2", Tape { place: :on_cart }))
 }
