@@ -106,6 +106,10 @@ pub fn State.allows(self, step: Step) -> Bool {
   }
 }
 
+fn is_busy_on_cart(row: Tape?) -> Bool {
+  row is some(tape) and tape.is_busy and tape.place is :on_cart
+}
+
 pub State is saved_state.Stored {
   fn rules(before: State, after: State, edit tx: Tx) {
     State {
@@ -140,8 +144,8 @@ pub State is saved_state.Stored {
       tx.keeps_rule("a tape is loaded only while a duplicate is in a slot", copy_stays)
     proved require kept_copy_stays
 
-    busy_stay = tapes.all_changes(before.tapes, (_, _, now) => {
-      not (now is some(tape) and tape.is_busy and tape.place is :on_cart)
+    busy_stay = tapes.all_changes(before.tapes, (_, was, now) => {
+      is_busy_on_cart(was) or not is_busy_on_cart(now)
     })
 
     kept_busy_stay = tx.keeps_rule("a busy tape is never on the cart", busy_stay)
