@@ -1,6 +1,8 @@
 // These tests run the real server on a simulated network, disk and clock.
 import json
 import tasks
+import server/access_test { Customer }
+import server/request_search
 import server/scenarios { Reply, TestClient, anonymous, as_user, kill, power_loss, start }
 
 with scenarios
@@ -275,4 +277,62 @@ test "a stray tape goes on the cart only if that's safe, and its slot is then ch
     expect ann.post("/tapes/T3/found", "").json_at("cart.tapes") == `["T1","T3"]`
     expect ann.get("/plan").contains("Scan whatever is in A-2.")
   })
+}
+
+test "a stranger can use no route, and an operator can't change the layout" {
+  with_swap(() => {
+    planning = ["PUT /cabinets/A", "PUT /cart", "POST /tapes", "DELETE /tapes/T1"]
+    others = [
+      "GET /guide",
+      "GET /plan",
+      "GET /holds",
+      "GET /tapes",
+      "GET /tapes/T1",
+      "GET /cabinets/A",
+      "POST /shift",
+      "DELETE /shift",
+      "POST /scans",
+      "POST /tapes/T1/found",
+      "POST /tapes/T1/lost",
+      "PUT /tapes/T1/busy",
+    ]
+
+    for route in planning {
+      expect status_of(anonymous(), route) == 401 and status_of(client("ann"), route) == 403
+    }
+
+    for route in others { expect status_of(anonymous(), route) == 401 }
+  })
+}
+
+fn status_of(caller: TestClient, route: Str) -> Int {
+  [method, path] = route.words().list() else panic("a route is a method and a path")
+  caller.call(method, path, "").status()
+}
+
+// Gives the search a working request for each route, to vary and to send in other orders.
+fn set_up_job(name: Str) -> Customer {
+  (pat, ann) = (client("pat"), on_shift("ann"))
+  _ = pat.put("/cart", `{"capacity":2}`)
+  _ = pat.put("/cabinets/{name}", `{"slots":4}`)
+  for number in 1..=3 {
+    entry = json.object()
+      .put("barcode", "{name}{number}")
+      .put("slot", "{name}-{number}")
+      .put("target", "{name}-{number % 3 + 1}")
+      .put("copy_set", name)
+    _ = set_tapes(entry.finish())
+  }
+
+  _ = set_tapes(`{"barcode":"gone","slot":null}`)
+  _ = pat.delete("/tapes/gone")
+  _ = ann.put("/tapes/{name}3/busy", `{"busy":true}`)
+  _ = ann.post("/tapes/{name}1/found", "")
+  _ = ann.post("/tapes/{name}1/lost", "")
+  _ = ann.post("/scans", next_scan())
+  Customer { people: [pat, ann] }
+}
+
+test "no sequence of requests breaks a rule" (seed: request_search.Seed) {
+  request_search.run(with_server, seed, set_up_job)
 }

@@ -26,6 +26,7 @@ pub fn lab(capacity: Capacity, cabinets: [SlotNumber], tapes: [Str]) -> State {
 
     if parts.get(2) is some(label) and label != "-" { tape.target = slot(label) }
     if parts.get(3) is some(name) { tape.copy_set = Name.of(name) }
+    expect not state.tapes.has_conflict(parts[0], tape)  // The store would refuse to save it.
     state.tapes.insert(parts[0], tape)
   }
 

@@ -1,0 +1,116 @@
+// Whole jobs, in laboratories whose shelves don't match the planner's list and whose operator makes
+// mistakes. The service learns the truth only from scans.
+import random { Rng }
+import server/saved_state
+import ./model { Slot, Step }
+import ./plan
+import ./records
+import ./samples { all_slots, random_lab }
+import ./scan { Outcome }
+import ./state { State }
+
+// `shelves` and `cart` are where the tapes really are.
+type World { state: State, shelves: Map<Slot, Text> = Map(), cart: Set<Text> = Set() }
+
+fn World.new(edit rng: Rng) -> World {
+  var world = World { state: random_lab(edit rng) }
+  world.state.operator = "ann"
+  for barcode in world.state.cart() { records.lose(edit world.state, barcode) }
+  for (barcode, tape) in world.state.tapes.all().to_list() {
+    if tape.place is :shelved(slot) { world.shelves[slot] = barcode }
+  }
+
+  for number in 0..rng.below(5) {
+    (a, b) = (world.any_slot(edit rng), world.any_slot(edit rng))
+    first = world.shelves.swap_remove(a) else "unlisted{number}"
+    if rng.below(4) == 0 { continue }  // It has left the building.
+    if world.shelves.swap_remove(b) is some(second) { world.shelves[a] = second }
+    world.shelves[b] = first
+  }
+
+  plan.revise(edit world.state)
+  world
+}
+
+fn World.any_slot(self, edit rng: Rng) -> Slot {
+  slots = all_slots(@state)
+  slots[rng.below(slots.size)]
+}
+
+fn World.expect_safe(self, before: State) {
+  var tx = saved_state.fake_tx("ann", Moment.epoch())
+  saved_state.run_rules(before, @state, edit tx)
+  expect tx.broken_rule is none
+  expect Set.of(@state.cart()) == @cart and @cart.size <= @state.cart_capacity
+  tapes = @state.tapes.all().to_map()
+  for barcode in @cart {
+    copy_set = tapes.get(barcode)?.copy_set else continue
+    expect tapes.any((other, tape) => tape.copy_set == copy_set and not @cart.has(other))
+  }
+}
+
+fn World.scan_slot(edit self, slot: Slot) {
+  before = copy @state
+  outcome = scan.record(edit @state, before.scan_number, slot, @shelves.get(slot))
+  if outcome is :picked {
+    @cart.add(@shelves.swap_remove(slot) else panic("the slot is empty"))
+  }
+
+  @expect_safe(before)
+}
+
+fn World.set_busy(edit self, barcode: Str, is_busy: Bool) {
+  before = copy @state
+  records.set_busy(edit @state, barcode, is_busy)
+  plan.revise(edit @state)
+  @expect_safe(before)
+}
+
+fn World.follow(edit self, step: Step) {
+  if step.action is :place(barcode) | :park(barcode) and not @shelves.has(step.slot) {
+    expect @cart.has(barcode)
+    _ = @cart.swap_remove(barcode)
+    @shelves[step.slot] = barcode
+  }
+
+  @scan_slot(step.slot)
+}
+
+fn World.finish(edit self) {
+  for _ in 0..500 { @follow(@state.next_step() else return) }
+  panic("the job never ends")
+}
+
+fn run_job(edit rng: Rng) {
+  var world = World(edit rng)
+  for _ in 0..rng.below(40) {
+    step = world.state.next_step() else break
+    match rng.below(10) {
+      0 => world.follow(Step { ..step, slot: world.any_slot(edit rng) })
+      1 => if step.action is :pick(barcode) { world.set_busy(barcode, true) }
+      else => world.follow(step)
+    }
+  }
+
+  world.finish()
+
+  // Once every tape is released and every slot is scanned, the records are the truth.
+  for barcode in world.state.tapes.all().keys() { world.set_busy(barcode, false) }
+  for slot in all_slots(world.state) { world.scan_slot(slot) }
+  world.finish()
+  for slot in all_slots(world.state) {
+    expect world.state.occupant(slot) == world.shelves.get(slot)
+  }
+
+  for slot, barcode in world.shelves {
+    target = world.state.tapes.get(barcode)?.target else continue
+    expect (slot != target) == world.state.holds.has(barcode)
+  }
+
+  expect world.cart.is_empty() or world.shelves.size == all_slots(world.state).size
+}
+
+test "a job is safe and ends, whatever is on the shelves" (seed: u64) {
+  var rng = random.new(seed)
+  for _ in 0..3 { run_job(edit rng) }
+}
