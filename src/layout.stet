@@ -11,6 +11,10 @@ pub fn set_cabinet(edit state: State, name: Name, slots: SlotNumber) {
     if state.occupant(slot) is not none or state.wanted_by(slot) is not none {
       fail error.conflict("Slot {number} holds a tape, or is a tape's target.", code: "slot_in_use")
     }
+
+    if state.doubtful_slots.has(slot) {
+      fail error.conflict("Slot {number} has yet to be checked.", code: "slot_in_use")
+    }
   }
 
   state.cabinets.put(name, Cabinet { slots })

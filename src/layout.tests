@@ -1,4 +1,4 @@
-import ./samples { lab }
+import ./samples { lab, slot }
 
 test "the cart can't be made smaller than its load" {
   var state = lab(3, [1], ["T1 cart", "T2 cart"])
@@ -20,4 +20,10 @@ test "a missing tape can be written off, unless its only duplicate is on the car
   expect not state.tapes.has("T3")
   expect write_off(edit state, "T4") fails e and e.code == "not_missing"
   expect write_off(edit state, "T2") fails e and e.code == "all_copies_on_cart"
+}
+
+test "a slot that may hide a missing tape can't be removed" {
+  var state = lab(1, [2], [])
+  state.doubtful_slots.put(slot("A-2"), ())
+  expect set_cabinet(edit state, "A", 1) fails e and e.code == "slot_in_use"
 }
