@@ -14,8 +14,13 @@ import ./report_routes
 import ./state { database }
 
 fn add_routes(edit router: http.Router<Text>) {
-  layout_routes.add_routes(edit router)
-  operator_routes.add_routes(edit router)
+  // A change and the revision of the plan are saved together, which takes a while at the largest
+  // size.
+  router.with(http.Options { cpu: 30s, time_limit: 60s }, group => {
+    layout_routes.add_routes(edit group)
+    operator_routes.add_routes(edit group)
+  })
+
   report_routes.add_routes(edit router)
   router.health("/healthz", () => true)
 }
