@@ -7,6 +7,8 @@ pub type Access =
   | open      // The goal is free.
   | exchange  // The tape that's there has to come onto the cart first.
   | tangled   // That one can never be on the cart with it.
+  // It's an exchange, but the tape that comes onto the cart is tangled, so has to be parked.
+  | snagged
 
 // Returns the tape that's in this one's goal.
 pub fn blocker(floor: Floor, tape: TapeId) -> TapeId? { floor.slots[goal(floor, tape)].occupant }
@@ -22,10 +24,23 @@ pub fn are_copies(floor: Floor, a: TapeId, b: TapeId) -> Bool {
   floor.tapes[a].copy_set is not none and floor.tapes[a].copy_set == floor.tapes[b].copy_set
 }
 
-pub fn access(floor: Floor, tape: TapeId) -> Access {
+pub fn is_tangled(floor: Floor, tape: TapeId) -> Bool {
+  other = blocker(floor, tape) else return false
+  floor.capacity == 1 or (are_copies(floor, tape, other) and floor.present_copies(tape) == 2)
+}
+
+fn access(floor: Floor, tape: TapeId) -> Access {
   other = blocker(floor, tape) else return :open
-  is_pair = are_copies(floor, tape, other) and floor.present_copies(tape) == 2
-  if floor.capacity == 1 or is_pair { :tangled } else { :exchange }
+  if is_tangled(floor, tape) { return :tangled }
+  if is_tangled(floor, other) { :snagged } else { :exchange }
+}
+
+// Returns the tapes whose keys may change when this one moves into or out of the slot.
+pub fn affected_by_move(floor: Floor, tape: TapeId, slot: SlotId) -> List<TapeId> {
+  next = floor.slots[slot].wanted_by else return [tape]
+  next_slot = floor.tapes[next].slot else return [tape, next]
+  after_next = floor.slots[next_slot].wanted_by else return [tape, next]
+  [tape, next, after_next]
 }
 
 // A tape's access, the cabinet that it's in, its destination and its id, all as numbers.

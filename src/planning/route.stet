@@ -6,7 +6,7 @@
 // worst.
 import ../model { Hold, Step }
 import ../state { State }
-import ./backlog { Access, Backlog, access, blocker, goal }
+import ./backlog { Backlog, blocker, goal, is_tangled }
 import ./floor { Floor, SlotId, TapeId }
 import ./goals
 import ./trips
@@ -49,7 +49,7 @@ fn Route.advance(edit self) -> Bool {
   } else if trips.delivery_at_best_stop(@floor) is some(tape) {
     @deliver(tape)
   } else if not @floor.cart.is_empty() {
-    tangled = @floor.cart.find_where(tape => access(@floor, tape) is :tangled)
+    tangled = @floor.cart.find_where(tape => is_tangled(@floor, tape))
     @park(@floor.cart[tangled else 0])
   } else if trips.first_load(@floor, @backlog) is some(tape) {
     @pick(tape)
@@ -89,8 +89,7 @@ fn Route.park(edit self, tape: TapeId) {
 
 // Moves a tape into or out of a slot, and keeps the backlog in step.
 fn Route.move(edit self, tape: TapeId, slot: SlotId, make_move: fn(edit Floor)) {
-  var affected: List<TapeId> = [tape]
-  if @floor.slots[slot].wanted_by is some(other) { affected.push(other) }
+  affected = backlog.affected_by_move(@floor, tape, slot)
   for each in affected { @backlog.remove(@floor, each) }
   make_move(edit @floor)
   for each in affected { @backlog.add(@floor, each) }

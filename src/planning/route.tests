@@ -146,3 +146,9 @@ test "a shuffle of thousands handles each tape once, and beats a stop for each" 
   expect plan.steps.size == 2 * state.tapes.count_by(it => it.status, "to_move")
   expect stops(plan) < 4_990 / 2
 }
+
+test "a row of duplicate pairs shifts along with no parking" {
+  slots = all_slots(lab(8, [48; 6], []))
+  plan = plan_for(List.filled_by(200, i => "T{i} {slots[i]} {slots[i + 1]} x{i / 2}"))
+  expect plan.steps.size == 400
+}

@@ -22,7 +22,11 @@ pub fn delivery_at_best_stop(floor: Floor) -> TapeId? {
 
 // Returns a tape to put on the empty cart.
 pub fn first_load(floor: Floor, backlog: Backlog) -> TapeId? {
-  backlog.nearest(floor, :open, _ => true) else backlog.nearest(floor, :exchange, _ => true)
+  for kind in [Access.open, Access.exchange, Access.snagged] {
+    if backlog.nearest(floor, kind, _ => true) is some(tape) { return tape }
+  }
+
+  none
 }
 
 // Returns a tape that's worth loading before the next delivery. The best is one here that's going
