@@ -54,10 +54,23 @@ fn check_copies(state: State) {
 // What the planner says about one tape. A field that's left out stays as it is, and null clears it.
 pub data Entry is Json { barcode: Name, slot: Slot??, target: Slot??, copy_set: Name?? }
 
+spec fn loads_nothing(before: State, after: State) -> Bool {
+  every barcode: Text {
+    if after.tapes.row(barcode) is some(tape) and tape.place is :on_cart {
+      before.tapes.row(barcode) is some(was) and was.place is :on_cart
+    }
+  }
+}
+
 // Adds or updates these tapes. If it fails, the caller has to discard the state.
 pub fn set_tapes(edit state: State, entries: [Entry]) {
+  claim loads_nothing(old state, state)
+  claim if succeeds { state.survives_losing_cart() }
+
   var listed = Set<Text>()
   for index, entry in entries {
+    invariant loads_nothing(old state, state)
+
     if listed.has(entry.barcode) {
       fail about(
         index,
@@ -67,7 +80,7 @@ pub fn set_tapes(edit state: State, entries: [Entry]) {
     }
 
     listed.add(entry.barcode)
-    state.tapes.put(entry.barcode, described_tape(state, index, entry))
+    set_tape(edit state, index, entry)
   }
 
   // Clashes are looked for last, so that one request can exchange two tapes' targets.
@@ -75,7 +88,7 @@ pub fn set_tapes(edit state: State, entries: [Entry]) {
   check_copies(state)
 }
 
-fn described_tape(state: State, index: Int, entry: Entry) -> Tape {
+fn set_tape(edit state: State, index: Int, entry: Entry) {
   check_slot_exists(state, index, "slot", entry.slot)
   check_slot_exists(state, index, "target", entry.target)
   var tape = state.tapes.get(entry.barcode) else Tape { place: first_place(index, entry) }
@@ -94,7 +107,7 @@ fn described_tape(state: State, index: Int, entry: Entry) -> Tape {
 
   if entry.target is some(target) { tape.target = target }
   if entry.copy_set is some(copy_set) { tape.copy_set = copy_set }
-  tape
+  state.tapes.put(entry.barcode, tape)
 }
 
 fn first_place(index: Int, entry: Entry) -> Place {

@@ -56,6 +56,9 @@ pub fn Tape.slot(self) -> Slot? {
 }
 
 pub fn Tape.status(self) -> Status {
+  claim (result is :on_cart) == (@place is :on_cart)
+  claim (result is :missing) == (@place is :missing(_))
+
   match @place {
     :shelved(slot) => if @target is some(target) and target != slot { :to_move } else { :settled }
     :on_cart => :on_cart

@@ -5,6 +5,13 @@ import ./state { State }
 
 // Replaces the plan. Call this in any change to the records, other than following the next step.
 pub fn revise(edit state: State) {
+  claim identical(state, State {
+    ..old state,
+    steps: state.steps,
+    holds: state.holds,
+    plan_revision: state.plan_revision,
+  })
+
   plan = route.make_plan(state)
   state.steps.clear()
   for number, step in with_checks(plan.steps, state.doubtful_slots.all().keys()) {

@@ -7,13 +7,22 @@ import ./model { Slot, Tape }
 import ./state { State }
 
 pub fn load(edit state: State, barcode: Str) {
+  claim if (old state).survives_losing_cart() { state.survives_losing_cart() }
+
   if state.load_refusal(barcode) is some(refusal) { fail refusal }
   _ = state.tapes.update(barcode, tape => { tape.place = :on_cart })
+  prove if state.tapes.row(barcode)?.copy_set is some(copy_set) {
+    state.shelved_barcodes(copy_set).first() is some(other)
+      and state.tapes.row(other) is some(kept)
+      and kept.copy_set == copy_set
+      and kept.place is :shelved(_)
+  }
 }
 
 // The tape was seen in this slot. It needn't be one that the planner has listed.
 pub fn shelve(edit state: State, barcode: Str, slot: Slot) {
   claim state.tapes.row(barcode) is some(tape) and tape.place == :shelved(slot)
+  claim if (old state).survives_losing_cart() { state.survives_losing_cart() }
 
   vacate(edit state, slot)
   var tape = state.tapes.get(barcode) else Tape { place: :missing(none) }
@@ -24,6 +33,8 @@ pub fn shelve(edit state: State, barcode: Str, slot: Slot) {
 
 // Whichever tape was recorded in this slot isn't there.
 pub fn vacate(edit state: State, slot: Slot) {
+  claim if (old state).survives_losing_cart() { state.survives_losing_cart() }
+
   barcode = state.occupant(slot) else return
   _ = state.tapes.update(barcode, tape => { tape.place = :missing(slot) })
 }

@@ -18,6 +18,17 @@ pub Outcome is Json
 
 // `seen` is none for an empty slot.
 pub fn record(edit state: State, number: Int, slot: Slot, seen: Text?) -> Outcome {
+  // No scan counts twice.
+  claim if succeeds {
+    number == old state.scan_number and state.scan_number == number + 1
+  }
+
+  // The tape is recorded just where the reply tells the operator to leave it.
+  claim if succeeds and seen is some(barcode) {
+    state.tapes.row(barcode) is some(tape)
+      and if result is :picked { tape.place is :on_cart } else { tape.place == :shelved(slot) }
+  }
+
   // A pick's scan looks just like the tape being put back, so a repeat has to be told apart.
   if number != state.scan_number {
     fail error.conflict("The next scan is number {state.scan_number}.", code: "wrong_scan_number")

@@ -62,18 +62,36 @@ pub fn State.cart(self) -> List<Text> {
   @tapes.all_with_key(it => it.status, Status.on_cart.name).keys()
 }
 
+pub spec fn State.shelved_barcodes(self, copy_set: Str) -> [Text] {
+  @tapes.rows_with(it => it.shelved_copies, copy_set).keys()
+}
+
 pub fn State.cart_load(self) -> Int { @tapes.count_by(it => it.status, Status.on_cart.name) }
 
 pub fn State.shelved_copies(self, copy_set: Str) -> Int {
   @tapes.count_by(it => it.shelved_copies, copy_set)
 }
 
+fn State.copies_off_cart(self, copy_set: Str) -> Int {
+  claim if result > 0 { @has_copy_off_cart(copy_set) }
+
+  spec copies = @tapes.rows_with(it => it.copies_off_cart, copy_set)
+  prove if copies.size() > 0 {
+    copies.has(copies.keys()[0]) and @tapes.row(copies.keys()[0]) is not none
+  }
+
+  @tapes.count_by(it => it.copies_off_cart, copy_set)
+}
+
 pub fn State.carries_all_copies(self) -> Bool {
+  claim result or @survives_losing_cart()
+
   carried = @tapes.all_with_key(it => it.status, Status.on_cart.name).values()
-  carried.any(
-    tape => tape.copy_set is some(copy_set)
-      and @tapes.count_by(it => it.copies_off_cart, copy_set) == 0
-  )
+  for tape in carried {
+    if tape.copy_set is some(copy_set) and @copies_off_cart(copy_set) == 0 { return true }
+  }
+
+  false
 }
 
 pub type LoadRefusal = unknown_tape | already_on_cart | busy | cart_full | last_copy
@@ -95,6 +113,10 @@ pub fn State.next_step(self) -> Step? { @steps.all().limit(1).values().first() }
 
 // Returns whether the operator could be told to take this step now.
 pub fn State.allows(self, step: Step) -> Bool {
+  claim if result and step.action is :place(_) | :park(_) {
+    every barcode: Text { @tapes.row(barcode)?.place != :shelved(step.slot) }
+  }
+
   match step.action {
     :check => @has_slot(step.slot)
     :pick(barcode) => @occupant(step.slot) == barcode and @load_refusal(barcode) is none
@@ -109,6 +131,26 @@ pub fn State.allows(self, step: Step) -> Bool {
 fn is_busy_on_cart(row: Tape?) -> Bool {
   row is some(tape) and tape.is_busy and tape.place is :on_cart
 }
+
+// Losing the cart wouldn't lose any duplicated data. This is stated from the rows alone, so that it
+// doesn't share a mistake with the indexes.
+pub spec fn State.survives_losing_cart(self) -> Bool {
+  every barcode: Text {
+    if @tapes.row(barcode) is some(tape)
+        and tape.place is :on_cart
+        and tape.copy_set is some(copy_set) {
+      @has_copy_off_cart(copy_set)
+    }
+  }
+}
+
+pub spec fn State.has_copy_off_cart(self, copy_set: Str) -> Bool {
+  any barcode: Text {
+    @tapes.row(barcode) is some(tape) and tape.copy_set == copy_set and tape.place is not :on_cart
+  }
+}
+
+pub proof fn new_state_is_safe() { claim State {}.survives_losing_cart() }
 
 pub State is saved_state.Stored {
   fn rules(before: State, after: State, edit tx: Tx) {
@@ -161,8 +203,21 @@ pub State is saved_state.Stored {
     proved require kept_by_operator
 
     load_fits = after.cart_load() <= cart_capacity
-    tx.guard_rule("the cart is never overfilled", load_fits)
+    nothing_loaded = tapes.all_changes(before.tapes, (_, was, now) => {
+      now?.place is not some(:on_cart) or was?.place is some(:on_cart)
+    })
+
+    // Only loading a tape or resizing the cart could overfill it.
+    kept_load_fits = tx.keeps_rule(
+      "the cart is never overfilled",
+      load_fits or (nothing_loaded and cart_capacity == before.cart_capacity),
+    )
+    proved require kept_load_fits
+
     tx.guard_rule("the cart never carries all the copies", not after.carries_all_copies())
+    if not tx.skips_proof {
+      proved require if before.survives_losing_cart() { after.survives_losing_cart() }
+    }
 
     // The planner isn't trusted. Each of its steps is checked as it becomes the instruction.
     is_safe = if after.next_step() is some(step) { after.allows(step) } else { true }
