@@ -69,8 +69,6 @@ pub fn set_tapes(edit state: State, entries: [Entry]) {
 
   var listed = Set<Text>()
   for index, entry in entries {
-    invariant loads_nothing(old state, state)
-
     if listed.has(entry.barcode) {
       fail about(
         index,

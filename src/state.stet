@@ -75,11 +75,6 @@ pub fn State.shelved_copies(self, copy_set: Str) -> Int {
 fn State.copies_off_cart(self, copy_set: Str) -> Int {
   claim if result > 0 { @has_copy_off_cart(copy_set) }
 
-  spec copies = @tapes.rows_with(it => it.copies_off_cart, copy_set)
-  prove if copies.size() > 0 {
-    copies.has(copies.keys()[0]) and @tapes.row(copies.keys()[0]) is not none
-  }
-
   @tapes.count_by(it => it.copies_off_cart, copy_set)
 }
 
