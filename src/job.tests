@@ -114,3 +114,22 @@ test "a job is safe and ends, whatever is on the shelves" (seed: u64) {
   var rng = random.new(seed)
   for _ in 0..3 { run_job(edit rng) }
 }
+
+fn run_restless_job(seed: u64) {
+  var rng = random.new(seed)
+  var world = World(edit rng)
+  for _ in 0..500 {
+    world.follow(world.state.next_step() else return)
+    plan.revise(edit world.state)
+  }
+
+  panic("the job never ends")
+}
+
+test "a job ends even if its plan is revised after every step" (seed: u64) {
+  run_restless_job(seed)
+}
+
+test "revisions don't keep undoing a pick" {
+  run_restless_job(each(4294901887, 10695211089330645903, 7693, 8998))
+}

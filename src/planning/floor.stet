@@ -19,6 +19,7 @@ pub data FloorTape {
   target: SlotId?,
   copy_set: Text?,
   is_busy: Bool,
+  earlier_parking: SlotId?,  // where the plan that's being replaced would have last parked it
   slot: SlotId? = none,  // none while it's on the cart
   goal: SlotId? = none,  // where this plan leaves it, which is its target unless that can't be had
 }
@@ -46,6 +47,12 @@ pub fn Floor.new(state: State) -> Floor {
   }
 
   for id: SlotId, slot in floor.slots { ids[slot.label] = id }
+  var parking = Map<Text, SlotId>()
+  for row in state.steps.all() {
+    step = row.value()
+    if step.action is :park(barcode) and ids.get(step.slot) is some(id) { parking[barcode] = id }
+  }
+
   for row in state.tapes.all() {
     tape = row.value()
     if tape.place is :missing(_) { continue }
@@ -56,6 +63,7 @@ pub fn Floor.new(state: State) -> Floor {
       target,
       copy_set: tape.copy_set,
       is_busy: tape.is_busy,
+      earlier_parking: parking.get(row.key()),
       slot,
       goal: target,
     })

@@ -28,6 +28,12 @@ pub fn assign(edit floor: Floor) {
     if floor.slots[slot].wanted_by is none { floor.set_goal(tape, slot) }
   }
 
+  // A displaced tape keeps the slot that it was given, or each revision could undo the last step.
+  for tape in without_goals(floor) {
+    slot = floor.tapes[tape].earlier_parking else continue
+    if floor.slots[slot].wanted_by is none { floor.set_goal(tape, slot) }
+  }
+
   house_the_displaced(edit floor)
 }
 

@@ -1,3 +1,4 @@
+import ../model { Step }
 import ../samples { lab }
 import ../state { State }
 
@@ -25,4 +26,10 @@ test "each tape that's left out of place has a reason" {
   floor = Floor(lab(1, [3], ["T1 A-1 A-2 x", "T2 A-2 A-1", "T3 A-3 A-3 y", "T4 cart"]))
   expected: List<Hold?> = [:only_copy, :target_blocked, none, :no_spare_slot]
   expect floor.tape_ids().map(tape => hold(floor, tape)) == expected
+}
+
+test "a displaced tape keeps the slot that the last plan gave it" {
+  var state = lab(2, [4], ["T1 A-1 A-2", "T2 A-2"])
+  state.steps.insert(0, Step { action: :park("T2"), slot: samples.slot("A-4") })
+  expect goals_in(state) == "A-2 A-4"
 }
