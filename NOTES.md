@@ -13,3 +13,17 @@
 5. Nobody is told to move a busy tape.
 6. The next shift inherits the cart's exact contents and the moves still to make. A scan that was answered is never lost, and never counts twice.
 7. Following the instructions finishes the job, or else says which tapes are held up and why.
+
+## Other rules
+- Once a tape is known, only the operator changes its place. A planner's list that has it somewhere else is refused, so an old list can't undo scans.
+- A tape with no target, such as an unlisted one that a scan turns up, stays where it is unless another tape needs the slot.
+- A tape whose target holds one that can't move is parked, if its own slot is needed, so that the rest of its circle can finish.
+- A busy tape keeps its slot even if that's scanned as empty, and counts as a copy that stays behind. It's busy until it's released.
+- If another tape is scanned in a tape's slot, that tape is missing, even if it's busy.
+- A change to copy sets, or a write-off, is refused if the cart would then have a whole set.
+- If there are more tapes than slots, the plan only unloads what it can, until the planner adds slots.
+- The cart holds one tape until the planner sizes it, and can't be made smaller than its load.
+- A cabinet can lose only slots that are empty, are no tape's target and await no check. It can't be removed.
+- Cabinets are taken to stand in the order of their names.
+- Barcodes and the names of cabinets and copy sets have 1 to 64 letters, digits, `-` or `_`, and case matters.
+- At 50,000 tapes, a scan of an unlisted one is refused until a missing one is written off.

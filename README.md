@@ -1,3 +1,83 @@
 # Moving Tapes by Hand
 
-An HTTP service that guides an operator through rearranging a laboratory's tapes, one scan at a time.
+An HTTP service that guides an operator through rearranging a laboratory's tapes with a small cart, one scan at a time. It groups the moves into trips, uses spare slots to open circular swaps, and revises its plan when a tape is misplaced, missing or busy. Everything is saved before it's answered, so the next shift carries on from the same step.
+
+## Running it
+
+    stet build
+    PLANNER_TOKENS=pat:example-planner-token OPERATOR_TOKENS=ann:example-operator-token tmp/main
+
+Each setting is a list of `name:token` pairs, separated by commas. Use long random tokens. It listens on `HOST` and `PORT` (127.0.0.1:8080), and keeps its data in `DATA` (data/).
+
+The planner describes the job. Here two duplicates have to change places:
+
+    pat() { curl -s -H 'Authorization: Bearer example-planner-token' -X "$1" "127.0.0.1:8080$2" --json "$3"; }
+    pat PUT /cart '{"capacity": 8}'
+    pat PUT /cabinets/A '{"slots": 3}'
+    pat POST /tapes '{"tapes": [
+      {"barcode": "T1", "slot": "A-1", "target": "A-2", "copy_set": "run7"},
+      {"barcode": "T2", "slot": "A-2", "target": "A-1", "copy_set": "run7"}]}'
+
+The operator takes the cart, and is told "Scan T1 in A-1."
+
+    ann() { curl -s -H 'Authorization: Bearer example-operator-token' -X "$1" "127.0.0.1:8080$2" --json "$3"; }
+    ann POST /shift '{}'
+    ann POST /scans '{"scan_number": 1, "slot": "A-1", "tape": "T1"}'
+
+The reply says "Put it on the cart.", and its `guide` has the next step, "Park T1 in A-3, and scan it."
+
+## Scanning
+
+A scan says what is in one slot: a barcode, or `null` for nothing. It carries the guide's `scan_number`, so one that's sent twice is refused. Send an `Idempotency-Key` header to have a retry get the first reply instead.
+
+| Step | The operator |
+|-|-|
+| `pick` | Scans the slot, and puts the tape on the cart **only if the outcome is `picked`** |
+| `place`, `park` | Puts the tape in the slot, which is its target or a spare one, and scans it. If another tape is there, scans that one instead |
+| `check` | Scans a slot whose tape turned up elsewhere, since a missing one may be in it |
+
+The other outcomes are `shelved`, `as_recorded` and `revised`. Any slot may be scanned at any time.
+
+## Routes
+
+| Route | Who | What it does |
+|-|-|-|
+| `PUT /cart` `{capacity}` | Planner | Sets the cart's size |
+| `PUT /cabinets/:name` `{slots}` | Planner | Adds or resizes a cabinet. Its slots are `name-1` and up |
+| `POST /tapes` `{tapes: [{barcode, slot, target, copy_set}]}` | Planner | Adds or updates tapes, all or none. A field that's left out is kept, and `null` clears a target or a copy set. A new tape needs its `slot`, or `null` if it's missing |
+| `DELETE /tapes/:barcode` | Planner | Writes off a missing tape |
+| `POST /shift` `{take_over}` | Anyone | Takes the cart. With `"take_over": true`, even from someone who didn't end their shift |
+| `DELETE /shift` | On shift | Hands the cart over, as it is |
+| `POST /scans` `{scan_number, slot, tape}` | On shift | Records a scan |
+| `POST /tapes/:barcode/lost` | On shift | Reports that a tape isn't on the cart after all |
+| `POST /tapes/:barcode/found` | On shift | Puts a loose tape on the cart. If that's refused, scan it into an empty slot |
+| `PUT /tapes/:barcode/busy` `{busy}` | Anyone | Marks a tape as in use, or releases it |
+| `GET /guide` | Anyone | The next step, the cart's contents, and `progress`: `working`, `waiting` for held or missing tapes, or `done` |
+| `GET /plan` | Anyone | The steps still to take |
+| `GET /holds` | Anyone | The tapes that the plan can't finish, and why: `busy`, `only_copy`, `target_blocked` or `no_spare_slot` |
+| `GET /tapes`, `GET /tapes/:barcode` | Anyone | Where tapes are. `?status=` is `settled`, `to_move`, `on_cart` or `missing` |
+| `GET /cabinets/:name` | Anyone | What each slot holds, and which tape wants it |
+
+"Anyone" is any planner or operator, and only `GET /healthz` needs no token. The lists of steps, holds and tapes take `?limit=` (up to 1,000) and `?from=`, which is the last page's `next`. Start the plan's pages again if its `plan_revision` changes. An error has a code in `error`, a `message`, and sometimes the `field` at fault.
+
+It takes up to 50,000 slots and tapes, and a cart of 200. Revising the plan takes about 30 ms for 3,000 tapes, and from half a second to two seconds at the limit.
+
+## What's proved, and what isn't
+
+These are about the records, which are only as true as the planner's list and the scans.
+
+**Proved** for every route, trusting the library's store:
+- A tape leaves the records only if it was listed as missing. Its one row has one place: a slot, the cart, or missing.
+- No loading of a tape or resizing of the cart leaves it overfilled.
+- A tape in a copy set goes on the cart only while another copy is recorded in a slot, and the cart never has a whole set. For a planner's edits, that's because each is checked, and refused if it would.
+- A busy tape never goes on the cart, and only the operator on shift changes a known tape's place.
+
+Also proved: beginning or ending a shift changes nothing but who has the cart; an accepted scan uses up its number; and a scanned tape is recorded on the cart if the outcome is `picked`, and otherwise in the scanned slot.
+
+**Checked on every change,** which isn't saved if the check fails: the next instruction doesn't put a tape in an occupied slot or pick one that mayn't be loaded, and no two tapes share a slot or a target.
+
+**Only tested:** the planning itself. Generated laboratories show that plans are safe, end, and leave a tape out of place only for a true reason, even with disordered shelves and a careless operator. Trips are grouped by rules of thumb, so they aren't the shortest possible. Sign-in, the replies, and recovery from crashes and retries are tested too.
+
+## The code
+
+src/state.stet has the stored data and its rules, src/scan.stet says what a scan does, and src/planning/ makes the plan, starting from route.stet.
