@@ -9,6 +9,15 @@ import ./state { State }
 pub fn load(edit state: State, barcode: Str) {
   claim if (old state).survives_losing_cart() { state.survives_losing_cart() }
 
+  // The copy that stays behind is in a slot, and not merely missing.
+  claim if succeeds and state.tapes.row(barcode)?.copy_set is some(copy_set) {
+    any other: Text {
+      state.tapes.row(other) is some(kept)
+        and kept.copy_set == copy_set
+        and kept.place is :shelved(_)
+    }
+  }
+
   if state.load_refusal(barcode) is some(refusal) { fail refusal }
   _ = state.tapes.update(barcode, tape => { tape.place = :on_cart })
   prove if state.tapes.row(barcode)?.copy_set is some(copy_set) {
