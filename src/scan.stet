@@ -42,7 +42,7 @@ pub fn record(edit state: State, number: Int, slot: Slot, seen: Text?) -> Outcom
   state.last_cabinet = slot.cabinet
   was_doubtful = state.doubtful_slots.has(slot)
   state.doubtful_slots.remove(slot)
-  if state.next_step() is some(step) and step.slot == slot and step.tape() == seen {
+  if state.next_step() is some(step) and step.slot == slot and is_expected(state, step, seen) {
     return take_step(edit state, step)
   }
 
@@ -59,6 +59,11 @@ pub fn record(edit state: State, number: Int, slot: Slot, seen: Text?) -> Outcom
 
   plan.revise(edit state)
   :revised
+}
+
+fn is_expected(state: State, step: Step, seen: Text?) -> Bool {
+  // A planner may have listed a tape in a slot that was waiting for its check.
+  seen == step.tape() and (step.action is not :check or state.occupant(step.slot) is none)
 }
 
 fn matches_records(state: State, slot: Slot, seen: Text?) -> Bool {

@@ -83,3 +83,12 @@ test "a slot that's found empty needs no more checks, whether or not it was its 
   expect scan(edit state, "B-1", none) == :as_recorded
   expect steps_left(state) == "" and state.doubtful_slots.size() == 0
 }
+
+test "a tape that was listed in a slot awaiting its check is missing if the check finds nothing" {
+  var state = lab(1, [3], ["T1 A-1 A-2"])
+  state.doubtful_slots.put(slot("A-1"), ())
+  plan.revise(edit state)
+  expect steps_left(state) == "check A-1, pick T1 A-1, place T1 A-2"
+  expect scan(edit state, "A-1", none) == :revised
+  expect state.tapes.get("T1")?.place == :missing(slot("A-1")) and steps_left(state) == ""
+}
