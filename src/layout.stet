@@ -2,7 +2,8 @@
 import error
 import json { Json }
 import ./model { max_slots, Cabinet, Capacity, Name, Place, Slot, SlotNumber, Tape }
-import ./state { State }
+import ./safety { records_are_sound }
+import ./state { put_tape, State }
 
 // Adds a cabinet, or resizes one.
 pub fn set_cabinet(edit state: State, name: Name, slots: SlotNumber) {
@@ -34,11 +35,14 @@ pub fn set_cart_capacity(edit state: State, capacity: Capacity) {
 
 // Forgets a missing tape, such as one that was destroyed or a barcode that was misread.
 pub fn write_off(edit state: State, barcode: Str) {
+  claim if records_are_sound(old state) { records_are_sound(state) }
+
   if error.found(state.tapes.get(barcode)).place is not :missing(_) {
     fail error.conflict("Only a missing tape can be written off.", code: "not_missing")
   }
 
   state.tapes.remove(barcode)
+  proof safety.load_after_edit(old state.tapes, state.tapes, barcode)
   check_copies(state)
 }
 
@@ -65,6 +69,7 @@ spec fn loads_nothing(before: State, after: State) -> Bool {
 // Adds or updates these tapes. If it fails, the caller has to discard the state.
 pub fn set_tapes(edit state: State, entries: [Entry]) {
   claim loads_nothing(old state, state)
+  claim if succeeds and records_are_sound(old state) { records_are_sound(state) }
   claim if succeeds { state.survives_losing_cart() }
 
   var listed = Set<Text>()
@@ -105,7 +110,7 @@ fn set_tape(edit state: State, index: Int, entry: Entry) {
 
   if entry.target is some(target) { tape.target = target }
   if entry.copy_set is some(copy_set) { tape.copy_set = copy_set }
-  state.tapes.put(entry.barcode, tape)
+  put_tape(edit state.tapes, entry.barcode, tape)
 }
 
 fn first_place(index: Int, entry: Entry) -> Place {

@@ -3,10 +3,18 @@
 // Putting a tape on the cart is a decision, and may be refused. What was seen in a slot is a fact,
 // so it's always recorded.
 import error
-import ./model { Slot, Tape }
-import ./state { State }
+import ./model { Place, Slot, Tape }
+import ./safety { records_are_sound }
+import ./state { put_tape, State, Tapes }
+
+fn set_place(edit tapes: Tapes, barcode: Str, place: Place) {
+  var tape = tapes.get(barcode) else Tape { place }
+  tape.place = place
+  put_tape(edit tapes, barcode, tape)
+}
 
 pub fn load(edit state: State, barcode: Str) {
+  claim if records_are_sound(old state) { records_are_sound(state) }
   claim if (old state).survives_losing_cart() { state.survives_losing_cart() }
 
   // The copy that stays behind is in a slot, and not merely missing.
@@ -19,7 +27,7 @@ pub fn load(edit state: State, barcode: Str) {
   }
 
   if state.load_refusal(barcode) is some(refusal) { fail refusal }
-  _ = state.tapes.update(barcode, tape => { tape.place = :on_cart })
+  set_place(edit state.tapes, barcode, :on_cart)
   prove if state.tapes.row(barcode)?.copy_set is some(copy_set) {
     state.shelved_barcodes(copy_set).first() is some(other)
       and state.tapes.row(other) is some(kept)
@@ -30,26 +38,28 @@ pub fn load(edit state: State, barcode: Str) {
 
 // The tape was seen in this slot. It needn't be one that the planner has listed.
 pub fn shelve(edit state: State, barcode: Str, slot: Slot) {
+  claim if records_are_sound(old state) { records_are_sound(state) }
   claim state.tapes.row(barcode) is some(tape) and tape.place == :shelved(slot)
   claim if (old state).survives_losing_cart() { state.survives_losing_cart() }
 
   vacate(edit state, slot)
-  var tape = state.tapes.get(barcode) else Tape { place: :missing(none) }
-  if tape.place is :shelved(former) { state.doubtful_slots.put(former, ()) }
-  tape.place = :shelved(slot)
-  state.tapes.put(barcode, tape)
+  if state.tapes.get(barcode)?.slot() is some(former) { state.doubtful_slots.put(former, ()) }
+  set_place(edit state.tapes, barcode, :shelved(slot))
 }
 
 // Whichever tape was recorded in this slot isn't there.
 pub fn vacate(edit state: State, slot: Slot) {
+  claim if records_are_sound(old state) { records_are_sound(state) }
   claim if (old state).survives_losing_cart() { state.survives_losing_cart() }
 
   barcode = state.occupant(slot) else return
-  _ = state.tapes.update(barcode, tape => { tape.place = :missing(slot) })
+  set_place(edit state.tapes, barcode, :missing(slot))
 }
 
 // The operator has come across this tape outside any slot, and wants to put it on the cart.
 pub fn load_stray(edit state: State, barcode: Str) {
+  claim if records_are_sound(old state) { records_are_sound(state) }
+
   former = state.tapes.get(barcode)?.slot()
   load(edit state, barcode)
   if former is some(slot) { state.doubtful_slots.put(slot, ()) }
@@ -57,21 +67,23 @@ pub fn load_stray(edit state: State, barcode: Str) {
 
 // The tape should be on the cart, and isn't.
 pub fn lose(edit state: State, barcode: Str) {
-  var tape = error.found(state.tapes.get(barcode))
-  if tape.place is not :on_cart {
+  claim if records_are_sound(old state) { records_are_sound(state) }
+
+  if error.found(state.tapes.get(barcode)).place is not :on_cart {
     fail error.conflict("That tape isn't recorded as on the cart.", code: "not_on_cart")
   }
 
-  tape.place = :missing(none)
-  state.tapes.put(barcode, tape)
+  set_place(edit state.tapes, barcode, :missing(none))
 }
 
 pub fn set_busy(edit state: State, barcode: Str, is_busy: Bool) {
+  claim if records_are_sound(old state) { records_are_sound(state) }
+
   var tape = error.found(state.tapes.get(barcode))
   if is_busy and tape.place is :on_cart {
     fail error.conflict("That tape is on the cart. Scan it into a slot first.", code: "on_cart")
   }
 
   tape.is_busy = is_busy
-  state.tapes.put(barcode, tape)
+  put_tape(edit state.tapes, barcode, tape)
 }

@@ -2,12 +2,15 @@
 import server/saved_state { Tx }
 import server/store
 import ./model { Cabinet, Capacity, Hold, Slot, Status, Step, Tape }
+import ./safety
 
 const max_tapes = 50_000
 
+pub type Tapes = store.Table<Text, Tape, store.InMemory, TapeIndexes>
+
 pub type State {
-  pub cabinets: store.Table<Text, Cabinet> = store.Table(),                         // by name
-  pub tapes: store.Table<Text, Tape, store.InMemory, TapeIndexes> = store.Table(),  // by barcode
+  pub cabinets: store.Table<Text, Cabinet> = store.Table(),  // by name
+  pub tapes: Tapes = store.Table(),                          // by barcode
   // Slots whose tapes turned up elsewhere. A missing tape is often in one, after a mix-up.
   pub doubtful_slots: store.Table<Slot, ()> = store.Table(),
   pub cart_capacity: Capacity = 1,
@@ -35,7 +38,7 @@ pub data TapeIndexes {
   copies_off_cart: store.Index<Text>,  // by copy set, including those that are missing
 }
 
-TapeIndexes is store.Indexes<Text, Tape> {
+pub TapeIndexes is store.Indexes<Text, Tape> {
   fn add_keys(edit self, _barcode: Text, tape: Tape) {
     if tape.place is :shelved(slot) { @slot.add_unique(slot) }
     if tape.target is some(target) { @target.add_unique(target) }
@@ -45,6 +48,15 @@ TapeIndexes is store.Indexes<Text, Tape> {
       if tape.place is not :on_cart { @copies_off_cart.add(copy_set) }
     }
   }
+}
+
+// Adds or replaces a tape's row. Edits go through here, so that proofs can follow the cart's load.
+pub fn put_tape(edit tapes: Tapes, barcode: Str, tape: Tape) {
+  claim safety.load(tapes)
+    == safety.load(old tapes) - safety.load_of((old tapes).row(barcode)) + safety.load_of(tape)
+
+  tapes.put(barcode, tape)
+  proof safety.load_after_edit(old tapes, tapes, barcode)
 }
 
 pub fn State.has_slot(self, slot: Slot) -> Bool {
@@ -59,6 +71,10 @@ pub fn State.wanted_by(self, slot: Slot) -> Text? { (try @tapes.find(it => it.ta
 
 // Returns the barcodes of the tapes on the cart.
 pub fn State.cart(self) -> List<Text> {
+  claim every barcode: Text {
+    result.has(barcode) == (@tapes.row(barcode)?.place is some(:on_cart))
+  }
+
   @tapes.all_with_key(it => it.status, Status.on_cart.name).keys()
 }
 
@@ -66,7 +82,12 @@ pub spec fn State.shelved_barcodes(self, copy_set: Str) -> [Text] {
   @tapes.rows_with(it => it.shelved_copies, copy_set).keys()
 }
 
-pub fn State.cart_load(self) -> Int { @tapes.count_by(it => it.status, Status.on_cart.name) }
+pub fn State.cart_load(self) -> Int {
+  // The store's counts stop at this size.
+  claim result == min(safety.load(@tapes), 1 << 50)
+
+  @tapes.count_by(it => it.status, Status.on_cart.name)
+}
 
 pub fn State.shelved_copies(self, copy_set: Str) -> Int {
   @tapes.count_by(it => it.shelved_copies, copy_set)
@@ -212,6 +233,7 @@ pub State is saved_state.Stored {
     tx.guard_rule("the cart never carries all the copies", not after.carries_all_copies())
     if not tx.skips_proof {
       proved require if before.survives_losing_cart() { after.survives_losing_cart() }
+      proved require if safety.records_are_sound(before) { safety.records_are_sound(after) }
     }
 
     // The planner isn't trusted. Each of its steps is checked as it becomes the instruction.
