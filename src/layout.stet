@@ -66,6 +66,29 @@ spec fn loads_nothing(before: State, after: State) -> Bool {
   }
 }
 
+// Every slot or target that a tape has been given is one that an entry names.
+spec fn new_slots_are_listed(before: State, after: State, entries: [Entry]) -> Bool {
+  every barcode: Text {
+    (was, now) = (before.tapes.row(barcode), after.tapes.row(barcode))
+    slot_is_listed = if now?.place is some(:shelved(slot)) and was?.place != :shelved(slot) {
+      any entry in entries { entry.slot == some(some(slot)) }
+    }
+
+    target_is_listed = if now?.target is some(target) and was?.target != target {
+      any entry in entries { entry.target == some(some(target)) }
+    }
+
+    slot_is_listed and target_is_listed
+  }
+}
+
+spec fn has_no_clash(state: State, entry: Entry) -> Bool {
+  (if entry.slot is some(some(slot)) { safety.holds_at_most_one(state.tapes, slot) })
+    and (if entry.target is some(some(target)) {
+      safety.is_wanted_at_most_once(state.tapes, target)
+    })
+}
+
 // Adds or updates these tapes. If it fails, the caller has to discard the state.
 pub fn set_tapes(edit state: State, entries: [Entry]) {
   claim loads_nothing(old state, state)
@@ -74,6 +97,8 @@ pub fn set_tapes(edit state: State, entries: [Entry]) {
 
   var listed = Set<Text>()
   for index, entry in entries {
+    invariant new_slots_are_listed(old state, state, entries)
+
     if listed.has(entry.barcode) {
       fail about(
         index,
@@ -87,7 +112,12 @@ pub fn set_tapes(edit state: State, entries: [Entry]) {
   }
 
   // Clashes are looked for last, so that one request can exchange two tapes' targets.
-  for index, entry in reverse entries { check_no_clash(state, index, entry) }
+  for index, entry in reverse entries {
+    invariant every later in index..entries.size { has_no_clash(state, entries[later]) }
+
+    check_no_clash(state, index, entry)
+  }
+
   check_copies(state)
 }
 
@@ -132,6 +162,8 @@ fn check_slot_exists(state: State, index: Int, field: Str, given: Slot??) {
 }
 
 fn check_no_clash(state: State, index: Int, entry: Entry) {
+  claim if succeeds { has_no_clash(state, entry) }
+
   if entry.slot is some(some(slot)) and state.tapes.count_by(it => it.slot, slot) > 1 {
     fail about(index, "slot", error.conflict("Another tape is in that slot.", code: "slot_taken"))
   }

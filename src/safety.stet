@@ -2,7 +2,7 @@
 // mistake with the indexes, or with the code that decides what's allowed.
 part proofs/safety
 
-import ./model { Tape }
+import ./model { Slot, Tape }
 import ./state { State, Tapes }
 
 pub spec fn carried_among(rows: SpecMap<Text, Tape>) -> SpecMap<Text, Tape> {
@@ -16,6 +16,30 @@ pub spec fn load(tapes: Tapes) -> Int {
 
 pub spec fn load_of(row: Tape?) -> Int { Int(row?.place is some(:on_cart)) }
 
-pub spec fn records_are_sound(state: State) -> Bool { load(state.tapes) <= state.cart_capacity }
+pub spec fn holds_at_most_one(tapes: Tapes, slot: Slot) -> Bool {
+  every a: Text {
+    every b: Text {
+      if tapes.row(a)?.place == :shelved(slot) and tapes.row(b)?.place == :shelved(slot) { a == b }
+    }
+  }
+}
+
+pub spec fn is_wanted_at_most_once(tapes: Tapes, slot: Slot) -> Bool {
+  every a: Text {
+    every b: Text {
+      if tapes.row(a)?.target == slot and tapes.row(b)?.target == slot { a == b }
+    }
+  }
+}
+
+pub spec fn no_slot_is_shared(tapes: Tapes) -> Bool {
+  every slot: Slot {
+    holds_at_most_one(tapes, slot) and is_wanted_at_most_once(tapes, slot)
+  }
+}
+
+pub spec fn records_are_sound(state: State) -> Bool {
+  load(state.tapes) <= state.cart_capacity and no_slot_is_shared(state.tapes)
+}
 
 pub proof fn new_state_is_sound() { claim records_are_sound(State {}) }
