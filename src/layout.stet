@@ -5,9 +5,21 @@ import ./model { max_slots, Cabinet, Capacity, Name, Place, Slot, SlotNumber, Ta
 import ./safety { records_are_sound }
 import ./state { put_tape, State }
 
+spec fn is_unused(state: State, slot: Slot) -> Bool {
+  state.doubtful_slots.row(slot) is none and every barcode: Text {
+    state.tapes.row(barcode)?.place != :shelved(slot) and state.tapes.row(barcode)?.target != slot
+  }
+}
+
 // Adds a cabinet, or resizes one.
 pub fn set_cabinet(edit state: State, name: Name, slots: SlotNumber) {
+  claim if records_are_sound(old state) { records_are_sound(state) }
+
   for number in slots + 1..=(state.cabinets.get(name)?.slots else slots) {
+    invariant every lost: Slot {
+      if lost.cabinet == name and slots < lost.number < number { is_unused(state, lost) }
+    }
+
     slot = Slot { cabinet: name, number }
     if state.occupant(slot) is not none or state.wanted_by(slot) is not none {
       fail error.conflict("Slot {number} holds a tape, or is a tape's target.", code: "slot_in_use")

@@ -38,7 +38,7 @@ pub fn load(edit state: State, barcode: Str) {
 
 // The tape was seen in this slot. It needn't be one that the planner has listed.
 pub fn shelve(edit state: State, barcode: Str, slot: Slot) {
-  claim if records_are_sound(old state) { records_are_sound(state) }
+  claim if records_are_sound(old state) and state.has_slot(slot) { records_are_sound(state) }
   claim state.tapes.row(barcode) is some(tape) and tape.place == :shelved(slot)
   claim if (old state).survives_losing_cart() { state.survives_losing_cart() }
 

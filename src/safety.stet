@@ -2,7 +2,8 @@
 // mistake with the indexes, or with the code that decides what's allowed.
 part proofs/safety
 
-import ./model { Slot, Tape }
+import server/store
+import ./model { Cabinet, Slot, Tape }
 import ./state { State, Tapes }
 
 pub spec fn carried_among(rows: SpecMap<Text, Tape>) -> SpecMap<Text, Tape> {
@@ -38,8 +39,27 @@ pub spec fn no_slot_is_shared(tapes: Tapes) -> Bool {
   }
 }
 
+pub spec fn exists(cabinets: store.Table<Text, Cabinet>, slot: Slot) -> Bool {
+  slot.number <= (cabinets.row(slot.cabinet)?.slots else 0)
+}
+
+pub spec fn slots_exist(state: State) -> Bool {
+  of_tapes = every barcode: Text {
+    if state.tapes.row(barcode) is some(tape) {
+      (if tape.place is :shelved(slot) { exists(state.cabinets, slot) })
+        and (if tape.target is some(target) { exists(state.cabinets, target) })
+    }
+  }
+
+  in_doubt = every slot: Slot {
+    if state.doubtful_slots.row(slot) is not none { exists(state.cabinets, slot) }
+  }
+
+  of_tapes and in_doubt
+}
+
 pub spec fn records_are_sound(state: State) -> Bool {
-  load(state.tapes) <= state.cart_capacity and no_slot_is_shared(state.tapes)
+  load(state.tapes) <= state.cart_capacity and no_slot_is_shared(state.tapes) and slots_exist(state)
 }
 
 pub proof fn new_state_is_sound() { claim records_are_sound(State {}) }
