@@ -54,7 +54,7 @@ pub fn write_off(edit state: State, barcode: Str) {
   }
 
   state.tapes.remove(barcode)
-  proof safety.load_after_edit(old state.tapes, state.tapes, barcode)
+  proof safety.load_after_edit((old state).tapes.contents(), state.tapes.contents(), barcode)
   check_copies(state)
 }
 

@@ -28,12 +28,6 @@ pub fn load(edit state: State, barcode: Str) {
 
   if state.load_refusal(barcode) is some(refusal) { fail refusal }
   set_place(edit state.tapes, barcode, :on_cart)
-  prove if state.tapes.row(barcode)?.copy_set is some(copy_set) {
-    state.shelved_barcodes(copy_set).first() is some(other)
-      and state.tapes.row(other) is some(kept)
-      and kept.copy_set == copy_set
-      and kept.place is :shelved(_)
-  }
 }
 
 // The tape was seen in this slot. It needn't be one that the planner has listed.

@@ -6,13 +6,18 @@ import server/store
 import ./model { Cabinet, Slot, Tape }
 import ./state { State, Tapes }
 
-pub spec fn carried_among(rows: SpecMap<Text, Tape>) -> SpecMap<Text, Tape> {
-  rows.filter((_, tape) => tape.place is :on_cart)
+// The tapes, by barcode.
+pub type Rows = SpecMap<Text, Tape>
+
+pub spec fn are_same(a: Rows, b: Rows) -> Bool {
+  every barcode: Text { a.get(barcode) == b.get(barcode) }
 }
 
-pub spec fn load(tapes: Tapes) -> Int {
+spec fn carried(rows: Rows) -> Rows { rows.filter((_, tape) => tape.place is :on_cart) }
+
+pub spec fn load(rows: Rows) -> Int {
   opaque
-  carried_among(tapes.contents()).size()
+  carried(rows).size()
 }
 
 pub spec fn load_of(row: Tape?) -> Int { Int(row?.place is some(:on_cart)) }
@@ -59,7 +64,9 @@ pub spec fn slots_exist(state: State) -> Bool {
 }
 
 pub spec fn records_are_sound(state: State) -> Bool {
-  load(state.tapes) <= state.cart_capacity and no_slot_is_shared(state.tapes) and slots_exist(state)
+  load(state.tapes.contents()) <= state.cart_capacity
+    and no_slot_is_shared(state.tapes)
+    and slots_exist(state)
 }
 
 pub proof fn new_state_is_sound() { claim records_are_sound(State {}) }

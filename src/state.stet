@@ -2,6 +2,7 @@
 import server/saved_state { Tx }
 import server/store
 import ./model { Cabinet, Capacity, Hold, Slot, Status, Step, Tape }
+import ./replay
 import ./safety
 
 const max_tapes = 50_000
@@ -52,11 +53,13 @@ pub TapeIndexes is store.Indexes<Text, Tape> {
 
 // Adds or replaces a tape's row. Edits go through here, so that proofs can follow the cart's load.
 pub fn put_tape(edit tapes: Tapes, barcode: Str, tape: Tape) {
-  claim safety.load(tapes)
-    == safety.load(old tapes) - safety.load_of((old tapes).row(barcode)) + safety.load_of(tape)
+  claim safety.load(tapes.contents())
+    == safety.load((old tapes).contents())
+      - safety.load_of((old tapes).row(barcode))
+      + safety.load_of(tape)
 
   tapes.put(barcode, tape)
-  proof safety.load_after_edit(old tapes, tapes, barcode)
+  proof safety.load_after_edit((old tapes).contents(), tapes.contents(), barcode)
 }
 
 pub fn State.has_slot(self, slot: Slot) -> Bool {
@@ -78,18 +81,22 @@ pub fn State.cart(self) -> List<Text> {
   @tapes.all_with_key(it => it.status, Status.on_cart.name).keys()
 }
 
-pub spec fn State.shelved_barcodes(self, copy_set: Str) -> [Text] {
-  @tapes.rows_with(it => it.shelved_copies, copy_set).keys()
-}
-
 pub fn State.cart_load(self) -> Int {
   // The store's counts stop at this size.
-  claim result == min(safety.load(@tapes), 1 << 50)
+  claim result == min(safety.load(@tapes.contents()), 1 << 50)
 
   @tapes.count_by(it => it.status, Status.on_cart.name)
 }
 
 pub fn State.shelved_copies(self, copy_set: Str) -> Int {
+  claim every barcode: Text {
+    if @tapes.row(barcode) is some(tape)
+        and tape.copy_set == copy_set
+        and tape.place is :shelved(_) {
+      result > 0
+    }
+  }
+
   @tapes.count_by(it => it.shelved_copies, copy_set)
 }
 
@@ -117,29 +124,44 @@ pub fn State.load_refusal(self, barcode: Str) -> LoadRefusal? {
   if tape.place is :on_cart { return :already_on_cart }
   if tape.is_busy { return :busy }
   if @cart_load() >= @cart_capacity { return :cart_full }
-  if tape.copy_set is some(copy_set) {
-    itself = if tape.place is :shelved(_) { 1 } else { 0 }
-    if @shelved_copies(copy_set) <= itself { return :last_copy }
+  if tape.copy_set is some(copy_set) and not @has_another_shelved(barcode, copy_set) {
+    return :last_copy
   }
 
   none
 }
 
-pub fn State.next_step(self) -> Step? { @steps.all().limit(1).values().first() }
+fn State.has_another_shelved(self, barcode: Str, copy_set: Str) -> Bool {
+  claim result == replay.has_another_shelved(@tapes.contents(), barcode, copy_set)
+
+  is_counted =
+    @tapes.get(barcode) is some(tape) and tape.copy_set == copy_set and tape.place is :shelved(_)
+  @shelved_copies(copy_set) > Int(is_counted)
+}
+
+pub spec fn State.steps_left(self) -> [Step] { @steps.entries().map(((_, step)) => step) }
+
+pub fn State.next_step(self) -> Step? {
+  claim result == @steps_left().first()
+
+  @steps.get(try @steps.all().limit(1).keys().first())
+}
 
 // Returns whether the operator could be told to take this step now.
 pub fn State.allows(self, step: Step) -> Bool {
+  claim result
+    == (safety.exists(@cabinets, step.slot)
+      and replay.is_safe(@tapes.contents(), @cart_capacity, step))
   claim if result and step.action is :place(_) | :park(_) {
     every barcode: Text { @tapes.row(barcode)?.place != :shelved(step.slot) }
   }
 
+  if not @has_slot(step.slot) { return false }
   match step.action {
-    :check => @has_slot(step.slot)
+    :check => true
     :pick(barcode) => @occupant(step.slot) == barcode and @load_refusal(barcode) is none
     :place(barcode) | :park(barcode) => {
-      @tapes.get(barcode)?.place is some(:on_cart)
-        and @has_slot(step.slot)
-        and @occupant(step.slot) is none
+      @tapes.get(barcode)?.place is some(:on_cart) and @occupant(step.slot) is none
     }
   }
 }

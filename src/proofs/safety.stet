@@ -1,6 +1,6 @@
 part of safety
 
-proof fn same_keys_same_size(a: SpecMap<Text, Tape>, b: SpecMap<Text, Tape>) {
+proof fn same_keys_same_size(a: Rows, b: Rows) {
   require every barcode: Text { a.has(barcode) == b.has(barcode) }
   claim a.size() == b.size()
 
@@ -8,12 +8,9 @@ proof fn same_keys_same_size(a: SpecMap<Text, Tape>, b: SpecMap<Text, Tape>) {
   pigeonhole(b.keys(), barcode => barcode, a.keys())
 }
 
-pub proof fn load_after_edit(before: Tapes, after: Tapes, barcode: Text) {
-  require after.differs_only_at(before, barcode)
-  claim load(after) == load(before) - load_of(before.row(barcode)) + load_of(after.row(barcode))
+pub proof fn load_after_edit(before: Rows, after: Rows, barcode: Text) {
+  require every other: Text { other == barcode or after.get(other) == before.get(other) }
+  claim load(after) == load(before) - load_of(before.get(barcode)) + load_of(after.get(barcode))
 
-  same_keys_same_size(
-    carried_among(before.contents()).without(barcode),
-    carried_among(after.contents()).without(barcode),
-  )
+  same_keys_same_size(carried(before).without(barcode), carried(after).without(barcode))
 }

@@ -1,0 +1,38 @@
+part of replay
+
+pub proof fn one_more_step(rows: Rows, capacity: Int, steps: [Step], step: Step) {
+  claim identical(after_steps(rows, steps + [step]), after_step(after_steps(rows, steps), step))
+  claim are_safe(rows, capacity, steps + [step])
+    == (are_safe(rows, capacity, steps) and is_safe(after_steps(rows, steps), capacity, step))
+}
+
+pub proof fn first_and_rest(rows: Rows, capacity: Int, steps: [Step]) {
+  require steps.size > 0
+
+  spec next = after_step(rows, steps[0])
+  claim identical(after_steps(rows, steps), after_steps(next, steps[1..]))
+  claim are_safe(rows, capacity, steps)
+    == (is_safe(rows, capacity, steps[0]) and are_safe(next, capacity, steps[1..]))
+
+  if steps.size > 1 { first_and_rest(rows, capacity, steps[..steps.size - 1]) }
+}
+
+proof fn order_of_rows_is_ignored_once(a: Rows, b: Rows, capacity: Int, step: Step) {
+  require safety.are_same(a, b)
+  claim safety.are_same(after_step(a, step), after_step(b, step))
+  claim if is_safe(a, capacity, step) { is_safe(b, capacity, step) }
+
+  safety.load_after_edit(a, b, "")
+}
+
+pub proof fn order_of_rows_is_ignored(a: Rows, b: Rows, capacity: Int, steps: [Step]) {
+  require safety.are_same(a, b)
+  claim safety.are_same(after_steps(a, steps), after_steps(b, steps))
+  claim if are_safe(a, capacity, steps) { are_safe(b, capacity, steps) }
+
+  if steps.last() is some(last) {
+    earlier = steps[..steps.size - 1]
+    order_of_rows_is_ignored(a, b, capacity, earlier)
+    order_of_rows_is_ignored_once(after_steps(a, earlier), after_steps(b, earlier), capacity, last)
+  }
+}

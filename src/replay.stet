@@ -1,0 +1,60 @@
+// What it means for steps to be safe, if they're followed in order. Only claims use this, and it
+// shares no code with the planner or with `State.allows`.
+part proofs/replay
+
+import ./model { Place, Slot, Step, Tape }
+import ./safety { load, load_of, Rows }
+
+spec fn moved(rows: Rows, barcode: Text, place: Place) -> Rows {
+  tape = rows.get(barcode) else return rows
+  rows.with_entry(barcode, Tape { ..tape, place })
+}
+
+pub spec fn after_step(rows: Rows, step: Step) -> Rows {
+  match step.action {
+    :check => rows
+    :pick(barcode) => moved(rows, barcode, :on_cart)
+    :place(barcode) | :park(barcode) => moved(rows, barcode, :shelved(step.slot))
+  }
+}
+
+pub spec fn after_steps(rows: Rows, steps: [Step]) -> Rows {
+  last = steps.last() else return rows
+  after_step(after_steps(rows, steps[..steps.size - 1]), last)
+}
+
+pub spec fn is_empty(rows: Rows, slot: Slot) -> Bool {
+  every barcode: Text { rows.get(barcode)?.place != :shelved(slot) }
+}
+
+pub spec fn has_another_shelved(rows: Rows, barcode: Text, copy_set: Text) -> Bool {
+  any other: Text {
+    other != barcode
+      and rows.get(other) is some(kept)
+      and kept.copy_set == copy_set
+      and kept.place is :shelved(_)
+  }
+}
+
+pub spec fn is_safe(rows: Rows, capacity: Int, step: Step) -> Bool {
+  match step.action {
+    :check => true
+    :pick(barcode) => {
+      tape = rows.get(barcode) else return false
+      leaves_a_copy = if tape.copy_set is some(name) { has_another_shelved(rows, barcode, name) }
+      tape.place == :shelved(step.slot)
+        and not tape.is_busy
+        and load(rows) < capacity
+        and leaves_a_copy
+    }
+    :place(barcode) | :park(barcode) => {
+      rows.get(barcode)?.place is some(:on_cart) and is_empty(rows, step.slot)
+    }
+  }
+}
+
+pub spec fn are_safe(rows: Rows, capacity: Int, steps: [Step]) -> Bool {
+  last = steps.last() else return true
+  earlier = steps[..steps.size - 1]
+  are_safe(rows, capacity, earlier) and is_safe(after_steps(rows, earlier), capacity, last)
+}
