@@ -4,6 +4,7 @@ part proofs/replay
 
 import ./model { Place, Slot, Step, Tape }
 import ./safety { load, load_of, Rows }
+import ./state { State }
 
 spec fn moved(rows: Rows, barcode: Text, place: Place) -> Rows {
   tape = rows.get(barcode) else return rows
@@ -57,4 +58,9 @@ pub spec fn are_safe(rows: Rows, capacity: Int, steps: [Step]) -> Bool {
   last = steps.last() else return true
   earlier = steps[..steps.size - 1]
   are_safe(rows, capacity, earlier) and is_safe(after_steps(rows, earlier), capacity, last)
+}
+
+pub spec fn can_follow(state: State, steps: [Step]) -> Bool {
+  are_safe(state.tapes.contents(), state.cart_capacity, steps)
+    and every step in steps { safety.exists(state.cabinets, step.slot) }
 }

@@ -1,7 +1,11 @@
 // A scratch copy of the cabinets and the cart, on which moves are rehearsed to make a plan.
 // Missing tapes aren't on it.
+part proofs/floor
+
 import sorted { SortedSet }
-import ../model { Action, Slot, Step }
+import ../model { Action, Slot, Step, Tape }
+import ../replay { after_steps }
+import ../safety { Rows }
 import ../state { State }
 
 pub type TapeId = index of Floor.tapes
@@ -34,18 +38,71 @@ pub type Floor {
   pub readonly here: Int = 0,           // the cabinet that the operator is at
   pub readonly steps: List<Step> = [],  // the moves that have been rehearsed
   copies: Map<Text, Copies> = Map(),
-  free: SortedSet<(Bool, Int, SlotId)> = SortedSet(),  // by `free_key`
+  free: SortedSet<(Bool, Int, SlotId)> = SortedSet(),           // by `free_key`
+  pub readonly start: ProofOnly<Rows> = proof_only(SpecMap()),  // the records that it began from
 }
+  claim replay.are_safe(@start, @capacity, @steps)
+  claim every step in @steps {
+    any slot in @slots { slot.label == step.slot }
+  }
+  // It shows the records as those steps would leave them.
+  claim has_only(after_steps(@start, @steps), @slots, @tapes)
+  claim has_all_shelved(after_steps(@start, @steps), @tapes)
+  claim @cart.size == safety.load(after_steps(@start, @steps))
+  // Its parts agree with each other.
+  claim has_unique_names(@slots, @tapes)
+  claim occupants_agree(@slots, @tapes)
+  claim cart_agrees(@cart, @tapes)
+  claim copies_agree(@copies, @tapes)
 
-pub fn Floor.new(state: State) -> Floor {
-  var floor = Floor { capacity: state.cart_capacity }, ids = Map<Slot, SlotId>()
-  for cabinet, (name, size) in state.cabinets.all().to_list() {
-    if state.last_cabinet == name { floor.here = cabinet }
-    for number in 1..=size.slots {
-      floor.slots.push(FloorSlot { label: Slot { cabinet: name, number }, cabinet })
+fn Floor.empty(state: State) -> Floor {
+  claim result.capacity == state.cart_capacity
+    and result.start.is_empty()
+    and result.steps.is_empty()
+  claim every slot in result.slots { safety.exists(state.cabinets, slot.label) }
+
+  var slots = List<FloorSlot>(), here = 0
+  cabinets = state.cabinets.all().to_list()
+  for cabinet, (name, size) in cabinets {
+    invariant slots.all_distinct(slot => slot.label)
+    invariant every slot in slots {
+      0 <= slot.cabinet < cabinet and slot.label.cabinet == cabinets[slot.cabinet].0
+    }
+
+    invariant every slot in slots {
+      slot.occupant is none and safety.exists(state.cabinets, slot.label)
+    }
+
+    if state.last_cabinet == name { here = cabinet }
+    for index in 0..size.slots {
+      invariant slots.all_distinct(slot => slot.label)
+      invariant every slot in slots {
+        0 <= slot.cabinet <= cabinet
+          and slot.label.cabinet == cabinets[slot.cabinet].0
+          and (slot.cabinet < cabinet or slot.label.number <= index)
+      }
+
+      invariant every slot in slots {
+        slot.occupant is none and safety.exists(state.cabinets, slot.label)
+      }
+
+      slots.push(FloorSlot { label: Slot { cabinet: name, number: index + 1 }, cabinet })
     }
   }
 
+  Floor { capacity: state.cart_capacity, slots, here }
+}
+
+pub spec fn Floor.is_copy_of(self, state: State) -> Bool {
+  @capacity == state.cart_capacity
+    and safety.are_same(@start, state.tapes.contents())
+    and every slot in @slots { safety.exists(state.cabinets, slot.label) }
+}
+
+pub fn Floor.new(state: State) -> Floor {
+  claim result.is_copy_of(state)
+
+  var floor = Floor.empty(state), ids = Map<Slot, SlotId>()
   for id: SlotId, slot in floor.slots { ids[slot.label] = id }
   var parking = Map<Text, SlotId>()
   for row in state.steps.all() {
@@ -54,11 +111,18 @@ pub fn Floor.new(state: State) -> Floor {
   }
 
   for row in state.tapes.all() {
+    invariant floor.steps.is_empty()
+    invariant every slot in floor.slots { safety.exists(state.cabinets, slot.label) }
+    invariant every label, id in ids { floor.slots.get(Int(id))?.label == label }
+    invariant every barcode: Text {
+      floor.start.get(barcode)
+        == if _rest.rows_left().has(barcode) { none } else { state.tapes.row(barcode) }
+    }
+
     tape = row.value()
-    if tape.place is :missing(_) { continue }
     slot = tape.slot().map(label => ids.get(label) else panic("a tape's slot exists"))
     target = tape.target.map(label => ids.get(label) else panic("a tape's target exists"))
-    floor.add(FloorTape {
+    floor.add(tape, FloorTape {
       barcode: row.key(),
       target,
       copy_set: tape.copy_set,
@@ -70,13 +134,26 @@ pub fn Floor.new(state: State) -> Floor {
   }
 
   for _, id in ids {
-    if floor.slots[id].occupant is none { _ = floor.free.add(floor.free_key(id)) }
+    if floor.slots[id].occupant is none { _ = floor.free.add(free_key(floor.slots[id], id)) }
   }
 
   floor
 }
 
-fn Floor.add(edit self, tape: FloorTape) {
+pub spec fn Floor.has_same_slots(self, other: Floor) -> Bool {
+  @slots.size == other.slots.size
+    and every id, slot in @slots { slot.label == other.slots[id].label }
+}
+
+fn Floor.add(edit self, row: Tape, tape: FloorTape) {
+  require if tape.slot is some(slot) { @slots[slot].occupant is none }
+  proved require @steps.is_empty() and not @start.has(tape.barcode)
+  proved require row.place is :missing(_) or stands_for(tape, row, @slots)
+  claim identical(@start, (old @start).with_entry(tape.barcode, row)) and @has_same_slots(old self)
+
+  @start = proof_only(@start.with_entry(tape.barcode, row))
+  proof safety.load_after_edit(old @start, @start, tape.barcode)
+  if row.place is :missing(_) { return }
   @tapes.push(tape)
   id = TapeId.at(@tapes, @tapes.size - 1)
   if tape.slot is some(slot) { @slots[slot].occupant = id } else { @cart.push(id) }
@@ -93,8 +170,8 @@ pub fn Floor.tape_ids(self) -> List<TapeId> {
 }
 
 // Spare slots, which no tape wants, sort before the other free ones.
-fn Floor.free_key(self, slot: SlotId) -> (Bool, Int, SlotId) {
-  (@slots[slot].wanted_by is not none, @slots[slot].cabinet, slot)
+fn free_key(slot: FloorSlot, id: SlotId) -> (Bool, Int, SlotId) {
+  (slot.wanted_by is not none, slot.cabinet, id)
 }
 
 pub fn Floor.free_count(self) -> Int { @free.size() }
@@ -118,41 +195,52 @@ pub fn Floor.shelved_copies(self, tape: TapeId) -> Int? { @copies_of(tape)?.shel
 pub fn Floor.room(self) -> Int { @capacity - @cart.size }
 
 pub fn Floor.may_pick(self, tape: TapeId) -> Bool {
-  @tapes[tape].slot is not none and @room() > 0 and @shelved_copies(tape) != 1
+  claim if result and @tapes[tape].copy_set is some(name) {
+    replay.has_another_shelved(after_steps(@start, @steps), @tapes[tape].barcode, name)
+  }
+
+  @tapes[tape].slot is not none
+    and not @tapes[tape].is_busy
+    and @room() > 0
+    and @shelved_copies(tape) != 1
 }
 
 pub fn Floor.pick(edit self, tape: TapeId) {
   require @may_pick(tape)
+  claim @has_same_slots(old self)
 
   slot = @tapes[tape].slot.take() else panic("a tape that may be picked is in a slot")
   @slots[slot].occupant = none
-  _ = @free.add(@free_key(slot))
+  _ = @free.add(free_key(@slots[slot], slot))
   @cart.push(tape)
-  @count_shelved(tape, -1)
-  @record(:pick(@tapes[tape].barcode), slot)
+  count_shelved(edit @copies, @tapes[tape], -1)
+  @here = @slots[slot].cabinet
+  step = Step { action: :pick(@tapes[tape].barcode), slot: @slots[slot].label }
+  proof replay.one_more_step(@start, @capacity, @steps, step)
+  @steps.push(step)
 }
 
 pub fn Floor.put(edit self, tape: TapeId, slot: SlotId) {
   require @tapes[tape].slot is none, @slots[slot].occupant is none
+  claim @has_same_slots(old self)
 
+  prove replay.is_empty(after_steps(@start, @steps), @slots[slot].label)
   @tapes[tape].slot = slot
   @slots[slot].occupant = tape
-  _ = @free.remove(@free_key(slot))
-  @cart.retain(carried => carried != tape)
-  @count_shelved(tape, 1)
-  barcode = @tapes[tape].barcode
-  @record(if @tapes[tape].target == slot { :place(barcode) } else { :park(barcode) }, slot)
-}
-
-fn Floor.count_shelved(edit self, tape: TapeId, change: Int) {
-  copy_set = @tapes[tape].copy_set else return
-  edit copies = @copies.get(copy_set) else panic("every copy set was counted")
-  copies.shelved += change
-}
-
-fn Floor.record(edit self, take action: Action, slot: SlotId) {
+  _ = @free.remove(free_key(@slots[slot], slot))
+  _ = @cart.remove(@cart.find(tape) else panic("a tape with no slot is on the cart"))
+  count_shelved(edit @copies, @tapes[tape], 1)
   @here = @slots[slot].cabinet
-  @steps.push(Step { action, slot: @slots[slot].label })
+  barcode = @tapes[tape].barcode
+  action: Action = if @tapes[tape].target == slot { :place(barcode) } else { :park(barcode) }
+  step = Step { action, slot: @slots[slot].label }
+  proof replay.one_more_step(@start, @capacity, @steps, step)
+  @steps.push(step)
+}
+
+fn count_shelved(edit copies: Map<Text, Copies>, tape: FloorTape, change: Int) {
+  copy_set = tape.copy_set else return
+  copies.get_or_insert(copy_set, Copies {}).shelved += change
 }
 
 // Puts a carried tape in its goal if that's free, and otherwise wherever there's room, if anywhere.
@@ -170,7 +258,7 @@ pub fn Floor.set_goal(edit self, tape: TapeId, goal: SlotId?) {
 }
 
 fn Floor.set_wanted_by(edit self, slot: SlotId, tape: TapeId?) {
-  is_free = @free.remove(@free_key(slot))
+  is_free = @free.remove(free_key(@slots[slot], slot))
   @slots[slot].wanted_by = tape
-  if is_free { _ = @free.add(@free_key(slot)) }
+  if is_free { _ = @free.add(free_key(@slots[slot], slot)) }
 }

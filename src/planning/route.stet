@@ -5,6 +5,7 @@
 // another's goal. Parking happens only when nothing can be delivered, and empties the cart at
 // worst.
 import ../model { Hold, Step }
+import ../replay
 import ../state { State }
 import ./backlog { Backlog, blocker, goal, is_tangled }
 import ./floor { Floor, SlotId, TapeId }
@@ -14,6 +15,8 @@ import ./trips
 pub data Plan { steps: List<Step>, holds: List<(Text, Hold)> }
 
 pub fn make_plan(state: State) -> Plan {
+  claim replay.can_follow(state, result.steps)
+
   var floor = Floor(state)
   shelve_last_copies(edit floor)
   if floor.tapes.size > floor.slots.size {
@@ -28,6 +31,12 @@ pub fn make_plan(state: State) -> Plan {
 
   holds = floor.tape_ids()
     .filter_map(tape => (copy floor.tapes[tape].barcode, try goals.hold(floor, tape)))
+  proof replay.order_of_rows_is_ignored(
+    floor.start,
+    state.tapes.contents(),
+    floor.capacity,
+    floor.steps,
+  )
   Plan { steps: floor.steps, holds }
 }
 

@@ -4,6 +4,13 @@ pub proof fn one_more_step(rows: Rows, capacity: Int, steps: [Step], step: Step)
   claim identical(after_steps(rows, steps + [step]), after_step(after_steps(rows, steps), step))
   claim are_safe(rows, capacity, steps + [step])
     == (are_safe(rows, capacity, steps) and is_safe(after_steps(rows, steps), capacity, step))
+
+  spec (before, after) = (after_steps(rows, steps), after_steps(rows, steps + [step]))
+  claim if step.tape() is some(barcode) {
+    load(after) == load(before) - load_of(before.get(barcode)) + load_of(after.get(barcode))
+  }
+
+  if step.tape() is some(barcode) { safety.load_after_edit(before, after, barcode) }
 }
 
 pub proof fn first_and_rest(rows: Rows, capacity: Int, steps: [Step]) {
