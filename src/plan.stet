@@ -1,7 +1,10 @@
 // Keeps the stored plan in step with the records.
+import server/store
 import ./model { Slot, Step }
 import ./planning/route
-import ./state { State }
+import ./replay { can_follow, plan_is_safe }
+import ./safety
+import ./state { in_order, State }
 
 // Replaces the plan. Call this in any change to the records, other than following the next step.
 pub fn revise(edit state: State) {
@@ -12,30 +15,63 @@ pub fn revise(edit state: State) {
     plan_revision: state.plan_revision,
   })
 
-  plan = route.make_plan(state)
-  state.steps.clear()
-  for number, step in with_checks(plan.steps, state.doubtful_slots.all().keys()) {
-    state.steps.insert(number, step)
-  }
+  claim if safety.slots_exist(old state) { plan_is_safe(state) }
 
+  plan = route.make_plan(state)
+  steps = with_checks(state, plan.steps)
+  replace_steps(edit state.steps, steps)
   state.holds.clear()
   for (barcode, hold) in plan.holds { state.holds.insert(barcode, hold) }
   state.plan_revision += 1
 }
 
+fn replace_steps(edit stored: store.Table<Int, Step>, steps: [Step]) {
+  claim in_order(stored) == steps
+
+  stored.clear()
+  for number, step in steps {
+    invariant in_order(stored) == steps[..number]
+    invariant every (key, _) in stored.entries() { key < number }
+
+    stored.insert(number, step)
+  }
+}
+
 // A cabinet's doubtful slots are checked on first reaching it, before anything is put in one. The
 // cabinets that no move reaches come last.
-fn with_checks(moves: [Step], doubtful: [Slot]) -> List<Step> {
-  checks = doubtful.map(slot => Step { action: :check, slot })
-  var unchecked = checks.group_by(step => copy step.slot.cabinet), steps = List<Step>()
-  for move in moves {
-    if unchecked.swap_remove(move.slot.cabinet) is some(here) { steps.append(here) }
+fn with_checks(state: State, moves: [Step]) -> List<Step> {
+  claim if safety.slots_exist(state) and can_follow(state, moves) { can_follow(state, result) }
+
+  spec (rows, capacity) = (state.tapes.contents(), state.cart_capacity)
+  doubtful = state.doubtful_slots.all().keys()
+  var unchecked = doubtful.group_by(slot => copy slot.cabinet), steps = List<Step>()
+  for done, move in moves {
+    invariant replay.moves_in(steps) == replay.moves_in(moves[..done])
+    invariant every _, slots in unchecked {
+      every slot in slots { doubtful.has(slot) }
+    }
+
+    invariant every step in steps { moves.has(step) or doubtful.has(step.slot) }
+
+    if unchecked.swap_remove(move.slot.cabinet) is some(here) { add_checks(edit steps, here) }
     steps.push(move)
   }
 
-  steps + checks.filter(step => unchecked.has(step.slot.cabinet))
+  add_checks(edit steps, doubtful.filter(slot => unchecked.has(slot.cabinet)))
+  proof replay.checks_are_ignored(rows, capacity, moves)
+  proof replay.checks_are_ignored(rows, capacity, steps)
+  steps
+}
+
+fn add_checks(edit steps: List<Step>, slots: [Slot]) {
+  claim replay.moves_in(steps) == replay.moves_in(old steps)
+  claim every step in steps { (old steps).has(step) or slots.has(step.slot) }
+
+  for slot in slots { steps.push(Step { action: :check, slot }) }
 }
 
 pub fn finish_step(edit state: State) {
+  claim if (old state).steps_left().size > 0 { state.steps_left() == (old state).steps_left()[1..] }
+
   for number in state.steps.all().limit(1).keys() { state.steps.remove(number) }
 }

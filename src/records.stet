@@ -7,7 +7,22 @@ import ./model { Place, Slot, Tape }
 import ./safety { records_are_sound }
 import ./state { put_tape, State, Tapes }
 
+// Every tape is still listed, with the same target, copy set and busy mark. Only the one that was
+// seen can be new, and it has none of those.
+pub spec fn only_places_change(before: Tapes, after: Tapes, seen: Text?) -> Bool {
+  after.has_same_origin(before) and every barcode: Text {
+    match (before.row(barcode), after.row(barcode)) {
+      (some(was), some(now)) => now == Tape { ..was, place: now.place }
+      (none, some(now)) => seen == barcode and now == Tape { place: now.place }
+      (was, none) => was is none
+    }
+  }
+}
+
 fn set_place(edit tapes: Tapes, barcode: Str, place: Place) {
+  claim tapes.differs_only_at(old tapes, barcode)
+  claim tapes.row(barcode) == Tape { ..((old tapes).row(barcode) else Tape { place }), place }
+
   var tape = tapes.get(barcode) else Tape { place }
   tape.place = place
   put_tape(edit tapes, barcode, tape)
@@ -32,6 +47,7 @@ pub fn load(edit state: State, barcode: Str) {
 
 // The tape was seen in this slot. It needn't be one that the planner has listed.
 pub fn shelve(edit state: State, barcode: Str, slot: Slot) {
+  claim only_places_change(old state.tapes, state.tapes, barcode)
   claim if records_are_sound(old state) and state.has_slot(slot) { records_are_sound(state) }
   claim state.tapes.row(barcode) is some(tape) and tape.place == :shelved(slot)
   claim if (old state).survives_losing_cart() { state.survives_losing_cart() }
@@ -43,6 +59,7 @@ pub fn shelve(edit state: State, barcode: Str, slot: Slot) {
 
 // Whichever tape was recorded in this slot isn't there.
 pub fn vacate(edit state: State, slot: Slot) {
+  claim only_places_change(old state.tapes, state.tapes, none)
   claim if records_are_sound(old state) { records_are_sound(state) }
   claim if (old state).survives_losing_cart() { state.survives_losing_cart() }
 

@@ -64,3 +64,7 @@ pub spec fn can_follow(state: State, steps: [Step]) -> Bool {
   are_safe(state.tapes.contents(), state.cart_capacity, steps)
     and every step in steps { safety.exists(state.cabinets, step.slot) }
 }
+
+pub spec fn plan_is_safe(state: State) -> Bool { can_follow(state, state.steps_left()) }
+
+pub proof fn new_plan_is_safe() { claim plan_is_safe(State {}) }

@@ -2,9 +2,11 @@
 // step is done. Anything else is recorded as it was seen, and the plan is revised around it.
 import error
 import json { Json }
-import ./model { Slot, Step }
+import ./model { Place, Slot, Step, Tape }
 import ./plan
 import ./records
+import ./replay { plan_is_safe }
+import ./safety { records_are_sound }
 import ./state { State }
 
 pub table Outcome | say: Str {
@@ -28,6 +30,32 @@ pub fn record(edit state: State, number: Int, slot: Slot, seen: Text?) -> Outcom
     state.tapes.row(barcode) is some(tape)
       and if result is :picked { tape.place is :on_cart } else { tape.place == :shelved(slot) }
   }
+
+  // Any other tape that was recorded in the slot is missing, and the rest keep their places.
+  claim if succeeds {
+    every barcode: Text {
+      if seen != barcode and (old state).tapes.row(barcode) is some(was) {
+        is_in_a_drive = was.is_busy and seen is none
+        has_gone = was.place == :shelved(slot) and not is_in_a_drive
+        state.tapes.row(barcode)?.place == if has_gone { Place.missing(slot) } else { was.place }
+      }
+    }
+  }
+
+  claim records.only_places_change(old state.tapes, state.tapes, seen)
+
+  claim if succeeds and result is :picked {
+    seen is some(barcode)
+      and replay.is_safe((old state).tapes.contents(), state.cart_capacity, Step {
+        action: :pick(barcode),
+        slot,
+      })
+      and safety.load(state.tapes.contents()) <= state.cart_capacity
+  }
+
+  claim if records_are_sound(old state) { records_are_sound(state) }
+  claim if records_are_sound(old state) and plan_is_safe(old state) { plan_is_safe(state) }
+  claim if (old state).survives_losing_cart() { state.survives_losing_cart() }
 
   // A pick's scan looks just like the tape being put back, so a repeat has to be told apart.
   if number != state.scan_number {
@@ -63,7 +91,8 @@ pub fn record(edit state: State, number: Int, slot: Slot, seen: Text?) -> Outcom
 
 fn is_expected(state: State, step: Step, seen: Text?) -> Bool {
   // A planner may have listed a tape in a slot that was waiting for its check.
-  seen == step.tape() and (step.action is not :check or state.occupant(step.slot) is none)
+  if step.action is :check and state.occupant(step.slot) is not none { return false }
+  seen == step.tape() and state.allows(step)
 }
 
 fn matches_records(state: State, slot: Slot, seen: Text?) -> Bool {
@@ -72,7 +101,22 @@ fn matches_records(state: State, slot: Slot, seen: Text?) -> Bool {
 }
 
 fn take_step(edit state: State, step: Step) -> Outcome {
+  proved require state.steps_left().first() == step
+  claim if plan_is_safe(old state) { plan_is_safe(state) }
+
+  spec (rows, steps) = (state.tapes.contents(), state.steps_left())
+  outcome = make_move(edit state, step)
+  proof replay.rest_is_safe(rows, state.tapes.contents(), state.cart_capacity, steps)
   plan.finish_step(edit state)
+  outcome
+}
+
+fn make_move(edit state: State, step: Step) -> Outcome {
+  spec rows = (old state).tapes.contents()
+  claim if replay.is_safe(rows, state.cart_capacity, step) {
+    safety.are_same(replay.after_step(rows, step), state.tapes.contents())
+  }
+
   match step.action {
     :check => :as_recorded
     :pick(barcode) => {

@@ -101,13 +101,13 @@ pub fn State.shelved_copies(self, copy_set: Str) -> Int {
 }
 
 fn State.copies_off_cart(self, copy_set: Str) -> Int {
-  claim if result > 0 { @has_copy_off_cart(copy_set) }
+  claim (result > 0) == @has_copy_off_cart(copy_set)
 
   @tapes.count_by(it => it.copies_off_cart, copy_set)
 }
 
 pub fn State.carries_all_copies(self) -> Bool {
-  claim result or @survives_losing_cart()
+  claim result == not @survives_losing_cart()
 
   carried = @tapes.all_with_key(it => it.status, Status.on_cart.name).values()
   for tape in carried {
@@ -139,7 +139,11 @@ fn State.has_another_shelved(self, barcode: Str, copy_set: Str) -> Bool {
   @shelved_copies(copy_set) > Int(is_counted)
 }
 
-pub spec fn State.steps_left(self) -> [Step] { @steps.entries().map(((_, step)) => step) }
+pub spec fn in_order(steps: store.Table<Int, Step>) -> [Step] {
+  steps.entries().map(((_, step)) => step)
+}
+
+pub spec fn State.steps_left(self) -> [Step] { in_order(@steps) }
 
 pub fn State.next_step(self) -> Step? {
   claim result == @steps_left().first()
@@ -164,6 +168,14 @@ pub fn State.allows(self, step: Step) -> Bool {
       @tapes.get(barcode)?.place is some(:on_cart) and @occupant(step.slot) is none
     }
   }
+}
+
+fn State.allows_next_step(self) -> Bool {
+  claim if replay.plan_is_safe(self) { result }
+
+  step = @next_step() else return true
+  proof replay.first_and_rest(@tapes.contents(), @cart_capacity, @steps_left())
+  @allows(step)
 }
 
 fn is_busy_on_cart(row: Tape?) -> Bool {
@@ -253,14 +265,17 @@ pub State is saved_state.Stored {
     proved require kept_load_fits
 
     tx.guard_rule("the cart never carries all the copies", not after.carries_all_copies())
+    is_safe = after.allows_next_step()
+    tx.guard_rule("the next instruction is safe", is_safe)
+
+    // A new server starts out with all of these, so the last two guards never refuse a change.
     if not tx.skips_proof {
       proved require if before.survives_losing_cart() { after.survives_losing_cart() }
       proved require if safety.records_are_sound(before) { safety.records_are_sound(after) }
+      proved require if safety.records_are_sound(before) and replay.plan_is_safe(before) {
+        replay.plan_is_safe(after) and is_safe
+      }
     }
-
-    // The planner isn't trusted. Each of its steps is checked as it becomes the instruction.
-    is_safe = if after.next_step() is some(step) { after.allows(step) } else { true }
-    tx.guard_rule("the next instruction is safe", is_safe)
 
     tx.guard_rule(
       "the number of tapes is limited",

@@ -43,3 +43,31 @@ pub proof fn order_of_rows_is_ignored(a: Rows, b: Rows, capacity: Int, steps: [S
     order_of_rows_is_ignored_once(after_steps(a, earlier), after_steps(b, earlier), capacity, last)
   }
 }
+
+pub spec fn moves_in(steps: [Step]) -> [Step] { steps.filter(step => step.action is not :check) }
+
+pub proof fn checks_are_ignored(rows: Rows, capacity: Int, steps: [Step]) {
+  claim identical(after_steps(rows, steps), after_steps(rows, moves_in(steps)))
+  claim are_safe(rows, capacity, steps) == are_safe(rows, capacity, moves_in(steps))
+
+  if steps.last() is some(last) {
+    earlier = steps[..steps.size - 1]
+    checks_are_ignored(rows, capacity, earlier)
+    prove moves_in(steps)
+      == if last.action is :check { moves_in(earlier) } else { moves_in(earlier) + [last] }
+    one_more_step(rows, capacity, moves_in(earlier), last)
+  }
+}
+
+pub proof fn rest_is_safe(before: Rows, after: Rows, capacity: Int, steps: [Step]) {
+  require steps.size > 0
+  claim if are_safe(before, capacity, steps) { is_safe(before, capacity, steps[0]) }
+  claim if are_safe(before, capacity, steps)
+      and safety.are_same(after_step(before, steps[0]), after) {
+    are_safe(after, capacity, steps[1..])
+  }
+
+  first_and_rest(before, capacity, steps)
+  next = after_step(before, steps[0])
+  if safety.are_same(next, after) { order_of_rows_is_ignored(next, after, capacity, steps[1..]) }
+}
