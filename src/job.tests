@@ -51,7 +51,7 @@ fn World.expect_safe(self, before: State) {
 
 fn World.scan_slot(edit self, slot: Slot) {
   before = copy @state
-  outcome = scan.record(edit @state, before.scan_number, slot, @shelves.get(slot))
+  outcome = scan.record(edit @state, "ann", before.scan_number, slot, @shelves.get(slot))
   if outcome is :picked {
     @cart.add(@shelves.swap_remove(slot) else panic("the slot is empty"))
   }

@@ -49,8 +49,7 @@ data ScanReply is Json { outcome: scan.Outcome, say: Text, guide: Guide }
 fn record_scan(caller: SignedIn<Text>, request: Request, sent: Scan) -> Response {
   seen = error.check_field("tape", sent.tape, "is needed, or null for an empty slot")
   database.write(request, caller, (state, tx) => {
-    shift.check_has_cart(state, tx.user_id)
-    outcome = scan.record(edit state, sent.scan_number, sent.slot, seen)
+    outcome = scan.record(edit state, tx.user_id, sent.scan_number, sent.slot, seen)
     http.json_of(200, ScanReply { outcome, say: outcome.say, guide: Guide(state) })
   })
 }

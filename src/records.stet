@@ -19,6 +19,15 @@ pub spec fn only_places_change(before: Tapes, after: Tapes, seen: Text?) -> Bool
   }
 }
 
+// Apart from the one that was seen, a tape that was in this slot is missing, and the rest stay put.
+spec fn displaces(before: Tapes, after: Tapes, slot: Slot, seen: Text?) -> Bool {
+  every barcode: Text {
+    if seen != barcode and before.row(barcode)?.place is some(place) {
+      after.row(barcode)?.place == if place == :shelved(slot) { Place.missing(slot) } else { place }
+    }
+  }
+}
+
 fn set_place(edit tapes: Tapes, barcode: Str, place: Place) {
   claim tapes.differs_only_at(old tapes, barcode)
   claim tapes.row(barcode) == Tape { ..((old tapes).row(barcode) else Tape { place }), place }
@@ -47,6 +56,7 @@ pub fn load(edit state: State, barcode: Str) {
 
 // The tape was seen in this slot. It needn't be one that the planner has listed.
 pub fn shelve(edit state: State, barcode: Str, slot: Slot) {
+  claim displaces(old state.tapes, state.tapes, slot, barcode)
   claim only_places_change(old state.tapes, state.tapes, barcode)
   claim if records_are_sound(old state) and state.has_slot(slot) { records_are_sound(state) }
   claim state.tapes.row(barcode) is some(tape) and tape.place == :shelved(slot)
@@ -59,6 +69,7 @@ pub fn shelve(edit state: State, barcode: Str, slot: Slot) {
 
 // Whichever tape was recorded in this slot isn't there.
 pub fn vacate(edit state: State, slot: Slot) {
+  claim displaces(old state.tapes, state.tapes, slot, none)
   claim only_places_change(old state.tapes, state.tapes, none)
   claim if records_are_sound(old state) { records_are_sound(state) }
   claim if (old state).survives_losing_cart() { state.survives_losing_cart() }

@@ -7,6 +7,7 @@ import ./plan
 import ./records
 import ./replay { plan_is_safe }
 import ./safety { records_are_sound }
+import ./shift
 import ./state { State }
 
 pub table Outcome | say: Str {
@@ -19,11 +20,18 @@ pub table Outcome | say: Str {
 pub Outcome is Json
 
 // `seen` is none for an empty slot.
-pub fn record(edit state: State, number: Int, slot: Slot, seen: Text?) -> Outcome {
+pub fn record(edit state: State, operator: Str, number: Int, slot: Slot, seen: Text?) -> Outcome {
+  // Whatever was seen, it's accepted from the operator on shift, with the right number and a real
+  // slot.
+  claim succeeds
+    == (old state.operator == operator
+      and old state.scan_number == number
+      and safety.exists(old state.cabinets, slot))
+
+  claim if fails { identical(state, old state) }
+
   // No scan counts twice.
-  claim if succeeds {
-    number == old state.scan_number and state.scan_number == number + 1
-  }
+  claim if succeeds { state.scan_number == number + 1 }
 
   // The tape is recorded just where the reply tells the operator to leave it.
   claim if succeeds and seen is some(barcode) {
@@ -44,18 +52,31 @@ pub fn record(edit state: State, number: Int, slot: Slot, seen: Text?) -> Outcom
 
   claim records.only_places_change(old state.tapes, state.tapes, seen)
 
+  claim identical(state.cabinets, old state.cabinets)
+  claim state.cart_capacity == old state.cart_capacity and state.operator == old state.operator
+
+  // The operator is told to load a tape only if that's safe.
   claim if succeeds and result is :picked {
+    rows = (old state).tapes.contents()
     seen is some(barcode)
-      and replay.is_safe((old state).tapes.contents(), state.cart_capacity, Step {
-        action: :pick(barcode),
-        slot,
-      })
+      and replay.is_safe(rows, state.cart_capacity, Step { action: :pick(barcode), slot })
       and safety.load(state.tapes.contents()) <= state.cart_capacity
+  }
+
+  // Making the move that was asked for, and only that, finishes it and leaves the rest of the plan.
+  claim if succeeds and plan_is_safe(old state) {
+    steps = (old state).steps_left()
+    was_asked_for =
+      seen is not none and steps.first() is some(step) and step.slot == slot and step.tape() == seen
+    (result is :picked | :shelved) == was_asked_for
+      and if was_asked_for { state.steps_left() == steps[1..] }
   }
 
   claim if records_are_sound(old state) { records_are_sound(state) }
   claim if records_are_sound(old state) and plan_is_safe(old state) { plan_is_safe(state) }
   claim if (old state).survives_losing_cart() { state.survives_losing_cart() }
+
+  shift.check_has_cart(state, operator)
 
   // A pick's scan looks just like the tape being put back, so a repeat has to be told apart.
   if number != state.scan_number {
@@ -70,9 +91,7 @@ pub fn record(edit state: State, number: Int, slot: Slot, seen: Text?) -> Outcom
   state.last_cabinet = slot.cabinet
   was_doubtful = state.doubtful_slots.has(slot)
   state.doubtful_slots.remove(slot)
-  if state.next_step() is some(step) and step.slot == slot and is_expected(state, step, seen) {
-    return take_step(edit state, step)
-  }
+  if step_done(state, slot, seen) is some(step) { return take_step(edit state, step) }
 
   if matches_records(state, slot, seen) {
     if was_doubtful { plan.revise(edit state) }  // It no longer needs its check.
@@ -89,10 +108,14 @@ pub fn record(edit state: State, number: Int, slot: Slot, seen: Text?) -> Outcom
   :revised
 }
 
-fn is_expected(state: State, step: Step, seen: Text?) -> Bool {
+// Returns the instruction, if this is the scan that it called for.
+fn step_done(state: State, slot: Slot, seen: Text?) -> Step? {
+  step = try state.next_step()
+  if step.slot != slot or step.tape() != seen or not state.allows_next_step() { return none }
+
   // A planner may have listed a tape in a slot that was waiting for its check.
-  if step.action is :check and state.occupant(step.slot) is not none { return false }
-  seen == step.tape() and state.allows(step)
+  if step.action is :check and state.occupant(slot) is not none { return none }
+  step
 }
 
 fn matches_records(state: State, slot: Slot, seen: Text?) -> Bool {

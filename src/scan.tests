@@ -1,7 +1,8 @@
 import ./samples { lab, slot, words }
 
 fn scan(edit state: State, label: Str, seen: Text?) -> Outcome {
-  record(edit state, state.scan_number, slot(label), seen)
+  state.operator = "ann"
+  record(edit state, "ann", state.scan_number, slot(label), seen)
 }
 
 fn steps_left(state: State) -> Text { words(state.steps.all().values()) }

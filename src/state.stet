@@ -170,7 +170,7 @@ pub fn State.allows(self, step: Step) -> Bool {
   }
 }
 
-fn State.allows_next_step(self) -> Bool {
+pub fn State.allows_next_step(self) -> Bool {
   claim if replay.plan_is_safe(self) { result }
 
   step = @next_step() else return true
