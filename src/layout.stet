@@ -1,7 +1,7 @@
 // What a planner may change.
 import error
 import json { Json }
-import ./model { max_slots, Cabinet, Capacity, Name, Place, Slot, SlotNumber, Tape }
+import ./model { max_slots, max_tapes, Cabinet, Capacity, Name, Place, Slot, SlotNumber, Tape }
 import ./safety { records_are_sound }
 import ./state { put_tape, State }
 
@@ -11,9 +11,9 @@ spec fn is_unused(state: State, slot: Slot) -> Bool {
   }
 }
 
-// Adds a cabinet, or resizes one.
+// Adds a cabinet, or resizes one. If it fails, the caller has to discard the state.
 pub fn set_cabinet(edit state: State, name: Name, slots: SlotNumber) {
-  claim if records_are_sound(old state) { records_are_sound(state) }
+  claim if succeeds and records_are_sound(old state) { records_are_sound(state) }
 
   for number in slots + 1..=(state.cabinets.get(name)?.slots else slots) {
     invariant every lost: Slot {
@@ -131,6 +131,7 @@ pub fn set_tapes(edit state: State, entries: [Entry]) {
   }
 
   check_copies(state)
+  if state.tapes.size() > max_tapes { fail error.conflict("There are too many tapes.") }
 }
 
 fn set_tape(edit state: State, index: Int, entry: Entry) {

@@ -13,6 +13,9 @@ pub type SlotNumber = Int where 1 <= it <= max_slots
 // The most slots that all the cabinets may have together.
 pub const max_slots = 50_000
 
+// This includes the missing ones.
+pub const max_tapes = 50_000
+
 // How many tapes the cart holds.
 pub type Capacity = Int where 1 <= it <= 200
 

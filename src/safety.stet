@@ -3,7 +3,7 @@
 part proofs/safety
 
 import server/store
-import ./model { Cabinet, Slot, Tape }
+import ./model { max_slots, max_tapes, Cabinet, Slot, Tape }
 import ./state { State, Tapes }
 
 // The tapes, by barcode.
@@ -63,10 +63,16 @@ pub spec fn slots_exist(state: State) -> Bool {
   of_tapes and in_doubt
 }
 
+pub spec fn is_within_limits(state: State) -> Bool {
+  state.tapes.size() <= max_tapes
+    and state.cabinets.entries().sum(((_, cabinet)) => cabinet.slots) <= max_slots
+}
+
 pub spec fn records_are_sound(state: State) -> Bool {
   load(state.tapes.contents()) <= state.cart_capacity
     and no_slot_is_shared(state.tapes)
     and slots_exist(state)
+    and is_within_limits(state)
 }
 
 pub proof fn new_state_is_sound() { claim records_are_sound(State {}) }

@@ -19,14 +19,19 @@ pub table Outcome | say: Str {
 
 pub Outcome is Json
 
+spec fn is_one_too_many(state: State, seen: Text?) -> Bool {
+  seen is some(barcode) and state.tapes.row(barcode) is none and state.tapes.size() >= 50_000
+}
+
 // `seen` is none for an empty slot.
 pub fn record(edit state: State, operator: Str, number: Int, slot: Slot, seen: Text?) -> Outcome {
-  // Whatever was seen, it's accepted from the operator on shift, with the right number and a real
-  // slot.
+  // It's accepted from the operator on shift, with the right number and a real slot. What was seen
+  // matters only if it would be one tape too many.
   claim succeeds
     == (old state.operator == operator
       and old state.scan_number == number
-      and safety.exists(old state.cabinets, slot))
+      and safety.exists(old state.cabinets, slot)
+      and not is_one_too_many(old state, seen))
 
   claim if fails { identical(state, old state) }
 
@@ -85,6 +90,10 @@ pub fn record(edit state: State, operator: Str, number: Int, slot: Slot, seen: T
 
   if not state.has_slot(slot) {
     fail error.bad_request("There's no such slot.", code: "no_such_slot")
+  }
+
+  if seen is some(barcode) and not state.has_room_to_list(barcode) {
+    fail error.conflict("There are too many tapes.")
   }
 
   state.scan_number += 1

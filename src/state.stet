@@ -1,11 +1,9 @@
 // The stored data, and the rules that every change to it has to keep.
 import server/saved_state { Tx }
 import server/store
-import ./model { Cabinet, Capacity, Hold, Slot, Status, Step, Tape }
+import ./model { max_tapes, Cabinet, Capacity, Hold, Slot, Status, Step, Tape }
 import ./replay
 import ./safety
-
-const max_tapes = 50_000
 
 pub type Tapes = store.Table<Text, Tape, store.InMemory, TapeIndexes>
 
@@ -60,6 +58,10 @@ pub fn put_tape(edit tapes: Tapes, barcode: Str, tape: Tape) {
 
   tapes.put(barcode, tape)
   proof safety.load_after_edit((old tapes).contents(), tapes.contents(), barcode)
+}
+
+pub fn State.has_room_to_list(self, barcode: Str) -> Bool {
+  @tapes.has(barcode) or @tapes.size() < max_tapes
 }
 
 pub fn State.has_slot(self, slot: Slot) -> Bool {
@@ -267,8 +269,9 @@ pub State is saved_state.Stored {
     tx.guard_rule("the cart never carries all the copies", not after.carries_all_copies())
     is_safe = after.allows_next_step()
     tx.guard_rule("the next instruction is safe", is_safe)
+    tx.guard_rule("the number of tapes is limited", tapes.size() <= max_tapes)
 
-    // A new server starts out with all of these, so the last two guards never refuse a change.
+    // A new server starts out with all of these, so those three guards never refuse a change.
     if not tx.skips_proof {
       proved require if before.survives_losing_cart() { after.survives_losing_cart() }
       proved require if safety.records_are_sound(before) { safety.records_are_sound(after) }
@@ -276,11 +279,5 @@ pub State is saved_state.Stored {
         replay.plan_is_safe(after) and is_safe
       }
     }
-
-    tx.guard_rule(
-      "the number of tapes is limited",
-      tapes.size() <= max_tapes,
-      message: "There are too many tapes.",
-    )
   }
 }

@@ -35,13 +35,13 @@ class Server:
         self.process.kill()
         self.process.wait()
 
-    def call(self, name, route, body=None):
+    def call(self, name, route, body=None, status=200):
         method, path = route.split()
         headers = {"Authorization": f"Bearer {TOKENS[name]}", "Content-Type": "application/json"}
         self.connection.request(method, path, None if body is None else json.dumps(body), headers)
         response = self.connection.getresponse()
         reply = json.load(response)
-        assert response.status == 200, (route, response.status, reply)
+        assert response.status == status, (route, response.status, reply)
         return reply
 
     def timed(self, name, route, body=None):
@@ -114,6 +114,13 @@ def largest(capacity, cabinet_count):
         server.timed("ann", "POST /shift", {})
         surprise = {"scan_number": 1, "slot": slots[-1], "tape": "unlisted"}
         assert server.timed("ann", "POST /scans", surprise)["outcome"] == "revised"
+        # There are now as many tapes as there may be, so only a listed one can be scanned.
+        for name, route, body in [
+            ("ann", "POST /scans", {"scan_number": 2, "slot": slots[-2], "tape": "extra"}),
+            ("pat", "POST /tapes", {"tapes": [{"barcode": "extra", "slot": None}]}),
+        ]:
+            assert server.call(name, route, body, status=409)["message"] == "There are too many tapes."
+        server.timed("ann", "POST /scans", {"scan_number": 2, "slot": slots[-2], "tape": "unlisted"})
         tape = tapes[0]["barcode"]
         server.timed("ann", f"POST /tapes/{tape}/found")
         server.timed("ann", f"POST /tapes/{tape}/lost")
