@@ -2,8 +2,8 @@
 // Missing tapes aren't on it.
 part proofs/floor
 
-import sorted { SortedSet }
-import ../model { Action, Slot, Step, Tape }
+import sorted { SortedMap }
+import ../model { Action, Capacity, Slot, Step, Tape }
 import ../replay { after_steps }
 import ../safety { Rows }
 import ../state { State }
@@ -13,7 +13,7 @@ pub type SlotId = index of Floor.slots
 
 pub data FloorSlot {
   label: Slot,
-  cabinet: Int,  // Cabinets are numbered in the order of their names, which is how they're walked.
+  cabinet: Size,  // Cabinets are numbered in the order of their names, which is how they're walked.
   occupant: TapeId? = none,
   wanted_by: TapeId? = none,  // the tape whose goal this is
 }
@@ -28,18 +28,21 @@ pub data FloorTape {
   goal: SlotId? = none,  // where this plan leaves it, which is its target unless that can't be had
 }
 
+type FreeKey = (Bool, Int, SlotId)
+
 data Copies { present: Int = 0, shelved: Int = 0 }
 
 pub type Floor {
-  pub readonly capacity: Int,
+  pub readonly capacity: Capacity,
   pub readonly slots: List<FloorSlot> = [],
   pub readonly tapes: List<FloorTape> = [],
   pub readonly cart: List<TapeId> = [],
-  pub readonly here: Int = 0,           // the cabinet that the operator is at
+  pub readonly here: Size = 0,          // the cabinet that the operator is at
   pub readonly steps: List<Step> = [],  // the moves that have been rehearsed
   copies: Map<Text, Copies> = Map(),
-  free: SortedSet<(Bool, Int, SlotId)> = SortedSet(),           // by `free_key`
+  free: SortedMap<FreeKey, ()> = SortedMap(),                   // by `free_key`
   pub readonly start: ProofOnly<Rows> = proof_only(SpecMap()),  // the records that it began from
+  pub readonly is_built: ProofOnly<Bool> = proof_only(false),   // `free` is empty until then.
 }
   claim replay.are_safe(@start, @capacity, @steps)
   claim every step in @steps {
@@ -52,6 +55,10 @@ pub type Floor {
   // Its parts agree with each other.
   claim has_unique_names(@slots, @tapes)
   claim occupants_agree(@slots, @tapes)
+  claim goals_agree(@slots, @tapes)
+  claim if @is_built { free_agrees(@free, @slots) }
+  // Ids have 32 bits.
+  claim @tapes.size <= 1 << 32 and if @is_built { @slots.size <= 1 << 32 }
   claim cart_agrees(@cart, @tapes)
   claim copies_agree(@copies, @tapes)
 
@@ -59,6 +66,7 @@ fn Floor.empty(state: State) -> Floor {
   claim result.capacity == state.cart_capacity
     and result.start.is_empty()
     and result.steps.is_empty()
+  claim not result.is_built and result.tapes.is_empty()
   claim every slot in result.slots { safety.exists(state.cabinets, slot.label) }
 
   var slots = List<FloorSlot>(), here = 0
@@ -70,7 +78,7 @@ fn Floor.empty(state: State) -> Floor {
     }
 
     invariant every slot in slots {
-      slot.occupant is none and safety.exists(state.cabinets, slot.label)
+      slot.occupant is none and slot.wanted_by is none and safety.exists(state.cabinets, slot.label)
     }
 
     if state.last_cabinet == name { here = cabinet }
@@ -83,7 +91,9 @@ fn Floor.empty(state: State) -> Floor {
       }
 
       invariant every slot in slots {
-        slot.occupant is none and safety.exists(state.cabinets, slot.label)
+        slot.occupant is none
+          and slot.wanted_by is none
+          and safety.exists(state.cabinets, slot.label)
       }
 
       slots.push(FloorSlot { label: Slot { cabinet: name, number: index + 1 }, cabinet })
@@ -100,12 +110,14 @@ pub spec fn Floor.is_copy_of(self, state: State) -> Bool {
 }
 
 pub fn Floor.new(state: State) -> Floor {
-  claim result.is_copy_of(state)
+  claim result.is_copy_of(state) and result.is_built
 
   var floor = Floor.empty(state), ids = Map<Slot, SlotId>()
   for id: SlotId, slot in floor.slots { ids[slot.label] = id }
   var parking = Map<Text, SlotId>()
   for row in state.steps.all() {
+    invariant every _, id in parking { Int(id) < floor.slots.size }
+
     step = row.value()
     if step.action is :park(barcode) and ids.get(step.slot) is some(id) { parking[barcode] = id }
   }
@@ -133,11 +145,22 @@ pub fn Floor.new(state: State) -> Floor {
     })
   }
 
-  for _, id in ids {
-    if floor.slots[id].occupant is none { _ = floor.free.add(free_key(floor.slots[id], id)) }
+  floor.free = floor.free_slots()
+  floor.is_built = proof_only(true)
+  floor
+}
+
+fn Floor.free_slots(self) -> SortedMap<FreeKey, ()> {
+  claim free_agrees(result, @slots)
+
+  var free = SortedMap<FreeKey, ()>()
+  for at, slot in @slots {
+    invariant free_agrees(free, @slots[..at])
+
+    if slot.occupant is none { _ = free.put(free_key(slot, SlotId.at(@slots, at)), ()) }
   }
 
-  floor
+  free
 }
 
 pub spec fn Floor.has_same_slots(self, other: Floor) -> Bool {
@@ -147,6 +170,8 @@ pub spec fn Floor.has_same_slots(self, other: Floor) -> Bool {
 
 fn Floor.add(edit self, row: Tape, tape: FloorTape) {
   require if tape.slot is some(slot) { @slots[slot].occupant is none }
+  require if tape.goal is some(goal) { @slots[goal].wanted_by is none }
+  proved require names_only(tape, @slots.size) and not @is_built
   proved require @steps.is_empty() and not @start.has(tape.barcode)
   proved require row.place is :missing(_) or stands_for(tape, row, @slots)
   claim identical(@start, (old @start).with_entry(tape.barcode, row)) and @has_same_slots(old self)
@@ -166,35 +191,69 @@ fn Floor.add(edit self, row: Tape, tape: FloorTape) {
 }
 
 pub fn Floor.tape_ids(self) -> List<TapeId> {
+  claim result.size == @tapes.size and every at, id in result { Int(id) == at }
+  claim never panics
+
   List.filled_by(@tapes.size, index => TapeId.at(@tapes, index))
 }
 
 // Spare slots, which no tape wants, sort before the other free ones.
-fn free_key(slot: FloorSlot, id: SlotId) -> (Bool, Int, SlotId) {
+fn free_key(slot: FloorSlot, id: SlotId) -> FreeKey {
   (slot.wanted_by is not none, slot.cabinet, id)
 }
 
-pub fn Floor.free_count(self) -> Int { @free.size() }
+pub fn Floor.free_count(self) -> Int { @free.size }
+
+pub spec fn Floor.only_moved(self, before: Floor, moved: TapeId) -> Bool {
+  @has_same_slots(before) and @tapes.size == before.tapes.size and every id, tape in @tapes {
+    tape.goal == before.tapes[id].goal and (id == Int(moved) or tape.slot == before.tapes[id].slot)
+  }
+}
+
+pub spec fn Floor.has_goals(self) -> Bool {
+  every tape in @tapes { tape.goal is not none }
+}
+
+pub spec fn Floor.has_tape(self, id: TapeId) -> Bool { Int(id) < @tapes.size }
+
+pub spec fn Floor.is_carried(self, id: TapeId) -> Bool { @has_tape(id) and @tapes[id].slot is none }
+
+pub spec fn Floor.is_free(self, id: SlotId) -> Bool {
+  @slots.get(Int(id)) is some(slot) and slot.occupant is none
+}
 
 // Returns the next spare slot on the way round the cabinets, or failing that any free one.
 pub fn Floor.parking_slot(self) -> SlotId? {
+  proved require @is_built
+  claim never panics
+  claim if result is some(slot) { @is_free(slot) }
+  claim every slot in @slots {
+    if slot.occupant is none {
+      result is some(chosen) and if slot.wanted_by is none { @slots[chosen].wanted_by is none }
+    }
+  }
+
+  prove every at, slot in @slots {
+    if slot.occupant is none { @free.has(free_key(slot, SlotId.at(@slots, at))) }
+  }
+
   first = try @free.first()
   start = SlotId.at(@slots, 0)
   ahead = @free.iter().at_least((false, @here, start)).less_than((true, 0, start)).first()
-  (ahead else first).2
+  (ahead else first).key.2
 }
 
-fn Floor.copies_of(self, tape: TapeId) -> Copies? { @copies.get(try @tapes[tape].copy_set) }
+inline fn Floor.copies_of(self, tape: TapeId) -> Copies? { @copies.get(try @tapes[tape].copy_set) }
 
 // Returns how many copies of this tape's data aren't missing, or none if it has no copy set.
-pub fn Floor.present_copies(self, tape: TapeId) -> Int? { @copies_of(tape)?.present }
+pub inline fn Floor.present_copies(self, tape: TapeId) -> Int? { @copies_of(tape)?.present }
 
 // Returns how many of those are in slots.
-pub fn Floor.shelved_copies(self, tape: TapeId) -> Int? { @copies_of(tape)?.shelved }
+pub inline fn Floor.shelved_copies(self, tape: TapeId) -> Int? { @copies_of(tape)?.shelved }
 
 pub fn Floor.room(self) -> Int { @capacity - @cart.size }
 
-pub fn Floor.may_pick(self, tape: TapeId) -> Bool {
+pub inline fn Floor.may_pick(self, tape: TapeId) -> Bool {
   claim if result and @tapes[tape].copy_set is some(name) {
     replay.has_another_shelved(after_steps(@start, @steps), @tapes[tape].barcode, name)
   }
@@ -207,11 +266,15 @@ pub fn Floor.may_pick(self, tape: TapeId) -> Bool {
 
 pub fn Floor.pick(edit self, tape: TapeId) {
   require @may_pick(tape)
+  proved require @is_built and @has_tape(tape)
+  claim @only_moved(old self, tape)
+  claim (old self).tapes[tape].slot is some(slot) and @is_free(slot)
+  claim never panics except [sorted.SortedMap.count_one_more]
   claim @has_same_slots(old self)
 
   slot = @tapes[tape].slot.take() else panic("a tape that may be picked is in a slot")
   @slots[slot].occupant = none
-  _ = @free.add(free_key(@slots[slot], slot))
+  _ = @free.put(free_key(@slots[slot], slot), ())
   @cart.push(tape)
   count_shelved(edit @copies, @tapes[tape], -1)
   @here = @slots[slot].cabinet
@@ -222,6 +285,9 @@ pub fn Floor.pick(edit self, tape: TapeId) {
 
 pub fn Floor.put(edit self, tape: TapeId, slot: SlotId) {
   require @tapes[tape].slot is none, @slots[slot].occupant is none
+  proved require @is_built and @is_carried(tape) and @is_free(slot)
+  claim @only_moved(old self, tape)
+  claim never panics
   claim @has_same_slots(old self)
 
   prove replay.is_empty(after_steps(@start, @steps), @slots[slot].label)
@@ -245,20 +311,33 @@ fn count_shelved(edit copies: Map<Text, Copies>, tape: FloorTape, change: Int) {
 
 // Puts a carried tape in its goal if that's free, and otherwise wherever there's room, if anywhere.
 pub fn Floor.put_down(edit self, tape: TapeId) {
+  proved require @is_built and @is_carried(tape)
+  claim @only_moved(old self, tape)
+  claim never panics
+
   if @tapes[tape].goal is some(goal) and @slots[goal].occupant is none { return @put(tape, goal) }
   if @parking_slot() is some(slot) { @put(tape, slot) }
 }
 
 pub fn Floor.set_goal(edit self, tape: TapeId, goal: SlotId?) {
   require if goal is some(slot) { @slots[slot].wanted_by is none }
+  proved require @is_built and @has_tape(tape) and if goal is some(slot) { Int(slot) < @slots.size }
+  claim @has_same_slots(old self)
+  claim @tapes == (old @tapes).with_item_at(Int(tape), FloorTape { ..(old self).tapes[tape], goal })
+  claim never panics except [sorted.SortedMap.count_one_more]
 
-  if @tapes[tape].goal is some(slot) { @set_wanted_by(slot, none) }
-  if goal is some(slot) { @set_wanted_by(slot, tape) }
+  if @tapes[tape].goal is some(slot) { set_wanted_by(edit @free, edit @slots[slot], slot, none) }
+  if goal is some(slot) { set_wanted_by(edit @free, edit @slots[slot], slot, tape) }
   @tapes[tape].goal = goal
 }
 
-fn Floor.set_wanted_by(edit self, slot: SlotId, tape: TapeId?) {
-  is_free = @free.remove(free_key(@slots[slot], slot))
-  @slots[slot].wanted_by = tape
-  if is_free { _ = @free.add(free_key(@slots[slot], slot)) }
+fn set_wanted_by(
+  edit free: SortedMap<FreeKey, ()>,
+  edit slot: FloorSlot,
+  id: SlotId,
+  tape: TapeId?,
+) {
+  _ = free.remove(free_key(slot, id))
+  slot.wanted_by = tape
+  if slot.occupant is none { _ = free.put(free_key(slot, id), ()) }
 }

@@ -1,9 +1,10 @@
 // Decides where a plan leaves each tape.
+import sorted
 import ../model { Hold }
 import ./floor { Floor, TapeId }
 
 // Returns why this tape can't leave its slot, if it can't.
-fn pin(floor: Floor, tape: TapeId) -> Hold? {
+inline fn pin(floor: Floor, tape: TapeId) -> Hold? {
   if floor.tapes[tape].slot is none { return none }
   if floor.tapes[tape].is_busy { return :busy }
   if floor.present_copies(tape) == 1 { :only_copy } else { none }
@@ -15,8 +16,13 @@ fn pin(floor: Floor, tape: TapeId) -> Hold? {
 // Otherwise one pinned tape could hold up a circle of thousands.
 pub fn assign(edit floor: Floor) {
   require floor.tapes.size <= floor.slots.size
+  proved require floor.is_built
+  claim floor.has_goals()
+  claim never panics except [sorted.SortedMap.count_one_more]
 
   for tape in floor.tape_ids() {
+    invariant floor.tapes.size == old floor.tapes.size
+
     slot = floor.tapes[tape].slot else continue
     if pin(floor, tape) is none { continue }
     if floor.slots[slot].wanted_by is some(blocked) { floor.set_goal(blocked, none) }
@@ -38,14 +44,47 @@ pub fn assign(edit floor: Floor) {
 }
 
 fn without_goals(floor: Floor) -> List<TapeId> {
+  claim every id in result { floor.has_tape(id) and floor.tapes[id].goal is none }
+  claim every at, tape in floor.tapes {
+    tape.goal is not none or any id in result { Int(id) == at }
+  }
+
+  claim result.all_distinct(id => id)
+  claim never panics
+
   floor.tape_ids().filter(tape => floor.tapes[tape].goal is none)
 }
 
 // They get the spare slots, and then the unwanted ones that other tapes are leaving.
 fn house_the_displaced(edit floor: Floor) {
+  proved require floor.is_built and floor.tapes.size <= floor.slots.size
+  claim floor.has_goals()
+  claim never panics except [sorted.SortedMap.count_one_more]
+
   occupied = floor.tapes.filter_map(tape => tape.slot)
   var leaving = occupied.filter(slot => floor.slots[slot].wanted_by is none)
-  for tape in without_goals(floor) {
+  displaced = without_goals(floor)
+  for done, tape in displaced {
+    invariant floor.tapes.size == old floor.tapes.size and floor.slots.size == old floor.slots.size
+    invariant every id in displaced[done..] { floor.tapes[id].goal is none }
+    invariant every at, each in floor.tapes {
+      each.goal is not none or any id in displaced[done..] { Int(id) == at }
+    }
+
+    invariant leaving.all_distinct(id => id)
+    invariant every id in leaving {
+      floor.slots.get(Int(id)) is some(slot)
+        and slot.occupant is not none
+        and slot.wanted_by is none
+    }
+
+    invariant every at, slot in floor.slots {
+      if slot.occupant is not none and slot.wanted_by is none {
+        any id in leaving { Int(id) == at }
+      }
+    }
+
+    proof floor.some_slot_is_unwanted(tape)
     if floor.parking_slot() is some(spare) and floor.slots[spare].wanted_by is none {
       floor.set_goal(tape, spare)
     } else {

@@ -4,6 +4,7 @@
 // only if it can then be delivered, to make way for a delivery, or to open a circle, which frees
 // another's goal. Parking happens only when nothing can be delivered, and empties the cart at
 // worst.
+import sorted
 import ../model { Hold, Step }
 import ../replay
 import ../state { State }
@@ -18,10 +19,12 @@ pub fn make_plan(state: State) -> Plan {
   claim replay.can_follow(state, result.steps)
 
   var floor = Floor(state)
-  shelve_last_copies(edit floor)
+
+  // A carried tape's duplicates may have gone missing since it was picked.
+  unload(edit floor, (now, tape) => now.shelved_copies(tape) == 0)
   if floor.tapes.size > floor.slots.size {
     // Unlisted tapes have turned up in all the spare slots, and more. Only unloading is safe.
-    for tape in copy floor.cart { floor.put_down(tape) }
+    unload(edit floor, (_, _) => true)
   } else {
     goals.assign(edit floor)
     var route = Route { backlog: Backlog(floor), floor }
@@ -40,17 +43,24 @@ pub fn make_plan(state: State) -> Plan {
   Plan { steps: floor.steps, holds }
 }
 
-// A carried tape's duplicates may have gone missing since it was picked.
-fn shelve_last_copies(edit floor: Floor) {
-  for tape in copy floor.cart {
-    if floor.shelved_copies(tape) == 0 { floor.put_down(tape) }
+fn unload(edit floor: Floor, should: fn(Floor, TapeId) -> Bool) {
+  proved require floor.is_built
+
+  carried = copy floor.cart
+  for done, tape in carried {
+    invariant every left in carried[done..] { floor.is_carried(left) }
+
+    if should(floor, tape) { floor.put_down(tape) }
   }
 }
 
 type Route { backlog: Backlog, floor: Floor }
+  claim @floor.is_built and @backlog.is_for(@floor) and @floor.tapes.size <= @floor.slots.size
 
 // Makes the next move or few. Returns false if there are none left.
 fn Route.advance(edit self) -> Bool {
+  claim never panics except [sorted.SortedMap.count_one_more]
+
   if trips.delivery_here(@floor) is some(tape) {
     @deliver(tape)
   } else if trips.top_up(@floor, @backlog) is some(tape) {
@@ -72,32 +82,50 @@ fn Route.advance(edit self) -> Bool {
 // All that's left are circles that the cart can't turn by itself. Moving one tape of a circle to a
 // spare slot lets the others follow. Returns false if there's no circle, or no spare slot.
 fn Route.open_circles(edit self) -> Bool {
+  claim never panics except [sorted.SortedMap.count_one_more]
+
   for _ in 0..min(@floor.capacity, @floor.free_count()) {
     @pick(@backlog.nearest(@floor, :tangled, tape => @floor.may_pick(tape)) else break)
   }
 
   picked = copy @floor.cart
-  for tape in picked { @park(tape) }
+  for done, tape in picked {
+    invariant every left in picked[done..] { @floor.is_carried(left) }
+
+    @park(tape)
+  }
+
   not picked.is_empty()
 }
 
 fn Route.deliver(edit self, tape: TapeId) {
+  proved require @floor.is_carried(tape) and trips.can_deliver(@floor, tape)
+  claim never panics except [sorted.SortedMap.count_one_more]
+
   if blocker(@floor, tape) is some(other) { @pick(other) }
   @floor.put(tape, goal(@floor, tape))
 }
 
 fn Route.pick(edit self, tape: TapeId) {
+  proved require @floor.has_tape(tape) and @floor.may_pick(tape)
+  claim never panics except [sorted.SortedMap.count_one_more]
+
   slot = @floor.tapes[tape].slot else panic("only a shelved tape is picked")
   @move(tape, slot, floor => floor.pick(tape))
 }
 
 fn Route.park(edit self, tape: TapeId) {
+  proved require @floor.is_carried(tape)
+  claim @floor.only_moved(old @floor, tape)
+  claim never panics except [sorted.SortedMap.count_one_more]
+
+  proof @floor.some_slot_is_empty(tape)
   slot = @floor.parking_slot() else panic("there's a slot for every tape")
   @move(tape, slot, floor => floor.put(tape, slot))
 }
 
 // Moves a tape into or out of a slot, and keeps the backlog in step.
-fn Route.move(edit self, tape: TapeId, slot: SlotId, make_move: fn(edit Floor)) {
+inline fn Route.move(edit self, tape: TapeId, slot: SlotId, make_move: fn(edit Floor)) {
   affected = backlog.affected_by_move(@floor, tape, slot)
   for each in affected { @backlog.remove(@floor, each) }
   make_move(edit @floor)

@@ -3,11 +3,15 @@
 import ./backlog { Access, Backlog, are_copies, blocker, destination }
 import ./floor { Floor, TapeId }
 
-fn can_deliver(floor: Floor, tape: TapeId) -> Bool {
+pub fn can_deliver(floor: Floor, tape: TapeId) -> Bool {
   floor.may_pick(blocker(floor, tape) else return true)
 }
 
 pub fn delivery_here(floor: Floor) -> TapeId? {
+  proved require floor.has_goals()
+  claim if result is some(tape) { floor.is_carried(tape) and can_deliver(floor, tape) }
+  claim never panics
+
   floor.cart.first_where(
     tape => destination(floor, tape) == floor.here and can_deliver(floor, tape)
   )
@@ -15,15 +19,24 @@ pub fn delivery_here(floor: Floor) -> TapeId? {
 
 // Returns a tape for the cabinet where the most can be delivered.
 pub fn delivery_at_best_stop(floor: Floor) -> TapeId? {
+  proved require floor.has_goals()
+  claim if result is some(tape) { floor.is_carried(tape) and can_deliver(floor, tape) }
+  claim never panics
+
   deliverable = floor.cart.filter(tape => can_deliver(floor, tape))
   stops = deliverable.group_by(tape => destination(floor, tape)).values()
+  prove every tapes in stops { tapes.size > 0 and deliverable.has(tapes[0]) }
   (try stops.max_by(tapes => tapes.size))[0]
 }
 
 // Returns a tape to put on the empty cart.
 pub fn first_load(floor: Floor, backlog: Backlog) -> TapeId? {
+  proved require backlog.is_for(floor)
+  claim if result is some(tape) { floor.has_tape(tape) and floor.may_pick(tape) }
+  claim never panics
+
   for kind in [Access.open, Access.exchange, Access.snagged] {
-    if backlog.nearest(floor, kind, _ => true) is some(tape) { return tape }
+    if backlog.nearest(floor, kind, tape => floor.may_pick(tape)) is some(tape) { return tape }
   }
 
   none
@@ -32,6 +45,10 @@ pub fn first_load(floor: Floor, backlog: Backlog) -> TapeId? {
 // Returns a tape that's worth loading before the next delivery. The best is one here that's going
 // where the cart is, then any other here, and then one elsewhere that's going the same way.
 pub fn top_up(floor: Floor, backlog: Backlog) -> TapeId? {
+  proved require backlog.is_for(floor)
+  claim if result is some(tape) { floor.has_tape(tape) and floor.may_pick(tape) }
+  claim never panics
+
   kinds = kinds_that_fit(floor)
   if kinds.is_empty() { return none }
   var stops = Set.of([floor.here])
@@ -73,7 +90,9 @@ fn kinds_that_fit(floor: Floor) -> List<Access> {
 }
 
 // Returns whether a copy would still be in a slot once this tape, and then its blocker, are picked.
-fn can_join(floor: Floor, tape: TapeId) -> Bool {
+inline fn can_join(floor: Floor, tape: TapeId) -> Bool {
+  claim if result { floor.may_pick(tape) }
+
   if not floor.may_pick(tape) { return false }
   other = blocker(floor, tape) else return true
   floor.may_pick(other) and not (are_copies(floor, tape, other) and floor.shelved_copies(tape) == 2)

@@ -19,16 +19,47 @@ spec fn occupants_agree(slots: [FloorSlot], tapes: [FloorTape]) -> Bool {
   from_tapes and from_slots
 }
 
-spec fn cart_agrees(cart: [TapeId], tapes: [FloorTape]) -> Bool {
-  every id: TapeId {
-    cart.count_of(id) == Int(tapes.get(Int(id)) is some(tape) and tape.slot is none)
+spec fn names_only(tape: FloorTape, slot_count: Int) -> Bool {
+  (if tape.target is some(slot) { Int(slot) < slot_count })
+    and (if tape.earlier_parking is some(slot) { Int(slot) < slot_count })
+}
+
+spec fn goals_agree(slots: [FloorSlot], tapes: [FloorTape]) -> Bool {
+  from_tapes = every id, tape in tapes {
+    if tape.goal is some(slot) {
+      slots.get(Int(slot))?.wanted_by is some(back) and Int(back) == id
+    }
   }
+
+  from_slots = every id, slot in slots {
+    if slot.wanted_by is some(tape) { tapes.get(Int(tape))?.goal is some(back) and Int(back) == id }
+  }
+
+  from_tapes and from_slots and every tape in tapes { names_only(tape, slots.size) }
+}
+
+spec fn free_agrees(free: SortedMap<FreeKey, ()>, slots: [FloorSlot]) -> Bool {
+  free.is_valid() and every key: FreeKey {
+    free.has(key)
+      == (slots.get(Int(key.2)) is some(slot)
+        and slot.occupant is none
+        and key == free_key(slot, key.2))
+  }
+}
+
+spec fn cart_agrees(cart: [TapeId], tapes: [FloorTape]) -> Bool {
+  cart.all_distinct(id => id)
+    and every id in cart { tapes.get(Int(id)) is some(tape) and tape.slot is none }
+    and every id: TapeId {
+      if tapes.get(Int(id)) is some(tape) and tape.slot is none { cart.has(id) }
+    }
 }
 
 spec fn copies_agree(copies: Map<Text, Copies>, tapes: [FloorTape]) -> Bool {
   every name: Text {
     (copies.get(name)?.shelved else 0)
-      == tapes.count(tape => tape.copy_set == name and tape.slot is not none)
+        == tapes.count(tape => tape.copy_set == name and tape.slot is not none)
+      and (copies.get(name)?.present else 0) <= tapes.size
   }
 }
 
@@ -53,4 +84,42 @@ spec fn has_all_shelved(rows: Rows, tapes: [FloorTape]) -> Bool {
       any tape in tapes { tape.barcode == barcode }
     }
   }
+}
+
+// If there are enough slots, and no two name the same tape, they can't all name a tape but this
+// one.
+proof fn Floor.some_slot_names_none(self, tape: TapeId, named: fn(FloorSlot) -> TapeId?) {
+  require @has_tape(tape), @tapes.size <= @slots.size
+  require every slot in @slots {
+    if named(slot) is some(id) { @has_tape(id) and id != tape }
+  }
+
+  require every j in 0..@slots.size {
+    every i in 0..j {
+      named(@slots[i]) is none or named(@slots[i]) != named(@slots[j])
+    }
+  }
+
+  claim any slot in @slots { named(slot) is none }
+
+  if every slot in @slots { named(slot) is not none } {
+    pigeonhole_in_range(@slots, slot => Int(named(slot) else tape), 0, @tapes.size)
+  }
+}
+
+pub proof fn Floor.some_slot_is_empty(self, tape: TapeId) {
+  claim if @is_carried(tape) and @tapes.size <= @slots.size {
+    any slot in @slots { slot.occupant is none }
+  }
+
+  if @is_carried(tape) and @tapes.size <= @slots.size {
+    @some_slot_names_none(tape, slot => slot.occupant)
+  }
+}
+
+pub proof fn Floor.some_slot_is_unwanted(self, tape: TapeId) {
+  require @has_tape(tape), @tapes[tape].goal is none, @tapes.size <= @slots.size
+  claim any slot in @slots { slot.wanted_by is none }
+
+  @some_slot_names_none(tape, slot => slot.wanted_by)
 }
