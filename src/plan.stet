@@ -1,13 +1,24 @@
 // Keeps the stored plan in step with the records.
+import sorted
 import server/store
 import ./model { Slot, Step }
+import ./planning/floor { records_are_damaged }
 import ./planning/route
 import ./replay { can_follow, plan_is_safe }
 import ./safety
-import ./state { in_order, State }
+import ./state { in_order, next_number, State }
 
 // Replaces the plan. Call this in any change to the records, other than following the next step.
 pub fn revise(edit state: State) {
+  claim if safety.records_are_sound(old state) { records_are_damaged never called }
+  claim never panics except [
+    next_number,
+    records_are_damaged,
+    sorted.SortedMap.count_one_more,
+    store.panic_too_many_rows,
+    store.panic_missing_row,
+    store.panic_key_has_wrong_type,
+  ]
   claim identical(state, State {
     ..old state,
     steps: state.steps,
@@ -21,8 +32,8 @@ pub fn revise(edit state: State) {
   steps = with_checks(state, plan.steps)
   replace_steps(edit state.steps, steps)
   state.holds.clear()
-  for (barcode, hold) in plan.holds { state.holds.insert(barcode, hold) }
-  state.plan_revision += 1
+  for (barcode, hold) in plan.holds { state.holds.put(barcode, hold) }
+  state.plan_revision = next_number(state.plan_revision)
 }
 
 fn replace_steps(edit stored: store.Table<Int, Step>, steps: [Step]) {
@@ -33,7 +44,7 @@ fn replace_steps(edit stored: store.Table<Int, Step>, steps: [Step]) {
     invariant in_order(stored) == steps[..number]
     invariant every (key, _) in stored.entries() { key < number }
 
-    stored.insert(number, step)
+    stored.put(number, step)
   }
 }
 

@@ -38,6 +38,7 @@ fn set_place(edit tapes: Tapes, barcode: Str, place: Place) {
 }
 
 pub fn load(edit state: State, barcode: Str) {
+  claim succeeds == ((old state).load_refusal(barcode) is none)
   claim if records_are_sound(old state) { records_are_sound(state) }
   claim if (old state).survives_losing_cart() { state.survives_losing_cart() }
 

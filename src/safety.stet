@@ -3,7 +3,7 @@
 part proofs/safety
 
 import server/store
-import ./model { max_slots, max_tapes, Cabinet, Slot, Tape }
+import ./model { max_slots, max_tapes, Cabinet, Name, Slot, Tape }
 import ./state { State, Tapes }
 
 // The tapes, by barcode.
@@ -63,9 +63,14 @@ pub spec fn slots_exist(state: State) -> Bool {
   of_tapes and in_doubt
 }
 
+pub spec fn slot_count(cabinets: [(Text, Cabinet)]) -> Int {
+  cabinets.sum(((_, cabinet)) => cabinet.slots)
+}
+
 pub spec fn is_within_limits(state: State) -> Bool {
   state.tapes.size() <= max_tapes
-    and state.cabinets.entries().sum(((_, cabinet)) => cabinet.slots) <= max_slots
+    and slot_count(state.cabinets.entries()) <= max_slots
+    and every (name, _) in state.cabinets.entries() { Name.of(name) is not none }
 }
 
 pub spec fn records_are_sound(state: State) -> Bool {

@@ -2,13 +2,16 @@
 // step is done. Anything else is recorded as it was seen, and the plan is revised around it.
 import error
 import json { Json }
+import sorted
+import server/store
 import ./model { Place, Slot, Step, Tape }
 import ./plan
+import ./planning/floor { records_are_damaged }
 import ./records
 import ./replay { plan_is_safe }
 import ./safety { records_are_sound }
 import ./shift
-import ./state { State }
+import ./state { next_number, State }
 
 pub table Outcome | say: Str {
   picked          | "Put it on the cart."
@@ -34,6 +37,21 @@ pub fn record(edit state: State, operator: Str, number: Int, slot: Slot, seen: T
       and not is_one_too_many(old state, seen))
 
   claim if fails { identical(state, old state) }
+
+  // Nor is it lost to a panic. The library's are about its own limits and the state of its indexes.
+  claim if records_are_sound(old state) { records_are_damaged never called }
+  claim never panics except [
+    next_number,
+    records_are_damaged,
+    sorted.SortedMap.count_one_more,
+    store.panic_too_many_rows,
+    store.panic_missing_row,
+    store.panic_key_has_wrong_type,
+    store.panic_key_is_shared,
+    store.RawIndexes.check_unique,
+    store.panic_index_is_not_built,
+    store.RawIndexes.check_has_all_entries,
+  ]
 
   // No scan counts twice.
   claim if succeeds { state.scan_number == number + 1 }
@@ -96,7 +114,7 @@ pub fn record(edit state: State, operator: Str, number: Int, slot: Slot, seen: T
     fail error.conflict("There are too many tapes.")
   }
 
-  state.scan_number += 1
+  state.scan_number = next_number(number)
   state.last_cabinet = slot.cabinet
   was_doubtful = state.doubtful_slots.has(slot)
   state.doubtful_slots.remove(slot)
@@ -133,7 +151,7 @@ fn matches_records(state: State, slot: Slot, seen: Text?) -> Bool {
 }
 
 fn take_step(edit state: State, step: Step) -> Outcome {
-  proved require state.steps_left().first() == step
+  proved require state.steps_left().first() == step and state.allows(step)
   claim if plan_is_safe(old state) { plan_is_safe(state) }
 
   spec (rows, steps) = (state.tapes.contents(), state.steps_left())
@@ -144,6 +162,7 @@ fn take_step(edit state: State, step: Step) -> Outcome {
 }
 
 fn make_move(edit state: State, step: Step) -> Outcome {
+  proved require state.allows(step)
   spec rows = (old state).tapes.contents()
   claim if replay.is_safe(rows, state.cart_capacity, step) {
     safety.are_same(replay.after_step(rows, step), state.tapes.contents())

@@ -60,6 +60,8 @@ pub fn put_tape(edit tapes: Tapes, barcode: Str, tape: Tape) {
   proof safety.load_after_edit((old tapes).contents(), tapes.contents(), barcode)
 }
 
+pub fn next_number(number: Int) -> Int { number.checked_add(1) else panic("a counter has run out") }
+
 pub fn State.has_room_to_list(self, barcode: Str) -> Bool {
   @tapes.has(barcode) or @tapes.size() < max_tapes
 }

@@ -3,7 +3,7 @@
 part proofs/floor
 
 import sorted { SortedMap }
-import ../model { Action, Capacity, Slot, Step, Tape }
+import ../model { max_slots, max_tapes, Action, Cabinet, Capacity, Name, Slot, Step, Tape }
 import ../replay { after_steps }
 import ../safety { Rows }
 import ../state { State }
@@ -63,38 +63,23 @@ pub type Floor {
   claim copies_agree(@copies, @tapes)
 
 fn Floor.empty(state: State) -> Floor {
-  claim result.capacity == state.cart_capacity
-    and result.start.is_empty()
-    and result.steps.is_empty()
-  claim not result.is_built and result.tapes.is_empty()
-  claim every slot in result.slots { safety.exists(state.cabinets, slot.label) }
+  claim are_new_slots_of(state.cabinets.entries(), result.slots, state.cabinets.size(), 0)
+  claim every label: Slot {
+    safety.exists(state.cabinets, label) == has_label(result.slots, label)
+  }
+
+  claim result.capacity == state.cart_capacity and not result.is_built
+  claim result.start.is_empty() and result.steps.is_empty() and result.tapes.is_empty()
 
   var slots = List<FloorSlot>(), here = 0
   cabinets = state.cabinets.all().to_list()
-  for cabinet, (name, size) in cabinets {
-    invariant slots.all_distinct(slot => slot.label)
-    invariant every slot in slots {
-      0 <= slot.cabinet < cabinet and slot.label.cabinet == cabinets[slot.cabinet].0
-    }
+  for cabinet, (key, size) in cabinets {
+    invariant are_new_slots_of(cabinets, slots, cabinet, 0)
 
-    invariant every slot in slots {
-      slot.occupant is none and slot.wanted_by is none and safety.exists(state.cabinets, slot.label)
-    }
-
+    name = Name.of(key) else records_are_damaged(state)
     if state.last_cabinet == name { here = cabinet }
     for index in 0..size.slots {
-      invariant slots.all_distinct(slot => slot.label)
-      invariant every slot in slots {
-        0 <= slot.cabinet <= cabinet
-          and slot.label.cabinet == cabinets[slot.cabinet].0
-          and (slot.cabinet < cabinet or slot.label.number <= index)
-      }
-
-      invariant every slot in slots {
-        slot.occupant is none
-          and slot.wanted_by is none
-          and safety.exists(state.cabinets, slot.label)
-      }
+      invariant are_new_slots_of(cabinets, slots, cabinet, index)
 
       slots.push(FloorSlot { label: Slot { cabinet: name, number: index + 1 }, cabinet })
     }
@@ -109,11 +94,23 @@ pub spec fn Floor.is_copy_of(self, state: State) -> Bool {
     and every slot in @slots { safety.exists(state.cabinets, slot.label) }
 }
 
+// The proof shows that only records that break the rules lead here.
+pub fn records_are_damaged(state: State) -> never {
+  proved require not safety.records_are_sound(state)
+
+  panic("the records break a rule, so there's no safe plan")
+}
+
 pub fn Floor.new(state: State) -> Floor {
   claim result.is_copy_of(state) and result.is_built
 
   var floor = Floor.empty(state), ids = Map<Slot, SlotId>()
+  if floor.slots.size > max_slots or state.tapes.size() > max_tapes { records_are_damaged(state) }
   for id: SlotId, slot in floor.slots { ids[slot.label] = id }
+  prove every label: Slot {
+    if safety.exists(state.cabinets, label) { ids.has(label) }
+  }
+
   var parking = Map<Text, SlotId>()
   for row in state.steps.all() {
     invariant every _, id in parking { Int(id) < floor.slots.size }
@@ -124,6 +121,13 @@ pub fn Floor.new(state: State) -> Floor {
 
   for row in state.tapes.all() {
     invariant floor.steps.is_empty()
+    invariant floor.tapes.size + _rest.rows_left().size() <= max_tapes
+    invariant every added in floor.tapes {
+      if added.goal is some(id) {
+        state.tapes.row(added.barcode)?.target == floor.slots[id].label
+      }
+    }
+
     invariant every slot in floor.slots { safety.exists(state.cabinets, slot.label) }
     invariant every label, id in ids { floor.slots.get(Int(id))?.label == label }
     invariant every barcode: Text {
@@ -132,8 +136,24 @@ pub fn Floor.new(state: State) -> Floor {
     }
 
     tape = row.value()
-    slot = tape.slot().map(label => ids.get(label) else panic("a tape's slot exists"))
-    target = tape.target.map(label => ids.get(label) else panic("a tape's target exists"))
+    slot = tape.slot().map(label => ids.get(label) else records_are_damaged(state))
+    target = tape.target.map(label => ids.get(label) else records_are_damaged(state))
+    prove if slot is some(id) and floor.slots[id].occupant is some(other) {
+      barcode = floor.tapes[other].barcode
+      barcode != row.key()
+        and state.tapes.row(barcode)?.place == tape.place
+        and not safety.holds_at_most_one(state.tapes, floor.slots[id].label)
+    }
+
+    prove if target is some(id) and floor.slots[id].wanted_by is some(other) {
+      barcode = floor.tapes[other].barcode
+      barcode != row.key()
+        and state.tapes.row(barcode)?.target == tape.target
+        and not safety.is_wanted_at_most_once(state.tapes, floor.slots[id].label)
+    }
+
+    if slot is some(id) and floor.slots[id].occupant is not none { records_are_damaged(state) }
+    if target is some(id) and floor.slots[id].wanted_by is not none { records_are_damaged(state) }
     floor.add(tape, FloorTape {
       barcode: row.key(),
       target,
@@ -151,6 +171,8 @@ pub fn Floor.new(state: State) -> Floor {
 }
 
 fn Floor.free_slots(self) -> SortedMap<FreeKey, ()> {
+  proved require @slots.size <= max_slots
+  claim never panics except [sorted.SortedMap.count_one_more]
   claim free_agrees(result, @slots)
 
   var free = SortedMap<FreeKey, ()>()
@@ -169,11 +191,16 @@ pub spec fn Floor.has_same_slots(self, other: Floor) -> Bool {
 }
 
 fn Floor.add(edit self, row: Tape, tape: FloorTape) {
-  require if tape.slot is some(slot) { @slots[slot].occupant is none }
-  require if tape.goal is some(goal) { @slots[goal].wanted_by is none }
+  proved require if tape.slot is some(slot) { @is_free(slot) }
+  proved require if tape.goal is some(goal) {
+    @slots.get(Int(goal)) is some(slot) and slot.wanted_by is none
+  }
+
+  proved require @tapes.size < max_tapes
   proved require names_only(tape, @slots.size) and not @is_built
   proved require @steps.is_empty() and not @start.has(tape.barcode)
   proved require row.place is :missing(_) or stands_for(tape, row, @slots)
+  claim never panics
   claim identical(@start, (old @start).with_entry(tape.barcode, row)) and @has_same_slots(old self)
 
   @start = proof_only(@start.with_entry(tape.barcode, row))
@@ -270,7 +297,6 @@ pub fn Floor.pick(edit self, tape: TapeId) {
   claim @only_moved(old self, tape)
   claim (old self).tapes[tape].slot is some(slot) and @is_free(slot)
   claim never panics except [sorted.SortedMap.count_one_more]
-  claim @has_same_slots(old self)
 
   slot = @tapes[tape].slot.take() else panic("a tape that may be picked is in a slot")
   @slots[slot].occupant = none
@@ -288,7 +314,6 @@ pub fn Floor.put(edit self, tape: TapeId, slot: SlotId) {
   proved require @is_built and @is_carried(tape) and @is_free(slot)
   claim @only_moved(old self, tape)
   claim never panics
-  claim @has_same_slots(old self)
 
   prove replay.is_empty(after_steps(@start, @steps), @slots[slot].label)
   @tapes[tape].slot = slot
@@ -320,8 +345,11 @@ pub fn Floor.put_down(edit self, tape: TapeId) {
 }
 
 pub fn Floor.set_goal(edit self, tape: TapeId, goal: SlotId?) {
-  require if goal is some(slot) { @slots[slot].wanted_by is none }
-  proved require @is_built and @has_tape(tape) and if goal is some(slot) { Int(slot) < @slots.size }
+  proved require @is_built and @has_tape(tape)
+  proved require if goal is some(id) {
+    @slots.get(Int(id)) is some(slot) and slot.wanted_by is none
+  }
+
   claim @has_same_slots(old self)
   claim @tapes == (old @tapes).with_item_at(Int(tape), FloorTape { ..(old self).tapes[tape], goal })
   claim never panics except [sorted.SortedMap.count_one_more]

@@ -1,7 +1,7 @@
 // Decides where a plan leaves each tape.
 import sorted
 import ../model { Hold }
-import ./floor { Floor, TapeId }
+import ./floor { Floor, SlotId, TapeId }
 
 // Returns why this tape can't leave its slot, if it can't.
 inline fn pin(floor: Floor, tape: TapeId) -> Hold? {
@@ -55,14 +55,35 @@ fn without_goals(floor: Floor) -> List<TapeId> {
   floor.tape_ids().filter(tape => floor.tapes[tape].goal is none)
 }
 
+spec fn are_unwanted_and_occupied(floor: Floor, ids: [SlotId]) -> Bool {
+  has_only_those = every id in ids {
+    floor.slots.get(Int(id)) is some(slot) and slot.occupant is not none and slot.wanted_by is none
+  }
+
+  has_them_all = every at, slot in floor.slots {
+    if slot.occupant is not none and slot.wanted_by is none {
+      any id in ids { Int(id) == at }
+    }
+  }
+
+  ids.all_distinct(id => id) and has_only_those and has_them_all
+}
+
+fn unwanted_occupied_slots(floor: Floor) -> List<SlotId> {
+  claim are_unwanted_and_occupied(floor, result)
+  claim never panics
+
+  occupied = floor.tapes.filter_map(tape => tape.slot)
+  occupied.filter(slot => floor.slots[slot].wanted_by is none)
+}
+
 // They get the spare slots, and then the unwanted ones that other tapes are leaving.
 fn house_the_displaced(edit floor: Floor) {
   proved require floor.is_built and floor.tapes.size <= floor.slots.size
   claim floor.has_goals()
   claim never panics except [sorted.SortedMap.count_one_more]
 
-  occupied = floor.tapes.filter_map(tape => tape.slot)
-  var leaving = occupied.filter(slot => floor.slots[slot].wanted_by is none)
+  var leaving = unwanted_occupied_slots(floor)
   displaced = without_goals(floor)
   for done, tape in displaced {
     invariant floor.tapes.size == old floor.tapes.size and floor.slots.size == old floor.slots.size
@@ -71,18 +92,7 @@ fn house_the_displaced(edit floor: Floor) {
       each.goal is not none or any id in displaced[done..] { Int(id) == at }
     }
 
-    invariant leaving.all_distinct(id => id)
-    invariant every id in leaving {
-      floor.slots.get(Int(id)) is some(slot)
-        and slot.occupant is not none
-        and slot.wanted_by is none
-    }
-
-    invariant every at, slot in floor.slots {
-      if slot.occupant is not none and slot.wanted_by is none {
-        any id in leaving { Int(id) == at }
-      }
-    }
+    invariant are_unwanted_and_occupied(floor, leaving)
 
     proof floor.some_slot_is_unwanted(tape)
     if floor.parking_slot() is some(spare) and floor.slots[spare].wanted_by is none {
@@ -95,6 +105,9 @@ fn house_the_displaced(edit floor: Floor) {
 
 // Once the moves have been rehearsed, returns why they left this tape out of place, if they did.
 pub fn hold(floor: Floor, id: TapeId) -> Hold? {
+  proved require floor.has_tape(id)
+  claim never panics
+
   tape = floor.tapes[id]
   slot = tape.slot else return :no_spare_slot
   target = try tape.target

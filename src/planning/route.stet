@@ -5,17 +5,25 @@
 // another's goal. Parking happens only when nothing can be delivered, and empties the cart at
 // worst.
 import sorted
+import server/store
 import ../model { Hold, Step }
 import ../replay
 import ../state { State }
 import ./backlog { Backlog, blocker, goal, is_tangled }
-import ./floor { Floor, SlotId, TapeId }
+import ./floor { records_are_damaged, Floor, SlotId, TapeId }
 import ./goals
 import ./trips
 
 pub data Plan { steps: List<Step>, holds: List<(Text, Hold)> }
 
 pub fn make_plan(state: State) -> Plan {
+  claim never panics except [
+    records_are_damaged,
+    sorted.SortedMap.count_one_more,
+    store.panic_too_many_rows,
+    store.panic_missing_row,
+    store.panic_key_has_wrong_type,
+  ]
   claim replay.can_follow(state, result.steps)
 
   var floor = Floor(state)
@@ -32,8 +40,11 @@ pub fn make_plan(state: State) -> Plan {
     floor = route.floor
   }
 
-  holds = floor.tape_ids()
-    .filter_map(tape => (copy floor.tapes[tape].barcode, try goals.hold(floor, tape)))
+  var holds = List<(Text, Hold)>()
+  for id: TapeId, tape in floor.tapes {
+    if goals.hold(floor, id) is some(hold) { holds.push((tape.barcode, hold)) }
+  }
+
   proof replay.order_of_rows_is_ignored(
     floor.start,
     state.tapes.contents(),
