@@ -1,6 +1,6 @@
 // A scratch copy of the cabinets and the cart, on which moves are rehearsed to make a plan.
 // Missing tapes aren't on it.
-part proofs/floor
+part floor_setup, proofs/floor
 
 import sorted { SortedMap }
 import ../model { max_slots, max_tapes, Action, Cabinet, Capacity, Name, Slot, Step, Tape }
@@ -44,6 +44,7 @@ pub type Floor {
   pub readonly start: ProofOnly<Rows> = proof_only(SpecMap()),  // the records that it began from
   pub readonly is_built: ProofOnly<Bool> = proof_only(false),   // `free` is empty until then.
 }
+  // Each step is safe when its turn comes.
   claim replay.are_safe(@start, @capacity, @steps)
   claim every step in @steps {
     any slot in @slots { slot.label == step.slot }
@@ -62,161 +63,6 @@ pub type Floor {
   claim cart_agrees(@cart, @tapes)
   claim copies_agree(@copies, @tapes)
 
-fn Floor.empty(state: State) -> Floor {
-  claim are_new_slots_of(state.cabinets.entries(), result.slots, state.cabinets.size(), 0)
-  claim every label: Slot {
-    safety.exists(state.cabinets, label) == has_label(result.slots, label)
-  }
-
-  claim result.capacity == state.cart_capacity and not result.is_built
-  claim result.start.is_empty() and result.steps.is_empty() and result.tapes.is_empty()
-
-  var slots = List<FloorSlot>(), here = 0
-  cabinets = state.cabinets.all().to_list()
-  for cabinet, (key, size) in cabinets {
-    invariant are_new_slots_of(cabinets, slots, cabinet, 0)
-
-    name = Name.of(key) else records_are_damaged(state)
-    if state.last_cabinet == name { here = cabinet }
-    for index in 0..size.slots {
-      invariant are_new_slots_of(cabinets, slots, cabinet, index)
-
-      slots.push(FloorSlot { label: Slot { cabinet: name, number: index + 1 }, cabinet })
-    }
-  }
-
-  Floor { capacity: state.cart_capacity, slots, here }
-}
-
-pub spec fn Floor.is_copy_of(self, state: State) -> Bool {
-  @capacity == state.cart_capacity
-    and safety.are_same(@start, state.tapes.contents())
-    and every slot in @slots { safety.exists(state.cabinets, slot.label) }
-}
-
-// The proof shows that only records that break the rules lead here.
-pub fn records_are_damaged(state: State) -> never {
-  proved require not safety.records_are_sound(state)
-
-  panic("the records break a rule, so there's no safe plan")
-}
-
-pub fn Floor.new(state: State) -> Floor {
-  claim result.is_copy_of(state) and result.is_built
-
-  var floor = Floor.empty(state), ids = Map<Slot, SlotId>()
-  if floor.slots.size > max_slots or state.tapes.size() > max_tapes { records_are_damaged(state) }
-  for id: SlotId, slot in floor.slots { ids[slot.label] = id }
-  prove every label: Slot {
-    if safety.exists(state.cabinets, label) { ids.has(label) }
-  }
-
-  var parking = Map<Text, SlotId>()
-  for row in state.steps.all() {
-    invariant every _, id in parking { Int(id) < floor.slots.size }
-
-    step = row.value()
-    if step.action is :park(barcode) and ids.get(step.slot) is some(id) { parking[barcode] = id }
-  }
-
-  for row in state.tapes.all() {
-    invariant floor.steps.is_empty()
-    invariant floor.tapes.size + _rest.rows_left().size() <= max_tapes
-    invariant every added in floor.tapes {
-      if added.goal is some(id) {
-        state.tapes.row(added.barcode)?.target == floor.slots[id].label
-      }
-    }
-
-    invariant every slot in floor.slots { safety.exists(state.cabinets, slot.label) }
-    invariant every label, id in ids { floor.slots.get(Int(id))?.label == label }
-    invariant every barcode: Text {
-      floor.start.get(barcode)
-        == if _rest.rows_left().has(barcode) { none } else { state.tapes.row(barcode) }
-    }
-
-    tape = row.value()
-    slot = tape.slot().map(label => ids.get(label) else records_are_damaged(state))
-    target = tape.target.map(label => ids.get(label) else records_are_damaged(state))
-    prove if slot is some(id) and floor.slots[id].occupant is some(other) {
-      barcode = floor.tapes[other].barcode
-      barcode != row.key()
-        and state.tapes.row(barcode)?.place == tape.place
-        and not safety.holds_at_most_one(state.tapes, floor.slots[id].label)
-    }
-
-    prove if target is some(id) and floor.slots[id].wanted_by is some(other) {
-      barcode = floor.tapes[other].barcode
-      barcode != row.key()
-        and state.tapes.row(barcode)?.target == tape.target
-        and not safety.is_wanted_at_most_once(state.tapes, floor.slots[id].label)
-    }
-
-    if slot is some(id) and floor.slots[id].occupant is not none { records_are_damaged(state) }
-    if target is some(id) and floor.slots[id].wanted_by is not none { records_are_damaged(state) }
-    floor.add(tape, FloorTape {
-      barcode: row.key(),
-      target,
-      copy_set: tape.copy_set,
-      is_busy: tape.is_busy,
-      earlier_parking: parking.get(row.key()),
-      slot,
-      goal: target,
-    })
-  }
-
-  floor.free = floor.free_slots()
-  floor.is_built = proof_only(true)
-  floor
-}
-
-fn Floor.free_slots(self) -> SortedMap<FreeKey, ()> {
-  proved require @slots.size <= max_slots
-  claim never panics except [sorted.SortedMap.count_one_more]
-  claim free_agrees(result, @slots)
-
-  var free = SortedMap<FreeKey, ()>()
-  for at, slot in @slots {
-    invariant free_agrees(free, @slots[..at])
-
-    if slot.occupant is none { _ = free.put(free_key(slot, SlotId.at(@slots, at)), ()) }
-  }
-
-  free
-}
-
-pub spec fn Floor.has_same_slots(self, other: Floor) -> Bool {
-  @slots.size == other.slots.size
-    and every id, slot in @slots { slot.label == other.slots[id].label }
-}
-
-fn Floor.add(edit self, row: Tape, tape: FloorTape) {
-  proved require if tape.slot is some(slot) { @is_free(slot) }
-  proved require if tape.goal is some(goal) {
-    @slots.get(Int(goal)) is some(slot) and slot.wanted_by is none
-  }
-
-  proved require @tapes.size < max_tapes
-  proved require names_only(tape, @slots.size) and not @is_built
-  proved require @steps.is_empty() and not @start.has(tape.barcode)
-  proved require row.place is :missing(_) or stands_for(tape, row, @slots)
-  claim never panics
-  claim identical(@start, (old @start).with_entry(tape.barcode, row)) and @has_same_slots(old self)
-
-  @start = proof_only(@start.with_entry(tape.barcode, row))
-  proof safety.load_after_edit(old @start, @start, tape.barcode)
-  if row.place is :missing(_) { return }
-  @tapes.push(tape)
-  id = TapeId.at(@tapes, @tapes.size - 1)
-  if tape.slot is some(slot) { @slots[slot].occupant = id } else { @cart.push(id) }
-  if tape.goal is some(goal) { @slots[goal].wanted_by = id }
-  if tape.copy_set is some(copy_set) {
-    edit copies = @copies.get_or_insert(copy_set, Copies {})
-    copies.present += 1
-    if tape.slot is not none { copies.shelved += 1 }
-  }
-}
-
 pub fn Floor.tape_ids(self) -> List<TapeId> {
   claim result.size == @tapes.size and every at, id in result { Int(id) == at }
   claim never panics
@@ -230,24 +76,6 @@ fn free_key(slot: FloorSlot, id: SlotId) -> FreeKey {
 }
 
 pub fn Floor.free_count(self) -> Int { @free.size }
-
-pub spec fn Floor.only_moved(self, before: Floor, moved: TapeId) -> Bool {
-  @has_same_slots(before) and @tapes.size == before.tapes.size and every id, tape in @tapes {
-    tape.goal == before.tapes[id].goal and (id == Int(moved) or tape.slot == before.tapes[id].slot)
-  }
-}
-
-pub spec fn Floor.has_goals(self) -> Bool {
-  every tape in @tapes { tape.goal is not none }
-}
-
-pub spec fn Floor.has_tape(self, id: TapeId) -> Bool { Int(id) < @tapes.size }
-
-pub spec fn Floor.is_carried(self, id: TapeId) -> Bool { @has_tape(id) and @tapes[id].slot is none }
-
-pub spec fn Floor.is_free(self, id: SlotId) -> Bool {
-  @slots.get(Int(id)) is some(slot) and slot.occupant is none
-}
 
 // Returns the next spare slot on the way round the cabinets, or failing that any free one.
 pub fn Floor.parking_slot(self) -> SlotId? {

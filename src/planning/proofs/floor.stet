@@ -1,5 +1,28 @@
-// The terms of Floor's claims.
+// The terms of the planner's claims, and the lemmas that find it a slot.
 part of floor
+
+pub spec fn Floor.has_same_slots(self, other: Floor) -> Bool {
+  @slots.size == other.slots.size
+    and every id, slot in @slots { slot.label == other.slots[id].label }
+}
+
+pub spec fn Floor.only_moved(self, before: Floor, moved: TapeId) -> Bool {
+  @has_same_slots(before) and @tapes.size == before.tapes.size and every id, tape in @tapes {
+    tape.goal == before.tapes[id].goal and (id == Int(moved) or tape.slot == before.tapes[id].slot)
+  }
+}
+
+pub spec fn Floor.has_goals(self) -> Bool {
+  every tape in @tapes { tape.goal is not none }
+}
+
+pub spec fn Floor.has_tape(self, id: TapeId) -> Bool { Int(id) < @tapes.size }
+
+pub spec fn Floor.is_carried(self, id: TapeId) -> Bool { @has_tape(id) and @tapes[id].slot is none }
+
+pub spec fn Floor.is_free(self, id: SlotId) -> Bool {
+  @slots.get(Int(id)) is some(slot) and slot.occupant is none
+}
 
 spec fn has_unique_names(slots: [FloorSlot], tapes: [FloorTape]) -> Bool {
   slots.all_distinct(slot => slot.label) and tapes.all_distinct(tape => tape.barcode)
@@ -53,7 +76,7 @@ spec fn occupants_agree(slots: [FloorSlot], tapes: [FloorTape]) -> Bool {
   from_tapes and from_slots
 }
 
-spec fn names_only(tape: FloorTape, slot_count: Int) -> Bool {
+spec fn has_slots_in_range(tape: FloorTape, slot_count: Int) -> Bool {
   (if tape.target is some(slot) { Int(slot) < slot_count })
     and (if tape.earlier_parking is some(slot) { Int(slot) < slot_count })
 }
@@ -69,7 +92,7 @@ spec fn goals_agree(slots: [FloorSlot], tapes: [FloorTape]) -> Bool {
     if slot.wanted_by is some(tape) { tapes.get(Int(tape))?.goal is some(back) and Int(back) == id }
   }
 
-  from_tapes and from_slots and every tape in tapes { names_only(tape, slots.size) }
+  from_tapes and from_slots and every tape in tapes { has_slots_in_range(tape, slots.size) }
 }
 
 spec fn free_agrees(free: SortedMap<FreeKey, ()>, slots: [FloorSlot]) -> Bool {
