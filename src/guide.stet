@@ -7,6 +7,8 @@ pub data StepView { action: Text, tape: Text?, slot: Slot, say: Text }
 pub StepView is Json { writes_null = true }
 
 pub fn StepView.new(step: Step) -> StepView {
+  claim result.slot == step.slot and result.tape == step.tape()
+
   slot = step.slot
   match step.action {
     :check => StepView { action: "check", tape: none, slot, say: "Scan whatever is in {slot}." }
@@ -46,6 +48,18 @@ pub data Guide {
 pub Guide is Json { writes_null = true }
 
 pub fn Guide.new(state: State) -> Guide {
+  // It shows the cart's exact contents, and the first step of the plan.
+  claim every barcode: Text {
+    result.cart.tapes.has(barcode) == (state.tapes.row(barcode)?.place is some(:on_cart))
+  }
+
+  claim match state.steps_left().first() {
+    some(first) => result.step == StepView(first)
+    none => result.step is none
+  }
+
+  claim result.steps_left == state.steps_left().size and result.scan_number == state.scan_number
+
   step = state.next_step()
   held = state.holds.size()
   missing = state.tapes.count_by(it => it.status, Status.missing.name)

@@ -47,6 +47,8 @@ pub fn set_cart_capacity(edit state: State, capacity: Capacity) {
 
 // Forgets a missing tape, such as one that was destroyed or a barcode that was misread.
 pub fn write_off(edit state: State, barcode: Str) {
+  claim if succeeds { state.tapes.row(barcode) is none }
+  claim state.tapes.differs_only_at(old state.tapes, barcode)
   claim if records_are_sound(old state) { records_are_sound(state) }
 
   if error.found(state.tapes.get(barcode)).place is not :missing(_) {
@@ -101,14 +103,34 @@ spec fn has_no_clash(state: State, entry: Entry) -> Bool {
     })
 }
 
+// A tape keeps its place and its busy mark. It keeps its target and its copy set too, unless its
+// own entry gives the new one.
+spec fn changes_only_what_is_listed(before: State, after: State, entries: [Entry]) -> Bool {
+  every barcode: Text {
+    if before.tapes.row(barcode) is some(was) {
+      after.tapes.row(barcode) is some(now)
+        and now.place == was.place
+        and now.is_busy == was.is_busy
+        and (now.target == was.target or any entry in entries {
+          entry.barcode == barcode and entry.target is some(target) and target == now.target
+        })
+        and (now.copy_set == was.copy_set or any entry in entries {
+          entry.barcode == barcode and entry.copy_set is some(name) and name == now.copy_set
+        })
+    }
+  }
+}
+
 // Adds or updates these tapes. If it fails, the caller has to discard the state.
 pub fn set_tapes(edit state: State, entries: [Entry]) {
+  claim changes_only_what_is_listed(old state, state, entries)
   claim loads_nothing(old state, state)
   claim if succeeds and records_are_sound(old state) { records_are_sound(state) }
   claim if succeeds { state.survives_losing_cart() }
 
   var listed = Set<Text>()
   for index, entry in entries {
+    invariant changes_only_what_is_listed(old state, state, entries)
     invariant new_slots_are_listed(old state, state, entries)
 
     if listed.has(entry.barcode) {

@@ -28,9 +28,14 @@ spec fn displaces(before: Tapes, after: Tapes, slot: Slot, seen: Text?) -> Bool 
   }
 }
 
+// That tape has this place, and nothing else about any tape has changed.
+spec fn only_moves(before: Tapes, after: Tapes, barcode: Text, place: Place) -> Bool {
+  was = before.row(barcode) else Tape { place }
+  after.differs_only_at(before, barcode) and after.row(barcode) == Tape { ..was, place }
+}
+
 fn set_place(edit tapes: Tapes, barcode: Str, place: Place) {
-  claim tapes.differs_only_at(old tapes, barcode)
-  claim tapes.row(barcode) == Tape { ..((old tapes).row(barcode) else Tape { place }), place }
+  claim only_moves(old tapes, tapes, barcode, place)
 
   var tape = tapes.get(barcode) else Tape { place }
   tape.place = place
@@ -86,6 +91,7 @@ pub fn vacate(edit state: State, slot: Slot) {
 
 // The operator has come across this tape outside any slot, and wants to put it on the cart.
 pub fn load_stray(edit state: State, barcode: Str) {
+  claim if succeeds { only_moves(old state.tapes, state.tapes, barcode, :on_cart) }
   claim if records_are_sound(old state) { records_are_sound(state) }
 
   former = state.tapes.get(barcode)?.slot()
@@ -95,6 +101,11 @@ pub fn load_stray(edit state: State, barcode: Str) {
 
 // The tape should be on the cart, and isn't.
 pub fn lose(edit state: State, barcode: Str) {
+  claim succeeds == ((old state).tapes.row(barcode)?.place is some(:on_cart))
+  claim if succeeds {
+    only_moves(old state.tapes, state.tapes, barcode, :missing(none))
+  }
+
   claim if records_are_sound(old state) { records_are_sound(state) }
 
   if error.found(state.tapes.get(barcode)).place is not :on_cart {
@@ -105,6 +116,10 @@ pub fn lose(edit state: State, barcode: Str) {
 }
 
 pub fn set_busy(edit state: State, barcode: Str, is_busy: Bool) {
+  spec row = (old state).tapes.row(barcode)
+  claim succeeds == (row is some(was) and not (is_busy and was.place is :on_cart))
+  claim if succeeds and row is some(was) { state.tapes.row(barcode) == Tape { ..was, is_busy } }
+  claim state.tapes.differs_only_at(old state.tapes, barcode)
   claim if records_are_sound(old state) { records_are_sound(state) }
 
   var tape = error.found(state.tapes.get(barcode))

@@ -68,3 +68,21 @@ pub spec fn can_follow(state: State, steps: [Step]) -> Bool {
 pub spec fn plan_is_safe(state: State) -> Bool { can_follow(state, state.steps_left()) }
 
 pub proof fn new_plan_is_safe() { claim plan_is_safe(State {}) }
+
+// The spec's rules, for every point in a safe plan.
+pub proof fn safe_steps_do_no_harm(rows: Rows, capacity: Int, steps: [Step], at: Int) {
+  require are_safe(rows, capacity, steps), load(rows) <= capacity, 0 <= at < steps.size
+
+  spec (before, after) = (after_steps(rows, steps[..at]), after_steps(rows, steps[..at + 1]))
+  claim load(after) <= capacity
+  claim if steps[at].action is :place(_) | :park(_) {
+    every barcode: Text { before.get(barcode)?.place != :shelved(steps[at].slot) }
+  }
+
+  claim if steps[at].action is :pick(barcode) and before.get(barcode)?.copy_set is some(copy_set) {
+    has_another_shelved(after, barcode, copy_set)
+  }
+
+  beginning_is_safe(rows, capacity, steps, at + 1)
+  load_stays_within(rows, capacity, steps[..at + 1])
+}

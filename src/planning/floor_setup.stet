@@ -124,6 +124,7 @@ fn Floor.free_slots(self) -> SortedMap<FreeKey, ()> {
   free
 }
 
+// A missing tape is noted only in `start`.
 fn Floor.add(edit self, row: Tape, tape: FloorTape) {
   proved require if tape.slot is some(slot) { @is_free(slot) }
   proved require if tape.goal is some(goal) {

@@ -71,3 +71,22 @@ pub proof fn rest_is_safe(before: Rows, after: Rows, capacity: Int, steps: [Step
   next = after_step(before, steps[0])
   if safety.are_same(next, after) { order_of_rows_is_ignored(next, after, capacity, steps[1..]) }
 }
+
+proof fn beginning_is_safe(rows: Rows, capacity: Int, steps: [Step], count: Int) {
+  require are_safe(rows, capacity, steps), 0 <= count <= steps.size
+  claim are_safe(rows, capacity, steps[..count])
+
+  if count < steps.size {
+    beginning_is_safe(rows, capacity, steps[..steps.size - 1], count)
+  }
+}
+
+proof fn load_stays_within(rows: Rows, capacity: Int, steps: [Step]) {
+  require are_safe(rows, capacity, steps), load(rows) <= capacity
+  claim load(after_steps(rows, steps)) <= capacity
+
+  if steps.last() is some(last) {
+    load_stays_within(rows, capacity, steps[..steps.size - 1])
+    one_more_step(rows, capacity, steps[..steps.size - 1], last)
+  }
+}

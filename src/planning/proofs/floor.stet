@@ -143,8 +143,7 @@ spec fn has_all_shelved(rows: Rows, tapes: [FloorTape]) -> Bool {
   }
 }
 
-// If there are enough slots, and no two name the same tape, they can't all name a tape but this
-// one.
+// There are too few other tapes for each slot to name a different one.
 proof fn Floor.some_slot_names_none(self, tape: TapeId, named: fn(FloorSlot) -> TapeId?) {
   require @has_tape(tape), @tapes.size <= @slots.size
   require every slot in @slots {
