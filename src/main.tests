@@ -1,9 +1,11 @@
 // These tests run the real server on a simulated network, disk and clock.
-import json
+import json { Json }
+import random { Rng }
 import tasks
 import server/access_test { Customer }
 import server/request_search
 import server/scenarios { Reply, TestClient, anonymous, as_user, kill, power_loss, start }
+import ./plain_lab { PlainLab, PlainStep, PlainTape }
 
 with scenarios
 
@@ -335,4 +337,131 @@ fn set_up_job(name: Str) -> Customer {
 
 test "no sequence of requests breaks a rule" (seed: request_search.Seed) {
   request_search.run(with_server, seed, set_up_job)
+}
+
+data ShownTape {
+  barcode: Text,
+  status: Text,
+  slot: Text?,
+  target: Text?,
+  copy_set: Text?,
+  busy: Bool,
+}
+
+data ShownTapes is Json { tapes: List<ShownTape> }
+data ShownPlan is Json { steps: List<PlainStep> }
+data ShownHold { barcode: Text }
+data ShownHolds is Json { holds: List<ShownHold> }
+
+// Compares all that the server shows with the plain records, and returns the next step.
+fn expect_agreement(lab: PlainLab) -> PlainStep? {
+  pat = client("pat")
+  tapes = json.decode<ShownTapes>(pat.get("/tapes").body).tapes
+  expect lab.tapes == Map.of(tapes, tape => {
+    place = tape.slot else if tape.status == "on_cart" { "cart" } else { tape.status }
+    (
+      copy tape.barcode,
+      PlainTape { place, target: tape.target, copy_set: tape.copy_set, busy: tape.busy },
+    )
+  })
+
+  steps = json.decode<ShownPlan>(pat.get("/plan").body).steps
+  holds = json.decode<ShownHolds>(pat.get("/holds").body).holds
+  expect lab.left_undone_by(steps) == holds.map(hold => copy hold.barcode)
+  expect pat.get("/guide").json_at("cart.tapes") == json.encode(lab.tapes_in("cart"))
+  steps.first()
+}
+
+data SentScan is Json { scan_number: Int, slot: Text, tape: Text?? }
+data SentEntry is Json { barcode: Text, slot: Text?, target: Text??, copy_set: Text?? }
+
+fn any_slot(edit rng: Rng) -> Text { "{["A", "B"][rng.below(2)]}-{1 + rng.below(3)}" }
+
+fn expect_answer(reply: Reply, is_accepted: Bool) {
+  if is_accepted { expect reply.status() == 200 } else { expect reply.status() is 400 | 404 | 409 }
+}
+
+// Most scans are in the slot that the step names, and many find the tape that it names.
+fn scan_both(edit lab: PlainLab, edit rng: Rng, step: PlainStep?) {
+  var slot = any_slot(edit rng), seen: Text? = none
+  if rng.below(3) > 0 { seen = "T{rng.below(7)}" }
+  if step is some(asked) and rng.below(4) > 0 {
+    slot = asked.slot
+    if rng.below(4) > 0 { seen = asked.tape }
+  }
+
+  ann = client("ann")
+  scan_number = ann.get("/guide").int_at("scan_number")
+  reply = ann.post("/scans", json.encode(SentScan { scan_number, slot, tape: some(seen) }))
+  if seen is some(barcode) and step == PlainStep { action: "pick", tape: seen, slot } {
+    expect reply.text_at("outcome") == "picked"
+    expect lab.load(barcode)
+  } else {
+    expect_answer(reply, lab.see(slot, seen))
+  }
+}
+
+fn list_in_both(edit lab: PlainLab, edit rng: Rng, barcode: Str) {
+  var tape = lab.tapes.get(barcode) else PlainTape { place: any_slot(edit rng) }
+  tape.target = if rng.below(6) > 0 { any_slot(edit rng) } else { none }
+  tape.copy_set = if rng.below(2) > 0 { "set{rng.below(4) / 3}" } else { none }
+  slot: Text? = if lab.tapes.has(barcode) { none } else { tape.place }
+  entry = SentEntry { barcode, slot, target: some(tape.target), copy_set: some(tape.copy_set) }
+  expect_answer(
+    set_tapes(json.encode(entry)),
+    lab.try_edit(edited => { edited.tapes[barcode] = tape }),
+  )
+}
+
+fn resize_in_both(edit lab: PlainLab, cabinet: Str, size: Int) {
+  reply = client("pat").put("/cabinets/{cabinet}", json.object().put("slots", size).finish())
+  expect_answer(reply, lab.try_edit(edited => {
+    edited.slots.retain(slot => not slot.starts_with(cabinet))
+    for number in 1..=size { edited.slots.add("{cabinet}-{number}") }
+  }))
+}
+
+fn change_both(edit lab: PlainLab, edit rng: Rng, step: PlainStep?) {
+  (pat, ann) = (client("pat"), client("ann"))
+  (barcode, size, busy) = ("T{rng.below(7)}", 1 + rng.below(3), rng.below(2) == 0)
+  match rng.below(24) {
+    0 => expect_answer(ann.post("/tapes/{barcode}/found", ""), lab.load_stray(barcode))
+    1 => expect_answer(ann.post("/tapes/{barcode}/lost", ""), lab.unload(barcode, "missing"))
+    2 => {
+      reply = ann.put("/tapes/{barcode}/busy", json.object().put("busy", busy).finish())
+      expect_answer(reply, lab.set_busy(barcode, busy))
+    }
+    3 => {
+      is_accepted = lab.tapes_in("missing").has(barcode)
+        and lab.try_edit(edited => { _ = edited.tapes.swap_remove(barcode) })
+      expect_answer(pat.delete("/tapes/{barcode}"), is_accepted)
+    }
+    4 => {
+      reply = pat.put("/cart", json.object().put("capacity", size).finish())
+      expect_answer(reply, lab.try_edit(edited => { edited.capacity = size }))
+    }
+    5 => resize_in_both(edit lab, "B", size)
+    6 => {
+      power_loss()
+      start([])
+    }
+    7..=11 => list_in_both(edit lab, edit rng, barcode)
+    else => scan_both(edit lab, edit rng, step)
+  }
+}
+
+test "the server agrees with plain records, and its whole plan is safe, after any requests" (
+  seed: u64,
+) {
+  with_server(() => {
+    var lab = PlainLab {}, rng = random.new(seed)
+    _ = on_shift("ann")
+    for cabinet in ["A", "B"] { resize_in_both(edit lab, cabinet, 3) }
+    for number in 0..7 { list_in_both(edit lab, edit rng, "T{number}") }
+    var step = expect_agreement(lab)
+    for _ in 0..40 {
+      change_both(edit lab, edit rng, step)
+      step = expect_agreement(lab)
+    }
+  })
 }
