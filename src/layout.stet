@@ -152,6 +152,8 @@ pub fn set_tapes(edit state: State, entries: [Entry]) {
     check_no_clash(state, index, entry)
   }
 
+  // Only a slot that an entry names could have become shared.
+  prove if safety.no_slot_is_shared(old state.tapes) { safety.no_slot_is_shared(state.tapes) }
   check_copies(state)
   if state.tapes.size() > max_tapes { fail error.conflict("There are too many tapes.") }
 }

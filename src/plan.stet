@@ -41,7 +41,6 @@ fn replace_steps(edit stored: store.Table<Int, Step>, steps: [Step]) {
 
   stored.clear()
   for number, step in steps {
-    invariant in_order(stored) == steps[..number]
     invariant every (key, _) in stored.entries() { key < number }
 
     stored.put(number, step)

@@ -83,6 +83,5 @@ pub proof fn safe_steps_do_no_harm(rows: Rows, capacity: Int, steps: [Step], at:
     has_another_shelved(after, barcode, copy_set)
   }
 
-  beginning_is_safe(rows, capacity, steps, at + 1)
   load_stays_within(rows, capacity, steps[..at + 1])
 }

@@ -21,8 +21,6 @@ pub fn assign(edit floor: Floor) {
   claim never panics except [sorted.SortedMap.count_one_more]
 
   for tape in floor.tape_ids() {
-    invariant floor.tapes.size == old floor.tapes.size
-
     slot = floor.tapes[tape].slot else continue
     if pin(floor, tape) is none { continue }
     if floor.slots[slot].wanted_by is some(blocked) { floor.set_goal(blocked, none) }
@@ -86,12 +84,12 @@ fn house_the_displaced(edit floor: Floor) {
   var leaving = unwanted_occupied_slots(floor)
   displaced = without_goals(floor)
   for done, tape in displaced {
-    invariant floor.tapes.size == old floor.tapes.size and floor.slots.size == old floor.slots.size
-    invariant every id in displaced[done..] { floor.tapes[id].goal is none }
+    // The tapes that are still to come are just those that have no goal.
     invariant every at, each in floor.tapes {
       each.goal is not none or any id in displaced[done..] { Int(id) == at }
     }
 
+    invariant every id in displaced[done..] { floor.tapes[id].goal is none }
     invariant are_unwanted_and_occupied(floor, leaving)
 
     proof floor.some_slot_is_unwanted(tape)

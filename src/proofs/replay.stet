@@ -53,9 +53,6 @@ pub proof fn checks_are_ignored(rows: Rows, capacity: Int, steps: [Step]) {
   if steps.last() is some(last) {
     earlier = steps[..steps.size - 1]
     checks_are_ignored(rows, capacity, earlier)
-    prove moves_in(steps)
-      == if last.action is :check { moves_in(earlier) } else { moves_in(earlier) + [last] }
-    one_more_step(rows, capacity, moves_in(earlier), last)
   }
 }
 
@@ -70,15 +67,6 @@ pub proof fn rest_is_safe(before: Rows, after: Rows, capacity: Int, steps: [Step
   first_and_rest(before, capacity, steps)
   next = after_step(before, steps[0])
   if safety.are_same(next, after) { order_of_rows_is_ignored(next, after, capacity, steps[1..]) }
-}
-
-proof fn beginning_is_safe(rows: Rows, capacity: Int, steps: [Step], count: Int) {
-  require are_safe(rows, capacity, steps), 0 <= count <= steps.size
-  claim are_safe(rows, capacity, steps[..count])
-
-  if count < steps.size {
-    beginning_is_safe(rows, capacity, steps[..steps.size - 1], count)
-  }
 }
 
 proof fn load_stays_within(rows: Rows, capacity: Int, steps: [Step]) {

@@ -4,6 +4,7 @@ proof fn same_keys_same_size(a: Rows, b: Rows) {
   require every barcode: Text { a.has(barcode) == b.has(barcode) }
   claim a.size() == b.size()
 
+  // Neither can have more keys than the other.
   pigeonhole(a.keys(), barcode => barcode, b.keys())
   pigeonhole(b.keys(), barcode => barcode, a.keys())
 }
