@@ -64,20 +64,33 @@ It takes up to 50,000 slots and tapes, and a cart of 200. Revising the plan take
 
 ## What's proved, and what isn't
 
-These are about the records, which are only as true as the planner's list and the scans.
+These are about the records, which are only as true as the planner's list and the scans. The proofs trust the library's store. They start from a new server and show that every change keeps the rules, so they say less about data that was saved by anything else.
 
-**Proved** for every route, trusting the library's store:
-- A tape leaves the records only if it was listed as missing. Its one row has one place: a slot, the cart, or missing.
-- No loading of a tape or resizing of the cart leaves it overfilled.
-- A tape in a copy set goes on the cart only while another copy is recorded in a slot, and the cart never has a whole set. For a planner's edits, that's because each is checked, and refused if it would.
+**Proved for every route:**
+- A tape leaves the records only if it was listed as missing. Its one row has one place: a slot, the cart, or missing. No two tapes share a slot or a target, and each of those is in a cabinet.
+- The cart is never overfilled, counting the tapes' own rows.
+- A tape in a copy set goes on the cart only while another copy is recorded in a slot. The cart never has a whole set, though the copy that's off it may be a missing one.
+- Every step of the stored plan is safe once those before it are done. It puts a tape only in an empty slot. It picks one only from its own slot, if it isn't busy, the cart has room, and another of its copy set is in a slot.
 - A busy tape never goes on the cart, and only the operator on shift changes a known tape's place.
 
-Also proved: beginning or ending a shift changes nothing but who has the cart; an accepted scan uses up its number; and a scanned tape is recorded on the cart if the outcome is `picked`, and otherwise in the scanned slot.
+A planner's edits and a loose tape keep those rules because each is checked, and refused if it wouldn't.
 
-**Checked on every change,** which isn't saved if the check fails: the next instruction doesn't put a tape in an occupied slot or pick one that mayn't be loaded, and no two tapes share a slot or a target.
+**Proved of a scan:**
+- It's accepted exactly when it's from the operator on shift, with the right number and a real slot, unless it would list a 50,001st tape. It then uses up its number, and no rule refuses to save it.
+- Neither it nor the revision of the plan panics, short of a 64-bit counter running out or one of the library's own checks failing. A full disk, or running out of time or memory, can still refuse it.
+- The scanned tape is recorded on the cart if the outcome is `picked`, and otherwise in the slot. Any other tape that was recorded in that slot becomes missing, except a busy one whose slot is seen empty.
+- Every other tape keeps its place, and every tape keeps its target, copy set and busy mark.
+- The outcome is `picked` or `shelved` exactly when it's the move that was asked for, and the rest of the plan then stays as it was.
 
-**Only tested:** the planning itself. Generated laboratories show that plans are safe, end, and leave a tape out of place only for a true reason, even with disordered shelves and a careless operator. Trips are grouped by rules of thumb, so they aren't the shortest possible. Sign-in, the replies, and recovery from crashes and retries are tested too.
+**Also proved:** beginning or ending a shift changes nothing but who has the cart, and the guide has the cart's exact contents and the plan's first step. Reporting a tape lost or found changes nothing about any tape but its place, and marking it busy nothing but that mark. A planner's list changes a known tape's target or copy set only to what its own entry gives.
+
+**Checked on every change as well,** in case the saved data came from elsewhere: the next instruction is safe, no two tapes share a slot or a target, and the cart doesn't have a whole set. A change that fails isn't saved.
+
+**Only tested:**
+- That planning ends, and gets the job done. An empty plan would be safe too. Generated laboratories show that jobs end, and leave a tape out of place only for a true reason, even with disordered shelves and a careless operator. Trips are grouped by rules of thumb, so they aren't the shortest possible.
+- That each route passes on what it was sent and shows what's stored, that a planner's valid edit is accepted and takes effect, and that the right slots get a `check`. Random requests compare the server with a plain version of the records.
+- Sign-in, and recovery from crashes and retries.
 
 ## The code
 
-src/state.stet has the stored data and its rules, src/scan.stet says what a scan does, and src/planning/ makes the plan, starting from route.stet.
+src/state.stet has the stored data and its rules, src/scan.stet says what a scan does, and src/planning/ makes the plan, starting from route.stet. For the proofs, src/safety.stet says what sound records are, and src/replay.stet what a safe plan is.

@@ -132,6 +132,7 @@ pub fn set_tapes(edit state: State, entries: [Entry]) {
   for index, entry in entries {
     invariant changes_only_what_is_listed(old state, state, entries)
     invariant new_slots_are_listed(old state, state, entries)
+
     // The prover can find these two, but only by a long search.
     invariant safety.load(state.tapes.contents()) == safety.load((old state).tapes.contents())
     invariant if safety.slots_exist(old state) { safety.slots_exist(state) }
