@@ -93,3 +93,13 @@ test "a tape that was listed in a slot awaiting its check is missing if the chec
   expect scan(edit state, "A-1", none) == :revised
   expect state.tapes.get("T1")?.place == :missing(slot("A-1")) and steps_left(state) == ""
 }
+
+test "an unlisted tape in a target is recorded, even if the planner could list no more" {
+  var state = carrying_t1()
+  for number in 2..50_000 {
+    state.tapes.insert("M{number}", Tape { place: :missing(none) })
+  }
+
+  expect scan(edit state, "A-3", "X") == :revised
+  expect steps_left(state) == "pick X A-3, place T1 A-3, park X A-1"
+}
