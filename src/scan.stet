@@ -22,19 +22,14 @@ pub table Outcome | say: Str {
 
 pub Outcome is Json
 
-spec fn is_one_too_many(state: State, seen: Text?) -> Bool {
-  seen is some(barcode) and state.tapes.row(barcode) is none and state.tapes.size() >= 50_000
-}
-
 // `seen` is none for an empty slot.
 pub fn record(edit state: State, operator: Str, number: Int, slot: Slot, seen: Text?) -> Outcome {
-  // It's accepted from the operator on shift, with the right number and a real slot. What was seen
-  // matters only if it would be one tape too many.
+  // It's accepted from the operator on shift, with the right number and a real slot, whatever was
+  // seen. Otherwise the guide could send a tape to a slot that the operator has found occupied.
   claim succeeds
     == (old state.operator == operator
       and old state.scan_number == number
-      and safety.exists(old state.cabinets, slot)
-      and not is_one_too_many(old state, seen))
+      and safety.exists(old state.cabinets, slot))
 
   claim if fails { identical(state, old state) }
 
