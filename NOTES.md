@@ -3,7 +3,6 @@
 ## Open questions
 - **May a tape with no duplicate be moved?** Read to the letter, the cart would then carry all the copies of its data, and such a tape could never move. The planner decides: a tape with no `copy_set` moves freely, and one that's alone in its `copy_set` stays where it is.
 - **Does a missing copy count as one that stays behind?** No. A tape isn't picked while all of its duplicates are missing. If its last shelved duplicate goes missing while it's on the cart, that's recorded, and the next move puts it down.
-- **Should a scan be recorded even at the limit of 50,000 tapes?** For now a scan of an unlisted tape is then refused, until a missing one is written off. Its slot stays as it was recorded, so the guide may go on sending a tape there.
 - **Is there more than one cart?** The spec speaks of one, so one operator works at a time.
 
 ## What must always hold
@@ -14,7 +13,7 @@
 5. Nobody is told to move a busy tape.
 6. The next shift inherits the cart's exact contents and the moves still to make. A scan that was answered is never lost, and never counts twice.
 7. Following the instructions finishes the job, or else says which tapes are held up and why.
-8. A scan of a real slot, with the right number, by the operator on shift, is recorded, up to the limit on tapes.
+8. A scan of a real slot, with the right number, by the operator on shift, is recorded. Nothing else adds a tape past the limit of 50,000.
 9. A scan changes the places of the scanned tape and of the one that was recorded in its slot, and nothing else about any tape.
 
 ## Other rules

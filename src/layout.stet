@@ -128,6 +128,7 @@ pub fn set_tapes(edit state: State, entries: [Entry]) {
   claim if succeeds and records_are_sound(old state) { records_are_sound(state) }
   claim if succeeds { state.survives_losing_cart() }
 
+  known = state.tapes.size()
   var listed = Set<Text>()
   for index, entry in entries {
     invariant changes_only_what_is_listed(old state, state, entries)
@@ -159,7 +160,9 @@ pub fn set_tapes(edit state: State, entries: [Entry]) {
   // Only a slot that an entry names could have become shared.
   prove if safety.no_slot_is_shared(old state.tapes) { safety.no_slot_is_shared(state.tapes) }
   check_copies(state)
-  if state.tapes.size() > max_tapes { fail error.conflict("There are too many tapes.") }
+
+  // Scans may have passed the limit already, which mustn't stop edits to the tapes that are known.
+  if state.tapes.size() > max(max_tapes, known) { fail error.conflict("There are too many tapes.") }
 }
 
 fn set_tape(edit state: State, index: Int, entry: Entry) {

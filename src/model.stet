@@ -13,7 +13,7 @@ pub type SlotNumber = Int where 1 <= it <= max_slots
 // The most slots that all the cabinets may have together.
 pub const max_slots = 50_000
 
-// This includes the missing ones.
+// The most tapes that a planner may list, including the missing ones. Scans may turn up more.
 pub const max_tapes = 50_000
 
 // How many tapes the cart holds.

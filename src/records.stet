@@ -64,12 +64,7 @@ pub fn load(edit state: State, barcode: Str) {
 pub fn shelve(edit state: State, barcode: Str, slot: Slot) {
   claim displaces(old state.tapes, state.tapes, slot, barcode)
   claim only_places_change(old state.tapes, state.tapes, barcode)
-  claim if records_are_sound(old state)
-      and state.has_slot(slot)
-      and (old state).has_room_to_list(barcode) {
-    records_are_sound(state)
-  }
-
+  claim if records_are_sound(old state) and state.has_slot(slot) { records_are_sound(state) }
   claim state.tapes.row(barcode) is some(tape) and tape.place == :shelved(slot)
   claim if (old state).survives_losing_cart() { state.survives_losing_cart() }
 

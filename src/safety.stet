@@ -3,7 +3,7 @@
 part proofs/safety
 
 import server/store
-import ./model { max_slots, max_tapes, Cabinet, Name, Slot, Tape }
+import ./model { max_slots, Cabinet, Name, Slot, Tape }
 import ./state { State, Tapes }
 
 // The tapes, by barcode.
@@ -68,8 +68,7 @@ pub spec fn slot_count(cabinets: [(Text, Cabinet)]) -> Int {
 }
 
 pub spec fn is_within_limits(state: State) -> Bool {
-  state.tapes.size() <= max_tapes
-    and slot_count(state.cabinets.entries()) <= max_slots
+  slot_count(state.cabinets.entries()) <= max_slots
     and every (name, _) in state.cabinets.entries() { Name.of(name) is not none }
 }
 

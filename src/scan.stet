@@ -105,10 +105,6 @@ pub fn record(edit state: State, operator: Str, number: Int, slot: Slot, seen: T
     fail error.bad_request("There's no such slot.", code: "no_such_slot")
   }
 
-  if seen is some(barcode) and not state.has_room_to_list(barcode) {
-    fail error.conflict("There are too many tapes.")
-  }
-
   state.scan_number = next_number(number)
   state.last_cabinet = slot.cabinet
   was_doubtful = state.doubtful_slots.has(slot)

@@ -62,10 +62,6 @@ pub fn put_tape(edit tapes: Tapes, barcode: Str, tape: Tape) {
 
 pub fn next_number(number: Int) -> Int { number.checked_add(1) else panic("a counter has run out") }
 
-pub fn State.has_room_to_list(self, barcode: Str) -> Bool {
-  @tapes.has(barcode) or @tapes.size() < max_tapes
-}
-
 pub fn State.has_slot(self, slot: Slot) -> Bool {
   @cabinets.get(slot.cabinet) is some(cabinet) and slot.number <= cabinet.slots
 }
@@ -214,7 +210,7 @@ pub State is saved_state.Stored {
       doubtful_slots: _,
       cart_capacity,
       operator: _,
-      scan_number: _,
+      scan_number,
       last_cabinet: _,
       steps: _,
       holds: _,
@@ -268,12 +264,17 @@ pub State is saved_state.Stored {
     )
     proved require kept_load_fits
 
+    kept_limit = tx.keeps_rule(
+      "only a scan adds a tape past the limit",
+      tapes.size() <= max(max_tapes, before.tapes.size()) or scan_number != before.scan_number,
+    )
+    proved require kept_limit
+
     tx.guard_rule("the cart never carries all the copies", not after.carries_all_copies())
     is_safe = after.allows_next_step()
     tx.guard_rule("the next instruction is safe", is_safe)
-    tx.guard_rule("the number of tapes is limited", tapes.size() <= max_tapes)
 
-    // A new server starts out with all of these, so those three guards never refuse a change.
+    // A new server starts out with all of these, so those two guards never refuse a change.
     if not tx.skips_proof {
       proved require if before.survives_losing_cart() { after.survives_losing_cart() }
       proved require if safety.records_are_sound(before) { safety.records_are_sound(after) }

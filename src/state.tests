@@ -42,15 +42,16 @@ test "the cart isn't left with all the copies by forgetting the others" {
   expect not is_allowed(before, state => state.tapes.remove("T2"))
 }
 
-test "the number of tapes is limited" {
-  count = each(max_tapes, max_tapes + 1)
+test "only a scan adds a tape past the limit" {
+  (count, is_scan) = (each(max_tapes, max_tapes + 1), each(false, true))
   is_kept = is_allowed(State {}, state => {
+    if is_scan { state.scan_number += 1 }
     for number in 0..count {
       state.tapes.insert("{number}", Tape { place: :missing(none) })
     }
   })
 
-  expect is_kept == (count == max_tapes)
+  expect is_kept == (count == max_tapes or is_scan)
 }
 
 fn may_instruct(capacity: Capacity, action: Action, label: Str) -> Bool {

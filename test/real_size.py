@@ -114,13 +114,13 @@ def largest(capacity, cabinet_count):
         server.timed("ann", "POST /shift", {})
         surprise = {"scan_number": 1, "slot": slots[-1], "tape": "unlisted"}
         assert server.timed("ann", "POST /scans", surprise)["outcome"] == "revised"
-        # There are now as many tapes as there may be, so only a listed one can be scanned.
-        for name, route, body in [
-            ("ann", "POST /scans", {"scan_number": 2, "slot": slots[-2], "tape": "extra"}),
-            ("pat", "POST /tapes", {"tapes": [{"barcode": "extra", "slot": None}]}),
-        ]:
-            assert server.call(name, route, body, status=409)["message"] == "There are too many tapes."
-        server.timed("ann", "POST /scans", {"scan_number": 2, "slot": slots[-2], "tape": "unlisted"})
+        # At the limit and past it, a planner can edit tapes but not add one. A scan still can.
+        for number, barcode in [(2, "extra"), (3, "unlisted")]:
+            refusal = server.call("pat", "POST /tapes", {"tapes": [{"barcode": "new", "slot": None}]}, status=409)
+            assert refusal["message"] == "There are too many tapes."
+            server.timed("pat", "POST /tapes", {"tapes": [{"barcode": "gone", "copy_set": barcode}]})
+            server.timed("ann", "POST /scans", {"scan_number": number, "slot": slots[-2], "tape": barcode})
+            assert server.call("ann", f"GET /tapes/{barcode}")["slot"] == slots[-2]
         tape = tapes[0]["barcode"]
         server.timed("ann", f"POST /tapes/{tape}/found")
         server.timed("ann", f"POST /tapes/{tape}/lost")

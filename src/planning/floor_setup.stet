@@ -18,7 +18,7 @@ pub fn Floor.new(state: State) -> Floor {
   claim result.is_copy_of(state) and result.is_built
 
   var floor = Floor.empty(state), ids = Map<Slot, SlotId>()
-  if floor.slots.size > max_slots or state.tapes.size() > max_tapes { records_are_damaged(state) }
+  if floor.slots.size > max_slots { records_are_damaged(state) }
   for id: SlotId, slot in floor.slots { ids[slot.label] = id }
   prove every label: Slot {
     if safety.exists(state.cabinets, label) { ids.has(label) }
@@ -34,7 +34,6 @@ pub fn Floor.new(state: State) -> Floor {
 
   for row in state.tapes.all() {
     invariant floor.steps.is_empty()
-    invariant floor.tapes.size + _rest.rows_left().size() <= max_tapes
     invariant every added in floor.tapes {
       if added.goal is some(id) {
         state.tapes.row(added.barcode)?.target == floor.slots[id].label
@@ -67,6 +66,9 @@ pub fn Floor.new(state: State) -> Floor {
 
     if slot is some(id) and floor.slots[id].occupant is not none { records_are_damaged(state) }
     if target is some(id) and floor.slots[id].wanted_by is not none { records_are_damaged(state) }
+    proof safety.load_of_part(floor.start, state.tapes.contents())
+    if floor.cart.size > floor.capacity { records_are_damaged(state) }
+    proof floor.tapes_fit()
     floor.add(tape, FloorTape {
       barcode: row.key(),
       target,
@@ -131,7 +133,7 @@ fn Floor.add(edit self, row: Tape, tape: FloorTape) {
     @slots.get(Int(goal)) is some(slot) and slot.wanted_by is none
   }
 
-  proved require @tapes.size < max_tapes
+  proved require @tapes.size < 1 << 32
   proved require has_slots_in_range(tape, @slots.size) and not @is_built
   proved require @steps.is_empty() and not @start.has(tape.barcode)
   proved require row.place is :missing(_) or stands_for(tape, row, @slots)

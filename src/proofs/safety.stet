@@ -15,3 +15,13 @@ pub proof fn load_after_edit(before: Rows, after: Rows, barcode: Text) {
 
   same_keys_same_size(carried(before).without(barcode), carried(after).without(barcode))
 }
+
+pub proof fn load_of_part(subset: Rows, rows: Rows) {
+  require every barcode: Text {
+    if subset.has(barcode) { subset.get(barcode) == rows.get(barcode) }
+  }
+
+  claim load(subset) <= load(rows)
+
+  pigeonhole(carried(subset).keys(), barcode => barcode, carried(rows).keys())
+}

@@ -179,3 +179,19 @@ pub proof fn Floor.some_slot_is_unwanted(self, tape: TapeId) {
 
   @some_slot_names_none(tape, slot => slot.wanted_by)
 }
+
+// However many tapes are missing, each of the rest takes up a slot or a place on the cart.
+proof fn Floor.tapes_fit(self) {
+  claim @tapes.size <= @slots.size + @cart.size
+
+  occupants = @slots.map(slot => slot.occupant.map(id => Int(id)) else -1)
+  carried = @cart.map(id => Int(id))
+  prove every at, tape in @tapes {
+    match tape.slot {
+      some(slot) => occupants[Int(slot)] == at
+      none => @cart.has(TapeId.at(@tapes, at)) and carried.has(at)
+    }
+  }
+
+  pigeonhole(range_list(0, @tapes.size), at => at, occupants + carried)
+}
