@@ -281,6 +281,16 @@ test "a stray tape goes on the cart only if that's safe, and its slot is then ch
   })
 }
 
+test "a busy tape that's found outside its slot is left where it is" {
+  with_swap(() => {
+    ann = on_shift("ann")
+    _ = ann.put("/tapes/T3/busy", `{"busy":true}`)
+    reply = ann.post("/tapes/T3/found", "")
+    expect reply.status() == 409 and reply.text_at("error") == "busy"
+    expect reply.text_at("message") == "That tape is in use. Leave it where it is."
+  })
+}
+
 test "a stranger can use no route, and an operator can't change the layout" {
   with_swap(() => {
     planning = ["PUT /cabinets/A", "PUT /cart", "POST /tapes", "DELETE /tapes/T1"]
