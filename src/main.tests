@@ -291,6 +291,30 @@ test "a busy tape that's found outside its slot is left where it is" {
   })
 }
 
+test "whatever is reported about a busy tape, nobody is told to move it" {
+  // Once T1 is picked, T2 is its last copy, and a cart of one is full.
+  (barcode, capacity, is_missing) = (each("T2", "T3"), each(1, 2), each(false, true))
+  report = each("found", "lost", "A-2", "B-1", "B-2")
+  with_swap(() => {
+    ann = on_shift("ann")
+    expect ann.post("/scans", next_scan()).text_at("outcome") == "picked"
+    _ = client("pat").put("/cart", json.object().put("capacity", capacity).finish())
+    if is_missing {
+      _ = send_scan(ann.get("/tapes/{barcode}").text_at("slot"), none)
+    }
+
+    expect ann.put("/tapes/{barcode}/busy", `{"busy":true}`).status() == 200
+
+    advice = match report {
+      "found" | "lost" => ann.post("/tapes/{barcode}/{report}", "").text_at("message")
+      else => send_scan(report, barcode).text_at("say")
+    }
+
+    expect not advice.lower_ascii().words().any(word => word is "put" | "park" | "take" | "move")
+    expect not ann.get("/plan").body.contains(barcode)
+  })
+}
+
 test "a stranger can use no route, and an operator can't change the layout" {
   with_swap(() => {
     planning = ["PUT /cabinets/A", "PUT /cart", "POST /tapes", "DELETE /tapes/T1"]
@@ -385,6 +409,12 @@ fn expect_agreement(lab: PlainLab) -> PlainStep? {
 data SentScan is Json { scan_number: Int, slot: Text, tape: Text?? }
 data SentEntry is Json { barcode: Text, slot: Text?, target: Text??, copy_set: Text?? }
 
+fn send_scan(slot: Str, seen: Text?) -> Reply {
+  ann = client("ann")
+  scan_number = ann.get("/guide").int_at("scan_number")
+  ann.post("/scans", json.encode(SentScan { scan_number, slot, tape: some(seen) }))
+}
+
 fn any_slot(edit rng: Rng) -> Text { "{["A", "B"][rng.below(2)]}-{1 + rng.below(3)}" }
 
 fn expect_answer(reply: Reply, is_accepted: Bool) {
@@ -400,9 +430,7 @@ fn scan_both(edit lab: PlainLab, edit rng: Rng, step: PlainStep?) {
     if rng.below(4) > 0 { seen = asked.tape }
   }
 
-  ann = client("ann")
-  scan_number = ann.get("/guide").int_at("scan_number")
-  reply = ann.post("/scans", json.encode(SentScan { scan_number, slot, tape: some(seen) }))
+  reply = send_scan(slot, seen)
   if seen is some(barcode) and step == PlainStep { action: "pick", tape: seen, slot } {
     expect reply.text_at("outcome") == "picked"
     expect lab.load(barcode)
