@@ -50,7 +50,7 @@ The other outcomes are `shelved`, `as_recorded` and `revised`. Any slot may be s
 | `DELETE /shift` | On shift | Hands the cart over, as it is |
 | `POST /scans` `{scan_number, slot, tape}` | On shift | Records a scan |
 | `POST /tapes/:barcode/lost` | On shift | Reports that a tape isn't on the cart after all |
-| `POST /tapes/:barcode/found` | On shift | Puts a loose tape on the cart. If that's refused, scan it into an empty slot |
+| `POST /tapes/:barcode/found` | On shift | Puts a loose tape on the cart. If that's refused, do as the message says, which is usually to scan it into an empty slot |
 | `PUT /tapes/:barcode/busy` `{busy}` | Anyone | Marks a tape as in use, or releases it |
 | `GET /guide` | Anyone | The next step, the cart's contents, and `progress`: `working`, `waiting` for held or missing tapes, or `done` |
 | `GET /plan` | Anyone | The steps still to take |

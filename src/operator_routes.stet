@@ -64,14 +64,14 @@ fn report_found(caller: SignedIn<Text>, request: Request, barcode: Name) -> Resp
 }
 
 fn refused_stray(refusal: LoadRefusal) -> error.Error {
-  if refusal is :already_on_cart {
-    return error.conflict("That tape belongs on the cart.", code: "{refusal}")
+  match refusal {
+    :already_on_cart => error.conflict("That tape belongs on the cart.", code: "{refusal}")
+    :busy => error.conflict("That tape is in use. Leave it where it is.", code: "{refusal}")
+    :unknown_tape | :cart_full | :last_copy => error.conflict(
+      "Keep that tape off the cart. Put it in an empty slot, and scan it.",
+      code: "{refusal}",
+    )
   }
-
-  error.conflict(
-    "Keep that tape off the cart. Put it in an empty slot, and scan it.",
-    code: "{refusal}",
-  )
 }
 
 fn report_lost(caller: SignedIn<Text>, request: Request, barcode: Name) -> Response {
