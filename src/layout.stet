@@ -121,8 +121,26 @@ spec fn changes_only_what_is_listed(before: State, after: State, entries: [Entry
   }
 }
 
+// The records have all that this entry says. A tape that's listed with no slot is in none.
+spec fn is_recorded(state: State, entry: Entry) -> Bool {
+  tape = state.tapes.row(entry.barcode) else return false
+  is_in_place = match entry.slot {
+    some(some(slot)) => tape.place == :shelved(slot)
+    some(none) => tape.place is not :shelved(_)
+    none => true
+  }
+
+  is_in_place
+    and (if entry.target is some(target) { tape.target == target })
+    and (if entry.copy_set is some(copy_set) { tape.copy_set == copy_set })
+}
+
 // Adds or updates these tapes. If it fails, the caller has to discard the state.
 pub fn set_tapes(edit state: State, entries: [Entry]) {
+  claim if succeeds {
+    every entry in entries { is_recorded(state, entry) }
+  }
+
   claim changes_only_what_is_listed(old state, state, entries)
   claim loads_nothing(old state, state)
   claim if succeeds and records_are_sound(old state) { records_are_sound(state) }
@@ -131,6 +149,10 @@ pub fn set_tapes(edit state: State, entries: [Entry]) {
   known = state.tapes.size()
   var listed = Set<Text>()
   for index, entry in entries {
+    invariant every done in entries[..index] {
+      listed.has(done.barcode) and is_recorded(state, done)
+    }
+
     invariant changes_only_what_is_listed(old state, state, entries)
     invariant new_slots_are_listed(old state, state, entries)
 
