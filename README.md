@@ -80,15 +80,16 @@ A planner's edits and a loose tape keep those rules because each is checked, and
 - Neither it nor the revision of the plan panics, short of a 64-bit counter running out or one of the library's own checks failing. A full disk, or running out of time or memory, can still refuse it.
 - The scanned tape is recorded on the cart if the outcome is `picked`, and otherwise in the slot. Any other tape that was recorded in that slot becomes missing, except a busy one whose slot is seen empty.
 - Every other tape keeps its place, and every tape keeps its target, copy set and busy mark.
-- The outcome is `picked` or `shelved` exactly when it's the move that was asked for, and the rest of the plan then stays as it was.
+- The outcome is `picked` or `shelved` exactly when it's the move that was asked for, and the rest of the plan then stays as it was. It's `as_recorded` exactly when no tape's record changes.
 
-**Also proved:** beginning or ending a shift changes nothing but who has the cart, and the guide has the cart's exact contents and the plan's first step. Reporting a tape lost or found changes nothing about any tape but its place, and marking it busy nothing but that mark. Every slot, target and copy set in an accepted list is recorded, and a known tape's target or copy set changes only to what its own entry gives.
+**Also proved:** beginning or ending a shift changes nothing but who has the cart, and the guide has the cart's exact contents and the plan's first step. It says `done` exactly when there's no step, no hold and no missing tape. Reporting a tape lost or found changes nothing about any tape but its place, and marking it busy nothing but that mark. Every slot, target and copy set in an accepted list is recorded, and a known tape's target or copy set changes only to what its own entry gives.
 
 **Checked on every change as well,** in case the saved data came from elsewhere: the next instruction is safe, no two tapes share a slot or a target, and the cart doesn't have a whole set. A change that fails isn't saved.
 
 **Only tested:**
 - That planning ends, and gets the job done. An empty plan would be safe too. Generated laboratories show that jobs end, and leave a tape out of place only for a true reason, even with disordered shelves and a careless operator. Trips are grouped by rules of thumb, so they aren't the shortest possible.
 - That each route passes on what it was sent and shows what's stored, that a planner's valid edit is accepted, that a cabinet or the cart gets its new size, and that the right slots get a `check`. Random requests compare the server with a plain version of the records.
+- The words that the operator is shown.
 - Sign-in, and recovery from crashes and retries.
 
 ## The code

@@ -8,6 +8,9 @@ pub StepView is Json { writes_null = true }
 
 pub fn StepView.new(step: Step) -> StepView {
   claim result.slot == step.slot and result.tape == step.tape()
+  claim (result.action == "pick") == (step.action is :pick(_))
+  claim (result.action == "place" or result.action == "park")
+    == (step.action is :place(_) | :park(_))
 
   slot = step.slot
   match step.action {
@@ -59,6 +62,11 @@ pub fn Guide.new(state: State) -> Guide {
   }
 
   claim result.steps_left == state.steps_left().size and result.scan_number == state.scan_number
+
+  // A job isn't called done while a step is left, or a tape is held or missing.
+  spec any_is_missing = any barcode: Text { state.tapes.row(barcode)?.place is some(:missing(_)) }
+  claim (result.progress is :done)
+    == (state.steps_left().is_empty() and state.holds.size() == 0 and not any_is_missing)
 
   step = state.next_step()
   held = state.holds.size()

@@ -70,6 +70,12 @@ pub fn record(edit state: State, operator: Str, number: Int, slot: Slot, seen: T
 
   claim records.only_places_change(old state.tapes, state.tapes, seen)
 
+  // The operator is told that a scan matches the records exactly when no tape's record changes.
+  claim if succeeds {
+    (result is :as_recorded)
+      == safety.are_same((old state).tapes.contents(), state.tapes.contents())
+  }
+
   claim identical(state.cabinets, old state.cabinets)
   claim state.cart_capacity == old state.cart_capacity and state.operator == old state.operator
 
