@@ -2,7 +2,7 @@
 
 ## Open questions
 - **May a tape with no duplicate be moved?** Read to the letter, the cart would then carry all the copies of its data, and such a tape could never move. The planner decides: a tape with no `copy_set` moves freely, and one that's alone in its `copy_set` stays where it is.
-- **Does a missing copy count as one that stays behind?** No. A tape isn't picked while all of its duplicates are missing. If its last shelved duplicate goes missing while it's on the cart, that's recorded, and the next move puts it down.
+- **Does a missing copy count as one that stays behind?** No. A tape isn't picked while all of its duplicates are missing. If its last shelved duplicate goes missing while it's on the cart, that's recorded, and the next move puts it down. If no slot is free, it stays on the cart until the planner adds one. The plan could instead exchange it for a tape that's safe to carry.
 - **Is there more than one cart?** The spec speaks of one, so one operator works at a time.
 
 ## What must always hold

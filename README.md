@@ -88,6 +88,7 @@ A planner's edits and a loose tape keep those rules because each is checked, and
 
 **Only tested:**
 - That planning ends, and gets the job done. An empty plan would be safe too. Generated laboratories show that jobs end, and leave a tape out of place only for a true reason, even with disordered shelves and a careless operator. Trips are grouped by rules of thumb, so they aren't the shortest possible.
+- That a carried tape with no copy left in a slot is put down before any other move, if a slot is free.
 - That each route passes on what it was sent and shows what's stored, that a planner's valid edit is accepted, that a cabinet or the cart gets its new size, and that the right slots get a `check`. Random requests compare the server with a plain version of the records.
 - The words that the operator is shown.
 - Sign-in, and recovery from crashes and retries.

@@ -4,12 +4,26 @@ import ../samples { all_slots, lab, random_lab, words }
 
 fn steps_for(state: State) -> Text { words(checked_plan(state).steps) }
 
+// Returns the tapes on the cart that have a copy set, and no copy in a slot.
+fn at_risk(tapes: Map<Text, Tape>) -> List<Text> {
+  tapes.keys().filter(barcode => {
+    tape = tapes[barcode]
+    tape.place is :on_cart
+      and tape.copy_set is not none
+      and not tapes.any(
+        (_, other) => other.copy_set == tape.copy_set and other.place is :shelved(_)
+      )
+  })
+}
+
 // Follows the steps as an operator would, checking the spec's rules at each one. It shares no code
 // with the planner. Returns the tapes as they end up.
 fn replay(state: State, steps: [Step]) -> Map<Text, Tape> {
   var tapes = state.tapes.all().to_map()
   for step in steps {
     expect state.has_slot(step.slot)
+    urgent = at_risk(tapes)
+    expect urgent.is_empty() or urgent.any(barcode => step.tape() == barcode)
     match step.action {
       :check => panic("a route has only moves")
       :pick(barcode) => {
@@ -45,6 +59,7 @@ fn checked_plan(state: State) -> Plan {
   plan = make_plan(state)
   (tapes, holds) = (replay(state, plan.steps), Map.of_pairs(plan.holds))
   slots = state.cabinets.all().values().sum(cabinet => cabinet.slots)
+  expect at_risk(tapes).is_empty() or tapes.count((_, tape) => tape.place is :shelved(_)) == slots
   for barcode, tape in tapes {
     expect holds.has(barcode) == (tape.status() is :to_move | :on_cart)
     match holds.get(barcode) else continue {
