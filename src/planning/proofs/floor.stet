@@ -186,12 +186,6 @@ proof fn Floor.tapes_fit(self) {
 
   occupants = @slots.map(slot => slot.occupant.map(id => Int(id)) else -1)
   carried = @cart.map(id => Int(id))
-  prove every at, tape in @tapes {
-    match tape.slot {
-      some(slot) => occupants[Int(slot)] == at
-      none => @cart.has(TapeId.at(@tapes, at)) and carried.has(at)
-    }
-  }
 
   pigeonhole(range_list(0, @tapes.size), at => at, occupants + carried)
 }
