@@ -28,7 +28,7 @@ The reply says "Put it on the cart.", and its `guide` has the next step, "Park T
 
 ## Scanning
 
-A scan says what is in one slot: a barcode, or `null` for nothing. It carries the guide's `scan_number`, so one that's sent twice is refused. Send an `Idempotency-Key` header to have a retry get the first reply instead.
+A scan says what is in one slot: a barcode, or `null` for nothing. If a tape's label can't be read or isn't a valid barcode, make up a name for it, so that the slot is known to be occupied. A scan carries the guide's `scan_number`, so one that's sent twice is refused. Send an `Idempotency-Key` header to have a retry get the first reply instead.
 
 | Step | The operator |
 |-|-|
@@ -60,7 +60,7 @@ The other outcomes are `shelved`, `as_recorded` and `revised`. Any slot may be s
 
 "Anyone" is any planner or operator, and only `GET /healthz` needs no token. The lists of steps, holds and tapes take `?limit=` (up to 1,000) and `?from=`, which is the last page's `next`. Start the plan's pages again if its `plan_revision` changes. An error has a code in `error`, a `message`, and sometimes the `field` at fault.
 
-It takes up to 50,000 slots and a cart of 200. A planner can add tapes up to 50,000, and scans may turn up more. Revising the plan takes about 30 ms for 3,000 tapes, and from half a second to two seconds at the limit.
+It takes up to 50,000 slots and a cart of 200. A planner can add tapes up to 50,000, and scans may turn up more. Revising the plan takes about 30 ms for 3,000 tapes, and from half a second to a few seconds at the limit. Every busy mark revises it, and each revision saves the whole plan, so at the limit an unbroken run of them can take about 3 GB of disk.
 
 ## What's proved, and what isn't
 
@@ -76,7 +76,7 @@ These are about the records, which are only as true as the planner's list and th
 A planner's edits and a loose tape keep those rules because each is checked, and refused if it wouldn't.
 
 **Proved of a scan:**
-- It's accepted exactly when it's from the operator on shift, with the right number and a real slot, whichever tape it names. It then uses up its number, and no rule refuses to save it.
+- It's accepted exactly when it's from the operator on shift, with the right number and a real slot, whichever valid barcode it has. It then uses up its number, and no rule refuses to save it.
 - Neither it nor the revision of the plan panics, short of a 64-bit counter running out or one of the library's own checks failing. A full disk, or running out of time or memory, can still refuse it.
 - The scanned tape is recorded on the cart if the outcome is `picked`, and otherwise in the slot. Any other tape that was recorded in that slot becomes missing, except a busy one whose slot is seen empty.
 - Every other tape keeps its place, and every tape keeps its target, copy set and busy mark.
