@@ -45,9 +45,12 @@ pub fn set_cart_capacity(edit state: State, capacity: Capacity) {
   state.cart_capacity = capacity
 }
 
-// Forgets a missing tape, such as one that was destroyed or a barcode that was misread.
+// Takes a missing tape off the records, such as one that was destroyed or a misread barcode.
 pub fn write_off(edit state: State, barcode: Str) {
-  claim if succeeds { state.tapes.row(barcode) is none }
+  claim if succeeds {
+    state.tapes.row(barcode) is none and state.written_off.has(barcode)
+  }
+
   claim state.tapes.differs_only_at(old state.tapes, barcode)
   claim if records_are_sound(old state) { records_are_sound(state) }
 
@@ -56,6 +59,7 @@ pub fn write_off(edit state: State, barcode: Str) {
   }
 
   state.tapes.remove(barcode)
+  state.written_off.put(barcode, ())
   proof safety.load_after_edit((old state).tapes.contents(), state.tapes.contents(), barcode)
   check_copies(state)
 }

@@ -534,10 +534,9 @@ fn list_in_both(edit lab: PlainLab, edit rng: Rng, barcode: Str) {
   tape.copy_set = if rng.below(2) > 0 { "set{rng.below(4) / 3}" } else { none }
   slot: Text? = if lab.tapes.has(barcode) { none } else { tape.place }
   entry = SentEntry { barcode, slot, target: some(tape.target), copy_set: some(tape.copy_set) }
-  expect_answer(
-    set_tapes(json.encode(entry)),
-    lab.try_edit(edited => { edited.tapes[barcode] = tape }),
-  )
+  reply = set_tapes(json.encode(entry))
+  expect reply.contains("written_off") == lab.written_off.has(barcode)
+  expect_answer(reply, lab.try_edit(edited => { edited.tapes[barcode] = tape }))
 }
 
 fn resize_in_both(edit lab: PlainLab, cabinet: Str, size: Int) {
@@ -551,18 +550,14 @@ fn resize_in_both(edit lab: PlainLab, cabinet: Str, size: Int) {
 fn change_both(edit lab: PlainLab, edit rng: Rng, step: PlainStep?) {
   (pat, ann) = (client("pat"), client("ann"))
   (barcode, size, busy) = ("T{rng.below(7)}", 1 + rng.below(3), rng.below(2) == 0)
-  match rng.below(24) {
+  match rng.below(25) {
     0 => expect_answer(ann.post("/tapes/{barcode}/found", ""), lab.load_stray(barcode))
     1 => expect_answer(ann.post("/tapes/{barcode}/lost", ""), lab.unload(barcode, "missing"))
     2 => {
       reply = ann.put("/tapes/{barcode}/busy", json.object().put("busy", busy).finish())
       expect_answer(reply, lab.set_busy(barcode, busy))
     }
-    3 => {
-      is_accepted = lab.tapes_in("missing").has(barcode)
-        and lab.try_edit(edited => { _ = edited.tapes.swap_remove(barcode) })
-      expect_answer(pat.delete("/tapes/{barcode}"), is_accepted)
-    }
+    3 => expect_answer(pat.delete("/tapes/{barcode}"), lab.write_off(barcode))
     4 => {
       reply = pat.put("/cart", json.object().put("capacity", size).finish())
       expect_answer(reply, lab.try_edit(edited => { edited.capacity = size }))
@@ -573,6 +568,9 @@ fn change_both(edit lab: PlainLab, edit rng: Rng, step: PlainStep?) {
       start([])
     }
     7..=11 => list_in_both(edit lab, edit rng, barcode)
+    12 => for missing in lab.tapes_in("missing") {
+      expect_answer(pat.delete("/tapes/{missing}"), lab.write_off(missing))
+    }
     else => scan_both(edit lab, edit rng, step)
   }
 }

@@ -9,6 +9,7 @@ pub data PlainLab {
   slots: Set<Text> = Set(),
   slots_to_check: Set<Text> = Set(),
   tapes: Map<Text, PlainTape> = Map(),
+  written_off: Set<Text> = Set(),
 }
 
 pub fn PlainLab.tapes_in(self, place: Str) -> List<Text> {
@@ -56,8 +57,16 @@ pub fn PlainLab.see(edit self, slot: Str, seen: Text?) -> Bool {
     @slots_to_check.add(tape.place)
   }
 
+  _ = @written_off.swap_remove(barcode)
   @move(barcode, slot)
   true
+}
+
+pub fn PlainLab.write_off(edit self, barcode: Str) -> Bool {
+  @tapes_in("missing").has(barcode) and @try_edit(edited => {
+    _ = edited.tapes.swap_remove(barcode)
+    edited.written_off.add(barcode)
+  })
 }
 
 pub fn PlainLab.set_busy(edit self, barcode: Str, busy: Bool) -> Bool {
@@ -78,6 +87,7 @@ pub fn PlainLab.try_edit(edit self, make_edit: fn(edit PlainLab)) -> Bool {
 
 fn PlainLab.makes_sense(self) -> Bool {
   for barcode, tape in @tapes {
+    if @written_off.has(barcode) { return false }
     others = @tapes.keys().filter(name => name != barcode).map(name => copy @tapes[name])
     if tape.target is some(target) {
       if not @slots.has(target) or others.any(other => other.target == target) { return false }

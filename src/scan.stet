@@ -70,6 +70,13 @@ pub fn record(edit state: State, operator: Str, number: Int, slot: Slot, seen: T
 
   claim records.only_places_change(old state.tapes, state.tapes, seen)
 
+  // It ends no write-off but that of the tape that was seen.
+  claim every barcode: Text {
+    if seen != barcode {
+      state.written_off.has(barcode) == (old state).written_off.has(barcode)
+    }
+  }
+
   // The operator is told that a scan matches the records exactly when no tape's record changes.
   claim if succeeds {
     (result is :as_recorded)

@@ -10,6 +10,8 @@ pub type Tapes = store.Table<Text, Tape, store.InMemory, TapeIndexes>
 pub type State {
   pub cabinets: store.Table<Text, Cabinet> = store.Table(),  // by name
   pub tapes: Tapes = store.Table(),                          // by barcode
+  // The barcodes of tapes that were written off, and haven't been scanned since.
+  pub written_off: store.Table<Text, ()> = store.Table(),
   // Slots whose tapes turned up elsewhere. A missing tape is often in one, after a mix-up.
   pub doubtful_slots: store.Table<Slot, ()> = store.Table(),
   pub cart_capacity: Capacity = 1,
@@ -207,6 +209,7 @@ pub State is saved_state.Stored {
     State {
       cabinets: _,
       tapes,
+      written_off,
       doubtful_slots: _,
       cart_capacity,
       operator: _,
@@ -221,8 +224,25 @@ pub State is saved_state.Stored {
       now is not none or was?.place is some(:missing(_))
     })
 
-    kept_none_dropped = tx.keeps_rule("only a missing tape can be forgotten", none_dropped)
+    kept_none_dropped = tx.keeps_rule("only a missing tape can be written off", none_dropped)
     proved require kept_none_dropped
+
+    stay_off = tapes.all_changes(before.tapes, (barcode, was, now) => match (was, now) {
+      (some(_), none) => written_off.has(barcode)
+      (none, some(_)) => not written_off.has(barcode)
+      else => true
+    })
+
+    kept_stay_off = tx.keeps_rule("a tape that leaves the records stays written off", stay_off)
+    proved require kept_stay_off
+
+    is_scan = before.operator == tx.user_id and scan_number != before.scan_number
+    seen_again = written_off.all_changes(before.written_off, (barcode, _, now) => {
+      now is not none or (is_scan and tapes.get(barcode)?.place is some(:shelved(_)))
+    })
+
+    kept_seen_again = tx.keeps_rule("only a scan in a slot ends a write-off", seen_again)
+    proved require kept_seen_again
 
     copy_stays = tapes.all_changes(before.tapes, (_, was, now) => {
       tape = now else return true

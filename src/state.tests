@@ -18,10 +18,45 @@ fn may_move(start: State, barcode: Str, place: Place, operator: Text? = "ann") -
   })
 }
 
-test "only a missing tape can be forgotten" {
+fn write_off(edit state: State, barcode: Str) {
+  state.tapes.remove(barcode)
+  state.written_off.put(barcode, ())
+}
+
+test "only a missing tape can be written off" {
   before = lab(1, [1], ["T1 A-1", "T2 cart", "T3 missing"])
   barcode = each("T1", "T2", "T3")
-  expect is_allowed(before, state => state.tapes.remove(barcode)) == (barcode == "T3")
+  expect is_allowed(before, state => write_off(edit state, barcode)) == (barcode == "T3")
+}
+
+test "a tape can't leave the records without a trace" {
+  expect not is_allowed(lab(1, [1], ["T1 missing"]), state => state.tapes.remove("T1"))
+}
+
+test "a written-off tape returns only when the operator on shift scans it in a slot" {
+  var before = lab(1, [1], ["T1 missing"])
+  write_off(edit before, "T1")
+  before.operator = each("ann", "bo")
+  (is_scan, ends_write_off) = (each(false, true), each(false, true))
+  place = each(Place.shelved(slot("A-1")), Place.on_cart, Place.missing(none))
+  is_kept = is_allowed(before, state => {
+    if is_scan { state.scan_number += 1 }
+    if ends_write_off { state.written_off.remove("T1") }
+    state.tapes.insert("T1", Tape { place })
+  })
+
+  expect is_kept
+    == (before.operator == "ann" and is_scan and ends_write_off and place is :shelved(_))
+}
+
+test "a scan doesn't end the write-off of a tape that it didn't see" {
+  var before = lab(1, [1], ["T1 missing"])
+  write_off(edit before, "T1")
+  before.operator = "ann"
+  expect not is_allowed(before, state => {
+    state.scan_number += 1
+    state.written_off.remove("T1")
+  })
 }
 
 test "the cart is never overfilled" {
@@ -37,9 +72,9 @@ test "a tape is loaded only while a duplicate is in a slot" {
   expect not may_move(lab(9, [2], ["T1 A-1 - x", "T2 missing - x"]), "T1", :on_cart)
 }
 
-test "the cart isn't left with all the copies by forgetting the others" {
+test "the cart isn't left with all the copies by writing off the others" {
   before = lab(9, [1], ["T1 cart - x", "T2 missing - x"])
-  expect not is_allowed(before, state => state.tapes.remove("T2"))
+  expect not is_allowed(before, state => write_off(edit state, "T2"))
 }
 
 test "only a scan adds a tape past the limit" {
