@@ -4,7 +4,6 @@
 - **May a tape with no duplicate be moved?** Read to the letter, the cart would then carry all the copies of its data, and such a tape could never move. The planner decides: a tape with no `copy_set` moves freely, and one that's alone in its `copy_set` stays where it is.
 - **Does a missing copy count as one that stays behind?** No. A tape isn't picked while all of its duplicates are missing. If its last shelved duplicate goes missing while it's on the cart, that's recorded, and the next move puts it down. If no slot is free, it stays on the cart until the planner adds one. The plan could instead exchange it for a tape that's safe to carry.
 - **Is a released tape back in its slot?** It's taken to be, even if the slot was last scanned as empty, so its duplicate may then be picked. The slot could instead be checked first.
-- **May a list bring back a tape that was written off?** Yes, since it's forgotten. So an old list can record it in its former slot, where it counts as a copy that stays behind. Write-offs could instead be remembered.
 - **Can a barcode have a space or punctuation?** Not now. A scan of one is refused, and its slot stays as it was recorded until the operator makes up a name for the tape.
 - **Should a swap be untangled with no spare slot at all?** If the cart can't hold both tapes, or they're the only two copies, they're held. A larger cart could instead carry a third tape, to free its slot.
 - **Is there more than one cart?** The spec speaks of one, so one operator works at a time.
@@ -19,6 +18,7 @@
 7. Following the instructions finishes the job, or else says which tapes are held up and why.
 8. A scan of a real slot, with the right number, by the operator on shift, is recorded. Nothing else adds a tape past the limit of 50,000.
 9. A scan changes the places of the scanned tape and of the one that was recorded in its slot, and nothing else about any tape.
+10. A tape that was written off never returns to the records, or counts as a copy, until an operator has scanned it in a slot.
 
 ## Other rules
 - Once a tape is known, only the operator changes its place. A planner's list that has it somewhere else is refused, so an old list can't undo scans. A `null` slot fits a tape that's missing or on the cart.
@@ -27,6 +27,7 @@
 - A busy tape keeps its slot even if that's scanned as empty, and counts as a copy that stays behind. It's busy until it's released. A tape that was already missing doesn't get its slot back by being marked busy.
 - If another tape is scanned in a tape's slot, that tape is missing, even if it's busy.
 - A change to copy sets, or a write-off, is refused if the cart would then have a whole set.
+- A list that names a written-off tape gets `written_off` for the first such entry, whatever else is wrong with it or the other entries. Only a body that can't be read as a list, as with a slot that isn't written like `A-17`, gets its 400 first.
 - If there are more tapes than slots, the plan only unloads what it can, until the planner adds slots.
 - The cart holds one tape until the planner sizes it, and can't be made smaller than its load.
 - A cabinet can lose only slots that are empty, are no tape's target and await no check. It can't be removed.

@@ -38,6 +38,12 @@ A scan says what is in one slot: a barcode, or `null` for nothing. If a tape's l
 
 The other outcomes are `shelved`, `as_recorded` and `revised`. Any slot may be scanned at any time.
 
+## Writing off a tape
+
+A planner can write off a missing tape, and it's then gone: it isn't shown, counted as a copy or counted toward the limit, and `found` doesn't know it. A list with any entry for its barcode is refused whole, with 409 `written_off`. If it turns up, scan it into a slot. It returns as an unlisted tape does, with no target, copy set or busy mark, and lists may then name it again.
+
+Write-offs last through a restart. Data that was saved by a build without them opens with none remembered, so take the tapes that were written off then out of any old list. Such a build won't open data that has a write-off.
+
 ## Routes
 
 | Route | Who | What it does |
@@ -68,6 +74,7 @@ These are about the records, which are only as true as the planner's list and th
 
 **Proved for every route:**
 - A tape leaves the records only if it was listed as missing. Its one row has one place: a slot, the cart, or missing. No two tapes share a slot or a target, and each of those is in a cabinet.
+- A tape that leaves the records is remembered as written off. It returns only in a slot, by a scan from the operator on shift.
 - The cart is never overfilled, counting the tapes' own rows.
 - A tape in a copy set goes on the cart only while another copy is recorded in a slot. The cart never has a whole set, though the copy that's off it may be a missing one.
 - Every step of the stored plan is safe once those before it are done. It puts a tape only in an empty slot. It picks one only from its own slot, if it isn't busy, the cart has room, and another of its copy set is in a slot.
@@ -79,7 +86,7 @@ A planner's edits and a loose tape keep those rules because each is checked, and
 - It's accepted exactly when it's from the operator on shift, with the right number and a real slot, whichever valid barcode it has. It then uses up its number, and no rule refuses to save it.
 - Neither it nor the revision of the plan panics, short of a 64-bit counter running out or one of the library's own checks failing. A full disk, or running out of time or memory, can still refuse it.
 - The scanned tape is recorded on the cart if the outcome is `picked`, and otherwise in the slot. Any other tape that was recorded in that slot becomes missing, except a busy one whose slot is seen empty.
-- Every other tape keeps its place, and every tape keeps its target, copy set and busy mark.
+- Every other tape keeps its place, and every tape keeps its target, copy set and busy mark. No write-off ends but the scanned tape's.
 - The outcome is `picked` or `shelved` exactly when it's the move that was asked for, and the rest of the plan then stays as it was. It's `as_recorded` exactly when no tape's record changes.
 
 **Also proved:** beginning or ending a shift changes nothing but who has the cart, and the guide has the cart's exact contents and the plan's first step. It says `done` exactly when there's no step, no hold and no missing tape. Reporting a tape lost or found changes nothing about any tape but its place, and marking it busy nothing but that mark. Every slot, target and copy set in an accepted list is recorded, and a known tape's target or copy set changes only to what its own entry gives.
@@ -90,7 +97,7 @@ A planner's edits and a loose tape keep those rules because each is checked, and
 - That planning ends, and gets the job done. An empty plan would be safe too. Generated laboratories show that jobs end, and leave a tape out of place only for a true reason, even with disordered shelves and a careless operator. Trips are grouped by rules of thumb, so they aren't the shortest possible.
 - That a carried tape with no copy left in a slot is put down before any other move, if a slot is free.
 - That each route passes on what it was sent and shows what's stored, that a planner's valid edit is accepted, that a cabinet or the cart gets its new size, and that the right slots get a `check`. Random requests compare the server with a plain version of the records.
-- The words that the operator is shown.
+- The words that the operator is shown, and which refusal a list gets.
 - Sign-in, and recovery from crashes and retries.
 
 ## The code

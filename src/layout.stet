@@ -142,7 +142,9 @@ spec fn is_recorded(state: State, entry: Entry) -> Bool {
 // Adds or updates these tapes. If it fails, the caller has to discard the state.
 pub fn set_tapes(edit state: State, entries: [Entry]) {
   claim if succeeds {
-    every entry in entries { is_recorded(state, entry) }
+    every entry in entries {
+      is_recorded(state, entry) and not state.written_off.has(entry.barcode)
+    }
   }
 
   claim changes_only_what_is_listed(old state, state, entries)
@@ -150,6 +152,7 @@ pub fn set_tapes(edit state: State, entries: [Entry]) {
   claim if succeeds and records_are_sound(old state) { records_are_sound(state) }
   claim if succeeds { state.survives_losing_cart() }
 
+  check_none_written_off(state, entries)
   known = state.tapes.size()
   var listed = Set<Text>()
   for index, entry in entries {
@@ -189,6 +192,19 @@ pub fn set_tapes(edit state: State, entries: [Entry]) {
 
   // Scans may have passed the limit already, which mustn't stop edits to the tapes that are known.
   if state.tapes.size() > max(max_tapes, known) { fail error.conflict("There are too many tapes.") }
+}
+
+// An old list may be out of date in other ways too, but this is the refusal that it gets.
+fn check_none_written_off(state: State, entries: [Entry]) {
+  index = entries.find_where(entry => state.written_off.has(entry.barcode)) else return
+  fail about(
+    index,
+    "barcode",
+    error.conflict(
+      "That tape was written off. Take it off the list, or have it scanned into a slot if it has turned up.",
+      code: "written_off",
+    ),
+  )
 }
 
 fn set_tape(edit state: State, index: Int, entry: Entry) {

@@ -22,6 +22,17 @@ test "a missing tape can be written off, unless its only duplicate is on the car
   expect write_off(edit state, "T2") fails e and e.code == "all_copies_on_cart"
 }
 
+test "a written-off tape doesn't count toward the limit" {
+  var state = State {}
+  for number in 0..max_tapes {
+    state.tapes.insert("{number}", Tape { place: :missing(none) })
+  }
+
+  write_off(edit state, "0")
+  set_tapes(edit state, [json.decode<Entry>(`{"barcode":"new","slot":null}`)])
+  expect state.tapes.size() == max_tapes
+}
+
 test "a slot that may hide a missing tape can't be removed" {
   var state = lab(1, [2], [])
   state.doubtful_slots.put(slot("A-2"), ())

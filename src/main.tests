@@ -266,7 +266,7 @@ fn expect_written_off(reply: Reply, index: Int) {
   expect reply.status() == 409 and reply.text_at("error") == "written_off"
   expect reply.text_at("field") == "tapes[{index}].barcode"
   expect reply.text_at("message")
-    == "That tape was written off. Take it off the list, or have it scanned into a slot if it has turned up."
+    == "tapes[{index}].barcode: That tape was written off. Take it off the list, or have it scanned into a slot if it has turned up."
 }
 
 test "an old list can't bring back a written-off tape, even after a restart" {

@@ -60,7 +60,7 @@ pub fn load(edit state: State, barcode: Str) {
   set_place(edit state.tapes, barcode, :on_cart)
 }
 
-// The tape was seen in this slot. It needn't be one that the planner has listed.
+// The tape was seen in this slot. It may be unlisted, or one that was written off.
 pub fn shelve(edit state: State, barcode: Str, slot: Slot) {
   claim displaces(old state.tapes, state.tapes, slot, barcode)
   claim only_places_change(old state.tapes, state.tapes, barcode)
@@ -71,6 +71,7 @@ pub fn shelve(edit state: State, barcode: Str, slot: Slot) {
   vacate(edit state, slot)
   if state.tapes.get(barcode)?.slot() is some(former) { state.doubtful_slots.put(former, ()) }
   set_place(edit state.tapes, barcode, :shelved(slot))
+  state.written_off.remove(barcode)
 }
 
 // Whichever tape was recorded in this slot isn't there.

@@ -70,7 +70,11 @@ pub fn record(edit state: State, operator: Str, number: Int, slot: Slot, seen: T
 
   claim records.only_places_change(old state.tapes, state.tapes, seen)
 
-  // It ends no write-off but that of the tape that was seen.
+  // A tape that it brings back is no longer written off, and every other write-off stands.
+  claim if succeeds and seen is some(barcode) and (old state).tapes.row(barcode) is none {
+    not state.written_off.has(barcode)
+  }
+
   claim every barcode: Text {
     if seen != barcode {
       state.written_off.has(barcode) == (old state).written_off.has(barcode)

@@ -44,9 +44,9 @@ class Server:
         assert response.status == status, (route, response.status, reply)
         return reply
 
-    def timed(self, name, route, body=None):
+    def timed(self, name, route, body=None, status=200):
         start = time.monotonic()
-        reply = self.call(name, route, body)
+        reply = self.call(name, route, body, status)
         print(f"{self.folder}: {route[:24]:24} {time.monotonic() - start:.2f} s")
         return reply
 
@@ -126,6 +126,8 @@ def largest(capacity, cabinet_count):
         server.timed("ann", f"POST /tapes/{tape}/lost")
         server.timed("ann", f"PUT /tapes/{tape}/busy", {"busy": True})
         server.timed("pat", "DELETE /tapes/gone")
+        refusal = server.timed("pat", "POST /tapes", {"tapes": tapes}, status=409)
+        assert (refusal["error"], refusal["field"]) == ("written_off", f"tapes[{len(tapes) - 1}].barcode")
         for path in ["/guide", "/holds", "/plan?limit=1000", "/tapes?limit=1000", f"/cabinets/{cabinets[0]}"]:
             server.timed("ann", f"GET {path}")
 
