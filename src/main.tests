@@ -342,6 +342,48 @@ test "a busy tape holds up its swap until it's released" {
   })
 }
 
+fn guide_and_plan() -> List<Text> {
+  ["/guide", "/plan", "/holds"].map(path => copy client("ann").get(path).body)
+}
+
+fn mark_busy(barcode: Str, busy: Bool) -> Reply {
+  client("ann").put("/tapes/{barcode}/busy", json.object().put("busy", busy).finish())
+}
+
+fn expect_mark_is_ignored(barcode: Str, busy: Bool) {
+  before = guide_and_plan()
+  reply = mark_busy(barcode, busy)
+  expect reply.status() == 200 and reply.body == before[0]
+  expect guide_and_plan() == before
+}
+
+test "only a busy mark that changes the tape revises the plan" {
+  with_pair(() => {
+    for busy in [true, false] {
+      revision = client("ann").get("/guide").int_at("plan_revision")
+      expect mark_busy("T2", busy).int_at("plan_revision") == revision + 1
+      expect_mark_is_ignored("T2", busy)
+    }
+
+    expect send_scan("A-1", "T1").text_at("outcome") == "picked"
+    expect_mark_is_ignored("T1", false)
+    refused = mark_busy("T1", true)
+    expect refused.status() == 409 and refused.text_at("error") == "on_cart"
+    expect mark_busy("T9", false).status() == 404
+  })
+}
+
+test "a busy mark that's sent several times at once revises the plan once" {
+  with_pair(() => {
+    revision = client("ann").get("/guide").int_at("plan_revision")
+    revisions = simulate(only: [], () => {
+      tasks.map_index(3, _ => mark_busy("T1", true).int_at("plan_revision"))
+    })
+
+    expect revisions.all(shown => shown == revision + 1)
+  })
+}
+
 test "a tape that's lost from the cart is missing until it's found" {
   with_swap(() => {
     ann = on_shift("ann")

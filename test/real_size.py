@@ -124,7 +124,8 @@ def largest(capacity, cabinet_count):
         tape = tapes[0]["barcode"]
         server.timed("ann", f"POST /tapes/{tape}/found")
         server.timed("ann", f"POST /tapes/{tape}/lost")
-        server.timed("ann", f"PUT /tapes/{tape}/busy", {"busy": True})
+        guide = server.timed("ann", f"PUT /tapes/{tape}/busy", {"busy": True})
+        assert server.timed("ann", f"PUT /tapes/{tape}/busy", {"busy": True}) == guide
         server.timed("pat", "DELETE /tapes/gone")
         refusal = server.timed("pat", "POST /tapes", {"tapes": tapes}, status=409)
         assert (refusal["error"], refusal["field"]) == ("written_off", f"tapes[{len(tapes) - 1}].barcode")
