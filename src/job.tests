@@ -62,7 +62,6 @@ fn World.scan_slot(edit self, slot: Slot) {
 fn World.set_busy(edit self, barcode: Str, is_busy: Bool) {
   before = copy @state
   records.set_busy(edit @state, barcode, is_busy)
-  plan.revise(edit @state)
   @expect_safe(before)
 }
 

@@ -595,9 +595,10 @@ fn change_both(edit lab: PlainLab, edit rng: Rng, step: PlainStep?) {
   match rng.below(25) {
     0 => expect_answer(ann.post("/tapes/{barcode}/found", ""), lab.load_stray(barcode))
     1 => expect_answer(ann.post("/tapes/{barcode}/lost", ""), lab.unload(barcode, "missing"))
-    2 => {
-      reply = ann.put("/tapes/{barcode}/busy", json.object().put("busy", busy).finish())
-      expect_answer(reply, lab.set_busy(barcode, busy))
+    2 => if lab.tapes.get(barcode)?.busy == busy {
+      expect_mark_is_ignored(barcode, busy)
+    } else {
+      expect_answer(mark_busy(barcode, busy), lab.set_busy(barcode, busy))
     }
     3 => expect_answer(pat.delete("/tapes/{barcode}"), lab.write_off(barcode))
     4 => {

@@ -89,7 +89,6 @@ data Busy is Json { busy: Bool }
 fn set_busy(caller: SignedIn<Text>, request: Request, barcode: Name, sent: Busy) -> Response {
   database.write(request, caller, (state, _) => {
     records.set_busy(edit state, barcode, sent.busy)
-    plan.revise(edit state)
     http.json_of(200, Guide(state))
   })
 }

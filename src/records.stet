@@ -4,6 +4,8 @@
 // so it's always recorded.
 import error
 import ./model { Place, Slot, Tape }
+import ./plan
+import ./replay { plan_is_safe }
 import ./safety { records_are_sound }
 import ./state { put_tape, State, Tapes }
 
@@ -111,12 +113,17 @@ pub fn lose(edit state: State, barcode: Str) {
   set_place(edit state.tapes, barcode, :missing(none))
 }
 
+// Unlike the changes above, this revises the plan itself, since not every mark calls for that.
 pub fn set_busy(edit state: State, barcode: Str, is_busy: Bool) {
   spec row = (old state).tapes.row(barcode)
   claim succeeds == (row is some(was) and not (is_busy and was.place is :on_cart))
   claim if succeeds and row is some(was) { state.tapes.row(barcode) == Tape { ..was, is_busy } }
   claim state.tapes.differs_only_at(old state.tapes, barcode)
   claim if records_are_sound(old state) { records_are_sound(state) }
+  claim if records_are_sound(old state) and plan_is_safe(old state) { plan_is_safe(state) }
+
+  // A mark that changes nothing about the tape changes nothing at all.
+  claim if state.tapes.row(barcode) == row { identical(state, old state) }
 
   var tape = error.found(state.tapes.get(barcode))
   if is_busy and tape.place is :on_cart {
@@ -125,4 +132,5 @@ pub fn set_busy(edit state: State, barcode: Str, is_busy: Bool) {
 
   tape.is_busy = is_busy
   put_tape(edit state.tapes, barcode, tape)
+  plan.revise(edit state)
 }
