@@ -19,6 +19,7 @@
 8. A scan of a real slot, with the right number, by the operator on shift, is recorded. Nothing else adds a tape past the limit of 50,000.
 9. A scan changes the places of the scanned tape and of the one that was recorded in its slot, and nothing else about any tape.
 10. A tape that was written off never returns to the records, or counts as a copy, until an operator has scanned it in a slot.
+11. A busy mark that changes nothing about the tape changes nothing about the plan.
 
 ## Other rules
 - Once a tape is known, only the operator changes its place. A planner's list that has it somewhere else is refused, so an old list can't undo scans. A `null` slot fits a tape that's missing or on the cart.
@@ -29,6 +30,7 @@
 - A change to copy sets, or a write-off, is refused if the cart would then have a whole set.
 - A list that names a written-off tape gets `written_off` for the first such entry, whatever else is wrong with it or the other entries. Only a body that can't be read as a list, as with a slot that isn't written like `A-17`, gets its 400 first.
 - If there are more tapes than slots, the plan only unloads what it can, until the planner adds slots.
+- Every accepted edit by a planner revises the plan and raises `plan_revision`, even one that changes nothing.
 - The cart holds one tape until the planner sizes it, and can't be made smaller than its load.
 - A cabinet can lose only slots that are empty, are no tape's target and await no check. It can't be removed.
 - Cabinets are taken to stand in the order of their names.

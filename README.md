@@ -57,7 +57,7 @@ Write-offs last through a restart. Data that was saved by a build without them o
 | `POST /scans` `{scan_number, slot, tape}` | On shift | Records a scan |
 | `POST /tapes/:barcode/lost` | On shift | Reports that a tape isn't on the cart after all |
 | `POST /tapes/:barcode/found` | On shift | Puts a loose tape on the cart. If that's refused, do as the message says, which is usually to scan it into an empty slot |
-| `PUT /tapes/:barcode/busy` `{busy}` | Anyone | Marks a tape as in use, or releases it |
+| `PUT /tapes/:barcode/busy` `{busy}` | Anyone | Marks a tape as in use, or releases it. A mark that it already has changes nothing, not even `plan_revision` |
 | `GET /guide` | Anyone | The next step, the cart's contents, and `progress`: `working`, `waiting` for held or missing tapes, or `done` |
 | `GET /plan` | Anyone | The steps still to take |
 | `GET /holds` | Anyone | The tapes that the plan can't finish, and why: `busy`, `only_copy`, `target_blocked` or `no_spare_slot` |
@@ -66,7 +66,7 @@ Write-offs last through a restart. Data that was saved by a build without them o
 
 "Anyone" is any planner or operator, and only `GET /healthz` needs no token. The lists of steps, holds and tapes take `?limit=` (up to 1,000) and `?from=`, which is the last page's `next`. Start the plan's pages again if its `plan_revision` changes. An error has a code in `error`, a `message`, and sometimes the `field` at fault.
 
-It takes up to 50,000 slots and a cart of 200. A planner can add tapes up to 50,000, and scans may turn up more. Revising the plan takes about 30 ms for 3,000 tapes, and from half a second to a few seconds at the limit. Every busy mark revises it, and each revision saves the whole plan, so at the limit an unbroken run of them can take about 3 GB of disk.
+It takes up to 50,000 slots and a cart of 200. A planner can add tapes up to 50,000, and scans may turn up more. Revising the plan takes about 30 ms for 3,000 tapes, and from half a second to a few seconds at the limit. A busy mark that changes a tape revises it, and each revision saves the whole plan, so at the limit an unbroken run of them can take about 3 GB of disk.
 
 ## What's proved, and what isn't
 
@@ -89,7 +89,7 @@ A planner's edits and a loose tape keep those rules because each is checked, and
 - Every other tape keeps its place, and every tape keeps its target, copy set and busy mark. No write-off ends but the scanned tape's.
 - The outcome is `picked` or `shelved` exactly when it's the move that was asked for, and the rest of the plan then stays as it was. It's `as_recorded` exactly when no tape's record changes.
 
-**Also proved:** beginning or ending a shift changes nothing but who has the cart, and the guide has the cart's exact contents and the plan's first step. It says `done` exactly when there's no step, no hold and no missing tape. Reporting a tape lost or found changes nothing about any tape but its place, and marking it busy nothing but that mark. Every slot, target and copy set in an accepted list is recorded, and a known tape's target or copy set changes only to what its own entry gives.
+**Also proved:** beginning or ending a shift changes nothing but who has the cart, and the guide has the cart's exact contents and the plan's first step. It says `done` exactly when there's no step, no hold and no missing tape. Reporting a tape lost or found changes nothing about any tape but its place, and marking it busy nothing but that mark. A mark that the tape already has leaves the records and the plan exactly as they were. Every slot, target and copy set in an accepted list is recorded, and a known tape's target or copy set changes only to what its own entry gives.
 
 **Checked on every change as well,** in case the saved data came from elsewhere: the next instruction is safe, no two tapes share a slot or a target, and the cart doesn't have a whole set. A change that fails isn't saved.
 

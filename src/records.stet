@@ -130,6 +130,7 @@ pub fn set_busy(edit state: State, barcode: Str, is_busy: Bool) {
     fail error.conflict("That tape is on the cart. Scan it into a slot first.", code: "on_cart")
   }
 
+  if tape.is_busy == is_busy { return }
   tape.is_busy = is_busy
   put_tape(edit state.tapes, barcode, tape)
   plan.revise(edit state)
