@@ -1,12 +1,7 @@
 # Notes
 
 ## Open questions
-- **May a tape with no duplicate be moved?** Read to the letter, the cart would then carry all the copies of its data, and such a tape could never move. The planner decides: a tape with no `copy_set` moves freely, and one that's alone in its `copy_set` stays where it is.
-- **Does a missing copy count as one that stays behind?** No. A tape isn't picked while all of its duplicates are missing. If its last shelved duplicate goes missing while it's on the cart, that's recorded, and the next move puts it down. If no slot is free, it stays on the cart until the planner adds one. The plan could instead exchange it for a tape that's safe to carry.
-- **Is a released tape back in its slot?** It's taken to be, even if the slot was last scanned as empty, so its duplicate may then be picked. The slot could instead be checked first.
-- **Can a barcode have a space or punctuation?** Not now. A scan of one is refused, and its slot stays as it was recorded until the operator makes up a name for the tape.
-- **Should a swap be untangled with no spare slot at all?** If the cart can't hold both tapes, or they're the only two copies, they're held. A larger cart could instead carry a third tape, to free its slot.
-- **Is there more than one cart?** The spec speaks of one, so one operator works at a time.
+None.
 
 ## What must always hold
 1. Every tape has exactly one recorded place, or is listed as missing. No slot is recorded as holding two.
@@ -22,10 +17,15 @@
 11. A busy mark that changes nothing about the tape changes nothing about the plan.
 
 ## Other rules
+- There is one cart, so one operator works at a time.
+- A tape with no `copy_set` moves freely, and one that's alone in its `copy_set` stays where it is.
+- A missing copy doesn't count as one that stays behind, so a tape isn't picked while all of its duplicates are missing. If its last shelved duplicate goes missing while it's on the cart, that's recorded, and the next move puts it down. If no slot is free, it waits on the cart until the planner adds one.
+- A swap needs a spare slot if the cart can't hold both tapes, or they're the only two copies. It's held until there is one.
 - Once a tape is known, only the operator changes its place. A planner's list that has it somewhere else is refused, so an old list can't undo scans. A `null` slot fits a tape that's missing or on the cart.
 - A tape with no target, such as an unlisted one that a scan turns up, stays where it is unless another tape needs the slot.
 - A tape whose target holds one that can't move is parked, if its own slot is needed, so that the rest of its circle can finish.
 - A busy tape keeps its slot even if that's scanned as empty, and counts as a copy that stays behind. It's busy until it's released. A tape that was already missing doesn't get its slot back by being marked busy.
+- Releasing a tape says that it's back in its slot, even if that was last scanned as empty, so its duplicate may then be picked.
 - If another tape is scanned in a tape's slot, that tape is missing, even if it's busy.
 - A change to copy sets, or a write-off, is refused if the cart would then have a whole set.
 - A list that names a written-off tape gets `written_off` for the first such entry, whatever else is wrong with it or the other entries. Only a body that can't be read as a list, as with a slot that isn't written like `A-17`, gets its 400 first.
@@ -34,4 +34,4 @@
 - The cart holds one tape until the planner sizes it, and can't be made smaller than its load.
 - A cabinet can lose only slots that are empty, are no tape's target and await no check. It can't be removed.
 - Cabinets are taken to stand in the order of their names.
-- Barcodes and the names of cabinets and copy sets have 1 to 64 letters, digits, `-` or `_`, and case matters.
+- Barcodes and the names of cabinets and copy sets have 1 to 64 letters, digits, `-` or `_`, and case matters. A scan of any other barcode is refused, and its slot stays as it was recorded.

@@ -38,6 +38,8 @@ A scan says what is in one slot: a barcode, or `null` for nothing. If a tape's l
 
 The other outcomes are `shelved`, `as_recorded` and `revised`. Any slot may be scanned at any time.
 
+Release a busy tape only once it's back in its slot. The records take it to be there, so its duplicate may be picked next.
+
 ## Writing off a tape
 
 A planner can write off a missing tape, and it's then gone: it isn't shown, counted as a copy or counted toward the limit, and `found` doesn't know it. A list with any entry for its barcode is refused whole, with 409 `written_off`. If it turns up, scan it into a slot. It returns as an unlisted tape does, with no target, copy set or busy mark, and lists may then name it again.
@@ -64,7 +66,7 @@ Write-offs last through a restart. Data that was saved by a build without them o
 | `GET /tapes`, `GET /tapes/:barcode` | Anyone | Where tapes are. `?status=` is `settled`, `to_move`, `on_cart` or `missing` |
 | `GET /cabinets/:name` | Anyone | What each slot holds, and which tape wants it |
 
-"Anyone" is any planner or operator, and only `GET /healthz` needs no token. The lists of steps, holds and tapes take `?limit=` (up to 1,000) and `?from=`, which is the last page's `next`. Start the plan's pages again if its `plan_revision` changes. An error has a code in `error`, a `message`, and sometimes the `field` at fault.
+"Anyone" is any planner or operator, and only `GET /healthz` needs no token. The lists of steps, holds and tapes take `?limit=` (up to 1,000) and `?from=`, which is the last page's `next`. A `from` that isn't such a cursor gives the first page. Start the plan's pages again if its `plan_revision` changes. An error has a code in `error`, a `message`, and sometimes the `field` at fault.
 
 It takes up to 50,000 slots and a cart of 200. A planner can add tapes up to 50,000, and scans may turn up more. Revising the plan takes about 30 ms for 3,000 tapes, and from half a second to a few seconds at the limit. A busy mark that changes a tape revises it, and each revision saves the whole plan, so at the limit an unbroken run of them can take about 3 GB of disk.
 

@@ -77,6 +77,16 @@ test "tapes are found by barcode, by status and by cabinet" {
   })
 }
 
+test "a `from` that isn't a cursor gives the first page" {
+  with_swap(() => {
+    (ann, path) = (client("ann"), each("/tapes", "/plan", "/holds"))
+    if path == "/holds" { expect mark_busy("T1", true).int_at("held") == 2 }
+    first = ann.get("{path}?limit=1")
+    expect first.json_at("next") != "null"
+    expect ann.get("{path}?limit=1&from={each("T2", "3", "not-a-cursor")}").body == first.body
+  })
+}
+
 test "a field that's left out is kept, null clears it, and targets can be exchanged" {
   with_swap(() => {
     reply =
