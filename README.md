@@ -44,7 +44,7 @@ Release a busy tape only once it's back in its slot. The records take it to be t
 
 A planner can write off a missing tape, and it's then gone: it isn't shown, counted as a copy or counted toward the limit, and `found` doesn't know it. A list with any entry for its barcode is refused whole, with 409 `written_off`. If it turns up, scan it into a slot. It returns as an unlisted tape does, with no target, copy set or busy mark, and lists may then name it again.
 
-Write-offs last through a restart. Data that was saved by a build without them opens with none remembered, so take the tapes that were written off then out of any old list. Such a build won't open data that has a write-off.
+Write-offs last through a restart. Data that was saved before they were remembered opens with none, so a list can still bring back a tape that was written off then. A build from that time refuses to open data that has a write-off.
 
 ## Routes
 
