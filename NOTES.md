@@ -1,7 +1,7 @@
 # Notes
 
 ## Open questions
-None.
+- Should the guide say what an audit is waiting for? If only busy tapes' slots are due, the job is `waiting` with nothing held or missing, as the audit ticket's case 5 asks. No reply names the cabinet or the tape, so someone has to read each cabinet's audit. Rule 7 now has that exception.
 
 ## What must always hold
 1. Every tape has exactly one recorded place, or is listed as missing. No slot is recorded as holding two.
@@ -10,11 +10,14 @@ None.
 4. No instruction puts a tape in a slot that's known to be occupied.
 5. Nobody is told to move a busy tape.
 6. The next shift inherits the cart's exact contents and the moves still to make. A scan that was answered is never lost, and never counts twice.
-7. Following the instructions finishes the job, or else says which tapes are held up and why.
+7. Following the instructions finishes the job, or else says which tapes are held up and why, unless all that's left is an audit that waits for a busy tape.
 8. A scan of a real slot, with the right number, by the operator on shift, is recorded. Nothing else adds a tape past the limit of 50,000.
 9. A scan changes the places of the scanned tape and of the one that was recorded in its slot, and nothing else about any tape.
 10. A tape that was written off never returns to the records, or counts as a copy, until an operator has scanned it in a slot.
 11. A busy mark that changes nothing about the tape changes nothing about the plan.
+12. An audit is `finished` only if every slot that its cabinet then had was scanned since it began. The job is never `done` while one is open.
+13. Nobody is sent to search for a tape that isn't missing.
+14. Starting or cancelling an audit or a search changes no tape's record.
 
 ## Other rules
 - There is one cart, so one operator works at a time.
@@ -32,6 +35,12 @@ None.
 - If there are more tapes than slots, the plan only unloads what it can, until the planner adds slots.
 - Every accepted edit by a planner revises the plan and raises `plan_revision`, even one that changes nothing.
 - The cart holds one tape until the planner sizes it, and can't be made smaller than its load.
-- A cabinet can lose only slots that are empty, are no tape's target and await no check. It can't be removed.
+- A cabinet can lose only slots that are empty, are no tape's target, await no check and aren't due for an audit or a search. It can't be removed.
+- A due slot may have no look, because a move scans it or its tape is busy. A scan of it out of turn that matches the records leaves the plan and `plan_revision` alone, unless the slot awaited a check.
+- A busy tape's slot is cleared for an audit by seeing any tape in it, and for a search by any scan.
+- The scan that finishes an audit is a finding if it's `revised`. A new audit of a cabinet discards the last one's findings.
+- A search with nowhere to look gets 200 and ends at once. It still replaces the one that was under way.
+- If a cabinet has lost the slot that a tape went missing from, a search still begins with those of its neighbors that are left.
+- Marking a missing tape as busy doesn't end the search for it.
 - Cabinets are taken to stand in the order of their names.
 - Barcodes and the names of cabinets and copy sets have 1 to 64 letters, digits, `-` or `_`, and case matters. A scan of any other barcode is refused, and its slot stays as it was recorded.
