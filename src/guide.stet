@@ -1,6 +1,6 @@
 // What the operator is shown.
 import json { Json }
-import ./model { Slot, Status, Step }
+import ./model { Name, Slot, Status, Step }
 import ./state { State }
 
 pub data StepView { action: Text, tape: Text?, slot: Slot, say: Text }
@@ -15,6 +15,7 @@ pub fn StepView.new(step: Step) -> StepView {
   slot = step.slot
   match step.action {
     :check => StepView { action: "check", tape: none, slot, say: "Scan whatever is in {slot}." }
+    :look => StepView { action: "look", tape: none, slot, say: "Scan whatever is in {slot}." }
     :pick(tape) => StepView { action: "pick", tape, slot, say: "Scan {tape} in {slot}." }
     :place(tape) => StepView {
       action: "place",
@@ -31,7 +32,7 @@ pub fn StepView.new(step: Step) -> StepView {
   }
 }
 
-// A job is waiting if there's no step to take, but some tapes are held or missing.
+// A job is waiting if there's no step to take, but a tape is held or missing, or an audit is open.
 pub type Progress = working | waiting | done
 
 pub data CartView { capacity: Int, tapes: List<Text> }
@@ -63,10 +64,14 @@ pub fn Guide.new(state: State) -> Guide {
 
   claim result.steps_left == state.steps_left().size and result.scan_number == state.scan_number
 
-  // A job isn't called done while a step is left, or a tape is held or missing.
+  // A job isn't called done while a step is left, a tape is held or missing, or an audit is open.
   spec any_is_missing = any barcode: Text { state.tapes.row(barcode)?.place is some(:missing(_)) }
+  spec any_is_open = any name: Name { state.is_auditing(name) }
   claim (result.progress is :done)
-    == (state.steps_left().is_empty() and state.holds.size() == 0 and not any_is_missing)
+    == (state.steps_left().is_empty()
+      and state.holds.size() == 0
+      and not any_is_missing
+      and not any_is_open)
 
   step = state.next_step()
   held = state.holds.size()
@@ -74,7 +79,7 @@ pub fn Guide.new(state: State) -> Guide {
   Guide {
     progress: if step is not none {
       :working
-    } else if held > 0 or missing > 0 {
+    } else if held > 0 or missing > 0 or state.audit_due.size() > 0 {
       :waiting
     } else {
       :done

@@ -1,6 +1,7 @@
 // What a planner may change.
 import error
 import json { Json }
+import ./audit
 import ./model { max_slots, max_tapes, Cabinet, Capacity, Name, Place, Slot, SlotNumber, Tape }
 import ./safety { records_are_sound }
 import ./state { put_tape, State }
@@ -25,9 +26,13 @@ pub fn set_cabinet(edit state: State, name: Name, slots: SlotNumber) {
       fail error.conflict("Slot {number} holds a tape, or is a tape's target.", code: "slot_in_use")
     }
 
-    if state.doubtful_slots.has(slot) {
+    if state.doubtful_slots.has(slot) or state.is_due(slot) {
       fail error.conflict("Slot {number} has yet to be checked.", code: "slot_in_use")
     }
+  }
+
+  if state.is_auditing(name) and state.cabinets.get(name) is some(former) {
+    audit.make_due(edit state.audit_due, name, former.slots, slots)
   }
 
   state.cabinets.put(name, Cabinet { slots })
@@ -222,6 +227,12 @@ fn set_tape(edit state: State, index: Int, entry: Entry) {
         code: "tape_elsewhere",
       ),
     )
+  }
+
+  if entry.slot is some(some(slot))
+      and state.is_auditing(slot.cabinet)
+      and not state.tapes.has(entry.barcode) {
+    state.audit_due.put(slot, ())
   }
 
   if entry.target is some(target) { tape.target = target }

@@ -1,9 +1,11 @@
-// The routes by which a planner describes the job.
+// The routes by which a planner describes the job, and has cabinets audited.
 import error
 import json { Json }
 import server/http { Request, Response }
 import server/verbs { Verbs }
 import ./access { Planner }
+import ./audit
+import ./guide { Guide }
 import ./layout
 import ./model { Capacity, Name, SlotNumber }
 import ./plan
@@ -11,6 +13,8 @@ import ./state { database, State }
 
 pub fn add_routes(edit router: http.Router<Text>) {
   router.write("PUT /cabinets/:name", set_cabinet)
+  router.write("POST /cabinets/:name/audit", start_audit)
+  router.write("DELETE /cabinets/:name/audit", cancel_audit)
   router.write("PUT /cart", set_cart)
   router.write("DELETE /tapes/:barcode", write_off)
   router.with(http.Options { max_body: 16 << 20 }, group => group.write("POST /tapes", set_tapes))
@@ -54,4 +58,18 @@ data CartSize is Json { capacity: Capacity }
 
 fn set_cart(caller: Planner, request: Request, size: CartSize) -> Response {
   change_layout(caller, request, state => layout.set_cart_capacity(edit state, size.capacity))
+}
+
+fn start_audit(caller: Planner, request: Request, name: Name) -> Response {
+  database.write(request, caller, (state, _) => {
+    audit.start(edit state, name)
+    http.json_of(200, Guide(state))
+  })
+}
+
+fn cancel_audit(caller: Planner, request: Request, name: Name) -> Response {
+  database.write(request, caller, (state, _) => {
+    audit.cancel(edit state, name)
+    http.json_of(200, Guide(state))
+  })
 }

@@ -456,9 +456,108 @@ test "whatever is reported about a busy tape, nobody is told to move it" {
   })
 }
 
+fn start_audit(name: Str) -> Reply { client("pat").post("/cabinets/{name}/audit", "") }
+
+fn cancel_audit(name: Str) -> Reply { client("pat").delete("/cabinets/{name}/audit") }
+
+// Returns an audit's state and its count of due slots, as in "open 3".
+fn audit_of(name: Str) -> Text {
+  reply = client("ann").get("/cabinets/{name}/audit")
+  "{reply.text_at("state")} {reply.int_at("slots_due")}"
+}
+
+fn resize(name: Str, slots: Int) -> Reply {
+  client("pat").put("/cabinets/{name}", json.object().put("slots", slots).finish())
+}
+
+// Returns the plan, as in "pick A-1, place A-3, look A-2".
+fn plan_in_words() -> Text {
+  steps = json.decode<ShownPlan>(client("ann").get("/plan").body).steps
+  steps.map(step => "{step.action} {step.slot}").join(", ")
+}
+
+fn plan_revision() -> Int { client("ann").get("/guide").int_at("plan_revision") }
+
+fn expect_conflict(reply: Reply, code: Str) {
+  expect reply.status() == 409 and reply.text_at("error") == code
+}
+
+test "an audit looks in the slots that no move scans, and then finishes" {
+  with_pair(() => {
+    revision = plan_revision() + 1
+    expect start_audit("A").int_at("plan_revision") == revision
+    expect plan_in_words() == "pick A-1, place A-3, look A-2, look A-4"
+    _ = send_scan("A-1", "T1")
+    expect send_scan("A-3", "T1").json_at("guide.step")
+      == `{"action":"look","tape":null,"slot":"A-2","say":"Scan whatever is in A-2."}`
+    expect send_scan("A-2", "T2").text_at("outcome") == "as_recorded" and audit_of("A") == "open 1"
+    expect send_scan("A-4", none).text_at("guide.progress") == "done"
+    expect audit_of("A") == "finished 0" and plan_revision() == revision
+    expect_conflict(cancel_audit("A"), "no_audit")
+  })
+}
+
+test "a scan out of turn clears a due slot, and revises the plan only if it had a look" {
+  with_pair(() => {
+    revision = start_audit("A").int_at("plan_revision")
+    expect send_scan("A-3", none).int_at("guide.plan_revision") == revision
+    expect send_scan("A-4", none).int_at("guide.plan_revision") == revision + 1
+    expect plan_in_words() == "pick A-1, place A-3, look A-2" and audit_of("A") == "open 2"
+  })
+}
+
+test "an audit waits until it has seen a busy tape" {
+  with_pair(() => {
+    _ = mark_busy("T2", true)
+    _ = start_audit("A")
+    expect plan_in_words() == "pick A-1, place A-3, look A-4"
+    for slot in ["A-1", "A-3"] { _ = send_scan(slot, "T1") }
+    _ = send_scan("A-4", none)
+    expect send_scan("A-2", none).text_at("guide.progress") == "waiting"
+    expect send_scan("A-2", "T2").text_at("guide.progress") == "done"
+  })
+}
+
+test "new slots and new tapes become due only while an audit is open" {
+  with_pair(() => {
+    _ = start_audit("A")
+    expect_conflict(resize("A", 3), "slot_in_use")
+    _ = send_scan("A-2", "T2")
+    _ = send_scan("A-4", none)
+    expect set_tapes(original_list).status() == 200 and audit_of("A") == "open 2"
+    expect set_tapes(`{"barcode":"T3","slot":"A-4"}`).status() == 200 and audit_of("A") == "open 3"
+    expect resize("A", 6).status() == 200 and audit_of("A") == "open 5"
+
+    expect cancel_audit("A").int_at("steps_left") == 2
+    expect resize("A", 7).status() == 200
+    expect set_tapes(`{"barcode":"T4","slot":"A-5"}`).status() == 200
+    expect audit_of("A") == "cancelled 0"
+  })
+}
+
+test "audits go by cabinet name and slot number, and each is cancelled alone" {
+  with_server(() => {
+    expect start_audit("A").status() == 404 and cancel_audit("A").status() == 404
+    for (name, slots) in [("AB", 1), ("A-1", 1), ("A", 10)] {
+      expect resize(name, slots).status() == 200 and start_audit(name).status() == 200
+    }
+
+    expect plan_in_words().ends_with("look A-9, look A-10, look A-1-1, look AB-1")
+    expect audit_of("A") == "open 10" and cancel_audit("A").status() == 200
+    expect plan_in_words() == "look A-1-1, look AB-1"
+  })
+}
+
 test "a stranger can use no route, and an operator can't change the layout" {
   with_swap(() => {
-    planning = ["PUT /cabinets/A", "PUT /cart", "POST /tapes", "DELETE /tapes/T1"]
+    planning = [
+      "PUT /cabinets/A",
+      "PUT /cart",
+      "POST /tapes",
+      "DELETE /tapes/T1",
+      "POST /cabinets/A/audit",
+      "DELETE /cabinets/A/audit",
+    ]
     others = [
       "GET /guide",
       "GET /plan",
@@ -466,6 +565,7 @@ test "a stranger can use no route, and an operator can't change the layout" {
       "GET /tapes",
       "GET /tapes/T1",
       "GET /cabinets/A",
+      "GET /cabinets/A/audit",
       "POST /shift",
       "DELETE /shift",
       "POST /scans",
@@ -592,11 +692,13 @@ fn list_in_both(edit lab: PlainLab, edit rng: Rng, barcode: Str) {
 }
 
 fn resize_in_both(edit lab: PlainLab, cabinet: Str, size: Int) {
-  reply = client("pat").put("/cabinets/{cabinet}", json.object().put("slots", size).finish())
-  expect_answer(reply, lab.try_edit(edited => {
-    edited.slots.retain(slot => not slot.starts_with(cabinet))
-    for number in 1..=size { edited.slots.add("{cabinet}-{number}") }
-  }))
+  expect_answer(
+    resize(cabinet, size),
+    lab.try_edit(edited => {
+      edited.slots.retain(slot => not slot.starts_with(cabinet))
+      for number in 1..=size { edited.slots.add("{cabinet}-{number}") }
+    }),
+  )
 }
 
 fn change_both(edit lab: PlainLab, edit rng: Rng, step: PlainStep?) {

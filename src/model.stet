@@ -78,8 +78,9 @@ test "a label needs a cabinet and a number" {
 }
 
 // A move holds a barcode. A tape is placed in its target, and parked in any other slot. A check
-// looks in a slot that's thought to be empty.
-pub type Action = pick(Text) | place(Text) | park(Text) | check
+// looks in a slot that's thought to be empty, and a look in one that's due for an audit or a
+// search.
+pub type Action = pick(Text) | place(Text) | park(Text) | check | look
 
 pub data Step { action: Action, slot: Slot }
 
@@ -95,6 +96,8 @@ pub Hold is Json
 pub fn Step.tape(self) -> Text? {
   match @action {
     :pick(barcode) | :place(barcode) | :park(barcode) => barcode
-    :check => none
+    :check | :look => none
   }
 }
+
+pub data Audit { is_cancelled: Bool = false }

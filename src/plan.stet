@@ -29,7 +29,7 @@ pub fn revise(edit state: State) {
   claim if safety.slots_exist(old state) { plan_is_safe(state) }
 
   plan = route.make_plan(state)
-  steps = with_checks(state, plan.steps)
+  steps = with_checks_and_looks(state, plan)
   replace_steps(edit state.steps, steps)
   state.holds.clear()
   for (barcode, hold) in plan.holds { state.holds.put(barcode, hold) }
@@ -45,6 +45,26 @@ fn replace_steps(edit stored: store.Table<Int, Step>, steps: [Step]) {
 
     stored.put(number, step)
   }
+}
+
+fn with_checks_and_looks(state: State, plan: route.Plan) -> List<Step> {
+  if state.audit_due.size() == 0 { return with_checks(state, plan.steps) }
+  audited = state.audit_due.all().keys().filter(slot => not state.has_busy_tape(slot))
+  without_repeats(with_checks(state, plan.steps) + looks_in(audited))
+}
+
+fn looks_in(slots: [Slot]) -> List<Step> { slots.map(slot => Step { action: :look, slot }) }
+
+// Leaves out each look or check whose slot an earlier step scans.
+fn without_repeats(steps: [Step]) -> List<Step> {
+  var kept = List<Step>(), scanned = Set<Slot>()
+  for step in steps {
+    if step.action is :check | :look and scanned.has(step.slot) { continue }
+    scanned.add(step.slot)
+    kept.push(step)
+  }
+
+  kept
 }
 
 // A cabinet's doubtful slots are checked on first reaching it, before anything is put in one. The
@@ -78,6 +98,11 @@ fn add_checks(edit steps: List<Step>, slots: [Slot]) {
   claim every step in steps { (old steps).has(step) or slots.has(step.slot) }
 
   for slot in slots { steps.push(Step { action: :check, slot }) }
+}
+
+pub fn has_look(state: State, slot: Slot) -> Bool {
+  // Only a due slot has one, so other scans needn't read the plan.
+  state.is_due(slot) and state.steps.all().values().has(Step { action: :look, slot })
 }
 
 pub fn finish_step(edit state: State) {

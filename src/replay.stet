@@ -13,7 +13,7 @@ spec fn moved(rows: Rows, barcode: Text, place: Place) -> Rows {
 
 pub spec fn after_step(rows: Rows, step: Step) -> Rows {
   match step.action {
-    :check => rows
+    :check | :look => rows
     :pick(barcode) => moved(rows, barcode, :on_cart)
     :place(barcode) | :park(barcode) => moved(rows, barcode, :shelved(step.slot))
   }
@@ -39,7 +39,7 @@ pub spec fn has_another_shelved(rows: Rows, barcode: Text, copy_set: Text) -> Bo
 
 pub spec fn is_safe(rows: Rows, capacity: Int, step: Step) -> Bool {
   match step.action {
-    :check => true
+    :check | :look => true
     :pick(barcode) => {
       tape = rows.get(barcode) else return false
       leaves_a_copy = if tape.copy_set is some(name) { has_another_shelved(rows, barcode, name) }

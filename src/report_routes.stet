@@ -3,6 +3,7 @@ import error
 import json { Json }
 import server/http { Request, SignedIn }
 import server/verbs { Verbs }
+import ./audit { AuditState }
 import ./guide { StepView }
 import ./model { Hold, Name, Slot, Status, Tape }
 import ./state { database }
@@ -11,6 +12,7 @@ pub fn add_routes(edit router: http.Router<Text>) {
   router.read("GET /tapes", list_tapes)
   router.read("GET /tapes/:barcode", show_tape)
   router.read("GET /cabinets/:name", show_cabinet)
+  router.read("GET /cabinets/:name/audit", show_audit)
   router.read("GET /plan", list_steps)
   router.read("GET /holds", list_holds)
 }
@@ -104,5 +106,17 @@ fn list_holds(_: SignedIn<Text>, request: Request, wanted: WantedPage) -> HoldPa
     page = state.holds.all()
       .page(wanted.from, wanted.limit, (barcode, reason) => some(HoldView { barcode, reason }))
     HoldPage { holds: page.items, next: page.next }
+  })
+}
+
+data AuditPage { state: AuditState, slots_due: Int }
+AuditPage is Json { writes_null = true }
+
+fn show_audit(_: SignedIn<Text>, request: Request, name: Name) -> AuditPage {
+  database.read(request, state => {
+    AuditPage {
+      state: error.found(audit.latest(state, name)),
+      slots_due: state.slots_to_audit(name),
+    }
   })
 }

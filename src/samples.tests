@@ -37,6 +37,7 @@ pub fn lab(capacity: Capacity, cabinets: [SlotNumber], tapes: [Str]) -> State {
 pub fn words(steps: [Step]) -> Text {
   lines = steps.map(step => match step.action {
     :check => "check {step.slot}"
+    :look => "look {step.slot}"
     :pick(barcode) => "pick {barcode} {step.slot}"
     :place(barcode) => "place {barcode} {step.slot}"
     :park(barcode) => "park {barcode} {step.slot}"

@@ -124,12 +124,12 @@ pub fn record(edit state: State, operator: Str, number: Int, slot: Slot, seen: T
 
   state.scan_number = next_number(number)
   state.last_cabinet = slot.cabinet
-  was_doubtful = state.doubtful_slots.has(slot)
-  state.doubtful_slots.remove(slot)
+  was_awaited = state.doubtful_slots.has(slot) or plan.has_look(state, slot)
+  clear_slot(edit state, slot, seen)
   if step_done(state, slot, seen) is some(step) { return take_step(edit state, step) }
 
   if matches_records(state, slot, seen) {
-    if was_doubtful { plan.revise(edit state) }  // It no longer needs its check.
+    if was_awaited { plan.revise(edit state) }  // It no longer needs its check or its look.
     return :as_recorded
   }
 
@@ -143,10 +143,23 @@ pub fn record(edit state: State, operator: Str, number: Int, slot: Slot, seen: T
   :revised
 }
 
+// The slot needs no more scans, unless an audit has yet to see its busy tape.
+fn clear_slot(edit state: State, slot: Slot, seen: Text?) {
+  state.doubtful_slots.remove(slot)
+  if seen is not none or not state.has_busy_tape(slot) { state.audit_due.remove(slot) }
+}
+
 // Returns the instruction, if this is the scan that it called for.
 fn step_done(state: State, slot: Slot, seen: Text?) -> Step? {
   step = try state.next_step()
-  if step.slot != slot or step.tape() != seen or not state.allows_next_step() { return none }
+  if step.slot != slot or not state.allows_next_step() { return none }
+  is_expected = if step.action is :look {
+    matches_records(state, slot, seen)
+  } else {
+    step.tape() == seen
+  }
+
+  if not is_expected { return none }
 
   // A planner may have listed a tape in a slot that was waiting for its check.
   if step.action is :check and state.occupant(slot) is not none { return none }
@@ -177,7 +190,7 @@ fn make_move(edit state: State, step: Step) -> Outcome {
   }
 
   match step.action {
-    :check => :as_recorded
+    :check | :look => :as_recorded
     :pick(barcode) => {
       records.load(edit state, barcode) catch _ { panic("the rules allow only a safe instruction") }
       :picked

@@ -1,11 +1,13 @@
 // The stored data, and the rules that every change to it has to keep.
 import server/saved_state { Tx }
 import server/store
-import ./model { max_tapes, Cabinet, Capacity, Hold, Slot, Status, Step, Tape }
+import ./model { max_tapes, Audit, Cabinet, Capacity, Hold, Name, Slot, Status, Step, Tape }
 import ./replay
 import ./safety
 
 pub type Tapes = store.Table<Text, Tape, store.InMemory, TapeIndexes>
+
+pub type AuditDue = store.Table<Slot, (), store.InMemory, DueIndexes>
 
 pub type State {
   pub cabinets: store.Table<Text, Cabinet> = store.Table(),  // by name
@@ -18,6 +20,9 @@ pub type State {
   pub operator: Text? = none,      // who has the cart
   pub scan_number: Int = 1,        // of the next scan
   pub last_cabinet: Text? = none,  // where the latest scan was made
+
+  pub audits: store.Table<Text, Audit> = store.Table(),  // each cabinet's latest, by its name
+  pub audit_due: AuditDue = store.Table(),               // what the open audits have yet to see
 
   // The plan. A step is removed once it's done, so the first is the operator's instruction.
   pub steps: store.Table<Int, Step> = store.Table(),
@@ -51,6 +56,12 @@ pub TapeIndexes is store.Indexes<Text, Tape> {
   }
 }
 
+pub data DueIndexes { cabinet: store.Index<Text> }
+
+pub DueIndexes is store.Indexes<Slot, ()> {
+  fn add_keys(edit self, slot: Slot, _row: ()) { @cabinet.add(slot.cabinet) }
+}
+
 // Adds or replaces a tape's row. Edits go through here, so that proofs can follow the cart's load.
 pub fn put_tape(edit tapes: Tapes, barcode: Str, tape: Tape) {
   claim safety.load(tapes.contents())
@@ -73,6 +84,18 @@ pub fn State.occupant(self, slot: Slot) -> Text? { (try @tapes.find(it => it.slo
 
 // Returns the barcode of the tape whose target this slot is.
 pub fn State.wanted_by(self, slot: Slot) -> Text? { (try @tapes.find(it => it.target, slot)).0 }
+
+pub fn State.has_busy_tape(self, slot: Slot) -> Bool {
+  @tapes.find(it => it.slot, slot) is some((_, tape)) and tape.is_busy
+}
+
+pub fn State.slots_to_audit(self, cabinet: Str) -> Int {
+  @audit_due.count_by(it => it.cabinet, cabinet)
+}
+
+pub fn State.is_auditing(self, cabinet: Str) -> Bool { @slots_to_audit(cabinet) > 0 }
+
+pub fn State.is_due(self, slot: Slot) -> Bool { @audit_due.has(slot) }
 
 // Returns the barcodes of the tapes on the cart.
 pub fn State.cart(self) -> List<Text> {
@@ -164,7 +187,7 @@ pub fn State.allows(self, step: Step) -> Bool {
 
   if not @has_slot(step.slot) { return false }
   match step.action {
-    :check => true
+    :check | :look => true
     :pick(barcode) => @occupant(step.slot) == barcode and @load_refusal(barcode) is none
     :place(barcode) | :park(barcode) => {
       @tapes.get(barcode)?.place is some(:on_cart) and @occupant(step.slot) is none
@@ -215,6 +238,8 @@ pub State is saved_state.Stored {
       operator: _,
       scan_number,
       last_cabinet: _,
+      audits: _,
+      audit_due: _,
       steps: _,
       holds: _,
       plan_revision: _,

@@ -25,7 +25,7 @@ fn replay(state: State, steps: [Step]) -> Map<Text, Tape> {
     urgent = at_risk(tapes)
     expect urgent.is_empty() or urgent.any(barcode => step.tape() == barcode)
     match step.action {
-      :check => panic("a route has only moves")
+      :check | :look => panic("a route has only moves")
       :pick(barcode) => {
         edit tape = tapes.get(barcode) else panic("no such tape")
         expect tape.place == :shelved(step.slot) and not tape.is_busy

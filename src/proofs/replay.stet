@@ -44,7 +44,9 @@ pub proof fn order_of_rows_is_ignored(a: Rows, b: Rows, capacity: Int, steps: [S
   }
 }
 
-pub spec fn moves_in(steps: [Step]) -> [Step] { steps.filter(step => step.action is not :check) }
+pub spec fn moves_in(steps: [Step]) -> [Step] {
+  steps.filter(step => step.action is not :check | :look)
+}
 
 pub proof fn checks_are_ignored(rows: Rows, capacity: Int, steps: [Step]) {
   claim identical(after_steps(rows, steps), after_steps(rows, moves_in(steps)))

@@ -1,0 +1,46 @@
+// An audit has every slot of one cabinet scanned. It's open for as long as a slot is due for it, so
+// nothing has to finish it.
+import error
+import json { Json }
+import ./model { Audit, Name, Slot, SlotNumber }
+import ./plan
+import ./state { AuditDue, State }
+
+pub fn start(edit state: State, name: Name) {
+  cabinet = error.found(state.cabinets.get(name))
+  if state.is_auditing(name) {
+    fail error.conflict("That cabinet is already being audited.", code: "audit_open")
+  }
+
+  state.audits.put(name, Audit {})
+  make_due(edit state.audit_due, name, 0, cabinet.slots)
+  plan.revise(edit state)
+}
+
+pub fn cancel(edit state: State, name: Name) {
+  _ = error.found(state.cabinets.get(name))
+  if not state.is_auditing(name) {
+    fail error.conflict("That cabinet has no open audit.", code: "no_audit")
+  }
+
+  state.audits.put(name, Audit { is_cancelled: true })
+  for slot in state.audit_due.all_with_key(it => it.cabinet, name).keys() {
+    state.audit_due.remove(slot)
+  }
+
+  plan.revise(edit state)
+}
+
+// Adds the cabinet's slots that come after the number `after`, up to and including `last`.
+pub fn make_due(edit due: AuditDue, name: Name, after: Size, last: SlotNumber) {
+  for index in after..last { due.put(Slot { cabinet: name, number: index + 1 }, ()) }
+}
+
+pub type AuditState = open | finished | cancelled
+pub AuditState is Json
+
+// Returns the state of the cabinet's latest audit, if it has had one.
+pub fn latest(state: State, name: Name) -> AuditState? {
+  audit = try state.audits.get(name)
+  if state.is_auditing(name) { :open } else if audit.is_cancelled { :cancelled } else { :finished }
+}
