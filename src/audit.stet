@@ -13,6 +13,7 @@ pub fn start(edit state: State, name: Name) {
   }
 
   state.audits.put(name, Audit {})
+  _ = state.findings.remove_range(:under(name))
   make_due(edit state.audit_due, name, 0, cabinet.slots)
   plan.revise(edit state)
 }

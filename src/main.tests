@@ -548,6 +548,51 @@ test "audits go by cabinet name and slot number, and each is cancelled alone" {
   })
 }
 
+fn findings_of(name: Str) -> Text {
+  client("ann").get("/cabinets/{name}/audit").json_at("findings")
+}
+
+test "findings are the revised scans of an open audit's own cabinet, up to its last" {
+  with_swap(() => {
+    _ = on_shift("ann")
+    _ = send_scan("A-2", "early")
+    _ = start_audit("A")
+    _ = send_scan("B-2", "elsewhere")
+    _ = send_scan("A-2", "early")
+    _ = send_scan("A-1", "T3")
+    _ = send_scan("A-2", "late")
+    power_loss()
+    start([])
+    _ = start_audit("B")
+    expect audit_of("A") == "finished 0" and findings_of("B") == "[]"
+    expect findings_of("A")
+      == `[{"scan_number":4,"operator":"ann","slot":"A-1","recorded":"T1","seen":"T3"}]`
+    expect start_audit("A").status() == 200 and findings_of("A") == "[]"
+  })
+}
+
+test "findings come in pages, oldest first, and never from another cabinet" {
+  with_swap(() => {
+    ann = on_shift("ann")
+    for name in ["A", "B"] {
+      _ = start_audit(name)
+      for number in [2, 2, 1] { _ = send_scan("{name}-{number}", "X{plan_revision()}") }
+    }
+
+    first = ann.get("/cabinets/A/audit?limit=2")
+    expect first.int_at("findings.size") == 2 and first.int_at("findings.1.scan_number") == 2
+    rest = ann.get("/cabinets/A/audit?from={first.text_at("next")}")
+    expect rest.int_at("findings.size") == 1 and rest.text_at("findings.0.slot") == "A-1"
+    expect rest.json_at("next") == "null"
+    for from in ["not-a-cursor", "5", first.text_at("next")] {
+      expect ann.get("/cabinets/B/audit?from={from}").json_at("findings") == findings_of("B")
+    }
+
+    later = ann.get("/cabinets/B/audit?limit=1").text_at("next")
+    expect ann.get("/cabinets/A/audit?from={later}").json_at("findings") == findings_of("A")
+  })
+}
+
 test "a stranger can use no route, and an operator can't change the layout" {
   with_swap(() => {
     planning = [

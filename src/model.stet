@@ -101,3 +101,6 @@ pub fn Step.tape(self) -> Text? {
 }
 
 pub data Audit { is_cancelled: Bool = false }
+
+// A scan during an audit that didn't match the records. Each barcode is none for an empty slot.
+pub data Finding { operator: Text, slot: Slot, recorded: Text?, seen: Text? }

@@ -5,7 +5,7 @@ import server/http { Request, SignedIn }
 import server/verbs { Verbs }
 import ./audit { AuditState }
 import ./guide { StepView }
-import ./model { Hold, Name, Slot, Status, Tape }
+import ./model { Finding, Hold, Name, Slot, Status, Tape }
 import ./state { database }
 
 pub fn add_routes(edit router: http.Router<Text>) {
@@ -109,14 +109,27 @@ fn list_holds(_: SignedIn<Text>, request: Request, wanted: WantedPage) -> HoldPa
   })
 }
 
-data AuditPage { state: AuditState, slots_due: Int }
+data FindingView { scan_number: Int, operator: Text, slot: Slot, recorded: Text?, seen: Text? }
+FindingView is Json { writes_null = true }
+
+fn FindingView.new(scan_number: Int, finding: Finding) -> FindingView {
+  Finding { operator, slot, recorded, seen } = finding
+  FindingView { scan_number, operator, slot, recorded, seen }
+}
+
+data AuditPage { state: AuditState, slots_due: Int, findings: List<FindingView>, next: Text? }
 AuditPage is Json { writes_null = true }
 
-fn show_audit(_: SignedIn<Text>, request: Request, name: Name) -> AuditPage {
+fn show_audit(_: SignedIn<Text>, request: Request, name: Name, wanted: WantedPage) -> AuditPage {
   database.read(request, state => {
+    page = state.findings.all()
+      .under(name)
+      .page(wanted.from, wanted.limit, (key, finding) => some(FindingView(key.1, finding)))
     AuditPage {
       state: error.found(audit.latest(state, name)),
       slots_due: state.slots_to_audit(name),
+      findings: page.items,
+      next: page.next,
     }
   })
 }

@@ -4,7 +4,7 @@ import error
 import json { Json }
 import sorted
 import server/store
-import ./model { Place, Slot, Step, Tape }
+import ./model { Finding, Place, Slot, Step, Tape }
 import ./plan
 import ./planning/floor { records_are_damaged }
 import ./records
@@ -125,12 +125,18 @@ pub fn record(edit state: State, operator: Str, number: Int, slot: Slot, seen: T
   state.scan_number = next_number(number)
   state.last_cabinet = slot.cabinet
   was_awaited = state.doubtful_slots.has(slot) or plan.has_look(state, slot)
+  was_audited = state.is_auditing(slot.cabinet)  // Clearing the slot may finish the audit.
   clear_slot(edit state, slot, seen)
   if step_done(state, slot, seen) is some(step) { return take_step(edit state, step) }
 
   if matches_records(state, slot, seen) {
     if was_awaited { plan.revise(edit state) }  // It no longer needs its check or its look.
     return :as_recorded
+  }
+
+  if was_audited {
+    finding = Finding { operator, slot, recorded: state.occupant(slot), seen }
+    state.findings.put((slot.cabinet, number), finding)
   }
 
   if seen is some(barcode) {

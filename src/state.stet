@@ -1,7 +1,7 @@
 // The stored data, and the rules that every change to it has to keep.
 import server/saved_state { Tx }
 import server/store
-import ./model { max_tapes, Audit, Cabinet, Capacity, Hold, Name, Slot, Status, Step, Tape }
+import ./model { max_tapes, Audit, Cabinet, Capacity, Finding, Hold, Slot, Status, Step, Tape }
 import ./replay
 import ./safety
 
@@ -23,6 +23,8 @@ pub type State {
 
   pub audits: store.Table<Text, Audit> = store.Table(),  // each cabinet's latest, by its name
   pub audit_due: AuditDue = store.Table(),               // what the open audits have yet to see
+  // What the latest audits found, by cabinet and scan number.
+  pub findings: store.Table<(Text, Int), Finding> = store.Table(),
 
   // The plan. A step is removed once it's done, so the first is the operator's instruction.
   pub steps: store.Table<Int, Step> = store.Table(),
@@ -240,6 +242,7 @@ pub State is saved_state.Stored {
       last_cabinet: _,
       audits: _,
       audit_due: _,
+      findings: _,
       steps: _,
       holds: _,
       plan_revision: _,
