@@ -47,6 +47,7 @@ pub data Guide {
   steps_left: Int,
   held: Int,
   missing: Int,
+  searching_for: Text?,
 }
 
 pub Guide is Json { writes_null = true }
@@ -92,5 +93,6 @@ pub fn Guide.new(state: State) -> Guide {
     steps_left: state.steps.size(),
     held,
     missing,
+    searching_for: state.searching_for(),
   }
 }

@@ -4,6 +4,7 @@ import json { Json }
 import ./audit
 import ./model { max_slots, max_tapes, Cabinet, Capacity, Name, Place, Slot, SlotNumber, Tape }
 import ./safety { records_are_sound }
+import ./search
 import ./state { put_tape, State }
 
 spec fn is_unused(state: State, slot: Slot) -> Bool {
@@ -65,6 +66,7 @@ pub fn write_off(edit state: State, barcode: Str) {
 
   state.tapes.remove(barcode)
   state.written_off.put(barcode, ())
+  search.end_for(edit state, barcode)
   proof safety.load_after_edit((old state).tapes.contents(), state.tapes.contents(), barcode)
   check_copies(state)
 }

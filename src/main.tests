@@ -593,6 +593,59 @@ test "findings come in pages, oldest first, and never from another cabinet" {
   })
 }
 
+fn start_search(barcode: Str) -> Reply { client("ann").post("/tapes/{barcode}/search", "") }
+
+fn is_searching() -> Bool {
+  client("ann").get("/guide").json_at("searching_for") != "null"
+}
+
+test "a search ends with its tape, by a cancellation, or when there's nowhere left to look" {
+  with_swap(() => {
+    ann = on_shift("ann")
+    _ = send_scan("A-2", none)
+    expect start_search("T3").text_at("searching_for") == "T3"
+    _ = send_scan("A-2", "other")
+    expect send_scan("A-1", "T1").text_at("outcome") == "as_recorded" and is_searching()
+    reply = match each("scanned", "found", "written off", "cancelled", "exhausted") {
+      "scanned" => send_scan("A-2", "T3")
+      "found" => ann.post("/tapes/T3/found", "")
+      "written off" => client("pat").delete("/tapes/T3")
+      "cancelled" => client("bo").delete("/search")
+      else => send_scan("B-2", none)
+    }
+
+    expect reply.status() == 200 and not is_searching() and not plan_in_words().contains("look")
+    expect_conflict(ann.delete("/search"), "no_search")
+  })
+}
+
+test "only a missing tape is searched for, and a search with nowhere to look replaces another" {
+  with_swap(() => {
+    _ = on_shift("ann")
+    _ = set_tapes(`{"barcode":"T4","slot":null},{"barcode":"T5","slot":"B-2"}`)
+    _ = send_scan("A-2", "other")
+    expect start_search("T3").int_at("steps_left") == 2
+    expect_conflict(start_search("T1"), "not_missing")
+    expect start_search("T9").status() == 404
+    expect mark_busy("T3", true).text_at("searching_for") == "T3"
+    expect start_search("T4").int_at("steps_left") == 0 and not is_searching()
+    _ = client("pat").delete("/tapes/T4")
+    expect start_search("T4").status() == 404
+  })
+}
+
+test "a search that's started just as its tape turns up sends nobody to look" {
+  with_pair(() => {
+    _ = send_scan("A-2", none)
+    scan = `{"scan_number":2,"slot":"A-4","tape":"T2"}`
+    _ = simulate(
+      only: [],
+      () => tasks.all(() => start_search("T2"), () => client("ann").post("/scans", scan)),
+    )
+    expect not is_searching() and not plan_in_words().contains("look")
+  })
+}
+
 test "a stranger can use no route, and an operator can't change the layout" {
   with_swap(() => {
     planning = [
@@ -617,6 +670,8 @@ test "a stranger can use no route, and an operator can't change the layout" {
       "POST /tapes/T1/found",
       "POST /tapes/T1/lost",
       "PUT /tapes/T1/busy",
+      "POST /tapes/T1/search",
+      "DELETE /search",
     ]
 
     for route in planning {

@@ -8,6 +8,7 @@ import ./model { Name, Slot }
 import ./plan
 import ./records
 import ./scan
+import ./search
 import ./shift
 import ./state { database, LoadRefusal }
 
@@ -19,6 +20,8 @@ pub fn add_routes(edit router: http.Router<Text>) {
   router.write("POST /tapes/:barcode/found", report_found)
   router.write("POST /tapes/:barcode/lost", report_lost)
   router.write("PUT /tapes/:barcode/busy", set_busy)
+  router.write("POST /tapes/:barcode/search", start_search)
+  router.write("DELETE /search", cancel_search)
 }
 
 fn show_guide(_: SignedIn<Text>, request: Request) -> Guide {
@@ -89,6 +92,20 @@ data Busy is Json { busy: Bool }
 fn set_busy(caller: SignedIn<Text>, request: Request, barcode: Name, sent: Busy) -> Response {
   database.write(request, caller, (state, _) => {
     records.set_busy(edit state, barcode, sent.busy)
+    http.json_of(200, Guide(state))
+  })
+}
+
+fn start_search(caller: SignedIn<Text>, request: Request, barcode: Name) -> Response {
+  database.write(request, caller, (state, _) => {
+    search.start(edit state, barcode)
+    http.json_of(200, Guide(state))
+  })
+}
+
+fn cancel_search(caller: SignedIn<Text>, request: Request) -> Response {
+  database.write(request, caller, (state, _) => {
+    search.cancel(edit state)
     http.json_of(200, Guide(state))
   })
 }

@@ -48,9 +48,16 @@ fn replace_steps(edit stored: store.Table<Int, Step>, steps: [Step]) {
 }
 
 fn with_checks_and_looks(state: State, plan: route.Plan) -> List<Step> {
-  if state.audit_due.size() == 0 { return with_checks(state, plan.steps) }
+  moves = plan.steps
+  if state.audit_due.size() == 0 and state.search_due.size() == 0 {
+    return with_checks(state, moves)
+  }
+
+  searched =
+    state.search_due.all().to_list().sorted_by(((_, turn)) => turn).map(((slot, _)) => slot)
   audited = state.audit_due.all().keys().filter(slot => not state.has_busy_tape(slot))
-  without_repeats(with_checks(state, plan.steps) + looks_in(audited))
+  first = moves[..plan.urgent] + looks_in(searched) + moves[plan.urgent..]
+  without_repeats(with_checks(state, first) + looks_in(audited))
 }
 
 fn looks_in(slots: [Slot]) -> List<Step> { slots.map(slot => Step { action: :look, slot }) }
@@ -67,8 +74,8 @@ fn without_repeats(steps: [Step]) -> List<Step> {
   kept
 }
 
-// A cabinet's doubtful slots are checked on first reaching it, before anything is put in one. The
-// cabinets that no move reaches come last.
+// A cabinet's doubtful slots are checked before its first move, so before anything is put in one.
+// The cabinets that no move reaches come last. A look among the moves brings no check forward.
 fn with_checks(state: State, moves: [Step]) -> List<Step> {
   claim if safety.slots_exist(state) and can_follow(state, moves) { can_follow(state, result) }
 
@@ -83,7 +90,10 @@ fn with_checks(state: State, moves: [Step]) -> List<Step> {
 
     invariant every step in steps { moves.has(step) or doubtful.has(step.slot) }
 
-    if unchecked.swap_remove(move.slot.cabinet) is some(here) { add_checks(edit steps, here) }
+    if move.action is not :look and unchecked.swap_remove(move.slot.cabinet) is some(here) {
+      add_checks(edit steps, here)
+    }
+
     steps.push(move)
   }
 

@@ -7,6 +7,7 @@ import ./model { Place, Slot, Tape }
 import ./plan
 import ./replay { plan_is_safe }
 import ./safety { records_are_sound }
+import ./search
 import ./state { put_tape, State, Tapes }
 
 // Every tape is still listed, with the same target, copy set and busy mark. Only the one that was
@@ -60,6 +61,7 @@ pub fn load(edit state: State, barcode: Str) {
 
   if state.load_refusal(barcode) is some(refusal) { fail refusal }
   set_place(edit state.tapes, barcode, :on_cart)
+  search.end_for(edit state, barcode)
 }
 
 // The tape was seen in this slot. It may be unlisted, or one that was written off.
@@ -74,6 +76,7 @@ pub fn shelve(edit state: State, barcode: Str, slot: Slot) {
   if state.tapes.get(barcode)?.slot() is some(former) { state.doubtful_slots.put(former, ()) }
   set_place(edit state.tapes, barcode, :shelved(slot))
   state.written_off.remove(barcode)
+  search.end_for(edit state, barcode)
 }
 
 // Whichever tape was recorded in this slot isn't there.

@@ -152,6 +152,7 @@ pub fn record(edit state: State, operator: Str, number: Int, slot: Slot, seen: T
 // The slot needs no more scans, unless an audit has yet to see its busy tape.
 fn clear_slot(edit state: State, slot: Slot, seen: Text?) {
   state.doubtful_slots.remove(slot)
+  state.search_due.remove(slot)
   if seen is not none or not state.has_busy_tape(slot) { state.audit_due.remove(slot) }
 }
 

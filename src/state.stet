@@ -26,6 +26,10 @@ pub type State {
   // What the latest audits found, by cabinet and scan number.
   pub findings: store.Table<(Text, Int), Finding> = store.Table(),
 
+  pub last_sought: Text? = none,  // the tape of the latest search, which may have ended
+  // What that search has yet to see. Slots with lower numbers here have their turns first.
+  pub search_due: store.Table<Slot, Int> = store.Table(),
+
   // The plan. A step is removed once it's done, so the first is the operator's instruction.
   pub steps: store.Table<Int, Step> = store.Table(),
   pub holds: store.Table<Text, Hold> = store.Table(),  // by barcode
@@ -97,7 +101,11 @@ pub fn State.slots_to_audit(self, cabinet: Str) -> Int {
 
 pub fn State.is_auditing(self, cabinet: Str) -> Bool { @slots_to_audit(cabinet) > 0 }
 
-pub fn State.is_due(self, slot: Slot) -> Bool { @audit_due.has(slot) }
+pub fn State.searching_for(self) -> Text? {
+  if @search_due.size() > 0 { @last_sought } else { none }
+}
+
+pub fn State.is_due(self, slot: Slot) -> Bool { @audit_due.has(slot) or @search_due.has(slot) }
 
 // Returns the barcodes of the tapes on the cart.
 pub fn State.cart(self) -> List<Text> {
@@ -243,6 +251,8 @@ pub State is saved_state.Stored {
       audits: _,
       audit_due: _,
       findings: _,
+      last_sought: _,
+      search_due: _,
       steps: _,
       holds: _,
       plan_revision: _,

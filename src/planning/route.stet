@@ -14,7 +14,8 @@ import ./floor { records_are_damaged, Floor, SlotId, TapeId }
 import ./goals
 import ./trips
 
-pub data Plan { steps: List<Step>, holds: List<(Text, Hold)> }
+// The first `urgent` steps put down carried last copies.
+pub data Plan { steps: List<Step>, urgent: Size, holds: List<(Text, Hold)> }
 
 pub fn make_plan(state: State) -> Plan {
   claim never panics except [
@@ -30,6 +31,7 @@ pub fn make_plan(state: State) -> Plan {
 
   // A carried tape's duplicates may have gone missing since it was picked.
   unload(edit floor, (now, tape) => now.shelved_copies(tape) == 0)
+  urgent = floor.steps.size
   if floor.tapes.size > floor.slots.size {
     // Unlisted tapes have turned up in all the spare slots, and more. Only unloading is safe.
     unload(edit floor, (_, _) => true)
@@ -51,7 +53,7 @@ pub fn make_plan(state: State) -> Plan {
     floor.capacity,
     floor.steps,
   )
-  Plan { steps: floor.steps, holds }
+  Plan { steps: floor.steps, urgent, holds }
 }
 
 fn unload(edit floor: Floor, should: fn(Floor, TapeId) -> Bool) {
