@@ -2,11 +2,13 @@
 // mistakes. The service learns the truth only from scans.
 import random { Rng }
 import server/saved_state
+import ./audit
 import ./model { Slot, Step }
 import ./plan
 import ./records
 import ./samples { all_slots, random_lab }
 import ./scan { Outcome }
+import ./search
 import ./state { State }
 
 // `shelves` and `cart` are where the tapes really are.
@@ -112,6 +114,24 @@ fn run_job(edit rng: Rng) {
 test "a job is safe and ends, whatever is on the shelves" (seed: u64) {
   var rng = random.new(seed)
   for _ in 0..3 { run_job(edit rng) }
+}
+
+test "following the guide through a search and audits makes the records true" (seed: u64) {
+  var rng = random.new(seed)
+  var world = World(edit rng)
+  for barcode in world.state.tapes.all().keys() { world.set_busy(barcode, false) }
+  for slot in all_slots(world.state) {
+    if slot.number == 1 { audit.start(edit world.state, slot.cabinet) }
+  }
+
+  for barcode in world.state.tapes.all_with_key(it => it.status, "missing").keys() {
+    search.start(edit world.state, barcode)
+  }
+
+  world.finish()
+  for slot in all_slots(world.state) {
+    expect world.state.occupant(slot) == world.shelves.get(slot) and not world.state.is_due(slot)
+  }
 }
 
 fn run_restless_job(seed: u64) {

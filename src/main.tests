@@ -5,7 +5,7 @@ import tasks
 import server/access_test { Customer }
 import server/request_search
 import server/scenarios { Reply, TestClient, anonymous, as_user, kill, power_loss, start }
-import ./plain_lab { PlainLab, PlainStep, PlainTape }
+import ./plain_lab { PlainFinding, PlainLab, PlainStep, PlainTape }
 
 with scenarios
 
@@ -841,9 +841,10 @@ data ShownTapes is Json { tapes: List<ShownTape> }
 data ShownPlan is Json { steps: List<PlainStep> }
 data ShownHold { barcode: Text }
 data ShownHolds is Json { holds: List<ShownHold> }
+data ShownAudit is Json { state: Text, slots_due: Int, findings: List<PlainFinding> }
 
-// Compares all that the server shows with the plain records, and returns the next step.
-fn expect_agreement(lab: PlainLab) -> PlainStep? {
+// Compares all that the server shows with the plain records, and returns the plan.
+fn expect_agreement(lab: PlainLab) -> List<PlainStep> {
   pat = client("pat")
   tapes = json.decode<ShownTapes>(pat.get("/tapes").body).tapes
   expect lab.tapes == Map.of(tapes, tape => {
@@ -857,8 +858,16 @@ fn expect_agreement(lab: PlainLab) -> PlainStep? {
   steps = json.decode<ShownPlan>(pat.get("/plan").body).steps
   holds = json.decode<ShownHolds>(pat.get("/holds").body).holds
   expect lab.left_undone_by(steps) == holds.map(hold => copy hold.barcode)
-  expect pat.get("/guide").json_at("cart.tapes") == json.encode(lab.tapes_in("cart"))
-  steps.first()
+  expect steps == lab.plan_around(steps.filter(step => step.tape is not none))
+  guide = pat.get("/guide")
+  expect guide.json_at("cart.tapes") == json.encode(lab.tapes_in("cart"))
+  expect guide.json_at("searching_for") == json.encode(lab.searching_for)
+  for name, audit in lab.audits {
+    expect json.decode<ShownAudit>(pat.get("/cabinets/{name}/audit").body)
+      == ShownAudit { state: audit.state, slots_due: audit.due.size, findings: audit.findings }
+  }
+
+  steps
 }
 
 data SentScan is Json { scan_number: Int, slot: Text, tape: Text?? }
@@ -876,20 +885,33 @@ fn expect_answer(reply: Reply, is_accepted: Bool) {
 }
 
 // Most scans are in the slot that the step names, and many find the tape that it names.
-fn scan_both(edit lab: PlainLab, edit rng: Rng, step: PlainStep?) {
+fn scan_both(edit lab: PlainLab, edit rng: Rng, steps: [PlainStep]) {
+  step: PlainStep? = steps.first()
   var slot = any_slot(edit rng), seen: Text? = none
   if rng.below(3) > 0 { seen = "T{rng.below(7)}" }
   if step is some(asked) and rng.below(4) > 0 {
     slot = asked.slot
-    if rng.below(4) > 0 { seen = asked.tape }
+    if rng.below(4) > 0 {
+      seen = if asked.action == "look" { lab.tapes_in(slot).first() } else { asked.tape }
+    }
   }
 
+  (before, revision) = (copy lab, plan_revision())
   reply = send_scan(slot, seen)
   if seen is some(barcode) and step == PlainStep { action: "pick", tape: seen, slot } {
     expect reply.text_at("outcome") == "picked"
     expect lab.load(barcode)
   } else {
     expect_answer(reply, lab.see(slot, seen))
+  }
+
+  if not lab.slots.has(slot) { return }
+  outcome = reply.text_at("outcome")
+  lab.count_scan(before, slot, seen, outcome)
+  if steps.find(PlainStep { action: "look", tape: none, slot }) is some(turn) {
+    matches = lab.tapes == before.tapes
+    expect outcome == if matches { "as_recorded" } else { "revised" }
+    expect plan_revision() == revision + Int(turn > 0 or not matches)
   }
 }
 
@@ -914,7 +936,19 @@ fn resize_in_both(edit lab: PlainLab, cabinet: Str, size: Int) {
   )
 }
 
-fn change_both(edit lab: PlainLab, edit rng: Rng, step: PlainStep?) {
+fn audit_or_search_in_both(edit lab: PlainLab, edit rng: Rng) {
+  cabinet = ["A", "B"][rng.below(2)]
+  barcodes = lab.tapes_in("missing") + ["T{rng.below(7)}"]
+  barcode = barcodes[rng.below(barcodes.size)]
+  match rng.below(8) {
+    0 => expect_answer(cancel_audit(cabinet), lab.cancel_audit(cabinet))
+    1 => expect_answer(client("bo").delete("/search"), lab.cancel_search())
+    2 | 3 => expect_answer(start_audit(cabinet), lab.start_audit(cabinet))
+    else => expect_answer(start_search(barcode), lab.start_search(barcode))
+  }
+}
+
+fn change_both(edit lab: PlainLab, edit rng: Rng, steps: [PlainStep]) {
   (pat, ann) = (client("pat"), client("ann"))
   (barcode, size, busy) = ("T{rng.below(7)}", 1 + rng.below(3), rng.below(2) == 0)
   match rng.below(25) {
@@ -939,22 +973,35 @@ fn change_both(edit lab: PlainLab, edit rng: Rng, step: PlainStep?) {
     12 => for missing in lab.tapes_in("missing") {
       expect_answer(pat.delete("/tapes/{missing}"), lab.write_off(missing))
     }
-    else => scan_both(edit lab, edit rng, step)
+    else => scan_both(edit lab, edit rng, steps)
   }
 }
 
-test "the server agrees with plain records, and its whole plan is safe, after any requests" (
-  seed: u64,
-) {
+fn compare_with_plain_records(seed: u64, has_looks: Bool) {
   with_server(() => {
     var lab = PlainLab {}, rng = random.new(seed)
     _ = on_shift("ann")
     for cabinet in ["A", "B"] { resize_in_both(edit lab, cabinet, 3) }
     for number in 0..7 { list_in_both(edit lab, edit rng, "T{number}") }
-    var step = expect_agreement(lab)
+    var steps = expect_agreement(lab)
     for _ in 0..40 {
-      change_both(edit lab, edit rng, step)
-      step = expect_agreement(lab)
+      if has_looks and rng.below(4) == 0 {
+        audit_or_search_in_both(edit lab, edit rng)
+      } else {
+        change_both(edit lab, edit rng, steps)
+      }
+
+      steps = expect_agreement(lab)
     }
   })
+}
+
+test "the server agrees with plain records, and its whole plan is safe, after any requests" (
+  seed: u64,
+) {
+  compare_with_plain_records(seed, false)
+}
+
+test "the server agrees with plain records during audits and searches" (seed: u64) {
+  compare_with_plain_records(seed, true)
 }

@@ -4,12 +4,21 @@
 // A place is a slot's label, "cart" or "missing".
 pub data PlainTape { place: Text, target: Text? = none, copy_set: Text? = none, busy: Bool = false }
 
+pub data PlainFinding { scan_number: Int, slot: Text, recorded: Text?, seen: Text? }
+
+pub data PlainAudit { state: Text = "open", due: List<Text>, findings: List<PlainFinding> = [] }
+
 pub data PlainLab {
   capacity: Int = 1,
   slots: Set<Text> = Set(),
   slots_to_check: Set<Text> = Set(),
   tapes: Map<Text, PlainTape> = Map(),
   written_off: Set<Text> = Set(),
+  missing_from: Map<Text, Text> = Map(),  // the place that each tape last went missing from
+  scans: Int = 0,
+  audits: Map<Text, PlainAudit> = Map(),
+  searching_for: Text? = none,
+  slots_to_search: List<Text> = [],
 }
 
 pub fn PlainLab.tapes_in(self, place: Str) -> List<Text> {
@@ -17,6 +26,8 @@ pub fn PlainLab.tapes_in(self, place: Str) -> List<Text> {
 }
 
 fn PlainLab.move(edit self, barcode: Str, place: Str) {
+  if place == "missing" { @missing_from[barcode] = @tapes[barcode].place }
+  if @searching_for == barcode { _ = @cancel_search() }
   @tapes.get_or_insert(barcode, PlainTape { place }).place = place
 }
 
@@ -66,6 +77,7 @@ pub fn PlainLab.write_off(edit self, barcode: Str) -> Bool {
   @tapes_in("missing").has(barcode) and @try_edit(edited => {
     _ = edited.tapes.swap_remove(barcode)
     edited.written_off.add(barcode)
+    if edited.searching_for == barcode { _ = edited.cancel_search() }
   })
 }
 
@@ -81,6 +93,12 @@ pub fn PlainLab.try_edit(edit self, make_edit: fn(edit PlainLab)) -> Bool {
   var edited = copy self
   make_edit(edit edited)
   if not edited.makes_sense() { return false }
+  for slot in edited.slots.keys() {
+    if @slots.has(slot) and @tapes_in(slot) == edited.tapes_in(slot) { continue }
+    edit audit = edited.audits.get(cabinet_of(slot)) else continue
+    if audit.state == "open" { audit.due.push_unique(slot) }
+  }
+
   self = edited
   true
 }
@@ -103,17 +121,118 @@ fn PlainLab.makes_sense(self) -> Bool {
     }
   }
 
-  @tapes_in("cart").size <= @capacity and @slots.has_all(@slots_to_check)
+  @tapes_in("cart").size <= @capacity
+    and @slots.has_all(@slots_to_check)
+    and (@slots_to_search + @slots_to_audit()).all(slot => @slots.has(slot))
+}
+
+// A label here is one letter and one digit, so labels also sort by cabinet and number.
+fn cabinet_of(slot: Str) -> Text { slot[..1] }
+
+fn PlainLab.slots_to_audit(self) -> List<Text> {
+  @audits.values().flat_map(audit => copy audit.due).sorted()
+}
+
+fn PlainLab.may_look_empty(self, slot: Str) -> Bool {
+  @tapes_in(slot).all(barcode => @tapes[barcode].busy)
+}
+
+fn PlainLab.has_busy_tape(self, slot: Str) -> Bool {
+  @tapes_in(slot).any(barcode => @tapes[barcode].busy)
+}
+
+pub fn PlainLab.start_audit(edit self, cabinet: Str) -> Bool {
+  if @audits.get(cabinet)?.state == "open" { return false }
+  @audits[cabinet] = PlainAudit { due: @slots.keys().filter(slot => cabinet_of(slot) == cabinet) }
+  true
+}
+
+pub fn PlainLab.cancel_audit(edit self, cabinet: Str) -> Bool {
+  edit audit = @audits.get(cabinet) else return false
+  if audit.state != "open" { return false }
+  audit.state = "cancelled"
+  audit.due.clear()
+  true
+}
+
+pub fn PlainLab.start_search(edit self, barcode: Str) -> Bool {
+  if not @tapes_in("missing").has(barcode) { return false }
+  slots = @slots.keys().sorted()
+  var near = List<Text>()
+  if @missing_from.get(barcode) is some(last) and last != "cart" {
+    for distance in 0..=2 {
+      near += slots.filter(
+        slot => slot[0] == last[0] and (Int(slot[2]) - last[2]).abs() == distance
+      )
+    }
+  }
+
+  @slots_to_search = near + slots.filter(slot => not near.has(slot) and @may_look_empty(slot))
+  @searching_for = if @slots_to_search.is_empty() { none } else { barcode }
+  true
+}
+
+pub fn PlainLab.cancel_search(edit self) -> Bool {
+  @slots_to_search.clear()
+  @searching_for.take() is not none
+}
+
+// Counts an accepted scan toward the audits and the search. `before` is the records before it.
+pub fn PlainLab.count_scan(edit self, before: PlainLab, slot: Str, seen: Text?, outcome: Str) {
+  @scans += 1
+  @slots_to_search.retain(due => due != slot)
+  if @slots_to_search.is_empty() { @searching_for = none }
+  finding = PlainFinding {
+    scan_number: @scans,
+    slot,
+    recorded: before.tapes_in(slot).first(),
+    seen,
+  }
+
+  edit audit = @audits.get(cabinet_of(slot)) else return
+  if audit.state != "open" or (seen is none and before.has_busy_tape(slot)) { return }
+  if outcome == "revised" { audit.findings.push(finding) }
+  audit.due.retain(due => due != slot)
+  if audit.due.is_empty() { audit.state = "finished" }
 }
 
 pub data PlainStep { action: Text, tape: Text?, slot: Text }
+
+// Returns the whole plan that has these moves.
+pub fn PlainLab.plan_around(self, moves: [PlainStep]) -> List<PlainStep> {
+  var steps = List<PlainStep>(), search_at = 0
+  var shelved_sets =
+    @tapes.values().filter(tape => @slots.has(tape.place)).map(tape => copy tape.copy_set)
+  checks = scans_of("check", @slots_to_check.keys().sorted())
+  for move in moves {
+    steps += checks.filter(check => cabinet_of(check.slot) == cabinet_of(move.slot)) + [move]
+    copy_set = @tapes[move.tape else panic("a move has a tape")].copy_set
+    if copy_set is not none and not shelved_sets.has(copy_set) {
+      shelved_sets.push(copy_set)
+      search_at = steps.size
+    }
+  }
+
+  audited = @slots_to_audit().filter(slot => not @has_busy_tape(slot))
+  later = steps[search_at..] + checks + scans_of("look", audited)
+  var plan = List<PlainStep>()
+  for step in steps[..search_at] + scans_of("look", @slots_to_search) + later {
+    if step.tape is not none or plan.all(earlier => earlier.slot != step.slot) { plan.push(step) }
+  }
+
+  plan
+}
+
+fn scans_of(action: Str, slots: [Text]) -> List<PlainStep> {
+  slots.map(slot => PlainStep { action, tape: none, slot })
+}
 
 // Follows a plan, expecting each step to be safe. Returns the tapes that it leaves out of place.
 pub fn PlainLab.left_undone_by(self, steps: [PlainStep]) -> List<Text> {
   var lab = copy self
   for step in steps {
     expect lab.slots.has(step.slot)
-    expect lab.slots_to_check.has(step.slot) == (step.action == "check")
+    expect step.action == "look" or lab.slots_to_check.has(step.slot) == (step.action == "check")
     _ = lab.slots_to_check.swap_remove(step.slot)
     barcode = step.tape else continue
     if step.action == "pick" {
