@@ -110,9 +110,9 @@ fn add_checks(edit steps: List<Step>, slots: [Slot]) {
   for slot in slots { steps.push(Step { action: :check, slot }) }
 }
 
+// This reads the whole plan, so ask only about a slot that was due.
 pub fn has_look(state: State, slot: Slot) -> Bool {
-  // Only a due slot has one, so other scans needn't read the plan.
-  state.is_due(slot) and state.steps.all().values().has(Step { action: :look, slot })
+  state.steps.all().values().has(Step { action: :look, slot })
 }
 
 pub fn finish_step(edit state: State) {

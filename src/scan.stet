@@ -124,13 +124,15 @@ pub fn record(edit state: State, operator: Str, number: Int, slot: Slot, seen: T
 
   state.scan_number = next_number(number)
   state.last_cabinet = slot.cabinet
-  was_awaited = state.doubtful_slots.has(slot) or plan.has_look(state, slot)
+  was_doubtful = state.doubtful_slots.has(slot)
+  was_due = state.is_due(slot)
   was_audited = state.is_auditing(slot.cabinet)  // Clearing the slot may finish the audit.
   clear_slot(edit state, slot, seen)
   if step_done(state, slot, seen) is some(step) { return take_step(edit state, step) }
 
   if matches_records(state, slot, seen) {
-    if was_awaited { plan.revise(edit state) }  // It no longer needs its check or its look.
+    // It no longer needs its check or its look.
+    if was_doubtful or (was_due and plan.has_look(state, slot)) { plan.revise(edit state) }
     return :as_recorded
   }
 
