@@ -34,6 +34,10 @@ pub fn cancel(edit state: State, name: Name) {
 
 // Adds the cabinet's slots that come after the number `after`, up to and including `last`.
 pub fn make_due(edit due: AuditDue, name: Name, after: Size, last: SlotNumber) {
+  claim every slot: Slot {
+    due.has(slot) == ((old due).has(slot) or (slot.cabinet == name and after < slot.number <= last))
+  }
+
   for index in after..last { due.put(Slot { cabinet: name, number: index + 1 }, ()) }
 }
 

@@ -1,5 +1,6 @@
 // What the operator is shown.
 import json { Json }
+import ./audit
 import ./model { Name, Slot, Status, Step }
 import ./state { State }
 
@@ -67,12 +68,20 @@ pub fn Guide.new(state: State) -> Guide {
 
   // A job isn't called done while a step is left, a tape is held or missing, or an audit is open.
   spec any_is_missing = any barcode: Text { state.tapes.row(barcode)?.place is some(:missing(_)) }
-  spec any_is_open = any name: Name { state.is_auditing(name) }
+  spec any_is_open = any slot: Slot { state.audit_due.row(slot) is not none }
   claim (result.progress is :done)
     == (state.steps_left().is_empty()
       and state.holds.size() == 0
       and not any_is_missing
       and not any_is_open)
+
+  claim if result.progress is :done {
+    every name: Name { audit.latest(state, name) != :open }
+  }
+
+  prove if state.audit_due.size() > 0 {
+    state.audit_due.row(state.audit_due.entries()[0].0) is not none
+  }
 
   step = state.next_step()
   held = state.holds.size()

@@ -8,16 +8,19 @@ import ./search
 import ./state { put_tape, State }
 
 spec fn is_unused(state: State, slot: Slot) -> Bool {
-  state.doubtful_slots.row(slot) is none and every barcode: Text {
-    state.tapes.row(barcode)?.place != :shelved(slot) and state.tapes.row(barcode)?.target != slot
-  }
+  state.doubtful_slots.row(slot) is none
+    and not safety.is_due(state, slot)
+    and every barcode: Text {
+      state.tapes.row(barcode)?.place != :shelved(slot) and state.tapes.row(barcode)?.target != slot
+    }
 }
 
 // Adds a cabinet, or resizes one. If it fails, the caller has to discard the state.
 pub fn set_cabinet(edit state: State, name: Name, slots: SlotNumber) {
   claim if succeeds and records_are_sound(old state) { records_are_sound(state) }
 
-  for number in slots + 1..=(state.cabinets.get(name)?.slots else slots) {
+  former = state.cabinets.get(name)?.slots else 0
+  for number in slots + 1..=former {
     invariant every lost: Slot {
       if lost.cabinet == name and slots < lost.number < number { is_unused(state, lost) }
     }
@@ -32,9 +35,7 @@ pub fn set_cabinet(edit state: State, name: Name, slots: SlotNumber) {
     }
   }
 
-  if state.is_auditing(name) and state.cabinets.get(name) is some(former) {
-    audit.make_due(edit state.audit_due, name, former.slots, slots)
-  }
+  if state.is_auditing(name) { audit.make_due(edit state.audit_due, name, former, slots) }
 
   state.cabinets.put(name, Cabinet { slots })
   if state.cabinets.all().values().sum(cabinet => cabinet.slots) > max_slots {

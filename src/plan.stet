@@ -48,24 +48,62 @@ fn replace_steps(edit stored: store.Table<Int, Step>, steps: [Step]) {
 }
 
 fn with_checks_and_looks(state: State, plan: route.Plan) -> List<Step> {
+  proved require plan.urgent <= plan.steps.size
+  claim if safety.slots_exist(state) and can_follow(state, plan.steps) { can_follow(state, result) }
+
   moves = plan.steps
   if state.audit_due.size() == 0 and state.search_due.size() == 0 {
     return with_checks(state, moves)
   }
 
-  searched =
-    state.search_due.all().to_list().sorted_by(((_, turn)) => turn).map(((slot, _)) => slot)
-  audited = state.audit_due.all().keys().filter(slot => not state.has_busy_tape(slot))
-  first = moves[..plan.urgent] + looks_in(searched) + moves[plan.urgent..]
-  without_repeats(with_checks(state, first) + looks_in(audited))
+  first = with_checks(state, with_search(state, moves, plan.urgent))
+  steps = without_repeats(with_audits(state, first))
+  proof replay.checks_are_ignored(state.tapes.contents(), state.cart_capacity, moves)
+  proof replay.checks_are_ignored(state.tapes.contents(), state.cart_capacity, steps)
+  steps
 }
 
-fn looks_in(slots: [Slot]) -> List<Step> { slots.map(slot => Step { action: :look, slot }) }
+spec fn adds_only_due_looks(state: State, before: [Step], after: [Step]) -> Bool {
+  replay.moves_in(after) == replay.moves_in(before)
+    and every step in after { before.has(step) or safety.is_due(state, step.slot) }
+}
+
+// A search waits only for last copies to be put down.
+fn with_search(state: State, moves: [Step], urgent: Size) -> List<Step> {
+  proved require urgent <= moves.size
+  claim adds_only_due_looks(state, moves, result)
+
+  due = state.search_due.all().to_list().sorted_by(((_, turn)) => turn).map(((slot, _)) => slot)
+  moves[..urgent] + looks_in(due) + moves[urgent..]
+}
+
+fn with_audits(state: State, steps: [Step]) -> List<Step> {
+  claim adds_only_due_looks(state, steps, result)
+
+  busy = busy_slots(state)
+  steps + looks_in(state.audit_due.all().keys().filter(slot => not busy.has(slot)))
+}
+
+fn busy_slots(state: State) -> Set<Slot> {
+  Set.of(state.tapes.all().values().filter(tape => tape.is_busy).filter_map(tape => tape.slot()))
+}
+
+fn looks_in(slots: [Slot]) -> List<Step> {
+  claim replay.moves_in(result).is_empty()
+  claim every step in result { slots.has(step.slot) }
+
+  slots.map(slot => Step { action: :look, slot })
+}
 
 // Leaves out each look or check whose slot an earlier step scans.
 fn without_repeats(steps: [Step]) -> List<Step> {
+  claim replay.moves_in(result) == replay.moves_in(steps)
+  claim every step in result { steps.has(step) }
+
   var kept = List<Step>(), scanned = Set<Slot>()
-  for step in steps {
+  for done, step in steps {
+    invariant replay.moves_in(kept) == replay.moves_in(steps[..done])
+
     if step.action is :check | :look and scanned.has(step.slot) { continue }
     scanned.add(step.slot)
     kept.push(step)
@@ -78,6 +116,8 @@ fn without_repeats(steps: [Step]) -> List<Step> {
 // The cabinets that no move reaches come last. A look among the moves brings no check forward.
 fn with_checks(state: State, moves: [Step]) -> List<Step> {
   claim if safety.slots_exist(state) and can_follow(state, moves) { can_follow(state, result) }
+  claim replay.moves_in(result) == replay.moves_in(moves)
+  claim every step in result { moves.has(step) or state.doubtful_slots.has(step.slot) }
 
   spec (rows, capacity) = (state.tapes.contents(), state.cart_capacity)
   doubtful = state.doubtful_slots.all().keys()

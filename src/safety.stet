@@ -48,6 +48,10 @@ pub spec fn exists(cabinets: store.Table<Text, Cabinet>, slot: Slot) -> Bool {
   slot.number <= (cabinets.row(slot.cabinet)?.slots else 0)
 }
 
+pub spec fn is_due(state: State, slot: Slot) -> Bool {
+  state.audit_due.row(slot) is not none or state.search_due.row(slot) is not none
+}
+
 pub spec fn slots_exist(state: State) -> Bool {
   of_tapes = every barcode: Text {
     if state.tapes.row(barcode) is some(tape) {
@@ -56,11 +60,13 @@ pub spec fn slots_exist(state: State) -> Bool {
     }
   }
 
-  in_doubt = every slot: Slot {
-    if state.doubtful_slots.row(slot) is not none { exists(state.cabinets, slot) }
+  to_scan = every slot: Slot {
+    if state.doubtful_slots.row(slot) is not none or is_due(state, slot) {
+      exists(state.cabinets, slot)
+    }
   }
 
-  of_tapes and in_doubt
+  of_tapes and to_scan
 }
 
 pub spec fn slot_count(cabinets: [(Text, Cabinet)]) -> Int {

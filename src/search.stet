@@ -3,6 +3,7 @@
 import error
 import ./model { Name, Slot, SlotNumber }
 import ./plan
+import ./safety
 import ./state { State }
 
 // This replaces any search that's under way.
@@ -20,6 +21,8 @@ pub fn start(edit state: State, barcode: Str) {
 }
 
 fn slots_near(state: State, last_seen: Slot?) -> List<Slot> {
+  claim every slot in result { safety.exists(state.cabinets, slot) }
+
   middle = last_seen else return []
   var slots = List<Slot>()
   for offset in [0, -1, 1, -2, 2] {
@@ -32,6 +35,8 @@ fn slots_near(state: State, last_seen: Slot?) -> List<Slot> {
 
 // Returns the slots that may look empty, which is where strays get put.
 fn gaps(state: State) -> List<Slot> {
+  claim every slot in result { safety.exists(state.cabinets, slot) }
+
   var slots = List<Slot>()
   for (key, cabinet) in state.cabinets.all().to_list() {
     name = Name.of(key) else panic("a cabinet is saved under a valid name")

@@ -99,7 +99,11 @@ pub fn State.slots_to_audit(self, cabinet: Str) -> Int {
   @audit_due.count_by(it => it.cabinet, cabinet)
 }
 
-pub fn State.is_auditing(self, cabinet: Str) -> Bool { @slots_to_audit(cabinet) > 0 }
+pub fn State.is_auditing(self, cabinet: Str) -> Bool {
+  claim result == any slot: Slot { slot.cabinet == cabinet and @audit_due.row(slot) is not none }
+
+  @slots_to_audit(cabinet) > 0
+}
 
 pub fn State.searching_for(self) -> Text? {
   if @search_due.size() > 0 { @last_sought } else { none }
