@@ -4,9 +4,18 @@ import error
 import json { Json }
 import ./model { Audit, Name, Slot, SlotNumber }
 import ./plan
+import ./safety
 import ./state { AuditDue, State }
 
 pub fn start(edit state: State, name: Name) {
+  claim identical(state.tapes, old state.tapes)
+  claim succeeds == (state.cabinets.has(name) and not (old state).is_auditing(name))
+  claim if succeeds {
+    every slot: Slot {
+      if slot.cabinet == name and safety.exists(state.cabinets, slot) { state.audit_due.has(slot) }
+    }
+  }
+
   cabinet = error.found(state.cabinets.get(name))
   if state.is_auditing(name) {
     fail error.conflict("That cabinet is already being audited.", code: "audit_open")
@@ -19,6 +28,13 @@ pub fn start(edit state: State, name: Name) {
 }
 
 pub fn cancel(edit state: State, name: Name) {
+  claim identical(state.tapes, old state.tapes)
+  claim if succeeds { latest(state, name) == :cancelled }
+  claim state.audit_due.has_same_origin(old state.audit_due)
+  claim every slot: Slot {
+    if slot.cabinet != name { state.audit_due.row(slot) == (old state).audit_due.row(slot) }
+  }
+
   _ = error.found(state.cabinets.get(name))
   if not state.is_auditing(name) {
     fail error.conflict("That cabinet has no open audit.", code: "no_audit")
@@ -46,6 +62,11 @@ pub AuditState is Json
 
 // Returns the state of the cabinet's latest audit, if it has had one.
 pub fn latest(state: State, name: Name) -> AuditState? {
+  claim if result == :finished {
+    state.audits.row(name)?.is_cancelled == false
+      and every slot: Slot { slot.cabinet != name or state.audit_due.row(slot) is none }
+  }
+
   audit = try state.audits.get(name)
   if state.is_auditing(name) { :open } else if audit.is_cancelled { :cancelled } else { :finished }
 }

@@ -92,6 +92,12 @@ spec fn loads_nothing(before: State, after: State) -> Bool {
   }
 }
 
+spec fn clears_nothing(before: State, after: State) -> Bool {
+  after.audit_due.has_same_origin(before.audit_due) and every slot: Slot {
+    if before.audit_due.row(slot) is not none { after.audit_due.row(slot) is not none }
+  }
+}
+
 // Every slot or target that a tape has been given is one that an entry names.
 spec fn new_slots_are_listed(before: State, after: State, entries: [Entry]) -> Bool {
   every barcode: Text {
@@ -157,6 +163,7 @@ pub fn set_tapes(edit state: State, entries: [Entry]) {
 
   claim changes_only_what_is_listed(old state, state, entries)
   claim loads_nothing(old state, state)
+  claim clears_nothing(old state, state)
   claim if succeeds and records_are_sound(old state) { records_are_sound(state) }
   claim if succeeds { state.survives_losing_cart() }
 
@@ -169,6 +176,7 @@ pub fn set_tapes(edit state: State, entries: [Entry]) {
     }
 
     invariant changes_only_what_is_listed(old state, state, entries)
+    invariant clears_nothing(old state, state)
     invariant new_slots_are_listed(old state, state, entries)
 
     // The prover can find these two, but only by a long search.

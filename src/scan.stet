@@ -87,6 +87,19 @@ pub fn record(edit state: State, operator: Str, number: Int, slot: Slot, seen: T
       == safety.are_same((old state).tapes.contents(), state.tapes.contents())
   }
 
+  // It clears its own slot and no other. An audit isn't satisfied by a busy tape's empty slot.
+  claim if succeeds {
+    is_in_a_drive = seen is none and any barcode: Text {
+      (old state).tapes.row(barcode) is some(tape) and tape.place == :shelved(slot) and tape.is_busy
+    }
+
+    every due: Slot {
+      state.audit_due.has(due)
+        == ((old state).audit_due.has(due) and (due != slot or is_in_a_drive))
+    }
+  }
+
+  claim if (old state).seeks_only_missing() { state.seeks_only_missing() }
   claim identical(state.cabinets, old state.cabinets)
   claim state.cart_capacity == old state.cart_capacity and state.operator == old state.operator
 

@@ -8,6 +8,9 @@ import ./state { State }
 
 // This replaces any search that's under way.
 pub fn start(edit state: State, barcode: Str) {
+  claim identical(state.tapes, old state.tapes)
+  claim succeeds == (state.tapes.row(barcode)?.place is some(:missing(_)))
+
   :missing(last_seen) = error.found(state.tapes.get(barcode)).place
     else fail error.conflict("That tape isn't missing.", code: "not_missing")
 
@@ -50,6 +53,9 @@ fn gaps(state: State) -> List<Slot> {
 }
 
 pub fn cancel(edit state: State) {
+  claim identical(state.tapes, old state.tapes)
+  claim state.searching_for() is none
+
   if state.searching_for() is none {
     fail error.conflict("No search is under way.", code: "no_search")
   }

@@ -1,7 +1,9 @@
 // The stored data, and the rules that every change to it has to keep.
 import server/saved_state { Tx }
 import server/store
-import ./model { max_tapes, Audit, Cabinet, Capacity, Finding, Hold, Slot, Status, Step, Tape }
+import ./model {
+  max_tapes, Audit, Cabinet, Capacity, Finding, Hold, Name, Slot, Status, Step, Tape,
+}
 import ./replay
 import ./safety
 
@@ -105,8 +107,33 @@ pub fn State.is_auditing(self, cabinet: Str) -> Bool {
   @slots_to_audit(cabinet) > 0
 }
 
+// Returns whether all the cabinet's slots after this number are due for its audit.
+fn State.is_all_due(self, cabinet: Str, after: Size) -> Bool {
+  claim result == every slot: Slot {
+    if slot.cabinet == cabinet and slot.number > after and safety.exists(@cabinets, slot) {
+      @audit_due.row(slot) is not none
+    }
+  }
+
+  name = Name.of(cabinet) else return true
+  for index in after..(@cabinets.get(name)?.slots else 0) {
+    invariant every slot: Slot {
+      if slot.cabinet == name and after < slot.number <= index { @audit_due.row(slot) is not none }
+    }
+
+    if not @audit_due.has(Slot { cabinet: name, number: index + 1 }) { return false }
+  }
+
+  true
+}
+
 pub fn State.searching_for(self) -> Text? {
   if @search_due.size() > 0 { @last_sought } else { none }
+}
+
+pub fn State.seeks_only_missing(self) -> Bool {
+  @search_due.size() == 0
+    or (@last_sought is some(barcode) and @tapes.get(barcode)?.place is some(:missing(_)))
 }
 
 pub fn State.is_due(self, slot: Slot) -> Bool { @audit_due.has(slot) or @search_due.has(slot) }
@@ -244,16 +271,16 @@ pub proof fn new_state_is_safe() { claim State {}.survives_losing_cart() }
 pub State is saved_state.Stored {
   fn rules(before: State, after: State, edit tx: Tx) {
     State {
-      cabinets: _,
+      cabinets,
       tapes,
       written_off,
       doubtful_slots: _,
       cart_capacity,
       operator: _,
       scan_number,
-      last_cabinet: _,
-      audits: _,
-      audit_due: _,
+      last_cabinet,
+      audits,
+      audit_due,
       findings: _,
       last_sought: _,
       search_due: _,
@@ -331,6 +358,31 @@ pub State is saved_state.Stored {
       tapes.size() <= max(max_tapes, before.tapes.size()) or scan_number != before.scan_number,
     )
     proved require kept_limit
+
+    all_due = audits.all_changes(before.audits, (name, _, now) => {
+      now is some(audit) and (audit.is_cancelled or after.is_all_due(name, 0))
+    })
+      and cabinets.all_changes(before.cabinets, (name, was, _) => {
+        not before.is_auditing(name) or after.is_all_due(name, was?.slots else 0)
+      })
+
+    kept_all_due = tx.keeps_rule("an audit takes in every slot, even one that's added", all_due)
+    proved require kept_all_due
+
+    stay_due = audit_due.all_changes(before.audit_due, (slot, _, now) => {
+      now is not none
+        or (is_scan and last_cabinet == slot.cabinet)
+        or audits.get(slot.cabinet)?.is_cancelled == true
+    })
+
+    kept_stay_due = tx.keeps_rule("only scans in its cabinet finish an audit", stay_due)
+    proved require kept_stay_due
+
+    kept_search = tx.keeps_rule(
+      "only a missing tape is searched for",
+      after.seeks_only_missing() or not before.seeks_only_missing(),
+    )
+    proved require kept_search
 
     tx.guard_rule("the cart never carries all the copies", not after.carries_all_copies())
     is_safe = after.allows_next_step()

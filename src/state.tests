@@ -1,5 +1,6 @@
 // Each test breaks a rule in `State.rules` on purpose. The routes never do, so nothing else would
 // notice if a rule were weakened.
+import ./audit
 import ./model { Action, Place }
 import ./samples { lab, slot }
 
@@ -121,4 +122,44 @@ test "only the operator who has the cart moves a tape" {
   expect not may_move(before, "T1", :on_cart, operator: "bo")
   expect not may_move(before, "T1", :missing(none), operator: none)
   expect not is_allowed(before, state => state.tapes.insert("T2", Tape { place: :on_cart }))
+}
+
+test "an audit begins with every slot due, and an added slot becomes due" {
+  var before = lab(1, [2], [])
+  is_due = each(false, true)
+  expect is_due == is_allowed(before, state => {
+    state.audits.put("A", Audit {})
+    state.audit_due.put(slot("A-1"), ())
+    if is_due { state.audit_due.put(slot("A-2"), ()) }
+  })
+
+  audit.start(edit before, "A")
+  expect is_due == is_allowed(before, state => {
+    state.cabinets.put("A", Cabinet { slots: 3 })
+    if is_due { state.audit_due.put(slot("A-3"), ()) }
+  })
+}
+
+test "only a scan in its cabinet finishes an audit" {
+  var before = lab(1, [1, 1], [])
+  audit.start(edit before, "A")
+  before.operator = "ann"
+  before.last_cabinet = each("A", "B")
+  is_scan = each(false, true)
+  is_kept = is_allowed(before, state => {
+    if is_scan { state.scan_number += 1 }
+    state.audit_due.remove(slot("A-1"))
+  })
+
+  expect is_kept == (is_scan and before.last_cabinet == "A")
+}
+
+test "only a missing tape is searched for" {
+  var before = lab(1, [2], ["T1 missing", "T2 A-2"])
+  before.last_sought = "T1"
+  before.search_due.put(slot("A-1"), 0)
+  expect may_move(before, "T1", :missing(slot("A-1")))
+  expect not may_move(before, "T1", each(Place.on_cart, Place.shelved(slot("A-1"))))
+  expect not is_allowed(before, state => write_off(edit state, "T1"))
+  expect not is_allowed(before, state => { state.last_sought = "T2" })
 }
