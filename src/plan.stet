@@ -27,6 +27,7 @@ pub fn revise(edit state: State) {
   })
 
   claim if safety.slots_exist(old state) { plan_is_safe(state) }
+  claim replay.has_no_stale_look(state)
 
   plan = route.make_plan(state)
   steps = with_checks_and_looks(state, plan)
@@ -49,6 +50,8 @@ fn replace_steps(edit stored: store.Table<Int, Step>, steps: [Step]) {
 
 fn with_checks_and_looks(state: State, plan: route.Plan) -> List<Step> {
   proved require plan.urgent <= plan.steps.size
+  proved require every step in plan.steps { step.action is not :look }
+  claim replay.looks_are_due(state, result)
   claim if safety.slots_exist(state) and can_follow(state, plan.steps) { can_follow(state, result) }
 
   moves = plan.steps
@@ -99,10 +102,12 @@ fn looks_in(slots: [Slot]) -> List<Step> {
 fn without_repeats(steps: [Step]) -> List<Step> {
   claim replay.moves_in(result) == replay.moves_in(steps)
   claim every step in result { steps.has(step) }
+  claim replay.has_no_second_look(result)
 
   var kept = List<Step>(), scanned = Set<Slot>()
   for done, step in steps {
     invariant replay.moves_in(kept) == replay.moves_in(steps[..done])
+    invariant replay.has_no_second_look(kept) and every each in kept { scanned.has(each.slot) }
 
     if step.action is :check | :look and scanned.has(step.slot) { continue }
     scanned.add(step.slot)
@@ -117,7 +122,9 @@ fn without_repeats(steps: [Step]) -> List<Step> {
 fn with_checks(state: State, moves: [Step]) -> List<Step> {
   claim if safety.slots_exist(state) and can_follow(state, moves) { can_follow(state, result) }
   claim replay.moves_in(result) == replay.moves_in(moves)
-  claim every step in result { moves.has(step) or state.doubtful_slots.has(step.slot) }
+  claim every step in result {
+    moves.has(step) or (step.action is :check and state.doubtful_slots.has(step.slot))
+  }
 
   spec (rows, capacity) = (state.tapes.contents(), state.cart_capacity)
   doubtful = state.doubtful_slots.all().keys()
@@ -128,7 +135,9 @@ fn with_checks(state: State, moves: [Step]) -> List<Step> {
       every slot in slots { doubtful.has(slot) }
     }
 
-    invariant every step in steps { moves.has(step) or doubtful.has(step.slot) }
+    invariant every step in steps {
+      moves.has(step) or (step.action is :check and doubtful.has(step.slot))
+    }
 
     if move.action is not :look and unchecked.swap_remove(move.slot.cabinet) is some(here) {
       add_checks(edit steps, here)
@@ -145,7 +154,9 @@ fn with_checks(state: State, moves: [Step]) -> List<Step> {
 
 fn add_checks(edit steps: List<Step>, slots: [Slot]) {
   claim replay.moves_in(steps) == replay.moves_in(old steps)
-  claim every step in steps { (old steps).has(step) or slots.has(step.slot) }
+  claim every step in steps {
+    (old steps).has(step) or (step.action is :check and slots.has(step.slot))
+  }
 
   for slot in slots { steps.push(Step { action: :check, slot }) }
 }

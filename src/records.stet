@@ -70,6 +70,9 @@ pub fn shelve(edit state: State, barcode: Str, slot: Slot) {
   claim only_places_change(old state.tapes, state.tapes, barcode)
   claim if records_are_sound(old state) and state.has_slot(slot) { records_are_sound(state) }
   claim state.tapes.row(barcode) is some(tape) and tape.place == :shelved(slot)
+  claim not state.written_off.has(barcode)
+  claim state.written_off.differs_only_at(old state.written_off, barcode)
+  claim if safety.seeks_only_missing(old state) { safety.seeks_only_missing(state) }
   claim if (old state).survives_losing_cart() { state.survives_losing_cart() }
 
   vacate(edit state, slot)
@@ -83,6 +86,7 @@ pub fn shelve(edit state: State, barcode: Str, slot: Slot) {
 pub fn vacate(edit state: State, slot: Slot) {
   claim displaces(old state.tapes, state.tapes, slot, none)
   claim only_places_change(old state.tapes, state.tapes, none)
+  claim if safety.seeks_only_missing(old state) { safety.seeks_only_missing(state) }
   claim if records_are_sound(old state) { records_are_sound(state) }
   claim if (old state).survives_losing_cart() { state.survives_losing_cart() }
 

@@ -67,7 +67,29 @@ pub spec fn can_follow(state: State, steps: [Step]) -> Bool {
 
 pub spec fn plan_is_safe(state: State) -> Bool { can_follow(state, state.steps_left()) }
 
+// No look is in a slot that an earlier step scans.
+pub spec fn has_no_second_look(steps: [Step]) -> Bool {
+  every later, step in steps {
+    if step.action is :look {
+      every earlier in 0..later { steps[earlier].slot != step.slot }
+    }
+  }
+}
+
+// Each look's slot is still due when its turn comes, so none outlasts its audit or its search.
+pub spec fn looks_are_due(state: State, steps: [Step]) -> Bool {
+  has_no_second_look(steps) and every step in steps {
+    if step.action is :look { safety.is_due(state, step.slot) }
+  }
+}
+
+pub spec fn has_no_stale_look(state: State) -> Bool { looks_are_due(state, state.steps_left()) }
+
 pub proof fn new_plan_is_safe() { claim plan_is_safe(State {}) }
+
+pub proof fn new_plan_has_no_stale_look() {
+  claim safety.seeks_only_missing(State {}) and has_no_stale_look(State {})
+}
 
 // The spec's rules, for every point in a safe plan.
 pub proof fn safe_steps_do_no_harm(rows: Rows, capacity: Int, steps: [Step], at: Int) {

@@ -52,6 +52,12 @@ pub spec fn is_due(state: State, slot: Slot) -> Bool {
   state.audit_due.row(slot) is not none or state.search_due.row(slot) is not none
 }
 
+pub spec fn seeks_only_missing(state: State) -> Bool {
+  if state.search_due.size() > 0 {
+    state.last_sought is some(barcode) and state.tapes.row(barcode)?.place is some(:missing(_))
+  }
+}
+
 pub spec fn slots_exist(state: State) -> Bool {
   of_tapes = every barcode: Text {
     if state.tapes.row(barcode) is some(tape) {

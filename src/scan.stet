@@ -99,7 +99,11 @@ pub fn record(edit state: State, operator: Str, number: Int, slot: Slot, seen: T
     }
   }
 
-  claim if (old state).seeks_only_missing() { state.seeks_only_missing() }
+  claim if safety.seeks_only_missing(old state) { safety.seeks_only_missing(state) }
+  claim if safety.seeks_only_missing(old state) and replay.has_no_stale_look(old state) {
+    replay.has_no_stale_look(state)
+  }
+
   claim identical(state.cabinets, old state.cabinets)
   claim state.cart_capacity == old state.cart_capacity and state.operator == old state.operator
 
@@ -141,7 +145,10 @@ pub fn record(edit state: State, operator: Str, number: Int, slot: Slot, seen: T
   was_due = state.is_due(slot)
   was_audited = state.is_auditing(slot.cabinet)  // Clearing the slot may finish the audit.
   clear_slot(edit state, slot, seen)
-  if step_done(state, slot, seen) is some(step) { return take_step(edit state, step) }
+  if step_done(state, slot, seen) is some(step) {
+    proof replay.later_looks_stay_due(old state, state, state.steps_left())
+    return take_step(edit state, step)
+  }
 
   if matches_records(state, slot, seen) {
     // It no longer needs its check or its look.
@@ -166,6 +173,10 @@ pub fn record(edit state: State, operator: Str, number: Int, slot: Slot, seen: T
 
 // The slot needs no more scans, unless an audit has yet to see its busy tape.
 fn clear_slot(edit state: State, slot: Slot, seen: Text?) {
+  claim state.audit_due.differs_only_at(old state.audit_due, slot)
+  claim state.search_due.differs_only_at(old state.search_due, slot)
+  claim if safety.seeks_only_missing(old state) { safety.seeks_only_missing(state) }
+
   state.doubtful_slots.remove(slot)
   state.search_due.remove(slot)
   if seen is not none or not state.has_busy_tape(slot) { state.audit_due.remove(slot) }
@@ -196,6 +207,12 @@ fn matches_records(state: State, slot: Slot, seen: Text?) -> Bool {
 fn take_step(edit state: State, step: Step) -> Outcome {
   proved require state.steps_left().first() == step and state.allows(step)
   claim if plan_is_safe(old state) { plan_is_safe(state) }
+  claim if safety.seeks_only_missing(old state)
+      and replay.looks_are_due(old state, (old state).steps_left()[1..]) {
+    replay.has_no_stale_look(state)
+  }
+
+  claim if safety.seeks_only_missing(old state) { safety.seeks_only_missing(state) }
 
   spec (rows, steps) = (state.tapes.contents(), state.steps_left())
   outcome = make_move(edit state, step)

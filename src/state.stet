@@ -131,7 +131,9 @@ pub fn State.searching_for(self) -> Text? {
   if @search_due.size() > 0 { @last_sought } else { none }
 }
 
-pub fn State.seeks_only_missing(self) -> Bool {
+fn State.seeks_only_missing(self) -> Bool {
+  claim result == safety.seeks_only_missing(self)
+
   @search_due.size() == 0
     or (@last_sought is some(barcode) and @tapes.get(barcode)?.place is some(:missing(_)))
 }
@@ -391,6 +393,10 @@ pub State is saved_state.Stored {
     // A new server starts out with all of these, so those two guards never refuse a change.
     if not tx.skips_proof {
       proved require if before.survives_losing_cart() { after.survives_losing_cart() }
+      proved require if safety.seeks_only_missing(before) and replay.has_no_stale_look(before) {
+        replay.has_no_stale_look(after)
+      }
+
       proved require if safety.records_are_sound(before) { safety.records_are_sound(after) }
       proved require if safety.records_are_sound(before) and replay.plan_is_safe(before) {
         replay.plan_is_safe(after) and is_safe

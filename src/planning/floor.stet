@@ -49,6 +49,7 @@ pub type Floor {
   claim every step in @steps {
     any slot in @slots { slot.label == step.slot }
   }
+  claim every step in @steps { step.action is not :look }
   // It shows the records as those steps would leave them.
   claim has_only(after_steps(@start, @steps), @slots, @tapes)
   claim has_all_shelved(after_steps(@start, @steps), @tapes)

@@ -26,6 +26,7 @@ pub fn make_plan(state: State) -> Plan {
     store.panic_key_has_wrong_type,
   ]
   claim replay.can_follow(state, result.steps)
+  claim every step in result.steps { step.action is not :look }
   claim result.urgent <= result.steps.size
 
   var floor = Floor(state)

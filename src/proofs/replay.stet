@@ -80,3 +80,12 @@ proof fn load_stays_within(rows: Rows, capacity: Int, steps: [Step]) {
     one_more_step(rows, capacity, steps[..steps.size - 1], last)
   }
 }
+
+pub proof fn later_looks_stay_due(before: State, after: State, steps: [Step]) {
+  require steps.size > 0
+  require every slot: Slot {
+    if slot != steps[0].slot and safety.is_due(before, slot) { safety.is_due(after, slot) }
+  }
+
+  claim if looks_are_due(before, steps) { looks_are_due(after, steps[1..]) }
+}
