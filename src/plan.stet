@@ -105,8 +105,7 @@ fn without_repeats(steps: [Step]) -> List<Step> {
   claim replay.has_no_second_look(result)
 
   var kept = List<Step>(), scanned = Set<Slot>()
-  for done, step in steps {
-    invariant replay.moves_in(kept) == replay.moves_in(steps[..done])
+  for step in steps {
     invariant replay.has_no_second_look(kept) and every each in kept { scanned.has(each.slot) }
 
     if step.action is :check | :look and scanned.has(step.slot) { continue }

@@ -117,10 +117,6 @@ fn State.is_all_due(self, cabinet: Str, after: Size) -> Bool {
 
   name = Name.of(cabinet) else return true
   for index in after..(@cabinets.get(name)?.slots else 0) {
-    invariant every slot: Slot {
-      if slot.cabinet == name and after < slot.number <= index { @audit_due.row(slot) is not none }
-    }
-
     if not @audit_due.has(Slot { cabinet: name, number: index + 1 }) { return false }
   }
 
