@@ -1,7 +1,7 @@
 # Notes
 
 ## Open questions
-- Should the guide say what an audit is waiting for? If only busy tapes' slots are due, the job is `waiting` with nothing held or missing, as the audit ticket's case 5 asks. No reply names the cabinet or the tape, so someone has to read each cabinet's audit. Rule 7 now has that exception.
+- Should an audit that skipped a broken slot count as `finished`? The ticket on broken slots says that nothing waits for one, but rule 12, which it doesn't name, needs every slot scanned. To keep both, such an audit ends in a new state, `incomplete`, and the job can be `done`. Calling it `finished` would need an exception in rule 12, and anyone could then finish an audit by setting and clearing marks.
 
 ## What must always hold
 1. Every tape has exactly one recorded place, or is listed as missing. No slot is recorded as holding two.
@@ -10,7 +10,7 @@
 4. No instruction puts a tape in a slot that's known to be occupied.
 5. Nobody is told to move a busy tape.
 6. The next shift inherits the cart's exact contents and the moves still to make. A scan that was answered is never lost, and never counts twice.
-7. Following the instructions finishes the job, or else says which tapes are held up and why, unless all that's left is an audit that waits for a busy tape.
+7. Following the instructions finishes the job, or else says which tapes are held up and why.
 8. A scan of a real slot, with the right number, by the operator on shift, is recorded. Nothing else adds a tape past the limit of 50,000.
 9. A scan changes the places of the scanned tape and of the one that was recorded in its slot, and nothing else about any tape.
 10. A tape that was written off never returns to the records, or counts as a copy, until an operator has scanned it in a slot.
@@ -18,11 +18,14 @@
 12. An audit is `finished` only if every slot that its cabinet then had was scanned since it began. The job is never `done` while one is open.
 13. Nobody is sent to search for a tape that isn't missing.
 14. Starting or cancelling an audit or a search changes no tape's record.
+15. Nobody is told to put a tape in a broken slot. No step names one, and nothing waits for it to be scanned.
+16. No tape is recorded in a broken slot.
+17. Setting or clearing a slot's mark by its route changes no tape's record.
 
 ## Other rules
 - There is one cart, so one operator works at a time.
 - A tape with no `copy_set` moves freely, and one that's alone in its `copy_set` stays where it is.
-- A missing copy doesn't count as one that stays behind, so a tape isn't picked while all of its duplicates are missing. If its last shelved duplicate goes missing while it's on the cart, that's recorded, and the next move puts it down. If no slot is free, it waits on the cart until the planner adds one.
+- A missing copy doesn't count as one that stays behind, so a tape isn't picked while all of its duplicates are missing. If its last shelved duplicate goes missing while it's on the cart, that's recorded, and the next move puts it down. If no slot is free, it waits on the cart until one is added or mended.
 - A swap needs a spare slot if the cart can't hold both tapes, or they're the only two copies. It's held until there is one.
 - Once a tape is known, only the operator changes its place. A planner's list that has it somewhere else is refused, so an old list can't undo scans. A `null` slot fits a tape that's missing or on the cart.
 - A tape with no target, such as an unlisted one that a scan turns up, stays where it is unless another tape needs the slot.
@@ -32,7 +35,7 @@
 - If another tape is scanned in a tape's slot, that tape is missing, even if it's busy.
 - A change to copy sets, or a write-off, is refused if the cart would then have a whole set.
 - A list that names a written-off tape gets `written_off` for the first such entry, whatever else is wrong with it or the other entries. Only a body that can't be read as a list, as with a slot that isn't written like `A-17`, gets its 400 first.
-- If there are more tapes than slots, the plan only unloads what it can, until the planner adds slots.
+- If there are more tapes than unbroken slots, the plan only unloads what it can, until slots are added or mended.
 - Every accepted edit by a planner revises the plan and raises `plan_revision`, even one that changes nothing.
 - The cart holds one tape until the planner sizes it, and can't be made smaller than its load.
 - A cabinet can lose only slots that are empty, are no tape's target, await no check and aren't due for an audit or a search. It can't be removed.
@@ -42,5 +45,10 @@
 - A search with nowhere to look gets 200 and ends at once. It still replaces the one that was under way.
 - If a cabinet has lost the slot that a tape went missing from, a search still begins with those of its neighbors that are left.
 - Marking a missing tape as busy doesn't end the search for it.
+- A slot that an audit skipped as broken counts after all if it's scanned while the audit is open, and is forgotten if it's cut in that time. Once the audit has ended as `incomplete`, it stays so.
+- A tape whose target is broken is held as `busy` or `only_copy` if it's one of those, and as `no_spare_slot` if it's stuck on the cart, just as when a busy tape is in its target.
+- Clearing the mark of a slot that has none gets 200 and changes nothing, even if it holds a tape.
+- A list that has a known tape in a broken slot gets `tape_elsewhere`, since `slot_broken` is for new tapes.
+- While any slot is broken, a refused `found` says to use an empty slot that isn't broken.
 - Cabinets are taken to stand in the order of their names.
 - Barcodes and the names of cabinets and copy sets have 1 to 64 letters, digits, `-` or `_`, and case matters. A scan of any other barcode is refused, and its slot stays as it was recorded.
