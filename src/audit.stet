@@ -70,3 +70,13 @@ pub fn latest(state: State, name: Name) -> AuditState? {
   audit = try state.audits.get(name)
   if state.is_auditing(name) { :open } else if audit.is_cancelled { :cancelled } else { :finished }
 }
+
+// Returns the busy tape in the first slot that's due and has one. Only an audit can be left waiting
+// for a release, since a search looks in a busy tape's slot too.
+pub fn first_busy_tape(state: State) -> Text? {
+  for row in state.audit_due.all() {
+    if state.has_busy_tape(row.key()) { return state.occupant(row.key()) }
+  }
+
+  none
+}

@@ -49,6 +49,7 @@ pub data Guide {
   held: Int,
   missing: Int,
   searching_for: Text?,
+  awaits_release: Text?,
 }
 
 pub Guide is Json { writes_null = true }
@@ -103,5 +104,6 @@ pub fn Guide.new(state: State) -> Guide {
     held,
     missing,
     searching_for: state.searching_for(),
+    awaits_release: if step is none { audit.first_busy_tape(state) } else { none },
   }
 }

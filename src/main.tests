@@ -518,6 +518,33 @@ test "an audit waits until it has seen a busy tape" {
   })
 }
 
+fn awaits_release() -> Text { client("ann").get("/guide").json_at("awaits_release") }
+
+test "with no step left, the guide names the first busy tape that an audit waits for" {
+  with_server(() => {
+    _ = on_shift("ann")
+    for (name, slots) in [("B", 1), ("A", 10)] { _ = resize(name, slots) }
+    tapes = [("T3", "A-9"), ("T2", "A-10"), ("T1", "B-1")]
+    for (barcode, slot) in tapes {
+      _ = send_scan(slot, barcode)
+      expect mark_busy(barcode, true).json_at("awaits_release") == "null"
+    }
+
+    for name in ["B", "A"] { _ = start_audit(name) }
+    for number in 1..=8 {
+      expect awaits_release() == "null"
+      _ = send_scan("A-{number}", none)
+    }
+
+    for (barcode, slot) in tapes {
+      expect awaits_release() == json.quote(barcode)
+      _ = send_scan(slot, barcode)
+    }
+
+    expect awaits_release() == "null"
+  })
+}
+
 test "new slots and new tapes become due only while an audit is open" {
   with_pair(() => {
     _ = start_audit("A")
@@ -862,6 +889,10 @@ fn expect_agreement(lab: PlainLab) -> List<PlainStep> {
   guide = pat.get("/guide")
   expect guide.json_at("cart.tapes") == json.encode(lab.tapes_in("cart"))
   expect guide.json_at("searching_for") == json.encode(lab.searching_for)
+  awaited = if steps.is_empty() { lab.first_due_busy_tape() } else { none }
+  expect guide.json_at("awaits_release") == json.encode(awaited)
+  says_why = not holds.is_empty() or guide.int_at("missing") > 0 or awaited is not none
+  expect (guide.text_at("progress") == "waiting") == (steps.is_empty() and says_why)
   for name, audit in lab.audits {
     expect json.decode<ShownAudit>(pat.get("/cabinets/{name}/audit").body)
       == ShownAudit { state: audit.state, slots_due: audit.due.size, findings: audit.findings }

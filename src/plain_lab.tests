@@ -141,6 +141,11 @@ fn PlainLab.has_busy_tape(self, slot: Str) -> Bool {
   @tapes_in(slot).any(barcode => @tapes[barcode].busy)
 }
 
+pub fn PlainLab.first_due_busy_tape(self) -> Text? {
+  due = (@slots_to_search + @slots_to_audit()).sorted()
+  @tapes_in(try due.first_where(slot => @has_busy_tape(slot))).first()
+}
+
 pub fn PlainLab.start_audit(edit self, cabinet: Str) -> Bool {
   if @audits.get(cabinet)?.state == "open" { return false }
   @audits[cabinet] = PlainAudit { due: @slots.keys().filter(slot => cabinet_of(slot) == cabinet) }
