@@ -88,7 +88,7 @@ pub data Step { action: Action, slot: Slot }
 pub type Hold =
   | busy
   | only_copy       // It's alone in its copy set, or the others are missing.
-  | target_blocked  // The tape that's in its target can't be moved.
+  | target_blocked  // Its target is broken, or the tape that's in it can't be moved.
   | no_spare_slot
 
 pub Hold is Json

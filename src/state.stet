@@ -18,6 +18,8 @@ pub type State {
   pub written_off: store.Table<Text, ()> = store.Table(),
   // Slots whose tapes turned up elsewhere. A missing tape is often in one, after a mix-up.
   pub doubtful_slots: store.Table<Slot, ()> = store.Table(),
+  // Slots that can't take a tape. They're out of the job, though one may still be a target.
+  pub broken_slots: store.Table<Slot, ()> = store.Table(),
   pub cart_capacity: Capacity = 1,
   pub operator: Text? = none,      // who has the cart
   pub scan_number: Int = 1,        // of the next scan
@@ -86,6 +88,8 @@ pub fn next_number(number: Int) -> Int { number.checked_add(1) else panic("a cou
 pub fn State.has_slot(self, slot: Slot) -> Bool {
   @cabinets.get(slot.cabinet) is some(cabinet) and slot.number <= cabinet.slots
 }
+
+pub fn State.is_broken(self, slot: Slot) -> Bool { @broken_slots.has(slot) }
 
 // Returns the barcode of the tape that's recorded in this slot.
 pub fn State.occupant(self, slot: Slot) -> Text? { (try @tapes.find(it => it.slot, slot)).0 }
@@ -273,6 +277,7 @@ pub State is saved_state.Stored {
       tapes,
       written_off,
       doubtful_slots: _,
+      broken_slots: _,
       cart_capacity,
       operator: _,
       scan_number,

@@ -1,5 +1,5 @@
 // A scratch copy of the cabinets and the cart, on which moves are rehearsed to make a plan.
-// Missing tapes aren't on it.
+// Missing tapes and broken slots aren't on it.
 part floor_setup, proofs/floor
 
 import sorted { SortedMap }
@@ -20,7 +20,8 @@ pub data FloorSlot {
 
 pub data FloorTape {
   barcode: Text,
-  target: SlotId?,
+  target: SlotId?,  // none if it's broken
+  has_broken_target: Bool,
   copy_set: Text?,
   is_busy: Bool,
   earlier_parking: SlotId?,  // where the plan that's being replaced would have last parked it

@@ -49,7 +49,9 @@ pub fn Floor.new(state: State) -> Floor {
 
     tape = row.value()
     slot = tape.slot().map(label => ids.get(label) else records_are_damaged(state))
-    target = tape.target.map(label => ids.get(label) else records_are_damaged(state))
+    has_broken_target = tape.target is some(label) and state.is_broken(label)
+    usable_target = if has_broken_target { none } else { tape.target }
+    target = usable_target.map(label => ids.get(label) else records_are_damaged(state))
     prove if slot is some(id) and floor.slots[id].occupant is some(other) {
       barcode = floor.tapes[other].barcode
       barcode != row.key()
@@ -72,6 +74,7 @@ pub fn Floor.new(state: State) -> Floor {
     floor.add(tape, FloorTape {
       barcode: row.key(),
       target,
+      has_broken_target,
       copy_set: tape.copy_set,
       is_busy: tape.is_busy,
       earlier_parking: parking.get(row.key()),
@@ -104,7 +107,8 @@ fn Floor.empty(state: State) -> Floor {
     for index in 0..size.slots {
       invariant are_new_slots_of(cabinets, slots, cabinet, index)
 
-      slots.push(FloorSlot { label: Slot { cabinet: name, number: index + 1 }, cabinet })
+      label = Slot { cabinet: name, number: index + 1 }
+      if not state.is_broken(label) { slots.push(FloorSlot { label, cabinet }) }
     }
   }
 

@@ -108,6 +108,7 @@ pub fn hold(floor: Floor, id: TapeId) -> Hold? {
 
   tape = floor.tapes[id]
   slot = tape.slot else return :no_spare_slot
+  if tape.has_broken_target { return pin(floor, id) else :target_blocked }
   target = try tape.target
   if slot == target { return none }
   if pin(floor, id) is some(reason) { return reason }

@@ -21,7 +21,7 @@ fn at_risk(tapes: Map<Text, Tape>) -> List<Text> {
 fn replay(state: State, steps: [Step]) -> Map<Text, Tape> {
   var tapes = state.tapes.all().to_map()
   for step in steps {
-    expect state.has_slot(step.slot)
+    expect state.has_slot(step.slot) and not state.is_broken(step.slot)
     urgent = at_risk(tapes)
     expect urgent.is_empty() or urgent.any(barcode => step.tape() == barcode)
     match step.action {
@@ -58,13 +58,14 @@ fn is_only_copy(tapes: Map<Text, Tape>, tape: Tape) -> Bool {
 fn checked_plan(state: State) -> Plan {
   plan = make_plan(state)
   (tapes, holds) = (replay(state, plan.steps), Map.of_pairs(plan.holds))
-  slots = state.cabinets.all().values().sum(cabinet => cabinet.slots)
+  slots = state.cabinets.all().values().sum(cabinet => cabinet.slots) - state.broken_slots.size()
   expect at_risk(tapes).is_empty() or tapes.count((_, tape) => tape.place is :shelved(_)) == slots
   for barcode, tape in tapes {
     expect holds.has(barcode) == (tape.status() is :to_move | :on_cart)
     match holds.get(barcode) else continue {
       :busy => expect tape.is_busy
       :only_copy => expect is_only_copy(tapes, tape)
+      :target_blocked if tape.target is some(target) and state.is_broken(target) => {}
       :target_blocked => expect tapes.any(
         (_, other) => other.slot() == tape.target and (other.is_busy or is_only_copy(tapes, other))
       )
@@ -78,6 +79,34 @@ fn checked_plan(state: State) -> Plan {
 test "any plan is safe, and does all that can be done" (seed: u64) {
   var rng = random.new(seed)
   for _ in 0..20 { _ = checked_plan(random_lab(edit rng)) }
+}
+
+test "tapes move and are held just as if each broken slot had a busy tape" (seed: u64) {
+  var rng = random.new(seed)
+  for _ in 0..20 {
+    var broken = random_lab(edit rng)
+    var blocked = copy broken
+    for slot in all_slots(broken) {
+      if broken.occupant(slot) is not none or rng.below(2) == 0 { continue }
+      broken.broken_slots.put(slot, ())
+      blocked.tapes.insert("busy-{slot}", Tape { place: :shelved(slot), is_busy: true })
+    }
+
+    expect checked_plan(broken) == checked_plan(blocked)
+  }
+}
+
+test "a tape whose target is broken makes way for the one that needs its slot" {
+  var state = lab(1, [4], ["T1 A-1 A-3", "T2 A-2 A-1"])
+  state.broken_slots.put(samples.slot("A-3"), ())
+  expect steps_for(state) == "pick T1 A-1, park T1 A-4, pick T2 A-2, place T2 A-1"
+  expect make_plan(state).holds == [("T1", :target_blocked)]
+}
+
+test "a tape waits on the cart if every slot is broken" {
+  var state = lab(1, [1], [each("T1 cart", "T1 cart A-1")])
+  state.broken_slots.put(samples.slot("A-1"), ())
+  expect steps_for(state) == "" and make_plan(state).holds == [("T1", :no_spare_slot)]
 }
 
 test "a circle is turned on the cart, with no spare slot" {
