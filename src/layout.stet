@@ -33,6 +33,8 @@ pub fn set_cabinet(edit state: State, name: Name, slots: SlotNumber) {
     if state.doubtful_slots.has(slot) or state.is_due(slot) {
       fail error.conflict("Slot {number} has yet to be checked.", code: "slot_in_use")
     }
+
+    state.broken_slots.remove(slot)
   }
 
   if state.is_auditing(name) { audit.make_due(edit state.audit_due, name, former, slots) }
@@ -238,6 +240,10 @@ fn set_tape(edit state: State, index: Int, entry: Entry) {
         code: "tape_elsewhere",
       ),
     )
+  }
+
+  if entry.slot is some(some(slot)) and state.is_broken(slot) {
+    fail about(index, "slot", error.conflict("That slot is broken.", code: "slot_broken"))
   }
 
   if entry.slot is some(some(slot))

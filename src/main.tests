@@ -73,7 +73,7 @@ test "tapes are found by barcode, by status and by cabinet" {
     next = ann.get("/tapes?limit=2").text_at("next")
     expect ann.get("/tapes?from={next}").text_at("tapes.0.barcode") == "T3"
     expect ann.get("/cabinets/B").json_at("slots")
-      == `[{"slot":"B-1","tape":"T2","wanted_by":"T1"},{"slot":"B-2","tape":null,"wanted_by":null}]`
+      == `[{"slot":"B-1","tape":"T2","wanted_by":"T1","broken":false},{"slot":"B-2","tape":null,"wanted_by":null,"broken":false}]`
   })
 }
 
@@ -781,6 +781,85 @@ fn audit_is_cancelled() {
   expect audit_of("B") == "open 3" and findings_of("B") == "[]"
 }
 
+fn mark_broken(slot: Str, broken: Bool, by: Str = "bo") -> Reply {
+  client(by).put("/slots/{slot}/broken", json.object().put("broken", broken).finish())
+}
+
+data ShownSlot { slot: Text, broken: Bool }
+data ShownCabinet is Json { slots: List<ShownSlot> }
+
+fn broken_in(name: Str) -> List<Text> {
+  slots = json.decode<ShownCabinet>(client("ann").get("/cabinets/{name}").body).slots
+  slots.filter(shown => shown.broken).map(shown => copy shown.slot)
+}
+
+fn expect_slot_mark_is_ignored(slot: Str, broken: Bool) {
+  before = guide_and_plan()
+  reply = mark_broken(slot, broken)
+  expect reply.status() == 200 and reply.body == before[0]
+  expect guide_and_plan() == before
+}
+
+test "only a real slot with no tape recorded in it can be marked as broken" {
+  with_pair(() => {
+    for slot in ["A-5", "A-0", "A", "Z-1"] {
+      expect mark_broken(slot, true).status() == 404 and mark_broken(slot, false).status() == 404
+    }
+
+    expect client("ann").put("/slots/A-4/broken", `{}`).status() == 400
+    _ = mark_busy("T2", true)
+    _ = send_scan("A-2", none)
+    expect_conflict(mark_broken("A-2", true), "slot_in_use")
+    expect_slot_mark_is_ignored("A-2", false)
+    expect broken_in("A").is_empty()
+  })
+}
+
+test "a list may give a broken slot as a target, but puts no tape in it" {
+  with_pair(() => {
+    _ = mark_broken("A-4", true)
+    retarget = `{"barcode":"T1","target":"A-4"}`
+    refused = set_tapes(retarget + `,{"barcode":"T3","slot":"A-4"}`)
+    expect_conflict(refused, "slot_broken")
+    expect refused.text_at("field") == "tapes[1].slot" and plan_in_words() == "pick A-1, place A-3"
+    expect_conflict(set_tapes(`{"barcode":"T1","slot":"A-4"}`), "tape_elsewhere")
+    expect set_tapes(retarget).int_at("held") == 1
+    expect_conflict(resize("A", 3), "slot_in_use")
+    expect broken_in("A") == ["A-4"]
+  })
+}
+
+test "a slot loses its mark if a tape is seen in it, or it's cut" {
+  with_pair(() => {
+    for slot in ["A-3", "A-4"] { _ = mark_broken(slot, true) }
+    _ = send_scan("A-3", none)
+    for slots in [3, 4] { expect resize("A", slots).status() == 200 }
+    expect broken_in("A") == ["A-3"]
+    expect send_scan("A-3", "X").text_at("outcome") == "revised" and broken_in("A").is_empty()
+  })
+}
+
+test "a loose tape isn't sent to a broken slot" {
+  with_pair(() => {
+    _ = mark_broken("A-4", true)
+    expect client("ann").post("/tapes/T9/found", "").text_at("message")
+      == "Keep that tape off the cart. Put it in an empty slot that isn't broken, and scan it."
+  })
+}
+
+test "a slot that's marked just as a tape is put in it has the tape, and no mark" {
+  with_pair(() => {
+    _ = send_scan("A-1", "T1")
+    scan = next_scan()
+    (marked, scanned) = simulate(only: [], () => {
+      tasks.all(() => mark_broken("A-3", true), () => client("ann").post("/scans", scan))
+    })
+
+    expect (marked.status(), scanned.text_at("outcome")) is (200, "revised") | (409, "shelved")
+    expect client("ann").get("/tapes/T1").text_at("slot") == "A-3" and broken_in("A").is_empty()
+  })
+}
+
 test "a stranger can use no route, and an operator can't change the layout" {
   with_swap(() => {
     planning = [
@@ -805,6 +884,7 @@ test "a stranger can use no route, and an operator can't change the layout" {
       "POST /tapes/T1/found",
       "POST /tapes/T1/lost",
       "PUT /tapes/T1/busy",
+      "PUT /slots/B-2/broken",
       "POST /tapes/T1/search",
       "DELETE /search",
     ]
@@ -843,6 +923,7 @@ fn set_up_job(name: Str) -> Customer {
   _ = start_audit(name)
   _ = cancel_audit(name)
   _ = start_audit(name)
+  for broken in [true, false] { _ = mark_broken("{name}-4", broken, by: "ann") }
   _ = pat.delete("/tapes/gone")
   _ = ann.put("/tapes/{name}3/busy", `{"busy":true}`)
   _ = ann.post("/tapes/{name}1/found", "")

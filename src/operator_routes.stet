@@ -3,6 +3,7 @@ import error
 import json { Json }
 import server/http { Request, Response, SignedIn }
 import server/verbs { Verbs }
+import ./broken
 import ./guide { Guide }
 import ./model { Name, Slot }
 import ./plan
@@ -10,7 +11,7 @@ import ./records
 import ./scan
 import ./search
 import ./shift
-import ./state { database, LoadRefusal }
+import ./state { database, LoadRefusal, State }
 
 pub fn add_routes(edit router: http.Router<Text>) {
   router.read("GET /guide", show_guide)
@@ -20,6 +21,7 @@ pub fn add_routes(edit router: http.Router<Text>) {
   router.write("POST /tapes/:barcode/found", report_found)
   router.write("POST /tapes/:barcode/lost", report_lost)
   router.write("PUT /tapes/:barcode/busy", set_busy)
+  router.write("PUT /slots/:slot/broken", set_broken)
   router.write("POST /tapes/:barcode/search", start_search)
   router.write("DELETE /search", cancel_search)
 }
@@ -60,16 +62,20 @@ fn record_scan(caller: SignedIn<Text>, request: Request, sent: Scan) -> Response
 fn report_found(caller: SignedIn<Text>, request: Request, barcode: Name) -> Response {
   database.write(request, caller, (state, tx) => {
     shift.check_has_cart(state, tx.user_id)
-    records.load_stray(edit state, barcode) catch refusal { fail refused_stray(refusal) }
+    records.load_stray(edit state, barcode) catch refusal { fail refused_stray(state, refusal) }
     plan.revise(edit state)
     http.json_of(200, Guide(state))
   })
 }
 
-fn refused_stray(refusal: LoadRefusal) -> error.Error {
+fn refused_stray(state: State, refusal: LoadRefusal) -> error.Error {
   match refusal {
     :already_on_cart => error.conflict("That tape belongs on the cart.", code: "{refusal}")
     :busy => error.conflict("That tape is in use. Leave it where it is.", code: "{refusal}")
+    :unknown_tape | :cart_full | :last_copy if state.broken_slots.size() > 0 => error.conflict(
+      "Keep that tape off the cart. Put it in an empty slot that isn't broken, and scan it.",
+      code: "{refusal}",
+    )
     :unknown_tape | :cart_full | :last_copy => error.conflict(
       "Keep that tape off the cart. Put it in an empty slot, and scan it.",
       code: "{refusal}",
@@ -92,6 +98,15 @@ data Busy is Json { busy: Bool }
 fn set_busy(caller: SignedIn<Text>, request: Request, barcode: Name, sent: Busy) -> Response {
   database.write(request, caller, (state, _) => {
     records.set_busy(edit state, barcode, sent.busy)
+    http.json_of(200, Guide(state))
+  })
+}
+
+data Broken is Json { broken: Bool }
+
+fn set_broken(caller: SignedIn<Text>, request: Request, slot: Slot, sent: Broken) -> Response {
+  database.write(request, caller, (state, _) => {
+    broken.set_mark(edit state, slot, sent.broken)
     http.json_of(200, Guide(state))
   })
 }

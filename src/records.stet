@@ -64,7 +64,7 @@ pub fn load(edit state: State, barcode: Str) {
   search.end_for(edit state, barcode)
 }
 
-// The tape was seen in this slot. It may be unlisted, or one that was written off.
+// The tape was seen in this slot, so that isn't broken. The tape may be unlisted or written off.
 pub fn shelve(edit state: State, barcode: Str, slot: Slot) {
   claim displaces(old state.tapes, state.tapes, slot, barcode)
   claim only_places_change(old state.tapes, state.tapes, barcode)
@@ -78,6 +78,7 @@ pub fn shelve(edit state: State, barcode: Str, slot: Slot) {
   vacate(edit state, slot)
   if state.tapes.get(barcode)?.slot() is some(former) { state.doubtful_slots.put(former, ()) }
   set_place(edit state.tapes, barcode, :shelved(slot))
+  state.broken_slots.remove(slot)
   state.written_off.remove(barcode)
   search.end_for(edit state, barcode)
 }

@@ -66,7 +66,7 @@ fn show_tape(_: SignedIn<Text>, request: Request, barcode: Name) -> TapeView {
   database.read(request, state => TapeView(barcode, error.found(state.tapes.get(barcode))))
 }
 
-data SlotView { slot: Slot, tape: Text?, wanted_by: Text? }
+data SlotView { slot: Slot, tape: Text?, wanted_by: Text?, broken: Bool }
 SlotView is Json { writes_null = true }
 
 data CabinetView is Json { slots: List<SlotView> }
@@ -76,7 +76,12 @@ fn show_cabinet(_: SignedIn<Text>, request: Request, name: Name) -> CabinetView 
     var slots = List<SlotView>()
     for number in 1..=error.found(state.cabinets.get(name)).slots {
       slot = Slot { cabinet: name, number }
-      slots.push(SlotView { slot, tape: state.occupant(slot), wanted_by: state.wanted_by(slot) })
+      slots.push(SlotView {
+        slot,
+        tape: state.occupant(slot),
+        wanted_by: state.wanted_by(slot),
+        broken: state.is_broken(slot),
+      })
     }
 
     CabinetView { slots }
