@@ -12,7 +12,10 @@ pub fn start(edit state: State, name: Name) {
   claim succeeds == (state.cabinets.has(name) and not (old state).is_auditing(name))
   claim if succeeds {
     every slot: Slot {
-      if slot.cabinet == name and safety.exists(state.cabinets, slot) { state.audit_due.has(slot) }
+      if slot.cabinet == name and safety.exists(state.cabinets, slot) {
+        is_broken = state.broken_slots.has(slot)
+        state.audit_due.has(slot) != is_broken and state.audit_skipped.has(slot) == is_broken
+      }
     }
   }
 
@@ -23,7 +26,15 @@ pub fn start(edit state: State, name: Name) {
 
   state.audits.put(name, Audit {})
   _ = state.findings.remove_range(:under(name))
+  for slot in state.audit_skipped.all_with_key(it => it.cabinet, name).keys() {
+    state.audit_skipped.remove(slot)
+  }
+
   make_due(edit state.audit_due, name, 0, cabinet.slots)
+  for slot in state.broken_slots.all().keys() {
+    if slot.cabinet == name { skip(edit state, slot) }
+  }
+
   plan.revise(edit state)
 }
 
@@ -57,7 +68,15 @@ pub fn make_due(edit due: AuditDue, name: Name, after: Size, last: SlotNumber) {
   for index in after..last { due.put(Slot { cabinet: name, number: index + 1 }, ()) }
 }
 
-pub type AuditState = open | finished | cancelled
+// An audit doesn't wait for a broken slot, but has to remember that it hasn't seen it.
+pub fn skip(edit state: State, slot: Slot) {
+  if not state.audit_due.has(slot) { return }
+  state.audit_due.remove(slot)
+  state.audit_skipped.put(slot, ())
+}
+
+// An incomplete audit has ended without seeing a slot that was broken.
+pub type AuditState = open | finished | incomplete | cancelled
 pub AuditState is Json
 
 // Returns the state of the cabinet's latest audit, if it has had one.
@@ -65,10 +84,15 @@ pub fn latest(state: State, name: Name) -> AuditState? {
   claim if result == :finished {
     state.audits.row(name)?.is_cancelled == false
       and every slot: Slot { slot.cabinet != name or state.audit_due.row(slot) is none }
+      and every slot: Slot {
+        slot.cabinet != name or state.audit_skipped.row(slot) is none
+      }
   }
 
   audit = try state.audits.get(name)
-  if state.is_auditing(name) { :open } else if audit.is_cancelled { :cancelled } else { :finished }
+  if state.is_auditing(name) { return :open }
+  if audit.is_cancelled { return :cancelled }
+  if state.audit_skipped.count_by(it => it.cabinet, name) > 0 { :incomplete } else { :finished }
 }
 
 // Returns the busy tape in the first slot that's due and has one. Only an audit can be left waiting

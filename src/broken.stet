@@ -1,5 +1,6 @@
 // A broken slot is out of the job, until its mark is cleared or a tape is seen in it.
 import error
+import ./audit
 import ./model { Slot }
 import ./plan
 import ./replay
@@ -26,6 +27,8 @@ pub fn set_mark(edit state: State, slot: Slot, is_broken: Bool) {
   if is_broken {
     state.broken_slots.put(slot, ())
     state.doubtful_slots.remove(slot)
+    state.search_due.remove(slot)
+    audit.skip(edit state, slot)
   } else {
     state.broken_slots.remove(slot)
   }

@@ -20,6 +20,7 @@ pub fn set_cabinet(edit state: State, name: Name, slots: SlotNumber) {
   claim if succeeds and records_are_sound(old state) { records_are_sound(state) }
 
   former = state.cabinets.get(name)?.slots else 0
+  is_auditing = state.is_auditing(name)
   for number in slots + 1..=former {
     invariant every lost: Slot {
       if lost.cabinet == name and slots < lost.number < number { is_unused(state, lost) }
@@ -35,9 +36,10 @@ pub fn set_cabinet(edit state: State, name: Name, slots: SlotNumber) {
     }
 
     state.broken_slots.remove(slot)
+    if is_auditing { state.audit_skipped.remove(slot) }
   }
 
-  if state.is_auditing(name) { audit.make_due(edit state.audit_due, name, former, slots) }
+  if is_auditing { audit.make_due(edit state.audit_due, name, former, slots) }
 
   state.cabinets.put(name, Cabinet { slots })
   if state.cabinets.all().values().sum(cabinet => cabinet.slots) > max_slots {

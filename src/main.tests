@@ -839,6 +839,59 @@ test "a slot loses its mark if a tape is seen in it, or it's cut" {
   })
 }
 
+test "an audit doesn't wait for a broken slot, but isn't finished without it" {
+  with_server(() => {
+    _ = on_shift("ann")
+    _ = resize("A", 2)
+    if each(false, true) { _ = mark_broken("A-2", true) }
+    _ = start_audit("A")
+    for broken in [true, false] {
+      _ = mark_broken("A-2", broken)
+      expect plan_in_words() == "look A-1" and audit_of("A") == "open 1"
+    }
+
+    expect send_scan("A-1", none).text_at("guide.progress") == "done"
+    power_loss()
+    start([])
+    _ = send_scan("A-2", none)
+    expect resize("A", 1).status() == 200 and audit_of("A") == "incomplete 0"
+    _ = start_audit("A")
+    _ = send_scan("A-1", none)
+    expect audit_of("A") == "finished 0"
+
+    _ = mark_broken("A-1", true)
+    expect audit_of("A") == "finished 0"
+    expect start_audit("A").text_at("progress") == "done" and audit_of("A") == "incomplete 0"
+  })
+}
+
+test "an audit finishes if its broken slot is scanned or cut while it's open" {
+  with_server(() => {
+    way = each("scanned first", "scanned later", "cut")
+    _ = on_shift("ann")
+    _ = resize("A", 2)
+    _ = start_audit("A")
+    if way == "scanned first" { _ = send_scan("A-2", none) }
+    _ = mark_broken("A-2", true)
+    if way == "scanned later" { _ = send_scan("A-2", none) }
+    if way == "cut" { _ = resize("A", 1) }
+    _ = send_scan("A-1", none)
+    expect audit_of("A") == "finished 0"
+  })
+}
+
+test "a search skips broken slots, and ends if its last due one is marked" {
+  with_pair(() => {
+    _ = send_scan("A-2", none)
+    for slot in ["A-2", "A-3"] { _ = mark_broken(slot, true) }
+    _ = start_search("T2")
+    expect plan_in_words() == "look A-1, look A-4"
+    _ = send_scan("A-1", "T1")
+    _ = mark_broken("A-4", true)
+    expect not is_searching() and plan_in_words() == ""
+  })
+}
+
 test "a loose tape isn't sent to a broken slot" {
   with_pair(() => {
     _ = mark_broken("A-4", true)

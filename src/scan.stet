@@ -179,7 +179,9 @@ fn clear_slot(edit state: State, slot: Slot, seen: Text?) {
 
   state.doubtful_slots.remove(slot)
   state.search_due.remove(slot)
-  if seen is not none or not state.has_busy_tape(slot) { state.audit_due.remove(slot) }
+  if seen is none and state.has_busy_tape(slot) { return }
+  if state.is_auditing(slot.cabinet) { state.audit_skipped.remove(slot) }
+  state.audit_due.remove(slot)
 }
 
 // Returns the instruction, if this is the scan that it called for.

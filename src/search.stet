@@ -17,7 +17,8 @@ pub fn start(edit state: State, barcode: Str) {
   state.last_sought = barcode
   state.search_due.clear()
   for turn, slot in slots_near(state, last_seen) + gaps(state) {
-    if not state.search_due.has(slot) { state.search_due.put(slot, turn) }
+    if state.is_broken(slot) or state.search_due.has(slot) { continue }
+    state.search_due.put(slot, turn)
   }
 
   plan.revise(edit state)

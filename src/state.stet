@@ -27,6 +27,8 @@ pub type State {
 
   pub audits: store.Table<Text, Audit> = store.Table(),  // each cabinet's latest, by its name
   pub audit_due: AuditDue = store.Table(),               // what the open audits have yet to see
+  // What the latest audits stopped waiting for because it was broken, and never saw.
+  pub audit_skipped: AuditDue = store.Table(),
   // What the latest audits found, by cabinet and scan number.
   pub findings: store.Table<(Text, Int), Finding> = store.Table(),
 
@@ -111,17 +113,22 @@ pub fn State.is_auditing(self, cabinet: Str) -> Bool {
   @slots_to_audit(cabinet) > 0
 }
 
-// Returns whether all the cabinet's slots after this number are due for its audit.
+fn State.is_skipped_as_broken(self, slot: Slot) -> Bool {
+  @is_broken(slot) and @audit_skipped.has(slot)
+}
+
+// Returns whether all the cabinet's slots after this number are due for its audit, or skipped.
 fn State.is_all_due(self, cabinet: Str, after: Size) -> Bool {
   claim result == every slot: Slot {
     if slot.cabinet == cabinet and slot.number > after and safety.exists(@cabinets, slot) {
-      @audit_due.row(slot) is not none
+      @audit_due.row(slot) is not none or @is_skipped_as_broken(slot)
     }
   }
 
   name = Name.of(cabinet) else return true
   for index in after..(@cabinets.get(name)?.slots else 0) {
-    if not @audit_due.has(Slot { cabinet: name, number: index + 1 }) { return false }
+    slot = Slot { cabinet: name, number: index + 1 }
+    if not @audit_due.has(slot) and not @is_skipped_as_broken(slot) { return false }
   }
 
   true
@@ -284,6 +291,7 @@ pub State is saved_state.Stored {
       last_cabinet,
       audits,
       audit_due,
+      audit_skipped,
       findings: _,
       last_sought: _,
       search_due: _,
@@ -376,10 +384,22 @@ pub State is saved_state.Stored {
       now is not none
         or (is_scan and last_cabinet == slot.cabinet)
         or audits.get(slot.cabinet)?.is_cancelled == true
+        or after.is_skipped_as_broken(slot)
     })
 
     kept_stay_due = tx.keeps_rule("only scans in its cabinet finish an audit", stay_due)
     proved require kept_stay_due
+
+    stay_skipped = audit_skipped.all_changes(before.audit_skipped, (slot, _, now) => {
+      now is not none
+        or (is_scan and last_cabinet == slot.cabinet)
+        or audit_due.has(slot)
+        or not after.has_slot(slot)
+    })
+
+    kept_stay_skipped =
+      tx.keeps_rule("an audit doesn't forget a slot that it skipped", stay_skipped)
+    proved require kept_stay_skipped
 
     kept_search = tx.keeps_rule(
       "only a missing tape is searched for",

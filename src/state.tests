@@ -154,6 +154,24 @@ test "only a scan in its cabinet finishes an audit" {
   expect is_kept == (is_scan and before.last_cabinet == "A")
 }
 
+test "an audit skips only a broken slot, and doesn't forget it" {
+  var before = lab(1, [2], [])
+  (is_broken, is_skipped) = (each(false, true), each(false, true))
+  has_begun = each(false, true)
+  if has_begun { audit.start(edit before, "A") }
+  is_kept = is_allowed(before, state => {
+    if not has_begun { audit.start(edit state, "A") }
+    state.audit_due.remove(slot("A-2"))
+    if is_broken { state.broken_slots.put(slot("A-2"), ()) }
+    if is_skipped { state.audit_skipped.put(slot("A-2"), ()) }
+  })
+
+  expect is_kept == (is_broken and is_skipped)
+  before.audit_skipped.put(slot("A-1"), ())
+  before.audit_due.remove(slot("A-1"))
+  expect not is_allowed(before, state => state.audit_skipped.remove(slot("A-1")))
+}
+
 test "only a missing tape is searched for" {
   var before = lab(1, [2], ["T1 missing", "T2 A-2"])
   before.last_sought = "T1"
