@@ -913,6 +913,130 @@ test "a slot that's marked just as a tape is put in it has the tape, and no mark
   })
 }
 
+// Each part carries on from the one before.
+test "broken slots, through a swap, a restart, a search and an audit" {
+  with_server(() => {
+    _ = client("pat").put("/cart", `{"capacity":2}`)
+    _ = resize("A", 4)
+    _ = set_tapes("""
+      \{"barcode":"T1","slot":"A-1","target":"A-2","copy_set":"r"},
+      \{"barcode":"T2","slot":"A-2","target":"A-1","copy_set":"r"}
+      """)
+    _ = on_shift("ann")
+    parking_slot_breaks()
+    refusals_change_nothing()
+    target_breaks()
+    target_is_mended()
+    last_spare_slot_breaks()
+    due_slot_breaks()
+    doubtful_slot_breaks()
+    audit_awaits_releases()
+  })
+}
+
+// Returns the plan, as in "check A-1, pick T1 A-3".
+fn plan_with_tapes() -> Text {
+  steps = json.decode<ShownPlan>(client("ann").get("/plan").body).steps
+  lines = steps.map(step => match step.tape {
+    some(tape) => "{step.action} {tape} {step.slot}"
+    none => "{step.action} {step.slot}"
+  })
+
+  lines.join(", ")
+}
+
+fn holds_shown() -> Text { client("ann").get("/holds").json_at("holds") }
+
+const t1_is_blocked = `[{"barcode":"T1","reason":"target_blocked"}]`
+
+fn parking_slot_breaks() {
+  expect send_scan("A-1", "T1").text_at("guide.step.say") == "Park T1 in A-3, and scan it."
+  revision = plan_revision()
+  expect mark_broken("A-3", true).int_at("plan_revision") == revision + 1
+  expect plan_with_tapes() == "park T1 A-4, pick T2 A-2, place T2 A-1, pick T1 A-4, place T1 A-2"
+  expect broken_in("A") == ["A-3"]
+  expect_slot_mark_is_ignored("A-3", true)
+}
+
+fn refusals_change_nothing() {
+  before = guide_and_plan()
+  expect_conflict(mark_broken("A-2", true), "slot_in_use")
+  for slot in ["A-5", "Z-1"] { expect mark_broken(slot, true).status() == 404 }
+  expect_conflict(set_tapes(`{"barcode":"T3","slot":"A-3"}`), "slot_broken")
+  expect guide_and_plan() == before
+}
+
+fn target_breaks() {
+  ann = client("ann")
+  for _ in 0..4 { _ = ann.post("/scans", next_scan()) }
+  expect mark_broken("A-2", true).json_at("cart.tapes") == `["T1"]`
+  expect plan_with_tapes() == "park T1 A-4"
+  expect send_scan("A-4", "T1").text_at("outcome") == "shelved"
+  power_loss()
+  start([])
+  guide = ann.get("/guide")
+  expect broken_in("A") == ["A-2", "A-3"] and guide.text_at("progress") == "waiting"
+  expect holds_shown() == t1_is_blocked and ann.get("/tapes/T1").text_at("target") == "A-2"
+  expect awaits_release() == "null"
+}
+
+fn target_is_mended() {
+  expect send_scan("A-2", none).text_at("outcome") == "as_recorded"
+  expect broken_in("A") == ["A-2", "A-3"]
+  _ = mark_broken("A-2", false)
+  expect plan_with_tapes() == "pick T1 A-4, place T1 A-2"
+  _ = send_scan("A-4", "T1")
+  expect send_scan("A-2", "T1").text_at("guide.progress") == "done" and broken_in("A") == ["A-3"]
+}
+
+fn last_spare_slot_breaks() {
+  _ = mark_broken("A-4", true)
+  listed = set_tapes(`{"barcode":"T1","target":"A-1"},{"barcode":"T2","target":"A-2"}`)
+  expect listed.int_at("steps_left") == 0
+  expect holds_shown()
+    == `[{"barcode":"T1","reason":"no_spare_slot"},{"barcode":"T2","reason":"no_spare_slot"}]`
+  expect resize("A", 3).status() == 200
+  grown = resize("A", 4)
+  expect broken_in("A") == ["A-3"] and grown.int_at("held") == 0 and grown.int_at("steps_left") == 6
+  expect plan_in_words().count("park") == 1 and plan_in_words().contains("park A-4")
+}
+
+fn due_slot_breaks() {
+  expect send_scan("A-2", none).int_at("guide.missing") == 1
+  _ = start_search("T1")
+  expect plan_with_tapes() == "look A-2, look A-1, look A-4"
+  for broken in [true, false] {
+    _ = mark_broken("A-4", broken)
+    expect plan_with_tapes() == "look A-2, look A-1"
+  }
+
+  expect send_scan("A-2", none).text_at("outcome") == "as_recorded"
+  expect send_scan("A-1", "T2").text_at("outcome") == "as_recorded" and not is_searching()
+}
+
+fn doubtful_slot_breaks() {
+  expect send_scan("A-3", "T1").text_at("outcome") == "revised" and broken_in("A").is_empty()
+  _ = send_scan("A-2", "T2")
+  expect plan_with_tapes() == "check A-1, pick T1 A-3, place T1 A-1"
+  expect mark_broken("A-1", true).json_at("step") == "null" and holds_shown() == t1_is_blocked
+  _ = mark_broken("A-1", false)
+  expect plan_with_tapes() == "pick T1 A-3, place T1 A-1"
+  _ = send_scan("A-3", "T1")
+  expect send_scan("A-1", "T1").text_at("guide.progress") == "done"
+}
+
+fn audit_awaits_releases() {
+  for barcode in ["T1", "T2"] { _ = mark_busy(barcode, true) }
+  _ = start_audit("A")
+  expect plan_with_tapes() == "look A-3, look A-4" and awaits_release() == "null"
+  _ = send_scan("A-3", none)
+  expect send_scan("A-4", none).text_at("guide.progress") == "waiting"
+  expect awaits_release() == `"T1"`
+  expect mark_busy("T1", false).json_at("awaits_release") == "null"
+  last = send_scan("A-1", "T1")
+  expect last.text_at("guide.awaits_release") == "T2" and last.int_at("guide.scan_number") == 20
+}
+
 test "a stranger can use no route, and an operator can't change the layout" {
   with_swap(() => {
     planning = [
