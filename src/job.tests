@@ -3,6 +3,7 @@
 import random { Rng }
 import server/saved_state
 import ./audit
+import ./broken
 import ./model { Slot, Step }
 import ./plan
 import ./records
@@ -132,6 +133,24 @@ test "following the guide through a search and audits makes the records true" (s
   for slot in all_slots(world.state) {
     expect world.state.occupant(slot) == world.shelves.get(slot) and not world.state.is_due(slot)
   }
+}
+
+test "a job is safe and ends, though slots break just as they're needed" (seed: u64) {
+  var rng = random.new(seed)
+  var world = World(edit rng)
+  for _ in 0..500 {
+    step = world.state.next_step() else return
+    expect not world.state.is_broken(step.slot)
+    if world.state.occupant(step.slot) is none and rng.below(4) == 0 {
+      before = copy world.state
+      broken.set_mark(edit world.state, step.slot, true)
+      world.expect_safe(before)
+    } else {
+      world.follow(step)
+    }
+  }
+
+  panic("the job never ends")
 }
 
 fn run_restless_job(seed: u64) {

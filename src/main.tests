@@ -1140,6 +1140,7 @@ fn expect_agreement(lab: PlainLab) -> List<PlainStep> {
     )
   })
 
+  expect broken_in("A") + broken_in("B") == lab.broken.keys().sorted()
   steps = json.decode<ShownPlan>(pat.get("/plan").body).steps
   holds = json.decode<ShownHolds>(pat.get("/holds").body).holds
   expect lab.left_undone_by(steps) == holds.map(hold => copy hold.barcode)
@@ -1237,6 +1238,13 @@ fn audit_or_search_in_both(edit lab: PlainLab, edit rng: Rng) {
   }
 }
 
+fn mark_slot_in_both(edit lab: PlainLab, edit rng: Rng) {
+  (slot, broken) = (any_slot(edit rng), rng.below(3) > 0)
+  (was_broken, revision) = (lab.broken.has(slot), plan_revision())
+  expect_answer(mark_broken(slot, broken), lab.set_broken(slot, broken))
+  expect plan_revision() == revision + Int(lab.broken.has(slot) != was_broken)
+}
+
 fn change_both(edit lab: PlainLab, edit rng: Rng, steps: [PlainStep]) {
   (pat, ann) = (client("pat"), client("ann"))
   (barcode, size, busy) = ("T{rng.below(7)}", 1 + rng.below(3), rng.below(2) == 0)
@@ -1266,7 +1274,7 @@ fn change_both(edit lab: PlainLab, edit rng: Rng, steps: [PlainStep]) {
   }
 }
 
-fn compare_with_plain_records(seed: u64, has_looks: Bool) {
+fn compare_with_plain_records(seed: u64, has_looks: Bool, slots_break: Bool = false) {
   with_server(() => {
     var lab = PlainLab {}, rng = random.new(seed)
     _ = on_shift("ann")
@@ -1274,7 +1282,9 @@ fn compare_with_plain_records(seed: u64, has_looks: Bool) {
     for number in 0..7 { list_in_both(edit lab, edit rng, "T{number}") }
     var steps = expect_agreement(lab)
     for _ in 0..40 {
-      if has_looks and rng.below(4) == 0 {
+      if slots_break and rng.below(4) == 0 {
+        mark_slot_in_both(edit lab, edit rng)
+      } else if has_looks and rng.below(4) == 0 {
         audit_or_search_in_both(edit lab, edit rng)
       } else {
         change_both(edit lab, edit rng, steps)
@@ -1293,4 +1303,8 @@ test "the server agrees with plain records, and its whole plan is safe, after an
 
 test "the server agrees with plain records during audits and searches" (seed: u64) {
   compare_with_plain_records(seed, true)
+}
+
+test "the server agrees with plain records as slots break and are mended" (seed: u64) {
+  compare_with_plain_records(seed, true, slots_break: true)
 }

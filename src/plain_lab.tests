@@ -6,11 +6,17 @@ pub data PlainTape { place: Text, target: Text? = none, copy_set: Text? = none, 
 
 pub data PlainFinding { scan_number: Int, slot: Text, recorded: Text?, seen: Text? }
 
-pub data PlainAudit { state: Text = "open", due: List<Text>, findings: List<PlainFinding> = [] }
+pub data PlainAudit {
+  state: Text = "open",
+  due: List<Text>,
+  unseen: List<Text>,
+  findings: List<PlainFinding> = [],
+}
 
 pub data PlainLab {
   capacity: Int = 1,
   slots: Set<Text> = Set(),
+  broken: Set<Text> = Set(),
   slots_to_check: Set<Text> = Set(),
   tapes: Map<Text, PlainTape> = Map(),
   written_off: Set<Text> = Set(),
@@ -69,6 +75,7 @@ pub fn PlainLab.see(edit self, slot: Str, seen: Text?) -> Bool {
   }
 
   _ = @written_off.swap_remove(barcode)
+  _ = @broken.swap_remove(slot)
   @move(barcode, slot)
   true
 }
@@ -88,6 +95,20 @@ pub fn PlainLab.set_busy(edit self, barcode: Str, busy: Bool) -> Bool {
   true
 }
 
+pub fn PlainLab.set_broken(edit self, slot: Str, broken: Bool) -> Bool {
+  if not @slots.has(slot) or (broken and not @tapes_in(slot).is_empty()) { return false }
+  if not broken {
+    _ = @broken.swap_remove(slot)
+    return true
+  }
+
+  @broken.add(slot)
+  _ = @slots_to_check.swap_remove(slot)
+  @clear_for_search(slot)
+  for _, edit audit in @audits { audit.clear(slot) }
+  true
+}
+
 // A planner's edit is accepted if the records still make sense after it.
 pub fn PlainLab.try_edit(edit self, make_edit: fn(edit PlainLab)) -> Bool {
   var edited = copy self
@@ -96,8 +117,14 @@ pub fn PlainLab.try_edit(edit self, make_edit: fn(edit PlainLab)) -> Bool {
   for slot in edited.slots.keys() {
     if @slots.has(slot) and @tapes_in(slot) == edited.tapes_in(slot) { continue }
     edit audit = edited.audits.get(cabinet_of(slot)) else continue
-    if audit.state == "open" { audit.due.push_unique(slot) }
+    if audit.state == "open" {
+      audit.due.push_unique(slot)
+      audit.unseen.push_unique(slot)
+    }
   }
+
+  edited.broken = edited.broken.intersection(edited.slots)
+  for _, edit audit in edited.audits { audit.unseen.retain(slot => edited.slots.has(slot)) }
 
   self = edited
   true
@@ -148,8 +175,18 @@ pub fn PlainLab.first_due_busy_tape(self) -> Text? {
 
 pub fn PlainLab.start_audit(edit self, cabinet: Str) -> Bool {
   if @audits.get(cabinet)?.state == "open" { return false }
-  @audits[cabinet] = PlainAudit { due: @slots.keys().filter(slot => cabinet_of(slot) == cabinet) }
+  slots = @slots.keys().filter(slot => cabinet_of(slot) == cabinet)
+  var audit = PlainAudit { due: slots, unseen: slots }
+  for slot in @broken { audit.clear(slot) }
+  @audits[cabinet] = audit
   true
+}
+
+fn PlainAudit.clear(edit self, slot: Str) {
+  @due.retain(due => due != slot)
+  if @state == "open" and @due.is_empty() {
+    @state = if @unseen.is_empty() { "finished" } else { "incomplete" }
+  }
 }
 
 pub fn PlainLab.cancel_audit(edit self, cabinet: Str) -> Bool {
@@ -173,6 +210,7 @@ pub fn PlainLab.start_search(edit self, barcode: Str) -> Bool {
   }
 
   @slots_to_search = near + slots.filter(slot => not near.has(slot) and @may_look_empty(slot))
+  @slots_to_search.retain(slot => not @broken.has(slot))
   @searching_for = if @slots_to_search.is_empty() { none } else { barcode }
   true
 }
@@ -182,11 +220,15 @@ pub fn PlainLab.cancel_search(edit self) -> Bool {
   @searching_for.take() is not none
 }
 
+fn PlainLab.clear_for_search(edit self, slot: Str) {
+  @slots_to_search.retain(due => due != slot)
+  if @slots_to_search.is_empty() { @searching_for = none }
+}
+
 // Counts an accepted scan toward the audits and the search. `before` is the records before it.
 pub fn PlainLab.count_scan(edit self, before: PlainLab, slot: Str, seen: Text?, outcome: Str) {
   @scans += 1
-  @slots_to_search.retain(due => due != slot)
-  if @slots_to_search.is_empty() { @searching_for = none }
+  @clear_for_search(slot)
   finding = PlainFinding {
     scan_number: @scans,
     slot,
@@ -197,8 +239,8 @@ pub fn PlainLab.count_scan(edit self, before: PlainLab, slot: Str, seen: Text?, 
   edit audit = @audits.get(cabinet_of(slot)) else return
   if audit.state != "open" or (seen is none and before.has_busy_tape(slot)) { return }
   if outcome == "revised" { audit.findings.push(finding) }
-  audit.due.retain(due => due != slot)
-  if audit.due.is_empty() { audit.state = "finished" }
+  audit.unseen.retain(unseen => unseen != slot)
+  audit.clear(slot)
 }
 
 pub data PlainStep { action: Text, tape: Text?, slot: Text }
@@ -236,7 +278,7 @@ fn scans_of(action: Str, slots: [Text]) -> List<PlainStep> {
 pub fn PlainLab.left_undone_by(self, steps: [PlainStep]) -> List<Text> {
   var lab = copy self
   for step in steps {
-    expect lab.slots.has(step.slot)
+    expect lab.slots.has(step.slot) and not lab.broken.has(step.slot)
     expect step.action == "look" or lab.slots_to_check.has(step.slot) == (step.action == "check")
     _ = lab.slots_to_check.swap_remove(step.slot)
     barcode = step.tape else continue
