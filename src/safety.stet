@@ -48,6 +48,10 @@ pub spec fn exists(cabinets: store.Table<Text, Cabinet>, slot: Slot) -> Bool {
   slot.number <= (cabinets.row(slot.cabinet)?.slots else 0)
 }
 
+pub spec fn is_usable(state: State, slot: Slot) -> Bool {
+  exists(state.cabinets, slot) and state.broken_slots.row(slot) is none
+}
+
 pub spec fn is_due(state: State, slot: Slot) -> Bool {
   state.audit_due.row(slot) is not none or state.search_due.row(slot) is not none
 }

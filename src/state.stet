@@ -229,13 +229,13 @@ pub fn State.next_step(self) -> Step? {
 // Returns whether the operator could be told to take this step now.
 pub fn State.allows(self, step: Step) -> Bool {
   claim result
-    == (safety.exists(@cabinets, step.slot)
+    == (safety.is_usable(self, step.slot)
       and replay.is_safe(@tapes.contents(), @cart_capacity, step))
   claim if result and step.action is :place(_) | :park(_) {
     every barcode: Text { @tapes.row(barcode)?.place != :shelved(step.slot) }
   }
 
-  if not @has_slot(step.slot) { return false }
+  if not @has_slot(step.slot) or @is_broken(step.slot) { return false }
   match step.action {
     :check | :look => true
     :pick(barcode) => @occupant(step.slot) == barcode and @load_refusal(barcode) is none
@@ -284,7 +284,7 @@ pub State is saved_state.Stored {
       tapes,
       written_off,
       doubtful_slots: _,
-      broken_slots: _,
+      broken_slots,
       cart_capacity,
       operator: _,
       scan_number,
@@ -406,6 +406,17 @@ pub State is saved_state.Stored {
       after.seeks_only_missing() or not before.seeks_only_missing(),
     )
     proved require kept_search
+
+    broken_are_empty = tapes.all_changes(before.tapes, (_, was, now) => {
+      slot = now?.slot() else return true
+      was?.slot() == slot or not broken_slots.has(slot)
+    })
+      and broken_slots.all_changes(before.broken_slots, (slot, _, now) => {
+        now is none or tapes.count_by(it => it.slot, slot) == 0
+      })
+
+    kept_empty = tx.keeps_rule("no tape is recorded in a broken slot", broken_are_empty)
+    proved require kept_empty
 
     tx.guard_rule("the cart never carries all the copies", not after.carries_all_copies())
     is_safe = after.allows_next_step()

@@ -181,3 +181,24 @@ test "only a missing tape is searched for" {
   expect not is_allowed(before, state => write_off(edit state, "T1"))
   expect not is_allowed(before, state => { state.last_sought = "T2" })
 }
+
+test "no tape is recorded in a broken slot" {
+  var before = lab(1, [3], ["T1 A-1"])
+  before.broken_slots.put(slot("A-2"), ())
+  expect may_move(before, "T1", :shelved(slot("A-3")))
+  expect not may_move(before, "T1", :shelved(slot("A-2")))
+  expect not is_allowed(before, state => {
+    state.tapes.insert("T2", Tape { place: :shelved(slot("A-2")) })
+  })
+
+  expect is_allowed(before, state => state.broken_slots.put(slot("A-3"), ()))
+  expect not is_allowed(before, state => state.broken_slots.put(slot("A-1"), ()))
+}
+
+test "no instruction names a broken slot" {
+  var before = lab(1, [2], ["T1 cart"])
+  action = each(Action.place("T1"), Action.park("T1"), Action.check, Action.look)
+  before.steps.insert(0, Step { action, slot: slot("A-1") })
+  label = each("A-1", "A-2")
+  expect is_allowed(before, state => state.broken_slots.put(slot(label), ())) == (label == "A-2")
+}
