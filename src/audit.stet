@@ -5,7 +5,7 @@ import json { Json }
 import ./model { Audit, Name, Slot, SlotNumber }
 import ./plan
 import ./safety
-import ./state { AuditDue, State }
+import ./state { remove_slots, SlotSet, State }
 
 pub fn start(edit state: State, name: Name) {
   claim identical(state.tapes, old state.tapes)
@@ -26,13 +26,23 @@ pub fn start(edit state: State, name: Name) {
 
   state.audits.put(name, Audit {})
   _ = state.findings.remove_range(:under(name))
-  for slot in state.audit_skipped.all_with_key(it => it.cabinet, name).keys() {
-    state.audit_skipped.remove(slot)
-  }
+  remove_slots(edit state.audit_skipped, name, 0)
+  for index in 0..cabinet.slots {
+    invariant every each: Slot {
+      is_reached = each.cabinet == name and each.number <= index
+      is_broken = state.broken_slots.has(each)
+      was_skipped = each.cabinet != name and (old state).audit_skipped.has(each)
+      state.audit_due.has(each)
+          == ((old state).audit_due.has(each) or (is_reached and not is_broken))
+        and state.audit_skipped.has(each) == (was_skipped or (is_reached and is_broken))
+    }
 
-  make_due(edit state.audit_due, name, 0, cabinet.slots)
-  for slot in state.broken_slots.all().keys() {
-    if slot.cabinet == name { skip(edit state, slot) }
+    slot = Slot { cabinet: name, number: index + 1 }
+    if state.is_broken(slot) {
+      state.audit_skipped.put(slot, ())
+    } else {
+      state.audit_due.put(slot, ())
+    }
   }
 
   plan.revise(edit state)
@@ -60,7 +70,7 @@ pub fn cancel(edit state: State, name: Name) {
 }
 
 // Adds the cabinet's slots that come after the number `after`, up to and including `last`.
-pub fn make_due(edit due: AuditDue, name: Name, after: Size, last: SlotNumber) {
+pub fn make_due(edit due: SlotSet, name: Name, after: Size, last: SlotNumber) {
   claim every slot: Slot {
     due.has(slot) == ((old due).has(slot) or (slot.cabinet == name and after < slot.number <= last))
   }
@@ -95,9 +105,21 @@ pub fn latest(state: State, name: Name) -> AuditState? {
   if state.audit_skipped.count_by(it => it.cabinet, name) > 0 { :incomplete } else { :finished }
 }
 
+pub spec fn waits_for(state: State, barcode: Text) -> Bool {
+  state.tapes.row(barcode) is some(tape)
+    and tape.is_busy
+    and tape.place is :shelved(slot)
+    and state.audit_due.row(slot) is not none
+}
+
 // Returns the busy tape in the first slot that's due and has one. Only an audit can be left waiting
 // for a release, since a search looks in a busy tape's slot too.
 pub fn first_busy_tape(state: State) -> Text? {
+  claim if result is some(barcode) { waits_for(state, barcode) }
+  claim if result is none {
+    every barcode: Text { not waits_for(state, barcode) }
+  }
+
   for row in state.audit_due.all() {
     if state.has_busy_tape(row.key()) { return state.occupant(row.key()) }
   }

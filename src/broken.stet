@@ -15,6 +15,13 @@ pub fn set_mark(edit state: State, slot: Slot, is_broken: Bool) {
   claim if succeeds { state.broken_slots.has(slot) == is_broken }
   claim state.broken_slots.differs_only_at(old state.broken_slots, slot)
 
+  // Clearing a mark brings back no check, and makes nothing due.
+  claim if not is_broken {
+    identical(state.doubtful_slots, old state.doubtful_slots)
+      and identical(state.audit_due, old state.audit_due)
+      and identical(state.search_due, old state.search_due)
+  }
+
   // Repeating a mark changes nothing at all.
   claim if (old state).broken_slots.has(slot) == is_broken { identical(state, old state) }
 

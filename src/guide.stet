@@ -80,6 +80,15 @@ pub fn Guide.new(state: State) -> Guide {
     every name: Name { audit.latest(state, name) != :open }
   }
 
+  // It awaits only a busy tape whose slot is due, and names one if there's nothing else to do.
+  claim if result.awaits_release is some(barcode) {
+    state.steps_left().is_empty() and audit.waits_for(state, barcode)
+  }
+
+  claim if state.steps_left().is_empty() and result.awaits_release is none {
+    every barcode: Text { not audit.waits_for(state, barcode) }
+  }
+
   prove if state.audit_due.size() > 0 {
     state.audit_due.row(state.audit_due.entries()[0].0) is not none
   }

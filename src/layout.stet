@@ -5,7 +5,7 @@ import ./audit
 import ./model { max_slots, max_tapes, Cabinet, Capacity, Name, Place, Slot, SlotNumber, Tape }
 import ./safety { records_are_sound }
 import ./search
-import ./state { put_tape, State }
+import ./state { put_tape, remove_slots, State }
 
 spec fn is_unused(state: State, slot: Slot) -> Bool {
   state.doubtful_slots.row(slot) is none
@@ -20,7 +20,6 @@ pub fn set_cabinet(edit state: State, name: Name, slots: SlotNumber) {
   claim if succeeds and records_are_sound(old state) { records_are_sound(state) }
 
   former = state.cabinets.get(name)?.slots else 0
-  is_auditing = state.is_auditing(name)
   for number in slots + 1..=former {
     invariant every lost: Slot {
       if lost.cabinet == name and slots < lost.number < number { is_unused(state, lost) }
@@ -34,12 +33,13 @@ pub fn set_cabinet(edit state: State, name: Name, slots: SlotNumber) {
     if state.doubtful_slots.has(slot) or state.is_due(slot) {
       fail error.conflict("Slot {number} has yet to be checked.", code: "slot_in_use")
     }
-
-    state.broken_slots.remove(slot)
-    if is_auditing { state.audit_skipped.remove(slot) }
   }
 
-  if is_auditing { audit.make_due(edit state.audit_due, name, former, slots) }
+  remove_slots(edit state.broken_slots, name, slots)
+  if state.is_auditing(name) {
+    remove_slots(edit state.audit_skipped, name, slots)
+    audit.make_due(edit state.audit_due, name, former, slots)
+  }
 
   state.cabinets.put(name, Cabinet { slots })
   if state.cabinets.all().values().sum(cabinet => cabinet.slots) > max_slots {

@@ -70,6 +70,8 @@ pub fn shelve(edit state: State, barcode: Str, slot: Slot) {
   claim only_places_change(old state.tapes, state.tapes, barcode)
   claim if records_are_sound(old state) and state.has_slot(slot) { records_are_sound(state) }
   claim state.tapes.row(barcode) is some(tape) and tape.place == :shelved(slot)
+  claim not state.broken_slots.has(slot)
+  claim state.broken_slots.differs_only_at(old state.broken_slots, slot)
   claim not state.written_off.has(barcode)
   claim state.written_off.differs_only_at(old state.written_off, barcode)
   claim if safety.seeks_only_missing(old state) { safety.seeks_only_missing(state) }

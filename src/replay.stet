@@ -62,7 +62,7 @@ pub spec fn are_safe(rows: Rows, capacity: Int, steps: [Step]) -> Bool {
 
 pub spec fn can_follow(state: State, steps: [Step]) -> Bool {
   are_safe(state.tapes.contents(), state.cart_capacity, steps)
-    and every step in steps { safety.exists(state.cabinets, step.slot) }
+    and every step in steps { safety.is_usable(state, step.slot) }
 }
 
 pub spec fn plan_is_safe(state: State) -> Bool { can_follow(state, state.steps_left()) }

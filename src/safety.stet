@@ -62,21 +62,24 @@ pub spec fn seeks_only_missing(state: State) -> Bool {
   }
 }
 
+// Each slot that the records name is in a cabinet. Only a target may be a broken one.
 pub spec fn slots_exist(state: State) -> Bool {
   of_tapes = every barcode: Text {
     if state.tapes.row(barcode) is some(tape) {
-      (if tape.place is :shelved(slot) { exists(state.cabinets, slot) })
+      (if tape.place is :shelved(slot) { is_usable(state, slot) })
         and (if tape.target is some(target) { exists(state.cabinets, target) })
     }
   }
 
   to_scan = every slot: Slot {
-    if state.doubtful_slots.row(slot) is not none or is_due(state, slot) {
-      exists(state.cabinets, slot)
-    }
+    if state.doubtful_slots.row(slot) is not none or is_due(state, slot) { is_usable(state, slot) }
   }
 
-  of_tapes and to_scan
+  marked = every slot: Slot {
+    if state.broken_slots.row(slot) is not none { exists(state.cabinets, slot) }
+  }
+
+  of_tapes and to_scan and marked
 }
 
 pub spec fn slot_count(cabinets: [(Text, Cabinet)]) -> Int {

@@ -81,6 +81,16 @@ pub fn record(edit state: State, operator: Str, number: Int, slot: Slot, seen: T
     }
   }
 
+  // Seeing a tape in a broken slot clears that mark, and no other scan changes one.
+  claim state.broken_slots.differs_only_at(old state.broken_slots, slot)
+  claim if succeeds and state.broken_slots.has(slot) {
+    (old state).broken_slots.has(slot) and (seen is none or result is :as_recorded)
+  }
+
+  claim if succeeds and records_are_sound(old state) {
+    state.broken_slots.has(slot) == ((old state).broken_slots.has(slot) and seen is none)
+  }
+
   // The operator is told that a scan matches the records exactly when no tape's record changes.
   claim if succeeds {
     (result is :as_recorded)
@@ -88,6 +98,7 @@ pub fn record(edit state: State, operator: Str, number: Int, slot: Slot, seen: T
   }
 
   // It clears its own slot and no other. An audit isn't satisfied by a busy tape's empty slot.
+  claim state.audit_skipped.differs_only_at(old state.audit_skipped, slot)
   claim if succeeds {
     is_in_a_drive = seen is none and any barcode: Text {
       (old state).tapes.row(barcode) is some(tape) and tape.place == :shelved(slot) and tape.is_busy
@@ -174,6 +185,7 @@ pub fn record(edit state: State, operator: Str, number: Int, slot: Slot, seen: T
 // The slot needs no more scans, unless an audit has yet to see its busy tape.
 fn clear_slot(edit state: State, slot: Slot, seen: Text?) {
   claim state.audit_due.differs_only_at(old state.audit_due, slot)
+  claim state.audit_skipped.differs_only_at(old state.audit_skipped, slot)
   claim state.search_due.differs_only_at(old state.search_due, slot)
   claim if safety.seeks_only_missing(old state) { safety.seeks_only_missing(state) }
 
@@ -208,6 +220,10 @@ fn matches_records(state: State, slot: Slot, seen: Text?) -> Bool {
 
 fn take_step(edit state: State, step: Step) -> Outcome {
   proved require state.steps_left().first() == step and state.allows(step)
+  claim state.broken_slots.differs_only_at(old state.broken_slots, step.slot)
+  claim not state.broken_slots.has(step.slot)
+  claim if records_are_sound(old state) { records_are_sound(state) }
+  claim if result is :picked { safety.load(state.tapes.contents()) <= state.cart_capacity }
   claim if plan_is_safe(old state) { plan_is_safe(state) }
   claim if safety.seeks_only_missing(old state)
       and replay.looks_are_due(old state, (old state).steps_left()[1..]) {

@@ -9,7 +9,7 @@ import ./safety
 
 pub type Tapes = store.Table<Text, Tape, store.InMemory, TapeIndexes>
 
-pub type AuditDue = store.Table<Slot, (), store.InMemory, DueIndexes>
+pub type SlotSet = store.Table<Slot, (), store.InMemory, SlotIndexes>
 
 pub type State {
   pub cabinets: store.Table<Text, Cabinet> = store.Table(),  // by name
@@ -19,16 +19,16 @@ pub type State {
   // Slots whose tapes turned up elsewhere. A missing tape is often in one, after a mix-up.
   pub doubtful_slots: store.Table<Slot, ()> = store.Table(),
   // Slots that can't take a tape. They're out of the job, though one may still be a target.
-  pub broken_slots: store.Table<Slot, ()> = store.Table(),
+  pub broken_slots: SlotSet = store.Table(),
   pub cart_capacity: Capacity = 1,
   pub operator: Text? = none,      // who has the cart
   pub scan_number: Int = 1,        // of the next scan
   pub last_cabinet: Text? = none,  // where the latest scan was made
 
   pub audits: store.Table<Text, Audit> = store.Table(),  // each cabinet's latest, by its name
-  pub audit_due: AuditDue = store.Table(),               // what the open audits have yet to see
+  pub audit_due: SlotSet = store.Table(),                // what the open audits have yet to see
   // What the latest audits stopped waiting for because it was broken, and never saw.
-  pub audit_skipped: AuditDue = store.Table(),
+  pub audit_skipped: SlotSet = store.Table(),
   // What the latest audits found, by cabinet and scan number.
   pub findings: store.Table<(Text, Int), Finding> = store.Table(),
 
@@ -68,10 +68,33 @@ pub TapeIndexes is store.Indexes<Text, Tape> {
   }
 }
 
-pub data DueIndexes { cabinet: store.Index<Text> }
+pub data SlotIndexes { cabinet: store.Index<Text> }
 
-pub DueIndexes is store.Indexes<Slot, ()> {
+pub SlotIndexes is store.Indexes<Slot, ()> {
   fn add_keys(edit self, slot: Slot, _row: ()) { @cabinet.add(slot.cabinet) }
+}
+
+// Removes the cabinet's slots that come after this number.
+pub fn remove_slots(edit slots: SlotSet, cabinet: Name, after: Size) {
+  claim slots.has_same_origin(old slots)
+  claim every slot: Slot {
+    is_removed = slot.cabinet == cabinet and slot.number > after
+    slots.row(slot) == if is_removed { none } else { (old slots).row(slot) }
+  }
+
+  removed = slots.all_with_key(it => it.cabinet, cabinet).keys().filter(slot => slot.number > after)
+  prove every slot: Slot {
+    removed.has(slot)
+      == (slots.row(slot) is not none and slot.cabinet == cabinet and slot.number > after)
+  }
+
+  for done, slot in removed {
+    invariant every each: Slot {
+      slots.row(each) == if removed[..done].has(each) { none } else { (old slots).row(each) }
+    }
+
+    slots.remove(slot)
+  }
 }
 
 // Adds or replaces a tape's row. Edits go through here, so that proofs can follow the cart's load.

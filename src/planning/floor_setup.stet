@@ -4,7 +4,7 @@ part of floor
 pub spec fn Floor.is_copy_of(self, state: State) -> Bool {
   @capacity == state.cart_capacity
     and safety.are_same(@start, state.tapes.contents())
-    and every slot in @slots { safety.exists(state.cabinets, slot.label) }
+    and every slot in @slots { safety.is_usable(state, slot.label) }
 }
 
 // The proof shows that only records that break the rules lead here.
@@ -21,7 +21,7 @@ pub fn Floor.new(state: State) -> Floor {
   if floor.slots.size > max_slots { records_are_damaged(state) }
   for id: SlotId, slot in floor.slots { ids[slot.label] = id }
   prove every label: Slot {
-    if safety.exists(state.cabinets, label) { ids.has(label) }
+    if safety.is_usable(state, label) { ids.has(label) }
   }
 
   var parking = Map<Text, SlotId>()
@@ -40,7 +40,7 @@ pub fn Floor.new(state: State) -> Floor {
       }
     }
 
-    invariant every slot in floor.slots { safety.exists(state.cabinets, slot.label) }
+    invariant every slot in floor.slots { safety.is_usable(state, slot.label) }
     invariant every label, id in ids { floor.slots.get(Int(id))?.label == label }
     invariant every barcode: Text {
       floor.start.get(barcode)
@@ -49,9 +49,11 @@ pub fn Floor.new(state: State) -> Floor {
 
     tape = row.value()
     slot = tape.slot().map(label => ids.get(label) else records_are_damaged(state))
-    has_broken_target = tape.target is some(label) and state.is_broken(label)
-    usable_target = if has_broken_target { none } else { tape.target }
-    target = usable_target.map(label => ids.get(label) else records_are_damaged(state))
+    target = if tape.target is some(label) { ids.get(label) } else { none }
+    if tape.target is some(label) and target is none and not state.is_broken(label) {
+      records_are_damaged(state)
+    }
+
     prove if slot is some(id) and floor.slots[id].occupant is some(other) {
       barcode = floor.tapes[other].barcode
       barcode != row.key()
@@ -74,7 +76,7 @@ pub fn Floor.new(state: State) -> Floor {
     floor.add(tape, FloorTape {
       barcode: row.key(),
       target,
-      has_broken_target,
+      has_broken_target: tape.target is not none and target is none,
       copy_set: tape.copy_set,
       is_busy: tape.is_busy,
       earlier_parking: parking.get(row.key()),
@@ -89,9 +91,9 @@ pub fn Floor.new(state: State) -> Floor {
 }
 
 fn Floor.empty(state: State) -> Floor {
-  claim are_new_slots_of(state.cabinets.entries(), result.slots, state.cabinets.size(), 0)
+  claim are_new_slots_of(state, result.slots, state.cabinets.size(), 0)
   claim every label: Slot {
-    safety.exists(state.cabinets, label) == has_label(result.slots, label)
+    safety.is_usable(state, label) == has_label(result.slots, label)
   }
 
   claim result.capacity == state.cart_capacity and not result.is_built
@@ -100,12 +102,12 @@ fn Floor.empty(state: State) -> Floor {
   var slots = List<FloorSlot>(), here = 0
   cabinets = state.cabinets.all().to_list()
   for cabinet, (key, size) in cabinets {
-    invariant are_new_slots_of(cabinets, slots, cabinet, 0)
+    invariant are_new_slots_of(state, slots, cabinet, 0)
 
     name = Name.of(key) else records_are_damaged(state)
     if state.last_cabinet == name { here = cabinet }
     for index in 0..size.slots {
-      invariant are_new_slots_of(cabinets, slots, cabinet, index)
+      invariant are_new_slots_of(state, slots, cabinet, index)
 
       label = Slot { cabinet: name, number: index + 1 }
       if not state.is_broken(label) { slots.push(FloorSlot { label, cabinet }) }
@@ -143,6 +145,7 @@ fn Floor.add(edit self, row: Tape, tape: FloorTape) {
   proved require row.place is :missing(_) or stands_for(tape, row, @slots)
   claim never panics
   claim identical(@start, (old @start).with_entry(tape.barcode, row)) and @has_same_slots(old self)
+  claim every each in @tapes { each == tape or (old @tapes).has(each) }
 
   @start = proof_only(@start.with_entry(tape.barcode, row))
   proof safety.load_after_edit(old @start, @start, tape.barcode)

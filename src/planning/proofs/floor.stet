@@ -32,19 +32,17 @@ spec fn has_label(slots: [FloorSlot], label: Slot) -> Bool {
   any slot in slots { slot.label == label }
 }
 
-// These are the slots of the first `whole` cabinets, and the first `more` slots of the next one.
-spec fn are_new_slots_of(
-  cabinets: [(Text, Cabinet)],
-  slots: [FloorSlot],
-  whole: Int,
-  more: Int,
-) -> Bool {
+// These are the slots of the first `whole` cabinets, and the first `more` slots of the next one,
+// without those that are broken.
+spec fn are_new_slots_of(state: State, slots: [FloorSlot], whole: Int, more: Int) -> Bool {
+  cabinets = state.cabinets.entries()
   if not 0 <= whole <= cabinets.size { return false }
   has_only_those = every slot in slots {
     cabinets.get(slot.cabinet) is some((name, size))
       and slot.label.cabinet == name
       and slot.label.number <= size.slots
       and (slot.cabinet < whole or (slot.cabinet == whole and slot.label.number <= more))
+      and state.broken_slots.row(slot.label) is none
       and slot.occupant is none
       and slot.wanted_by is none
   }
@@ -52,14 +50,16 @@ spec fn are_new_slots_of(
   has_them_all = every at, (name, size) in cabinets {
     count = if at < whole { size.slots } else if at == whole { more } else { 0 }
     every label: Slot {
-      if label.cabinet == name and label.number <= count { has_label(slots, label) }
+      if label.cabinet == name and label.number <= count and state.broken_slots.row(label) is none {
+        has_label(slots, label)
+      }
     }
   }
 
   has_only_those
     and has_them_all
     and slots.all_distinct(slot => slot.label)
-    and slots.size == safety.slot_count(cabinets[..whole]) + more <= whole * max_slots + more
+    and slots.size <= safety.slot_count(cabinets[..whole]) + more <= whole * max_slots + more
 }
 
 spec fn occupants_agree(slots: [FloorSlot], tapes: [FloorTape]) -> Bool {
