@@ -1,6 +1,6 @@
 # Moving Tapes by Hand
 
-An HTTP service that guides an operator through rearranging a laboratory's tapes with a small cart, one scan at a time. It groups the moves into trips, uses spare slots to open circular swaps, and revises its plan when a tape is misplaced, missing or busy. Everything is saved before it's answered, so the next shift carries on from the same step.
+An HTTP service that guides an operator through rearranging a laboratory's tapes with a small cart, one scan at a time. It groups the moves into trips, uses spare slots to open circular swaps, and revises its plan when a tape is misplaced, missing or busy, or a slot breaks. Everything is saved before it's answered, so the next shift carries on from the same step.
 
 ## Running it
 
@@ -45,11 +45,21 @@ Release a busy tape only once it's back in its slot. The records take it to be t
 
 Each of these makes slots *due*, and any later scan of a slot clears it for both. The plan first puts down any carried last copy, with the checks before that. Then come the search's looks, the other moves and checks, and the audits' looks. A look or a check is left out if an earlier step scans its slot. A look that's taken in turn and matches the records leaves the rest of the plan alone, and scanning its slot out of turn revises the plan.
 
-An **audit** has every slot of one cabinet scanned, and is `finished` once none is due. Until then the job isn't `done`, and a slot that's added, or that a list puts a new tape in, becomes due. A busy tape's slot gets no audit look until the tape is released, and seeing it empty doesn't count. Each `revised` scan in the cabinet is a finding, `{scan_number, operator, slot, recorded, seen}`. Several cabinets may be audited at once.
+An **audit** has every slot of one cabinet scanned, and ends once none is due. It's then `finished`, or `incomplete` if it skipped a broken slot. Until then the job isn't `done`, and a slot that's added, or that a list puts a new tape in, becomes due. A busy tape's slot gets no audit look until the tape is released, and seeing it empty doesn't count. When there's no step, the guide's `awaits_release` names the busy tape in the first due slot that has one, by cabinet name and slot number. Each `revised` scan in the cabinet is a finding, `{scan_number, operator, slot, recorded, seen}`. Several cabinets may be audited at once.
 
 A **search** is for one missing tape. It looks in the slot that the tape went missing from and the two on each side, nearest first, and then in every slot that was recorded as empty or as a busy tape's when it began. The guide's `searching_for` names the tape until it turns up or is written off, the search is cancelled, or no slot is due.
 
 Both last through shifts and restarts, as do findings. Older data opens with neither. An older build refuses to open data that has had an audit or a search.
+
+## Broken slots
+
+Anyone can mark a slot as broken, unless a tape is recorded in it. It's then out of the job: no step names it, it isn't a spare slot, and it loses its check and stops being due. It doesn't become due while it's broken, and clearing the mark brings neither back.
+
+It may still be a target. That tape moves as if a busy one were there, and is held as `target_blocked`. A list that puts a new tape in a broken slot is refused whole, with 409 `slot_broken`. The slot can still be scanned, and seeing a tape there clears the mark, as does cutting the slot from its cabinet.
+
+An audit doesn't wait for a broken slot, but ends as `incomplete` if it never saw it. To have it end as `finished`, scan that slot while the audit is still open.
+
+Marks last through restarts, and older data opens with none. An older build refuses to open data that has a mark, or a cabinet whose latest audit skipped a slot.
 
 ## Writing off a tape
 
@@ -74,16 +84,17 @@ Write-offs last through a restart. Data that was saved before they were remember
 | `POST /tapes/:barcode/lost` | On shift | Reports that a tape isn't on the cart after all |
 | `POST /tapes/:barcode/found` | On shift | Puts a loose tape on the cart. If that's refused, do as the message says, which is usually to scan it into an empty slot |
 | `PUT /tapes/:barcode/busy` `{busy}` | Anyone | Marks a tape as in use, or releases it. A mark that it already has changes nothing, not even `plan_revision` |
-| `GET /guide` | Anyone | The next step, the cart's contents, `searching_for`, and `progress`: `working`, `waiting` for held or missing tapes or an open audit, or `done` |
+| `PUT /slots/:slot/broken` `{broken}` | Anyone | Marks a slot as broken, or clears the mark. Marking one that holds a tape gets 409 `slot_in_use`. Repeating a mark changes nothing |
+| `GET /guide` | Anyone | The next step, the cart's contents, `searching_for`, `awaits_release`, and `progress`: `working`, `waiting` for held or missing tapes or an open audit, or `done` |
 | `GET /plan` | Anyone | The steps still to take |
 | `GET /holds` | Anyone | The tapes that the plan can't finish, and why: `busy`, `only_copy`, `target_blocked` or `no_spare_slot` |
 | `GET /tapes`, `GET /tapes/:barcode` | Anyone | Where tapes are. `?status=` is `settled`, `to_move`, `on_cart` or `missing` |
-| `GET /cabinets/:name` | Anyone | What each slot holds, and which tape wants it |
+| `GET /cabinets/:name` | Anyone | What each slot holds, which tape wants it, and whether it's `broken` |
 | `GET /cabinets/:name/audit` | Anyone | The latest audit's `state` (`open`, `finished` or `cancelled`), `slots_due` and `findings`, or 404 |
 
 "Anyone" is any planner or operator, and only `GET /healthz` needs no token. The lists of steps, holds, tapes and findings take `?limit=` (up to 1,000) and `?from=`, which is the last page's `next`. A `from` that isn't such a cursor gives the first page. Start the plan's pages again if its `plan_revision` changes. An error has a code in `error`, a `message`, and sometimes the `field` at fault.
 
-It takes up to 50,000 slots and a cart of 200. A planner can add tapes up to 50,000, and scans may turn up more. Revising the plan takes about 30 ms for 3,000 tapes, and from half a second to a few seconds at the limit. A busy mark that changes a tape revises it, and each revision saves the whole plan, so at the limit an unbroken run of them can take about 3 GB of disk.
+It takes up to 50,000 slots and a cart of 200. A planner can add tapes up to 50,000, and scans may turn up more. Revising the plan takes about 30 ms for 3,000 tapes, and from half a second to a few seconds at the limit. A mark that changes a tape or a slot revises it, and each revision saves the whole plan, so at the limit an unbroken run of them can take about 3 GB of disk.
 
 ## What's proved, and what isn't
 
@@ -96,7 +107,8 @@ These are about the records, which are only as true as the planner's list and th
 - A tape in a copy set goes on the cart only while another copy is recorded in a slot. The cart never has a whole set, though the copy that's off it may be a missing one.
 - Every step of the stored plan is safe once those before it are done. It puts a tape only in an empty slot. It picks one only from its own slot, if it isn't busy, the cart has room, and another of its copy set is in a slot.
 - A busy tape never goes on the cart, and only the operator on shift changes a known tape's place.
-- A slot that's added during an audit becomes due. A due slot stays in its cabinet, and only a scan in that cabinet or cancelling the audit clears it for the audit.
+- No tape is recorded in a broken slot, and no step of the stored plan names one. A broken slot is in a cabinet, awaits no check and isn't due.
+- A slot that's added during an audit becomes due, unless it's broken. A due slot stays in its cabinet, and only a scan in that cabinet, cancelling the audit or its being broken clears it for the audit. A broken one is remembered as skipped, and only a scan in that cabinet, cutting it or making it due again can end that.
 - A search is under way only while its tape is missing. Every look in the stored plan is in a due slot that no earlier step scans.
 
 A planner's edits and a loose tape keep those rules because each is checked, and refused if it wouldn't.
@@ -106,18 +118,21 @@ A planner's edits and a loose tape keep those rules because each is checked, and
 - Neither it nor the revision of the plan panics, short of a 64-bit counter running out or one of the library's own checks failing. A full disk, or running out of time or memory, can still refuse it.
 - The scanned tape is recorded on the cart if the outcome is `picked`, and otherwise in the slot. Any other tape that was recorded in that slot becomes missing, except a busy one whose slot is seen empty.
 - Every other tape keeps its place, and every tape keeps its target, copy set and busy mark. No write-off ends but the scanned tape's.
+- It clears its slot's broken mark exactly when it sees a tape, and changes no other slot's.
 - It clears its own slot for an audit, unless that's a busy tape's and is seen empty. It clears no other for an audit.
 - The outcome is `picked` or `shelved` exactly when it's the move that was asked for, and the rest of the plan then stays as it was. It's `as_recorded` exactly when no tape's record changes.
 
-**Also proved:** beginning or ending a shift changes nothing but who has the cart, and the guide has the cart's exact contents and the plan's first step. It says `done` exactly when there's no step, no hold, no missing tape and no open audit. An audit begins with all of its cabinet's slots due, and is `finished` only if none is and it wasn't cancelled. Starting or cancelling an audit or a search changes no tape's record. Reporting a tape lost or found changes nothing about any tape but its place, and marking it busy nothing but that mark. A mark that the tape already has leaves the records and the plan exactly as they were. Every slot, target and copy set in an accepted list is recorded, and a known tape's target or copy set changes only to what its own entry gives.
+**Also proved:** beginning or ending a shift changes nothing but who has the cart, and the guide has the cart's exact contents and the plan's first step. It says `done` exactly when there's no step, no hold, no missing tape and no open audit. It has an `awaits_release` exactly when there's no step and a busy tape's slot is due for an audit, and that names such a tape. An audit begins with its cabinet's broken slots skipped and all the others due, and is `finished` only if none is due or skipped and it wasn't cancelled. Starting or cancelling an audit or a search changes no tape's record. Reporting a tape lost or found changes nothing about any tape but its place, and marking it busy nothing but that mark. A mark that the tape already has leaves the records and the plan exactly as they were. Setting or clearing a slot's mark is refused only for an unknown slot, or for marking one that holds a tape. It changes no tape's record and no other mark, a repeat changes nothing, and clearing it adds no check and makes nothing due. Every slot, target and copy set in an accepted list is recorded, and a known tape's target or copy set changes only to what its own entry gives.
 
-**Checked on every change as well,** in case the saved data came from elsewhere: the next instruction is safe, no two tapes share a slot or a target, and the cart doesn't have a whole set. A change that fails isn't saved.
+**Checked on every change as well,** in case the saved data came from elsewhere: the next instruction is safe and isn't for a broken slot, no two tapes share a slot or a target, and the cart doesn't have a whole set. A change that fails isn't saved.
 
 **Only tested:**
 - That planning ends, and gets the job done. An empty plan would be safe too. Generated laboratories show that jobs end, and leave a tape out of place only for a true reason, even with disordered shelves and a careless operator. Trips are grouped by rules of thumb, so they aren't the shortest possible.
 - That a carried tape with no copy left in a slot is put down before any other move, if a slot is free.
 - That each route passes on what it was sent and shows what's stored, that a planner's valid edit is accepted, that a cabinet or the cart gets its new size, and that the right slots get a `check`. Random requests compare the server with a plain version of the records.
 - Which slots a search makes due and when they're cleared, that a newly listed tape's slot becomes due, that due slots get their looks and in what order, when a look revises the plan, and an audit's findings. The plain version covers these too.
+- That tapes move and are held just as if each broken slot had a busy tape, and that resizing a cabinet keeps its other slots' marks.
+- That a `waiting` job always has a held, missing or awaited tape to show for it, and that `awaits_release` is the first in order.
 - The words that the operator is shown, and which refusal a list gets.
 - Sign-in, and recovery from crashes and retries.
 
