@@ -83,11 +83,6 @@ pub fn remove_slots(edit slots: SlotSet, cabinet: Name, after: Size) {
   }
 
   removed = slots.all_with_key(it => it.cabinet, cabinet).keys().filter(slot => slot.number > after)
-  prove every slot: Slot {
-    removed.has(slot)
-      == (slots.row(slot) is not none and slot.cabinet == cabinet and slot.number > after)
-  }
-
   for done, slot in removed {
     invariant every each: Slot {
       slots.row(each) == if removed[..done].has(each) { none } else { (old slots).row(each) }

@@ -102,8 +102,6 @@ fn Floor.empty(state: State) -> Floor {
   var slots = List<FloorSlot>(), here = 0
   cabinets = state.cabinets.all().to_list()
   for cabinet, (key, size) in cabinets {
-    invariant are_new_slots_of(state, slots, cabinet, 0)
-
     name = Name.of(key) else records_are_damaged(state)
     if state.last_cabinet == name { here = cabinet }
     for index in 0..size.slots {

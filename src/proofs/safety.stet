@@ -6,7 +6,7 @@ proof fn same_keys_same_size(a: Rows, b: Rows) {
 
   // Neither can have more keys than the other.
   pigeonhole(a.keys(), barcode => barcode, b.keys())
-  pigeonhole(b.keys(), barcode => barcode, a.keys())
+  pigeonhole(b.keys(), barcode => barcode, a.keys())  // and the other way round
 }
 
 pub proof fn load_after_edit(before: Rows, after: Rows, barcode: Text) {
