@@ -1308,3 +1308,7 @@ test "the server agrees with plain records during audits and searches" (seed: u6
 test "the server agrees with plain records as slots break and are mended" (seed: u64) {
   compare_with_plain_records(seed, true, slots_break: true)
 }
+
+test "the plain records also refuse to list a tape in a broken slot" {
+  compare_with_plain_records(30457588, true, slots_break: true)
+}

@@ -132,7 +132,7 @@ pub fn PlainLab.try_edit(edit self, make_edit: fn(edit PlainLab)) -> Bool {
 
 fn PlainLab.makes_sense(self) -> Bool {
   for barcode, tape in @tapes {
-    if @written_off.has(barcode) { return false }
+    if @written_off.has(barcode) or @broken.has(tape.place) { return false }
     others = @tapes.keys().filter(name => name != barcode).map(name => copy @tapes[name])
     if tape.target is some(target) {
       if not @slots.has(target) or others.any(other => other.target == target) { return false }
