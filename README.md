@@ -98,38 +98,50 @@ It takes up to 50,000 slots and a cart of 200. A planner can add tapes up to 50,
 
 ## What's proved, and what isn't
 
-These are about the records, which are only as true as the planner's list and the scans. The proofs trust the library's store. They start from a new server and show that every change keeps the rules, so they say less about data that was saved by anything else.
+These are about the records, which are only as true as the planner's list and the scans. They take each barcode to be one cartridge. A busy tape counts as being in its slot, even while it's away in a drive. The proofs trust the library's store. They start from a new server and show that every change keeps the rules, so they say less about data that was saved by anything else.
 
 **Proved for every route:**
-- A tape leaves the records only if it was listed as missing. Its one row has one place: a slot, the cart, or missing. No two tapes share a slot or a target, and each of those is in a cabinet.
-- A tape that leaves the records is remembered as written off. It returns only in a slot, by a scan from the operator on shift.
-- The cart is never overfilled, counting the tapes' own rows.
-- A tape in a copy set goes on the cart only while another copy is recorded in a slot. The cart never has a whole set, though the copy that's off it may be a missing one.
-- Every step of the stored plan is safe once those before it are done. It puts a tape only in an empty slot. It picks one only from its own slot, if it isn't busy, the cart has room, and another of its copy set is in a slot.
-- A busy tape never goes on the cart, and only the operator on shift changes a known tape's place.
-- No tape is recorded in a broken slot, and no step of the stored plan names one. A broken slot is in a cabinet, awaits no check and isn't due.
-- A slot that's added during an audit becomes due, unless it's broken. A due slot stays in its cabinet, and only a scan in that cabinet, cancelling the audit or its being broken clears it for the audit. A broken one is remembered as skipped, and only a scan in that cabinet, cutting it or making it due again can end that.
-- A search is under way only while its tape is missing. Every look in the stored plan is in a due slot that no earlier step scans.
+- Every tape has one place: a slot, the cart, or missing. No two tapes share a slot or a target, and every such slot exists.
+- Only a missing tape can leave the records, and it's remembered as written off. It returns only when the operator on shift scans it in a slot.
+- Only the operator on shift changes a known tape's place.
+- The cart is never overfilled, and a busy tape never goes on it.
+- A tape in a copy set goes on the cart only while another copy is in a slot. The cart never has a whole set, though the copy that's off it may be a missing one. A tape with no copy set has no such protection.
+- Every step of the plan is safe once those before it are done. It puts a tape only in an empty slot. It picks one only from the slot that it's in, and only if it isn't busy, the cart has room, and another of its copy set stays in a slot.
+- No tape is recorded in a broken slot, and no step names one. A broken slot awaits no check and isn't due.
+- A slot that's added during an audit becomes due, and a due slot can't be cut from its cabinet.
+- A slot stays due for an audit until there's a scan in its cabinet, the audit is cancelled, or the slot is marked broken. A broken one counts as skipped, until there's a scan in its cabinet, it's cut, or it becomes due again.
+- A search is under way only while its tape is missing. Every look in the plan is in a due slot that no earlier step scans.
 
 A planner's edits and a loose tape keep those rules because each is checked, and refused if it wouldn't.
 
+The next two lists are proved of the code that the routes call. That each route hands it the request and sends back its answer is only tested. A full disk, or running out of time or memory, can still refuse any change.
+
 **Proved of a scan:**
 - It's accepted exactly when it's from the operator on shift, with the right number and a real slot, whichever valid barcode it has. It then uses up its number, and no rule refuses to save it.
-- Neither it nor the revision of the plan panics, short of a 64-bit counter running out or one of the library's own checks failing. A full disk, or running out of time or memory, can still refuse it.
+- Neither it nor the revision of the plan panics, short of a 64-bit counter running out or one of the library's own checks failing.
 - The scanned tape is recorded on the cart if the outcome is `picked`, and otherwise in the slot. Any other tape that was recorded in that slot becomes missing, except a busy one whose slot is seen empty.
 - Every other tape keeps its place, and every tape keeps its target, copy set and busy mark. No write-off ends but the scanned tape's.
 - It clears its slot's broken mark exactly when it sees a tape, and changes no other slot's.
-- It clears its own slot for an audit, unless that's a busy tape's and is seen empty. It clears no other for an audit.
+- It counts toward an audit for its own slot and no other. Seeing a busy tape's slot empty doesn't count.
 - The outcome is `picked` or `shelved` exactly when it's the move that was asked for, and the rest of the plan then stays as it was. It's `as_recorded` exactly when no tape's record changes.
 
-**Also proved:** beginning or ending a shift changes nothing but who has the cart, and the guide has the cart's exact contents and the plan's first step. It says `done` exactly when there's no step, no hold, no missing tape and no open audit. It has an `awaits_release` exactly when there's no step and a busy tape's slot is due for an audit, and that names such a tape. An audit begins with its cabinet's broken slots skipped and all the others due, and is `finished` only if none is due or skipped and it wasn't cancelled. Starting or cancelling an audit or a search changes no tape's record. Reporting a tape lost or found changes nothing about any tape but its place, and marking it busy nothing but that mark. A mark that the tape already has leaves the records and the plan exactly as they were. Setting or clearing a slot's mark is refused only for an unknown slot, or for marking one that holds a tape. It changes no tape's record and no other mark, a repeat changes nothing, and clearing it adds no check and makes nothing due. Every slot, target and copy set in an accepted list is recorded, and a known tape's target or copy set changes only to what its own entry gives.
+**Also proved:**
+- The guide has the cart's exact contents and the plan's first step. Beginning or ending a shift changes nothing but who has the cart.
+- The guide says `done` exactly when there's no step, no hold, no missing tape and no open audit. That every tape is then in its target, and the cart empty, is only tested.
+- The guide has an `awaits_release` exactly when there's no step and a busy tape's slot is due for an audit. It names such a tape.
+- An audit begins with its cabinet's broken slots skipped and all the others due. It's `finished` only if none is due or skipped, and it wasn't cancelled.
+- Starting or cancelling an audit or a search changes no tape's record.
+- Reporting a tape lost or found changes only that tape's place, and no other tape.
+- Marking a tape busy, or releasing it, changes only that mark, and no other tape. Repeating it leaves the records and the plan exactly as they were.
+- Marking a slot as broken, or clearing the mark, changes no tape's record and no other slot's mark. It's refused only for an unknown slot, or for marking one that holds a tape. A repeat changes nothing, and clearing a mark adds no check and makes nothing due.
+- Every slot, target and copy set in an accepted list is recorded. A list changes a known tape's target or copy set only to what that tape's entry gives.
 
 **Checked on every change as well,** in case the saved data came from elsewhere: the next instruction is safe and isn't for a broken slot, no two tapes share a slot or a target, and the cart doesn't have a whole set. A change that fails isn't saved.
 
 **Only tested:**
-- That planning ends, and gets the job done. An empty plan would be safe too. Generated laboratories show that jobs end, and leave a tape out of place only for a true reason, even with disordered shelves and a careless operator. Trips are grouped by rules of thumb, so they aren't the shortest possible.
+- That planning ends, that it gets the job done, and that every tape it leaves out of place is held for a true reason. An empty plan would be safe too. Generated laboratories show that jobs end, even with disordered shelves and a careless operator. A job doesn't end if two cartridges are scanned under one barcode (see REVIEWS.md). Trips are grouped by rules of thumb, so they aren't the shortest possible.
 - That a carried tape with no copy left in a slot is put down before any other move, if a slot is free.
-- That each route passes on what it was sent and shows what's stored, that a planner's valid edit is accepted, that a cabinet or the cart gets its new size, and that the right slots get a `check`. Random requests compare the server with a plain version of the records.
+- That the routes show what's stored, that a planner's valid edit is accepted, that a cabinet or the cart gets its new size, and that the right slots get a `check`. Random requests compare the server with a plain version of the records.
 - Which slots a search makes due and when they're cleared, that a newly listed tape's slot becomes due, that due slots get their looks and in what order, when a look revises the plan, and an audit's findings. The plain version covers these too.
 - That tapes move and are held just as if each broken slot had a busy tape, and that resizing a cabinet keeps its other slots' marks.
 - That a `waiting` job always has a held, missing or awaited tape to show for it, and that `awaits_release` is the first in order.
