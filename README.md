@@ -90,7 +90,7 @@ Write-offs last through a restart. Data that was saved before they were remember
 | `GET /holds` | Anyone | The tapes that the plan can't finish, and why: `busy`, `only_copy`, `target_blocked` or `no_spare_slot` |
 | `GET /tapes`, `GET /tapes/:barcode` | Anyone | Where tapes are. `?status=` is `settled`, `to_move`, `on_cart` or `missing` |
 | `GET /cabinets/:name` | Anyone | What each slot holds, which tape wants it, and whether it's `broken` |
-| `GET /cabinets/:name/audit` | Anyone | The latest audit's `state` (`open`, `finished` or `cancelled`), `slots_due` and `findings`, or 404 |
+| `GET /cabinets/:name/audit` | Anyone | The latest audit's `state` (`open`, `finished`, `incomplete` or `cancelled`), `slots_due` and `findings`, or 404 |
 
 "Anyone" is any planner or operator, and only `GET /healthz` needs no token. The lists of steps, holds, tapes and findings take `?limit=` (up to 1,000) and `?from=`, which is the last page's `next`. A `from` that isn't such a cursor gives the first page. Start the plan's pages again if its `plan_revision` changes. An error has a code in `error`, a `message`, and sometimes the `field` at fault.
 
