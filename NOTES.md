@@ -1,7 +1,7 @@
 # Notes
 
 ## Open questions
-- Should an audit that skipped a broken slot count as `finished`? The ticket on broken slots says that nothing waits for one, but rule 12, which it doesn't name, needs every slot scanned. To keep both, such an audit ends in a new state, `incomplete`, and the job can be `done`. Calling it `finished` would need an exception in rule 12, and anyone could then finish an audit by setting and clearing marks.
+None.
 
 ## What must always hold
 1. Every tape has exactly one recorded place, or is listed as missing. No slot is recorded as holding two.
