@@ -1037,6 +1037,31 @@ fn audit_awaits_releases() {
   expect last.text_at("guide.awaits_release") == "T2" and last.int_at("guide.scan_number") == 20
 }
 
+test "a barcode that keeps turning up in two slots gets advice, through restarts and shifts" {
+  with_server(() => {
+    _ = client("pat").put("/cart", `{"capacity":2}`)
+    _ = resize("A", 4)
+    _ = set_tapes(`{"barcode":"T1","slot":"A-1"},{"barcode":"T2","slot":"A-4","target":"A-3"}`)
+    _ = on_shift("ann")
+    expect send_scan("A-2", "T1").text_at("guide.step.say") == "Scan whatever is in A-1."
+    power_loss()
+    start([])
+
+    check = `{"action":"check","tape":null,"slot":"A-2","say":"T1 was seen in both A-1 and A-2. If each still has one, label the one in A-2 with an unused name. Scan whatever is in A-2."}`
+    again = send_scan("A-1", "T1")
+    expect again.text_at("outcome") == "revised" and again.json_at("guide.step") == check
+    power_loss()
+    start([])
+    expect client("bo").post("/shift", `{"take_over":true}`).json_at("step") == check
+    _ = client("pat").put("/cart", `{"capacity":2}`)
+    expect client("bo").get("/plan").json_at("steps.0") == check
+
+    _ = send_scan("A-2", each(some("X1"), none), by: "bo")
+    expect send_scan("A-4", "T2", by: "bo").text_at("outcome") == "picked"
+    expect send_scan("A-3", "T2", by: "bo").text_at("guide.progress") == "done"
+  })
+}
+
 test "a stranger can use no route, and an operator can't change the layout" {
   with_swap(() => {
     planning = [
