@@ -4,6 +4,7 @@ import random { Rng }
 import server/saved_state
 import ./audit
 import ./broken
+import ./guide { Guide }
 import ./model { Slot, Step }
 import ./plan
 import ./records
@@ -151,6 +152,35 @@ test "a job is safe and ends, though slots break just as they're needed" (seed: 
   }
 
   panic("the job never ends")
+}
+
+// Relabels a cartridge just if the guide's words say to.
+fn World.take_advice(edit self) {
+  step = Guide(@state).step else return
+  [barcode, "was", "seen", "in", "both", other, ..] = step.say.words().list() else return
+  if @shelves.get(samples.slot(other)) == barcode and @shelves.get(step.slot) == barcode {
+    @shelves[step.slot] = "unused{@state.scan_number}"
+  }
+}
+
+test "an operator who does as told gets to the end, however many cartridges share barcodes" (
+  seed: u64,
+) {
+  var rng = random.new(seed), world = World { state: samples.lab(2, [4, 4], []) }
+  world.state.operator = "ann"
+  for _ in 0..8 { world.shelves[world.any_slot(edit rng)] = "T{rng.below(3)}" }
+  for _ in 0..rng.below(8) { world.scan_slot(world.any_slot(edit rng)) }
+  audit.start(edit world.state, "A")
+  audit.start(edit world.state, "B")
+  for _ in 0..100 {
+    world.take_advice()
+    world.follow(world.state.next_step() else break)
+  }
+
+  expect Guide(world.state).progress is :done
+  for slot in all_slots(world.state) {
+    expect world.state.occupant(slot) == world.shelves.get(slot)
+  }
 }
 
 fn run_restless_job(seed: u64) {

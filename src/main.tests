@@ -1149,6 +1149,8 @@ data ShownTape {
 
 data ShownTapes is Json { tapes: List<ShownTape> }
 data ShownPlan is Json { steps: List<PlainStep> }
+data WordedStep { action: Text, slot: Text, say: Text }
+data WordedPlan is Json { steps: List<WordedStep> }
 data ShownHold { barcode: Text }
 data ShownHolds is Json { holds: List<ShownHold> }
 data ShownAudit is Json { state: Text, slots_due: Int, findings: List<PlainFinding> }
@@ -1166,7 +1168,12 @@ fn expect_agreement(lab: PlainLab) -> List<PlainStep> {
   })
 
   expect broken_in("A") + broken_in("B") == lab.broken.keys().sorted()
-  steps = json.decode<ShownPlan>(pat.get("/plan").body).steps
+  shown_plan = pat.get("/plan").body
+  for step in json.decode<WordedPlan>(shown_plan).steps {
+    if step.action is "check" | "look" { expect step.say == lab.words_for(step.action, step.slot) }
+  }
+
+  steps = json.decode<ShownPlan>(shown_plan).steps
   holds = json.decode<ShownHolds>(pat.get("/holds").body).holds
   expect lab.left_undone_by(steps) == holds.map(hold => copy hold.barcode)
   expect steps == lab.plan_around(steps.filter(step => step.tape is not none))

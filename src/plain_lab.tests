@@ -13,11 +13,15 @@ pub data PlainAudit {
   findings: List<PlainFinding> = [],
 }
 
+// The tapes that turned up away from a slot since its check was added, and what's said before it.
+pub data PlainCheck { strays: List<Text> = [], advice: Text = "" }
+
 pub data PlainLab {
   capacity: Int = 1,
   slots: Set<Text> = Set(),
   broken: Set<Text> = Set(),
   slots_to_check: Set<Text> = Set(),
+  latest_checks: Map<Text, PlainCheck> = Map(),  // by slot
   tapes: Map<Text, PlainTape> = Map(),
   written_off: Set<Text> = Set(),
   missing_from: Map<Text, Text> = Map(),  // the place that each tape last went missing from
@@ -49,10 +53,21 @@ pub fn PlainLab.load(edit self, barcode: Str) -> Bool {
   true
 }
 
+fn PlainLab.add_check(edit self, slot: Str, stray: Str) {
+  if not @slots_to_check.has(slot) { @latest_checks[slot] = PlainCheck {} }
+  @slots_to_check.add(slot)
+  @latest_checks[slot].strays.push(stray)
+}
+
+pub fn PlainLab.words_for(self, action: Str, slot: Str) -> Text {
+  advice = if action == "check" { @latest_checks[slot].advice } else { "" }
+  "{advice}Scan whatever is in {slot}."
+}
+
 pub fn PlainLab.load_stray(edit self, barcode: Str) -> Bool {
   former = copy @tapes.get(barcode)?.place else return false
   if not @load(barcode) { return false }
-  if @slots.has(former) { @slots_to_check.add(former) }
+  if @slots.has(former) { @add_check(former, barcode) }
   true
 }
 
@@ -68,10 +83,14 @@ pub fn PlainLab.see(edit self, slot: Str, seen: Text?) -> Bool {
     if seen is not none or not @tapes[barcode].busy { @move(barcode, "missing") }
   }
 
+  awaited_check = @slots_to_check.has(slot)
   _ = @slots_to_check.swap_remove(slot)
   barcode = seen else return true
-  if @tapes.get(barcode) is some(tape) and @slots.has(tape.place) {
-    @slots_to_check.add(tape.place)
+  if copy @tapes.get(barcode)?.place is some(former) and @slots.has(former) {
+    @add_check(former, barcode)
+    if awaited_check and @latest_checks[slot].strays.has(barcode) {
+      @latest_checks[former].advice = "{barcode} was seen in both {slot} and {former}. If each still has one, label the one in {former} with an unused name. "
+    }
   }
 
   _ = @written_off.swap_remove(barcode)
