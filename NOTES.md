@@ -33,6 +33,7 @@ None.
 - A busy tape keeps its slot even if that's scanned as empty, and counts as a copy that stays behind. It's busy until it's released. A tape that was already missing doesn't get its slot back by being marked busy.
 - Releasing a tape says that it's back in its slot, even if that was last scanned as empty, so its duplicate may then be picked.
 - If another tape is scanned in a tape's slot, that tape is missing, even if it's busy.
+- A tape that's reported `found` has turned up elsewhere too, so seeing it in its old slot later can bring the advice about a repeated barcode. A look that stands in for a check has no such advice. Older data doesn't say why a check was added, so there the advice comes one check later.
 - A change to copy sets, or a write-off, is refused if the cart would then have a whole set.
 - A list that names a written-off tape gets `written_off` for the first such entry, whatever else is wrong with it or the other entries. Only a body that can't be read as a list, as with a slot that isn't written like `A-17`, gets its 400 first.
 - If there are more tapes than unbroken slots, the plan only unloads what it can, until slots are added or mended.

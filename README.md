@@ -28,7 +28,7 @@ The reply says "Put it on the cart.", and its `guide` has the next step, "Park T
 
 ## Scanning
 
-A scan says what is in one slot: a barcode, or `null` for nothing. If a tape's label can't be read or isn't a valid barcode, make up a name for it, so that the slot is known to be occupied. A scan carries the guide's `scan_number`, so one that's sent twice is refused. Send an `Idempotency-Key` header to have a retry get the first reply instead.
+A scan says what is in one slot: a barcode, or `null` for nothing. If a tape's label can't be read or isn't a valid barcode, make up a name for it, so that the slot is known to be occupied. One barcode is one cartridge, so that name must be unused. A scan carries the guide's `scan_number`, so one that's sent twice is refused. Send an `Idempotency-Key` header to have a retry get the first reply instead.
 
 | Step | The operator |
 |-|-|
@@ -38,6 +38,8 @@ A scan says what is in one slot: a barcode, or `null` for nothing. If a tape's l
 | `look` | Scans a slot that's due for an audit or a search, and leaves it as it is |
 
 The other outcomes are `shelved`, `as_recorded` and `revised`. Any slot may be scanned at any time.
+
+If a tape is seen again in the slot that it seemed to have left, while that awaits its check, two cartridges may have its barcode. The check that this adds says so: "T1 was seen in both A-1 and A-2. If each still has one, label the one in A-2 with an unused name. Scan whatever is in A-2." It keeps those words through revisions, shifts and restarts. An older build refuses to open data that has a check which this one added.
 
 Release a busy tape only once it's back in its slot. The records take it to be there, so its duplicate may be picked next.
 
@@ -139,7 +141,7 @@ The next two lists are proved of the code that the routes call. That each route 
 **Checked on every change as well,** in case the saved data came from elsewhere: the next instruction is safe and isn't for a broken slot, no two tapes share a slot or a target, and the cart doesn't have a whole set. A change that fails isn't saved.
 
 **Only tested:**
-- That planning ends, that it gets the job done, and that every tape it leaves out of place is held for a true reason. An empty plan would be safe too. Generated laboratories show that jobs end, even with disordered shelves and a careless operator. A job doesn't end if two cartridges are scanned under one barcode (see REVIEWS.md). Trips are grouped by rules of thumb, so they aren't the shortest possible.
+- That planning ends, that it gets the job done, and that every tape it leaves out of place is held for a true reason. An empty plan would be safe too. Generated laboratories show that jobs end, even with disordered shelves and a careless operator. If cartridges share a barcode, that takes an operator who relabels one when a check says to. Trips are grouped by rules of thumb, so they aren't the shortest possible.
 - That a carried tape with no copy left in a slot is put down before any other move, if a slot is free.
 - That the routes show what's stored, that a planner's valid edit is accepted, that a cabinet or the cart gets its new size, and that the right slots get a `check`. Random requests compare the server with a plain version of the records.
 - Which slots a search makes due and when they're cleared, that a newly listed tape's slot becomes due, that due slots get their looks and in what order, when a look revises the plan, and an audit's findings. The plain version covers these too.

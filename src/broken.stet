@@ -33,7 +33,7 @@ pub fn set_mark(edit state: State, slot: Slot, is_broken: Bool) {
   if state.is_broken(slot) == is_broken { return }
   if is_broken {
     state.broken_slots.put(slot, ())
-    state.doubtful_slots.remove(slot)
+    state.drop_check(slot)
     state.search_due.remove(slot)
     audit.skip(edit state, slot)
   } else {

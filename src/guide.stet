@@ -7,7 +7,7 @@ import ./state { State }
 pub data StepView { action: Text, tape: Text?, slot: Slot, say: Text }
 pub StepView is Json { writes_null = true }
 
-pub fn StepView.new(step: Step) -> StepView {
+pub fn StepView.new(state: State, step: Step) -> StepView {
   claim result.slot == step.slot and result.tape == step.tape()
   claim (result.action == "pick") == (step.action is :pick(_))
   claim (result.action == "place" or result.action == "park")
@@ -15,7 +15,7 @@ pub fn StepView.new(step: Step) -> StepView {
 
   slot = step.slot
   match step.action {
-    :check => StepView { action: "check", tape: none, slot, say: "Scan whatever is in {slot}." }
+    :check => StepView { action: "check", tape: none, slot, say: words_for_check(state, slot) }
     :look => StepView { action: "look", tape: none, slot, say: "Scan whatever is in {slot}." }
     :pick(tape) => StepView { action: "pick", tape, slot, say: "Scan {tape} in {slot}." }
     :place(tape) => StepView {
@@ -31,6 +31,13 @@ pub fn StepView.new(step: Step) -> StepView {
       say: "Park {tape} in {slot}, and scan it.",
     }
   }
+}
+
+fn words_for_check(state: State, slot: Slot) -> Text {
+  scan = "Scan whatever is in {slot}."
+  repeat = state.doubts.get(slot)?.repeat else return scan
+  "{repeat.barcode} was seen in both {repeat.slot} and {slot}. "
+    + "If each still has one, label the one in {slot} with an unused name. {scan}"
 }
 
 // A job is waiting if there's no step to take, but a tape is held or missing, or an audit is open.
@@ -61,7 +68,7 @@ pub fn Guide.new(state: State) -> Guide {
   }
 
   claim match state.steps_left().first() {
-    some(first) => result.step == StepView(first)
+    some(first) => result.step == StepView(state, first)
     none => result.step is none
   }
 
@@ -106,7 +113,7 @@ pub fn Guide.new(state: State) -> Guide {
     },
     operator: state.operator,
     scan_number: state.scan_number,
-    step: step.map(next => StepView(next)),
+    step: step.map(next => StepView(state, next)),
     cart: CartView { capacity: state.cart_capacity, tapes: state.cart() },
     plan_revision: state.plan_revision,
     steps_left: state.steps.size(),

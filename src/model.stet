@@ -100,6 +100,13 @@ pub fn Step.tape(self) -> Text? {
   }
 }
 
+// Why a slot awaits a check. `strays` are the tapes that were recorded in it, and turned up
+// elsewhere. There's more than one only if a planner has listed another there in the meantime.
+pub data Doubt { strays: List<Text> = [], repeat: Repeat? = none }
+
+// The barcode was seen again in a slot that it seemed to have left, so two cartridges may have it.
+pub data Repeat { barcode: Text, slot: Slot }
+
 pub data Audit { is_cancelled: Bool = false }
 
 // A scan during an audit that didn't match the records. Each barcode is none for an empty slot.

@@ -3,7 +3,7 @@
 // Putting a tape on the cart is a decision, and may be refused. What was seen in a slot is a fact,
 // so it's always recorded.
 import error
-import ./model { Place, Slot, Tape }
+import ./model { Doubt, Place, Repeat, Slot, Tape }
 import ./plan
 import ./replay { plan_is_safe }
 import ./safety { records_are_sound }
@@ -45,6 +45,15 @@ fn set_place(edit tapes: Tapes, barcode: Str, place: Place) {
   put_tape(edit tapes, barcode, tape)
 }
 
+// The tape was recorded in this slot, and has turned up elsewhere.
+fn add_check(edit state: State, slot: Slot, barcode: Str, repeat: Repeat?) {
+  var doubt = state.doubts.get(slot) else Doubt {}
+  doubt.strays.push(barcode)
+  if repeat is not none { doubt.repeat = repeat }
+  state.doubts.put(slot, doubt)
+  state.doubtful_slots.put(slot, ())
+}
+
 pub fn load(edit state: State, barcode: Str) {
   claim succeeds == ((old state).load_refusal(barcode) is none)
   claim if records_are_sound(old state) { records_are_sound(state) }
@@ -65,7 +74,8 @@ pub fn load(edit state: State, barcode: Str) {
 }
 
 // The tape was seen in this slot, so that isn't broken. The tape may be unlisted or written off.
-pub fn shelve(edit state: State, barcode: Str, slot: Slot) {
+// `is_back` says that the slot awaited a check because this same tape had turned up elsewhere.
+pub fn shelve(edit state: State, barcode: Str, slot: Slot, is_back: Bool = false) {
   claim displaces(old state.tapes, state.tapes, slot, barcode)
   claim only_places_change(old state.tapes, state.tapes, barcode)
   claim if records_are_sound(old state) and state.has_slot(slot) { records_are_sound(state) }
@@ -78,7 +88,10 @@ pub fn shelve(edit state: State, barcode: Str, slot: Slot) {
   claim if (old state).survives_losing_cart() { state.survives_losing_cart() }
 
   vacate(edit state, slot)
-  if state.tapes.get(barcode)?.slot() is some(former) { state.doubtful_slots.put(former, ()) }
+  if state.tapes.get(barcode)?.slot() is some(former) {
+    add_check(edit state, former, barcode, if is_back { Repeat { barcode, slot } } else { none })
+  }
+
   set_place(edit state.tapes, barcode, :shelved(slot))
   state.broken_slots.remove(slot)
   state.written_off.remove(barcode)
@@ -104,7 +117,7 @@ pub fn load_stray(edit state: State, barcode: Str) {
 
   former = state.tapes.get(barcode)?.slot()
   load(edit state, barcode)
-  if former is some(slot) { state.doubtful_slots.put(slot, ()) }
+  if former is some(slot) { add_check(edit state, slot, barcode, none) }
 }
 
 // The tape should be on the cart, and isn't.

@@ -96,7 +96,8 @@ StepPage is Json { writes_null = true }
 
 fn list_steps(_: SignedIn<Text>, request: Request, wanted: WantedPage) -> StepPage {
   database.read(request, state => {
-    page = state.steps.all().page(wanted.from, wanted.limit, (_, step) => some(StepView(step)))
+    page =
+      state.steps.all().page(wanted.from, wanted.limit, (_, step) => some(StepView(state, step)))
     StepPage { plan_revision: state.plan_revision, steps: page.items, next: page.next }
   })
 }

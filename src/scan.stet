@@ -153,6 +153,7 @@ pub fn record(edit state: State, operator: Str, number: Int, slot: Slot, seen: T
   state.scan_number = next_number(number)
   state.last_cabinet = slot.cabinet
   was_doubtful = state.doubtful_slots.has(slot)
+  strays = state.doubts.get(slot)?.strays else []
   was_due = state.is_due(slot)
   was_audited = state.is_auditing(slot.cabinet)  // Clearing the slot may finish the audit.
   clear_slot(edit state, slot, seen)
@@ -173,7 +174,7 @@ pub fn record(edit state: State, operator: Str, number: Int, slot: Slot, seen: T
   }
 
   if seen is some(barcode) {
-    records.shelve(edit state, barcode, slot)
+    records.shelve(edit state, barcode, slot, is_back: strays.has(barcode))
   } else {
     records.vacate(edit state, slot)
   }
@@ -189,7 +190,7 @@ fn clear_slot(edit state: State, slot: Slot, seen: Text?) {
   claim state.search_due.differs_only_at(old state.search_due, slot)
   claim if safety.seeks_only_missing(old state) { safety.seeks_only_missing(state) }
 
-  state.doubtful_slots.remove(slot)
+  state.drop_check(slot)
   state.search_due.remove(slot)
   if seen is none and state.has_busy_tape(slot) { return }
   if state.is_auditing(slot.cabinet) { state.audit_skipped.remove(slot) }

@@ -2,7 +2,7 @@
 import server/saved_state { Tx }
 import server/store
 import ./model {
-  max_tapes, Audit, Cabinet, Capacity, Finding, Hold, Name, Slot, Status, Step, Tape,
+  max_tapes, Audit, Cabinet, Capacity, Doubt, Finding, Hold, Name, Slot, Status, Step, Tape,
 }
 import ./replay
 import ./safety
@@ -18,6 +18,7 @@ pub type State {
   pub written_off: store.Table<Text, ()> = store.Table(),
   // Slots whose tapes turned up elsewhere. A missing tape is often in one, after a mix-up.
   pub doubtful_slots: store.Table<Slot, ()> = store.Table(),
+  pub doubts: store.Table<Slot, Doubt> = store.Table(),  // why, except for those in older data
   // Slots that can't take a tape. They're out of the job, though one may still be a target.
   pub broken_slots: SlotSet = store.Table(),
   pub cart_capacity: Capacity = 1,
@@ -110,6 +111,11 @@ pub fn State.has_slot(self, slot: Slot) -> Bool {
 }
 
 pub fn State.is_broken(self, slot: Slot) -> Bool { @broken_slots.has(slot) }
+
+pub fn State.drop_check(edit self, slot: Slot) {
+  @doubtful_slots.remove(slot)
+  @doubts.remove(slot)
+}
 
 // Returns the barcode of the tape that's recorded in this slot.
 pub fn State.occupant(self, slot: Slot) -> Text? { (try @tapes.find(it => it.slot, slot)).0 }
@@ -302,6 +308,7 @@ pub State is saved_state.Stored {
       tapes,
       written_off,
       doubtful_slots: _,
+      doubts: _,
       broken_slots,
       cart_capacity,
       operator: _,
