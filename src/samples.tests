@@ -1,6 +1,8 @@
 // Helpers that build small laboratories for the other tests.
 import random
 import ./model { Cabinet, Capacity, Name, Slot, SlotNumber, Step, Tape }
+import ./plan
+import ./scan
 import ./state { State }
 
 pub fn slot(label: Str) -> Slot { Slot.read(label) else panic("a test has a bad label") }
@@ -76,4 +78,24 @@ pub fn all_slots(state: State) -> List<Slot> {
   state.cabinets.all().to_list().flat_map(((name, cabinet)) => {
     List.filled_by(cabinet.slots, index => slot("{name}-{index + 1}"))
   })
+}
+
+// Makes the move that the guide asks for, if there is one, and returns it.
+pub fn take_step(edit state: State) -> Step? {
+  step = try state.next_step()
+  state.operator = "ann"
+  outcome = scan.record(edit state, "ann", state.scan_number, step.slot, step.tape())
+  expect outcome is :picked | :shelved
+  step
+}
+
+// Plans the job and follows the guide to its end. A restless one is revised after every scan.
+pub fn finish(edit state: State, is_restless: Bool) {
+  plan.revise(edit state)
+  for _ in 0..=10 * state.tapes.size() {
+    if take_step(edit state) is none { return }
+    if is_restless { plan.revise(edit state) }
+  }
+
+  panic("the job never ends")
 }
