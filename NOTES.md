@@ -1,7 +1,7 @@
 # Notes
 
 ## Open questions
-None.
+- With no spare slot, should a circle be turned around a busy tape that's in its only duplicate's target? That would leave the two in a swap once it's released, against rule 18. So the duplicate stays put, and a tape or two behind it are held as `no_spare_slot` until the release.
 
 ## What must always hold
 1. Every tape has exactly one recorded place, or is listed as missing. No slot is recorded as holding two.
@@ -21,15 +21,16 @@ None.
 15. Nobody is told to put a tape in a broken slot. No step names one, and nothing waits for it to be scanned.
 16. No tape is recorded in a broken slot.
 17. Setting or clearing a slot's mark by its route changes no tape's record.
+18. The guide's own moves never turn a circle into a swap that it can't finish.
 
 ## Other rules
 - There is one cart, so one operator works at a time.
 - A tape with no `copy_set` moves freely, and one that's alone in its `copy_set` stays where it is.
 - A missing copy doesn't count as one that stays behind, so a tape isn't picked while all of its duplicates are missing. If its last shelved duplicate goes missing while it's on the cart, that's recorded, and the next move puts it down. If no slot is free, it waits on the cart until one is added or mended.
-- A swap needs a spare slot if the cart can't hold both tapes, or they're the only two copies. It's held until there is one.
+- A swap needs a spare slot if the cart can't hold both tapes, or they're the only two copies. It's held until there is one. With a cart of 2 or more, a circle of three or more tapes that may move needs none, even if the plan is revised on the way.
 - Once a tape is known, only the operator changes its place. A planner's list that has it somewhere else is refused, so an old list can't undo scans. A `null` slot fits a tape that's missing or on the cart.
 - A tape with no target, such as an unlisted one that a scan turns up, stays where it is unless another tape needs the slot.
-- A tape whose target holds one that can't move is parked, if its own slot is needed, so that the rest of its circle can finish.
+- A tape whose target holds one that can't move is parked, if its own slot is needed, so that the rest of its circle can finish. It stays put if no slot is spare, and the one in its target is its only duplicate, is busy and has a target.
 - A busy tape keeps its slot even if that's scanned as empty, and counts as a copy that stays behind. It's busy until it's released. A tape that was already missing doesn't get its slot back by being marked busy.
 - Releasing a tape says that it's back in its slot, even if that was last scanned as empty, so its duplicate may then be picked.
 - If another tape is scanned in a tape's slot, that tape is missing, even if it's busy.

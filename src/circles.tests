@@ -26,6 +26,25 @@ test "pairs of duplicates each move one slot along a full cabinet" {
   expect unsettled(state).is_empty() and state.holds.size() == 0
 }
 
+test "a tape whose target holds its busy duplicate doesn't make way, so the circle can be finished" {
+  var state = pairs_bound_for(2, [1, 2, 3, 0])
+  records.set_busy(edit state, "T2", true)
+  finish(edit state, is_restless: false)
+
+  // T3 and T4 are a pair too, so they can't move in just their own two slots.
+  expect state.holds.all().to_list()
+    == [("T1", :target_blocked), ("T2", :busy), ("T3", :no_spare_slot), ("T4", :no_spare_slot)]
+  records.set_busy(edit state, "T2", false)
+  finish(edit state, is_restless: false)
+  expect unsettled(state).is_empty()
+}
+
+test "a carried tape is parked in time, if delivering the rest would leave it in a swap" {
+  var state = lab(2, [3], ["T1 cart A-2 x", "T2 A-2 A-1 x", "T3 cart A-3"])
+  finish(edit state, is_restless: each(false, true))
+  expect unsettled(state).is_empty()
+}
+
 // Returns one of the 720 orders of six things.
 fn order_of_six(number: Size) -> List<Int> {
   var order = List<Int>(), rest = number

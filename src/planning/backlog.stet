@@ -24,9 +24,14 @@ pub fn are_copies(floor: Floor, a: TapeId, b: TapeId) -> Bool {
   floor.tapes[a].copy_set is not none and floor.tapes[a].copy_set == floor.tapes[b].copy_set
 }
 
+// Returns whether these are the only two copies, which can never be on the cart together.
+pub fn are_pair(floor: Floor, a: TapeId, b: TapeId) -> Bool {
+  are_copies(floor, a, b) and floor.present_copies(a) == 2
+}
+
 pub fn is_tangled(floor: Floor, tape: TapeId) -> Bool {
   other = blocker(floor, tape) else return false
-  floor.capacity == 1 or (are_copies(floor, tape, other) and floor.present_copies(tape) == 2)
+  floor.capacity == 1 or are_pair(floor, tape, other)
 }
 
 fn access(floor: Floor, tape: TapeId) -> Access {

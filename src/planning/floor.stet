@@ -79,6 +79,9 @@ fn free_key(slot: FloorSlot, id: SlotId) -> FreeKey {
 
 pub fn Floor.free_count(self) -> Int { @free.size }
 
+// Returns whether a slot would be free if the cart were empty.
+pub fn Floor.has_slot_to_spare(self) -> Bool { @tapes.size < @slots.size }
+
 // Returns the next spare slot on the way round the cabinets, or failing that any free one.
 pub fn Floor.parking_slot(self) -> SlotId? {
   proved require @is_built
@@ -98,6 +101,20 @@ pub fn Floor.parking_slot(self) -> SlotId? {
   start = SlotId.at(@slots, 0)
   ahead = @free.iter().at_least((false, @here, start)).less_than((true, 0, start)).first()
   (ahead else first).key.2
+}
+
+// Returns the usual parking slot, unless that doesn't suit and another free one does.
+pub fn Floor.best_parking_slot(self, suits: fn(SlotId) -> Bool) -> SlotId? {
+  proved require @is_built
+  claim if result is some(slot) { @is_free(slot) } else { @parking_slot() is none }
+
+  usual = try @parking_slot()
+  if suits(usual) { return usual }
+  for entry in @free.iter() {
+    if suits(entry.key.2) { return entry.key.2 }
+  }
+
+  usual
 }
 
 inline fn Floor.copies_of(self, tape: TapeId) -> Copies? { @copies.get(try @tapes[tape].copy_set) }

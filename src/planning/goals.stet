@@ -1,7 +1,9 @@
 // Decides where a plan leaves each tape.
 import sorted
 import ../model { Hold }
+import ./backlog { goal }
 import ./floor { Floor, SlotId, TapeId }
+import ./swaps
 
 // Returns why this tape can't leave its slot, if it can't.
 inline fn pin(floor: Floor, tape: TapeId) -> Hold? {
@@ -22,7 +24,7 @@ pub fn assign(edit floor: Floor) {
 
   for tape in floor.tape_ids() {
     slot = floor.tapes[tape].slot else continue
-    if pin(floor, tape) is none { continue }
+    if pin(floor, tape) is none and not swaps.must_await_pair(floor, tape) { continue }
     if floor.slots[slot].wanted_by is some(blocked) { floor.set_goal(blocked, none) }
     floor.set_goal(tape, slot)
   }
@@ -33,12 +35,31 @@ pub fn assign(edit floor: Floor) {
   }
 
   // A displaced tape keeps the slot that it was given, or each revision could undo the last step.
-  for tape in without_goals(floor) {
+  displaced = without_goals(floor)
+  for tape in displaced {
     slot = floor.tapes[tape].earlier_parking else continue
     if floor.slots[slot].wanted_by is none { floor.set_goal(tape, slot) }
   }
 
   house_the_displaced(edit floor)
+  if not floor.has_slot_to_spare() { undo_swaps(edit floor, displaced) }
+}
+
+// A tape that was given the slot of the duplicate that displaces it trades with another.
+fn undo_swaps(edit floor: Floor, displaced: [TapeId]) {
+  proved require floor.is_built and floor.has_goals()
+  proved require every tape in displaced { floor.has_tape(tape) }
+  claim floor.has_goals()
+  claim never panics except [sorted.SortedMap.count_one_more]
+
+  for at, tape in displaced {
+    other = displaced[(at + 1) % displaced.size]
+    if other == tape or not swaps.is_in_swap(floor, tape) { continue }
+    (mine, theirs) = (goal(floor, tape), goal(floor, other))
+    floor.set_goal(other, none)
+    floor.set_goal(tape, theirs)
+    floor.set_goal(other, mine)
+  }
 }
 
 fn without_goals(floor: Floor) -> List<TapeId> {

@@ -12,6 +12,7 @@ import ../state { State }
 import ./backlog { Backlog, blocker, goal, is_tangled }
 import ./floor { records_are_damaged, Floor, SlotId, TapeId }
 import ./goals
+import ./swaps
 import ./trips
 
 // The first `urgent` steps put down carried last copies.
@@ -38,6 +39,7 @@ pub fn make_plan(state: State) -> Plan {
     // Unlisted tapes have turned up in all the spare slots, and more. Only unloading is safe.
     unload(edit floor, (_, _) => true)
   } else {
+    unload(edit floor, (now, tape) => swaps.must_await_pair(now, tape))
     goals.assign(edit floor)
     var route = Route { backlog: Backlog(floor), floor }
     while route.advance() {}
@@ -76,7 +78,9 @@ type Route { backlog: Backlog, floor: Floor }
 fn Route.advance(edit self) -> Bool {
   claim never panics except [sorted.SortedMap.count_one_more]
 
-  if trips.delivery_here(@floor) is some(tape) {
+  if stranded(@floor) is some(tape) {
+    @park(tape)
+  } else if trips.delivery_here(@floor) is some(tape) {
     @deliver(tape)
   } else if trips.top_up(@floor, @backlog) is some(tape) {
     @pick(tape)
@@ -92,6 +96,17 @@ fn Route.advance(edit self) -> Bool {
   }
 
   true
+}
+
+// No plan's own moves strand a pair, but a plan may begin with one. Its carried tape has to be
+// parked before the others are delivered, since their goals are the only slots that it can use.
+fn stranded(floor: Floor) -> TapeId? {
+  proved require floor.has_goals()
+  claim if result is some(tape) { floor.is_carried(tape) }
+  claim never panics
+
+  if floor.has_slot_to_spare() { return none }
+  floor.cart.first_where(tape => swaps.has_only_its_pair_ahead(floor, tape))
 }
 
 // All that's left are circles that the cart can't turn by itself. Moving one tape of a circle to a
@@ -135,7 +150,9 @@ fn Route.park(edit self, tape: TapeId) {
   claim never panics except [sorted.SortedMap.count_one_more]
 
   proof @floor.some_slot_is_empty(tape)
-  slot = @floor.parking_slot() else panic("there's a slot for every tape")
+  avoided = swaps.slot_to_avoid(@floor, tape)
+  slot =
+    @floor.best_parking_slot(free => free != avoided) else panic("there's a slot for every tape")
   @move(tape, slot, floor => floor.put(tape, slot))
 }
 

@@ -2,9 +2,11 @@
 // thumb, and don't find the shortest route.
 import ./backlog { Access, Backlog, are_copies, blocker, destination }
 import ./floor { Floor, TapeId }
+import ./swaps
 
 pub fn can_deliver(floor: Floor, tape: TapeId) -> Bool {
-  floor.may_pick(blocker(floor, tape) else return true)
+  other = blocker(floor, tape) else return true
+  floor.may_pick(other) and not swaps.would_strand_pair(floor, other)
 }
 
 pub fn delivery_here(floor: Floor) -> TapeId? {
@@ -93,7 +95,7 @@ fn kinds_that_fit(floor: Floor) -> List<Access> {
 inline fn can_join(floor: Floor, tape: TapeId) -> Bool {
   claim if result { floor.may_pick(tape) }
 
-  if not floor.may_pick(tape) { return false }
+  if not floor.may_pick(tape) or swaps.would_strand_pair(floor, tape) { return false }
   other = blocker(floor, tape) else return true
   floor.may_pick(other) and not (are_copies(floor, tape, other) and floor.shelved_copies(tape) == 2)
 }
