@@ -196,3 +196,16 @@ test "a row of duplicate pairs shifts along with no parking" {
   plan = plan_for(List.filled_by(200, i => "T{i} {slots[i]} {slots[i + 1]} x{i / 2}"))
   expect plan.steps.size == 400
 }
+
+test "duplicates that swap within their cabinets take one walk to each, whatever the cart" {
+  (cabinets, size) = each((2, 201), (2, 206), (6, 201))
+  var lines = List<Text>()
+  for name in "ABCDEF"[..cabinets].chars {
+    for i in 0..200 {
+      lines.push("{name}{i} {name}-{i + 1} {name}-{(i ^ 1) + 1} {name}{i / 2}")
+    }
+  }
+
+  plan = make_plan(lab(each(1, 2, 12), List.filled(cabinets, size), lines.map(line => line[..])))
+  expect plan.steps.size == 600 * cabinets and stops(plan) == cabinets and plan.holds.is_empty()
+}
