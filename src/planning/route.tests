@@ -1,5 +1,5 @@
 import random
-import ../model { Slot, Tape }
+import ../model { Name, Slot, SlotNumber, Tape }
 import ../samples { all_slots, lab, random_lab, words }
 
 fn steps_for(state: State) -> Text { words(checked_plan(state).steps) }
@@ -208,4 +208,36 @@ test "duplicates that swap within their cabinets take one walk to each, whatever
 
   plan = make_plan(lab(each(1, 2, 12), List.filled(cabinets, size), lines.map(line => line[..])))
   expect plan.steps.size == 600 * cabinets and stops(plan) == cabinets and plan.holds.is_empty()
+}
+
+// No tape has to change cabinet, and each cabinet has a slot to spare.
+fn lab_of_separate_jobs(edit rng: random.Rng) -> State {
+  var sizes = List<SlotNumber>()
+  for _ in 0..3 { sizes.push(3 + rng.below(7)) }
+  var state = lab([1, 2, 3, 12][rng.below(4)], sizes, [])
+  for name in ["A", "B", "C"] {
+    if rng.below(3) == 0 { state.last_cabinet = name }
+    var places = all_slots(state).filter(slot => slot.cabinet == name)
+    var targets = copy places
+    rng.shuffle(edit places)
+    rng.shuffle(edit targets)
+    for i in 0..(places.size - 1 - rng.below(2)) / 2 * 2 {
+      copy_set = Name.of("{name}{i / 2}")
+      state.tapes.insert("{i}{name}", Tape {
+        place: :shelved(places[i]),
+        target: targets[i],
+        copy_set,
+      })
+    }
+  }
+
+  state
+}
+
+test "if no tape has to change cabinet, each cabinet is finished in one visit" (seed: u64) {
+  var rng = random.new(seed)
+  for _ in 0..10 {
+    plan = checked_plan(lab_of_separate_jobs(edit rng))
+    expect stops(plan) == Set.of(plan.steps.map(step => copy step.slot.cabinet)).size
+  }
 }
