@@ -52,5 +52,6 @@
 - Clearing the mark of a slot that has none gets 200 and changes nothing, even if it holds a tape.
 - A list that has a known tape in a broken slot gets `tape_elsewhere`, since `slot_broken` is for new tapes.
 - While any slot is broken, a refused `found` says to use an empty slot that isn't broken.
+- If the cart is empty, no look or check is waiting, no tape has to change cabinet and each cabinet has a spare slot, the plan finishes one cabinet before it goes to another, whatever the cart's size.
 - Cabinets are taken to stand in the order of their names.
 - Barcodes and the names of cabinets and copy sets have 1 to 64 letters, digits, `-` or `_`, and case matters. A scan of any other barcode is refused, and its slot stays as it was recorded.

@@ -162,6 +162,23 @@ pub fn Backlog.bound_for(
   first_between(floor, @by_destination, (Int(kind), to, 0, 0), (Int(kind), to + 1, 0, 0), suits)
 }
 
+// Returns whether a tape in the operator's cabinet is bound for another.
+pub fn Backlog.has_departure(self, floor: Floor) -> Bool {
+  proved require @is_for(floor)
+  claim never panics
+
+  here = floor.here
+  for kind in Access.all {
+    start = (Int(kind), here, 0, 0)
+    end = (Int(kind), here + 1, 0, 0)
+    departure = first_between(floor, @by_origin, start, (Int(kind), here, here, 0), _ => true)
+      else first_between(floor, @by_origin, (Int(kind), here, here + 1, 0), end, _ => true)
+    if departure is not none { return true }
+  }
+
+  false
+}
+
 fn first_between(
   floor: Floor,
   keys: SortedMap<Key, ()>,

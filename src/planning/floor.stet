@@ -103,6 +103,12 @@ pub fn Floor.parking_slot(self) -> SlotId? {
   (ahead else first).key.2
 }
 
+pub fn Floor.has_spare_slot_here(self) -> Bool {
+  proved require @is_built
+
+  @parking_slot() is some(id) and @slots[id].wanted_by is none and @slots[id].cabinet == @here
+}
+
 // Returns the usual parking slot, unless that doesn't suit and another free one does.
 pub fn Floor.best_parking_slot(self, suits: fn(SlotId) -> Bool) -> SlotId? {
   proved require @is_built

@@ -9,7 +9,7 @@ import server/store
 import ../model { Hold, Step }
 import ../replay
 import ../state { State }
-import ./backlog { Backlog, blocker, goal, is_tangled }
+import ./backlog { Backlog, blocker, destination, goal, is_tangled }
 import ./floor { records_are_damaged, Floor, SlotId, TapeId }
 import ./goals
 import ./swaps
@@ -109,13 +109,18 @@ fn stranded(floor: Floor) -> TapeId? {
   floor.cart.first_where(tape => swaps.has_only_its_pair_ahead(floor, tape))
 }
 
-// All that's left are circles that the cart can't turn by itself. Moving one tape of a circle to a
-// spare slot lets the others follow. Returns false if there's no circle, or no spare slot.
+// All that's left, at least here, are circles that the cart can't turn by itself. Moving one tape
+// of a circle to a spare slot lets the others follow. Returns false if there's no circle, or no
+// spare slot.
 fn Route.open_circles(edit self) -> Bool {
   claim never panics except [sorted.SortedMap.count_one_more]
 
   for _ in 0..min(@floor.capacity, @floor.free_count()) {
-    @pick(@backlog.nearest(@floor, :tangled, tape => @floor.may_pick(tape)) else break)
+    tape = @backlog.nearest(@floor, :tangled, each => @floor.may_pick(each)) else break
+    @pick(tape)
+
+    // Gathering more saves no walk if this one needn't leave its cabinet.
+    if destination(@floor, tape) == @floor.here and @floor.has_spare_slot_here() { break }
   }
 
   picked = copy @floor.cart

@@ -4,6 +4,8 @@ import ./backlog { Access, Backlog, are_copies, blocker, destination }
 import ./floor { Floor, TapeId }
 import ./swaps
 
+const deliverable_kinds = [Access.open, Access.exchange, Access.snagged]
+
 pub fn can_deliver(floor: Floor, tape: TapeId) -> Bool {
   other = blocker(floor, tape) else return true
   floor.may_pick(other) and not swaps.would_strand_pair(floor, other)
@@ -31,13 +33,22 @@ pub fn delivery_at_best_stop(floor: Floor) -> TapeId? {
   (try stops.max_by(tapes => tapes.size))[0]
 }
 
-// Returns a tape to put on the empty cart.
+// Returns a tape to put on the empty cart, or none if it's time to open a circle.
 pub fn first_load(floor: Floor, backlog: Backlog) -> TapeId? {
-  proved require backlog.is_for(floor)
+  proved require floor.is_built and backlog.is_for(floor)
   claim if result is some(tape) { floor.has_tape(tape) and floor.may_pick(tape) }
   claim never panics
 
-  for kind in [Access.open, Access.exchange, Access.snagged] {
+  // A cabinet that needs nothing from the others is finished before it's left.
+  if floor.has_spare_slot_here() and not backlog.has_departure(floor) {
+    for kind in deliverable_kinds {
+      if backlog.leaving(floor, kind, tape => floor.may_pick(tape)) is some(tape) { return tape }
+    }
+
+    if backlog.leaving(floor, :tangled, tape => floor.may_pick(tape)) is not none { return none }
+  }
+
+  for kind in deliverable_kinds {
     if backlog.nearest(floor, kind, tape => floor.may_pick(tape)) is some(tape) { return tape }
   }
 
