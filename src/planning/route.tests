@@ -241,3 +241,25 @@ test "if no tape has to change cabinet, each cabinet is finished in one visit" (
     expect stops(plan) == Set.of(plan.steps.map(step => copy step.slot.cabinet)).size
   }
 }
+
+test "tapes that make way stay in their own cabinets" {
+  var lines = List<Text>()
+  for name in "ABCDEF".chars {
+    for number in 1..=100 {
+      target = if number <= 20 { "{name}-{number + 50}" } else { "-" }
+      lines.push("T{number}{name} {name}-{number} {target}")
+    }
+  }
+
+  plan = make_plan(lab(each(1, 2, 12), [120; 6], lines.map(line => line[..])))
+  expect plan.steps.all(step => step.tape() is some(tape) and tape.ends_with(step.slot.cabinet))
+  expect plan.steps.size == 480 and stops(plan) == 6 and plan.holds.is_empty()
+}
+
+test "a tape whose cabinet is full doesn't take the room that another's own tapes need" {
+  state = lab(2, [1, 3, 2], ["N1 A-1", "N2 B-1", "T1 C-1 A-1", "T2 B-2 B-1"])
+  plan = checked_plan(state)
+  tapes = replay(state, plan.steps)
+  expect plan.holds.is_empty() and tapes["N2"].slot()?.cabinet == "B"
+  expect tapes["N1"].slot()?.cabinet is some("B" | "C")
+}
