@@ -222,12 +222,10 @@ fn lab_of_separate_jobs(edit rng: random.Rng) -> State {
     rng.shuffle(edit places)
     rng.shuffle(edit targets)
     for i in 0..(places.size - 1 - rng.below(2)) / 2 * 2 {
-      copy_set = Name.of("{name}{i / 2}")
-      state.tapes.insert("{i}{name}", Tape {
-        place: :shelved(places[i]),
-        target: targets[i],
-        copy_set,
-      })
+      var tape = Tape { place: :shelved(places[i]), copy_set: Name.of("{name}{i / 2}") }
+      if rng.below(5) > 0 { tape.target = targets[i] }
+      tape.is_busy = rng.below(12) == 0
+      state.tapes.insert("{i}{name}", tape)
     }
   }
 
