@@ -29,7 +29,8 @@
 - A missing copy doesn't count as one that stays behind, so a tape isn't picked while all of its duplicates are missing. If its last shelved duplicate goes missing while it's on the cart, that's recorded, and the next move puts it down. If no slot is free, it waits on the cart until one is added or mended.
 - A swap needs a spare slot if the cart can't hold both tapes, or they're the only two copies. It's held until there is one. With a cart of 2 or more, a circle of three or more tapes that may move needs none, even if the plan is revised on the way.
 - Once a tape is known, only the operator changes its place. A planner's list that has it somewhere else is refused, so an old list can't undo scans. A `null` slot fits a tape that's missing or on the cart.
-- A tape with no target, such as an unlisted one that a scan turns up, stays where it is unless another tape needs the slot.
+- A tape with no target, such as an unlisted one that a scan turns up, stays where it is unless another tape needs the slot. It then ends in another cabinet only if the plan leaves no empty, unbroken slot in its own.
+- A tape's own cabinet is the one that it set out from, until it has finished moving or is scanned somewhere unplanned. One that's reported `found` may be given a slot anywhere. A carried last copy can't wait for a slot to be vacated, so it goes home only if there's a spare slot there already.
 - A tape whose target holds one that can't move is parked, if its own slot is needed, so that the rest of its circle can finish. It stays put if no slot is spare, and the one in its target is its only duplicate, is busy and has a target.
 - A busy tape keeps its slot even if that's scanned as empty, and counts as a copy that stays behind. It's busy until it's released. A tape that was already missing doesn't get its slot back by being marked busy.
 - Releasing a tape says that it's back in its slot, even if that was last scanned as empty, so its duplicate may then be picked.

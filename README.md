@@ -43,6 +43,10 @@ If a tape is seen again in the slot that it seemed to have left, while that awai
 
 Release a busy tape only once it's back in its slot. The records take it to be there, so its duplicate may be picked next.
 
+## Making way
+
+A tape with no target is moved only if another needs its slot. It ends in another cabinet only if the plan leaves no empty, unbroken slot in its own. The plan remembers where it set out from, so that also holds if it's revised on the way. An older build refuses to open data whose plan has moved such a tape, until that's revised.
+
 ## Audits and searches
 
 Each of these makes slots *due*, and any later scan of a slot clears it for both. The plan first puts down any carried last copy, with the checks before that. Then come the search's looks, the other moves and checks, and the audits' looks. A look or a check is left out if an earlier step scans its slot. A look that's taken in turn and matches the records leaves the rest of the plan alone, and scanning its slot out of turn revises the plan.

@@ -2,7 +2,9 @@
 import random { Rng }
 import ./broken
 import ./model { Name, Slot, SlotNumber, Tape }
+import ./plan
 import ./samples { all_slots, finish, lab, take_step }
+import ./scan
 import ./state { State }
 
 fn crowded_lab(edit rng: Rng) -> State {
@@ -62,4 +64,22 @@ fn run_job(edit rng: Rng) {
 test "a tape with no target ends in another cabinet only if its own is left full" (seed: u64) {
   var rng = random.new(seed)
   for _ in 0..20 { run_job(edit rng) }
+}
+
+test "a tape that was to make way stays put if it turns up in another cabinet" {
+  var state = lab(2, [3, 1], ["N1 A-1", "T1 A-2 A-1"])
+  plan.revise(edit state)
+  if each(false, true) { _ = take_step(edit state) }
+  state.operator = "ann"
+  _ = scan.record(edit state, "ann", state.scan_number, samples.slot("B-1"), "N1")
+  expect state.steps.all().values().all(step => step.tape() != "N1")
+}
+
+test "a last copy with no target is put down in its own cabinet" {
+  var state = lab(2, [3, 1], ["N1 A-1 - x", "T1 A-2 A-1", "N2 B-1 - x"])
+  plan.revise(edit state)
+  _ = take_step(edit state)
+  _ = scan.record(edit state, "ann", state.scan_number, samples.slot("B-1"), none)
+  finish(edit state, is_restless: false)
+  expect slot_of(state, "N1") == samples.slot("A-3")
 }

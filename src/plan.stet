@@ -23,6 +23,7 @@ pub fn revise(edit state: State) {
     ..old state,
     steps: state.steps,
     holds: state.holds,
+    homes: state.homes,
     plan_revision: state.plan_revision,
   })
 
@@ -34,6 +35,8 @@ pub fn revise(edit state: State) {
   replace_steps(edit state.steps, steps)
   state.holds.clear()
   for (barcode, hold) in plan.holds { state.holds.put(barcode, hold) }
+  state.homes.clear()
+  for (barcode, cabinet) in plan.homes { state.homes.put(barcode, cabinet) }
   state.plan_revision = next_number(state.plan_revision)
 }
 

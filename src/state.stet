@@ -40,6 +40,8 @@ pub type State {
   // The plan. A step is removed once it's done, so the first is the operator's instruction.
   pub steps: store.Table<Int, Step> = store.Table(),
   pub holds: store.Table<Text, Hold> = store.Table(),  // by barcode
+  // The cabinet that each tape with no target set out from, for those that the plan moves.
+  pub homes: store.Table<Text, Name> = store.Table(),
   pub plan_revision: Int = 0,
 }
 
@@ -322,6 +324,7 @@ pub State is saved_state.Stored {
       search_due: _,
       steps: _,
       holds: _,
+      homes: _,
       plan_revision: _,
     } = after
 

@@ -25,9 +25,12 @@ pub data FloorTape {
   copy_set: Text?,
   is_busy: Bool,
   earlier_parking: SlotId?,  // where the plan that's being replaced would have last parked it
+  came_from: Name?,  // the cabinet that it set out from, if it has no target
   slot: SlotId? = none,  // none while it's on the cart
   goal: SlotId? = none,  // where this plan leaves it, which is its target unless that can't be had
 }
+
+pub fn FloorTape.has_target(self) -> Bool { @target is not none or @has_broken_target }
 
 type FreeKey = (Bool, Int, SlotId)
 
@@ -72,12 +75,25 @@ pub fn Floor.tape_ids(self) -> List<TapeId> {
   List.filled_by(@tapes.size, index => TapeId.at(@tapes, index))
 }
 
+// Returns this tape's own cabinet. One that was put on the cart by hand has none.
+pub fn Floor.home(self, tape: TapeId) -> Name? {
+  @tapes[tape].came_from else @slots[try @tapes[tape].slot].label.cabinet
+}
+
+pub fn Floor.is_away(self, tape: TapeId, slot: SlotId) -> Bool {
+  @home(tape) is some(cabinet) and cabinet != @slots[slot].label.cabinet
+}
+
 // Spare slots, which no tape wants, sort before the other free ones.
 fn free_key(slot: FloorSlot, id: SlotId) -> FreeKey {
   (slot.wanted_by is not none, slot.cabinet, id)
 }
 
 pub fn Floor.free_count(self) -> Int { @free.size }
+
+pub fn Floor.spare_slots(self) -> List<SlotId> {
+  @free.keys().filter(key => not key.0).map(key => key.2)
+}
 
 // Returns whether a slot would be free if the cart were empty.
 pub fn Floor.has_slot_to_spare(self) -> Bool { @tapes.size < @slots.size }
@@ -151,6 +167,7 @@ pub fn Floor.pick(edit self, tape: TapeId) {
   claim (old self).tapes[tape].slot is some(slot) and @is_free(slot)
   claim never panics except [sorted.SortedMap.count_one_more]
 
+  if not @tapes[tape].has_target() { @tapes[tape].came_from = @home(tape) }
   slot = @tapes[tape].slot.take() else panic("a tape that may be picked is in a slot")
   @slots[slot].occupant = none
   _ = @free.put(free_key(@slots[slot], slot), ())
@@ -194,7 +211,8 @@ pub fn Floor.put_down(edit self, tape: TapeId) {
   claim never panics
 
   if @tapes[tape].goal is some(goal) and @slots[goal].occupant is none { return @put(tape, goal) }
-  if @parking_slot() is some(slot) { @put(tape, slot) }
+  chosen = @best_parking_slot(id => @slots[id].wanted_by is none and not @is_away(tape, id))
+  if chosen is some(slot) { @put(tape, slot) }
 }
 
 pub fn Floor.set_goal(edit self, tape: TapeId, goal: SlotId?) {

@@ -24,12 +24,14 @@ pub fn Floor.new(state: State) -> Floor {
     if safety.is_usable(state, label) { ids.has(label) }
   }
 
-  var parking = Map<Text, SlotId>()
+  homes = state.homes.all().to_map()
+  var parking = Map<Text, SlotId>(), pickups = Set<(Text, Slot)>()
   for row in state.steps.all() {
     invariant every _, id in parking { Int(id) < floor.slots.size }
 
     step = row.value()
     if step.action is :park(barcode) and ids.get(step.slot) is some(id) { parking[barcode] = id }
+    if step.action is :pick(barcode) and homes.has(barcode) { pickups.add((barcode, step.slot)) }
   }
 
   for row in state.tapes.all() {
@@ -72,6 +74,15 @@ pub fn Floor.new(state: State) -> Floor {
     if target is some(id) and floor.slots[id].wanted_by is not none { records_are_damaged(state) }
     proof safety.load_of_part(floor.start, state.tapes.contents())
     if floor.cart.size > floor.capacity { records_are_damaged(state) }
+
+    // A tape that has turned up somewhere unplanned belongs to that cabinet now.
+    var came_from = homes.get(row.key())
+    if came_from is not none
+        and tape.slot() is some(label)
+        and not pickups.has((row.key(), label)) {
+      came_from = none
+    }
+
     proof floor.tapes_fit()
     floor.add(tape, FloorTape {
       barcode: row.key(),
@@ -80,6 +91,7 @@ pub fn Floor.new(state: State) -> Floor {
       copy_set: tape.copy_set,
       is_busy: tape.is_busy,
       earlier_parking: parking.get(row.key()),
+      came_from,
       slot,
       goal: target,
     })

@@ -1,6 +1,6 @@
 // Decides where a plan leaves each tape.
 import sorted
-import ../model { Hold }
+import ../model { Hold, Name }
 import ./backlog { goal }
 import ./floor { Floor, SlotId, TapeId }
 import ./swaps
@@ -29,20 +29,46 @@ pub fn assign(edit floor: Floor) {
     floor.set_goal(tape, slot)
   }
 
-  for tape in without_goals(floor) {
-    slot = floor.tapes[tape].slot else continue
-    if floor.slots[slot].wanted_by is none { floor.set_goal(tape, slot) }
-  }
+  offer(edit floor, (now, tape) => at_home(now, tape, try now.tapes[tape].slot))
+  displaced = without_goals(floor)
 
   // A displaced tape keeps the slot that it was given, or each revision could undo the last step.
-  displaced = without_goals(floor)
-  for tape in displaced {
-    slot = floor.tapes[tape].earlier_parking else continue
-    if floor.slots[slot].wanted_by is none { floor.set_goal(tape, slot) }
-  }
+  // But if any slot will be left empty, every cabinet's own tapes come before visitors.
+  offer(edit floor, (now, tape) => {
+    slot = try now.tapes[tape].earlier_parking
+    if now.has_slot_to_spare() { at_home(now, tape, slot) } else { slot }
+  })
 
+  house_at_home(edit floor)
+  offer(edit floor, (now, tape) => now.tapes[tape].slot)
+  offer(edit floor, (now, tape) => now.tapes[tape].earlier_parking)
   house_the_displaced(edit floor)
   if not floor.has_slot_to_spare() { undo_swaps(edit floor, displaced) }
+}
+
+// Gives each tape that has no goal its choice of slot, if no other tape wants that.
+inline fn offer(edit floor: Floor, choice: fn(Floor, TapeId) -> SlotId?) {
+  for tape in without_goals(floor) {
+    slot = choice(floor, tape) else continue
+    if floor.slots[slot].wanted_by is none { floor.set_goal(tape, slot) }
+  }
+}
+
+fn at_home(floor: Floor, tape: TapeId, slot: SlotId) -> SlotId? {
+  if floor.is_away(tape, slot) { none } else { slot }
+}
+
+// A cabinet's displaced tapes get its spare slots, and then the unwanted ones that are being left.
+fn house_at_home(edit floor: Floor) {
+  proved require floor.is_built
+  claim never panics except [sorted.SortedMap.count_one_more]
+
+  var waiting = without_goals(floor).reversed().group_by(tape => floor.home(tape))
+  if waiting.is_empty() { return }
+  for slot in floor.spare_slots() + unwanted_occupied_slots(floor) {
+    edit tapes = waiting.get(floor.slots[slot].label.cabinet) else continue
+    floor.set_goal(tapes.pop() else continue, slot)
+  }
 }
 
 // A tape that was given the slot of the duplicate that displaces it trades with another.

@@ -6,7 +6,7 @@
 // worst.
 import sorted
 import server/store
-import ../model { Hold, Step }
+import ../model { Hold, Name, Step }
 import ../replay
 import ../state { State }
 import ./backlog { Backlog, blocker, destination, goal, is_tangled }
@@ -16,7 +16,12 @@ import ./swaps
 import ./trips
 
 // The first `urgent` steps put down carried last copies.
-pub data Plan { steps: List<Step>, urgent: Size, holds: List<(Text, Hold)> }
+pub data Plan {
+  steps: List<Step>,
+  urgent: Size,
+  holds: List<(Text, Hold)>,
+  homes: List<(Text, Name)>,
+}
 
 pub fn make_plan(state: State) -> Plan {
   claim never panics except [
@@ -46,9 +51,10 @@ pub fn make_plan(state: State) -> Plan {
     floor = route.floor
   }
 
-  var holds = List<(Text, Hold)>()
+  var holds = List<(Text, Hold)>(), homes = List<(Text, Name)>()
   for id: TapeId, tape in floor.tapes {
     if goals.hold(floor, id) is some(hold) { holds.push((tape.barcode, hold)) }
+    if tape.came_from is some(cabinet) { homes.push((tape.barcode, cabinet)) }
   }
 
   proof replay.order_of_rows_is_ignored(
@@ -57,7 +63,7 @@ pub fn make_plan(state: State) -> Plan {
     floor.capacity,
     floor.steps,
   )
-  Plan { steps: floor.steps, urgent, holds }
+  Plan { steps: floor.steps, urgent, holds, homes }
 }
 
 fn unload(edit floor: Floor, should: fn(Floor, TapeId) -> Bool) {
@@ -116,7 +122,7 @@ fn Route.open_circles(edit self) -> Bool {
   claim never panics except [sorted.SortedMap.count_one_more]
 
   for _ in 0..min(@floor.capacity, @floor.free_count()) {
-    tape = @backlog.nearest(@floor, :tangled, each => @floor.may_pick(each)) else break
+    tape = trips.circle_opener(@floor, @backlog) else break
     @pick(tape)
 
     // Gathering more saves no walk if this one needn't leave its cabinet.

@@ -55,6 +55,18 @@ pub fn first_load(floor: Floor, backlog: Backlog) -> TapeId? {
   none
 }
 
+// Returns a tape to take out of the nearest circle. One with no target is better off going straight
+// to its goal, so the one ahead of it is taken instead.
+pub fn circle_opener(floor: Floor, backlog: Backlog) -> TapeId? {
+  proved require backlog.is_for(floor)
+  claim if result is some(tape) { floor.has_tape(tape) and floor.may_pick(tape) }
+  claim never panics
+
+  tape = try backlog.nearest(floor, :tangled, each => floor.may_pick(each))
+  if floor.tapes[tape].has_target() { return tape }
+  if blocker(floor, tape) is some(ahead) and floor.may_pick(ahead) { ahead } else { tape }
+}
+
 // Returns a tape that's worth loading before the next delivery. The best is one here that's going
 // where the cart is, then any other here, and then one elsewhere that's going the same way.
 pub fn top_up(floor: Floor, backlog: Backlog) -> TapeId? {
