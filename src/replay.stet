@@ -37,12 +37,33 @@ pub spec fn has_another_shelved(rows: Rows, barcode: Text, copy_set: Text) -> Bo
   }
 }
 
+pub spec fn are_all_missing(rows: Rows, copy_set: Text) -> Bool {
+  every barcode: Text {
+    if rows.get(barcode) is some(tape) and tape.copy_set == copy_set { tape.place is :missing(_) }
+  }
+}
+
+// A tape went missing from this slot, and all of its duplicates are missing too. A tape that's in
+// it, and that the planner has said nothing about, may be that last copy under another name.
+pub spec fn may_hide_last_copy(rows: Rows, slot: Slot) -> Bool {
+  any barcode: Text {
+    rows.get(barcode) is some(lost)
+      and lost.place == :missing(slot)
+      and lost.copy_set is some(name)
+      and are_all_missing(rows, name)
+  }
+}
+
 pub spec fn is_safe(rows: Rows, capacity: Int, step: Step) -> Bool {
   match step.action {
     :check | :look => true
     :pick(barcode) => {
       tape = rows.get(barcode) else return false
-      leaves_a_copy = if tape.copy_set is some(name) { has_another_shelved(rows, barcode, name) }
+      leaves_a_copy = match tape.copy_set {
+        some(name) => has_another_shelved(rows, barcode, name)
+        none => tape.target is not none or not may_hide_last_copy(rows, step.slot)
+      }
+
       tape.place == :shelved(step.slot)
         and not tape.is_busy
         and load(rows) < capacity

@@ -27,6 +27,7 @@ fn replay(state: State, steps: [Step]) -> Map<Text, Tape> {
     match step.action {
       :check | :look => panic("a route has only moves")
       :pick(barcode) => {
+        expect not may_be_last_copy(tapes, tapes[barcode])
         edit tape = tapes.get(barcode) else panic("no such tape")
         expect tape.place == :shelved(step.slot) and not tape.is_busy
         tape.place = :on_cart
@@ -54,6 +55,15 @@ fn is_only_copy(tapes: Map<Text, Tape>, tape: Tape) -> Bool {
   tape.copy_set is not none and present == 1
 }
 
+fn may_be_last_copy(tapes: Map<Text, Tape>, tape: Tape) -> Bool {
+  slot = tape.slot() else return false
+  tape.target is none and tape.copy_set is none and tapes.any((_, lost) => {
+    lost.place == :missing(slot)
+      and lost.copy_set is not none
+      and tapes.all((_, other) => other.copy_set != lost.copy_set or other.place is :missing(_))
+  })
+}
+
 // Makes a plan, and checks that it's safe and has a true reason for all that it leaves undone.
 fn checked_plan(state: State) -> Plan {
   plan = make_plan(state)
@@ -66,9 +76,10 @@ fn checked_plan(state: State) -> Plan {
       :busy => expect tape.is_busy
       :only_copy => expect is_only_copy(tapes, tape)
       :target_blocked if tape.target is some(target) and state.is_broken(target) => {}
-      :target_blocked => expect tapes.any(
-        (_, other) => other.slot() == tape.target and (other.is_busy or is_only_copy(tapes, other))
-      )
+      :target_blocked => expect tapes.any((_, other) => {
+        other.slot() == tape.target
+          and (other.is_busy or is_only_copy(tapes, other) or may_be_last_copy(tapes, other))
+      })
       :no_spare_slot => expect tapes.count((_, other) => other.place is not :missing(_)) >= slots
     }
   }
@@ -79,6 +90,29 @@ fn checked_plan(state: State) -> Plan {
 test "any plan is safe, and does all that can be done" (seed: u64) {
   var rng = random.new(seed)
   for _ in 0..20 { _ = checked_plan(random_lab(edit rng)) }
+}
+
+// Many of its tapes have no target or copy set, and copies have gone missing from many slots.
+fn lab_with_lost_copies(edit rng: random.Rng) -> State {
+  var state = random_lab(edit rng)
+  for (barcode, tape) in state.tapes.all().to_list() {
+    if rng.below(3) == 0 {
+      state.tapes.put(barcode, Tape { ..tape, target: none, copy_set: none })
+    }
+  }
+
+  for slot in all_slots(state) {
+    if rng.below(2) == 0 { continue }
+    copy_set = Name.of(["lost", "lost", "set0", ""][rng.below(4)])
+    state.tapes.insert("lost-{slot}", Tape { place: :missing(slot), copy_set })
+  }
+
+  state
+}
+
+test "no step picks a tape that may be a last copy, even from where it was parked" (seed: u64) {
+  var rng = random.new(seed)
+  for _ in 0..20 { _ = checked_plan(lab_with_lost_copies(edit rng)) }
 }
 
 test "tapes move and are held just as if each broken slot had a busy tape" (seed: u64) {
