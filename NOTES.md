@@ -22,6 +22,7 @@
 16. No tape is recorded in a broken slot.
 17. Setting or clearing a slot's mark by its route changes no tape's record.
 18. The guide's own moves never turn a circle into a swap that it can't finish.
+19. No step picks a tape with no target and no copy set from a slot that another tape went missing from, while that one has a copy set whose tapes are all missing.
 
 ## Other rules
 - There is one cart, so one operator works at a time.
@@ -36,6 +37,7 @@
 - Releasing a tape says that it's back in its slot, even if that was last scanned as empty, so its duplicate may then be picked.
 - If another tape is scanned in a tape's slot, that tape is missing, even if it's busy.
 - A tape that's reported `found` has turned up elsewhere too, so seeing it in its old slot later can bring the advice about a repeated barcode. A look that stands in for a check has no such advice. Older data doesn't say why a check was added, so there the advice comes one check later.
+- Rule 19 goes by the records alone, so it also keeps a tape that the guide parked in such a slot. A tape is parked there on its way only if no other slot is free. The rule is about steps, so a kept tape that's reported `found` outside its slot may still go on the cart.
 - A change to copy sets, or a write-off, is refused if the cart would then have a whole set.
 - A list that names a written-off tape gets `written_off` for the first such entry, whatever else is wrong with it or the other entries. Only a body that can't be read as a list, as with a slot that isn't written like `A-17`, gets its 400 first.
 - If there are more tapes than unbroken slots, the plan only unloads what it can, until slots are added or mended.

@@ -43,6 +43,12 @@ If a tape is seen again in the slot that it seemed to have left, while that awai
 
 Release a busy tape only once it's back in its slot. The records take it to be there, so its duplicate may be picked next.
 
+## Renamed tapes
+
+A tape with a made-up name may be the last copy of its data. So a tape with no target and no copy set isn't moved from a slot that another went missing from, while that one has a copy set whose tapes are all missing. A tape that needs the slot moves as if a busy one were there, and is held as `target_blocked`.
+
+To free the slot, scan a tape of that copy set into a slot, write off the one that went missing from it, or give the renamed tape a target. A renamed tape has no other protection until the planner gives it a copy set.
+
 ## Making way
 
 A tape with no target is moved only if another needs its slot. It ends in another cabinet only if the plan leaves no empty, unbroken slot in its own. The plan remembers where it set out from, so that also holds if it's revised on the way. An older build refuses to open data whose plan has moved such a tape, until that's revised.

@@ -54,6 +54,7 @@ pub const database = saved_state.Database<State>.new()
 pub data TapeIndexes {
   slot: store.Index<Slot>,
   target: store.Index<Slot>,
+  missing_from: store.Index<Slot>,
   status: store.Index<Text>,
   shelved_copies: store.Index<Text>,   // by copy set
   copies_off_cart: store.Index<Text>,  // by copy set, including those that are missing
@@ -63,6 +64,7 @@ pub TapeIndexes is store.Indexes<Text, Tape> {
   fn add_keys(edit self, _barcode: Text, tape: Tape) {
     if tape.place is :shelved(slot) { @slot.add_unique(slot) }
     if tape.target is some(target) { @target.add_unique(target) }
+    if tape.place is :missing(some(slot)) { @missing_from.add(slot) }
     @status.add(tape.status().name)
     if tape.copy_set is some(copy_set) {
       if tape.place is :shelved(_) { @shelved_copies.add(copy_set) }
@@ -240,6 +242,28 @@ fn State.has_another_shelved(self, barcode: Str, copy_set: Str) -> Bool {
   @shelved_copies(copy_set) > Int(is_counted)
 }
 
+fn State.are_all_missing(self, copy_set: Str) -> Bool {
+  claim result == replay.are_all_missing(@tapes.contents(), copy_set)
+
+  carried = @tapes.all_with_key(it => it.status, Status.on_cart.name).values()
+  @shelved_copies(copy_set) == 0 and carried.all(tape => tape.copy_set != copy_set)
+}
+
+fn State.may_hide_last_copy(self, slot: Slot) -> Bool {
+  claim result == replay.may_hide_last_copy(@tapes.contents(), slot)
+
+  for lost in @tapes.all_with_key(it => it.missing_from, slot).values() {
+    if lost.copy_set is some(copy_set) and @are_all_missing(copy_set) { return true }
+  }
+
+  false
+}
+
+// Returns whether this tape, once it's in this slot, has to stay there in case it's a last copy.
+pub fn State.would_keep(self, barcode: Str, slot: Slot) -> Bool {
+  @tapes.get(barcode) is some(tape) and tape.is_anonymous() and @may_hide_last_copy(slot)
+}
+
 pub spec fn in_order(steps: store.Table<Int, Step>) -> [Step] {
   steps.entries().map(((_, step)) => step)
 }
@@ -264,7 +288,11 @@ pub fn State.allows(self, step: Step) -> Bool {
   if not @has_slot(step.slot) or @is_broken(step.slot) { return false }
   match step.action {
     :check | :look => true
-    :pick(barcode) => @occupant(step.slot) == barcode and @load_refusal(barcode) is none
+    :pick(barcode) => {
+      @occupant(step.slot) == barcode
+        and @load_refusal(barcode) is none
+        and not @would_keep(barcode, step.slot)
+    }
     :place(barcode) | :park(barcode) => {
       @tapes.get(barcode)?.place is some(:on_cart) and @occupant(step.slot) is none
     }

@@ -109,6 +109,16 @@ test "an instruction picks a tape only from its slot, and only if it may be load
   expect not may_instruct(2, :pick("T2"), "A-2")
 }
 
+test "an instruction doesn't pick a tape that may be a last copy under another name" {
+  (renamed, duplicate) = (each("X1 A-1", "X1 A-1 A-2"), each("missing", "cart", "A-3"))
+  lost_from = each("A-1", "A-2")
+  var before = lab(9, [3], [renamed, "T2 {duplicate} - x"])
+  before.tapes.insert("T1", Tape { place: :missing(slot(lost_from)), copy_set: "x" })
+  pick = Step { action: :pick("X1"), slot: slot("A-1") }
+  expect is_allowed(before, state => state.steps.insert(0, pick))
+    != (renamed == "X1 A-1" and duplicate == "missing" and lost_from == "A-1")
+}
+
 test "a busy tape is never on the cart" {
   var before = lab(9, [1], ["T1 A-1"])
   _ = before.tapes.update("T1", tape => { tape.is_busy = true })

@@ -32,6 +32,8 @@ pub data FloorTape {
 
 pub fn FloorTape.has_target(self) -> Bool { @target is not none or @has_broken_target }
 
+pub fn FloorTape.is_anonymous(self) -> Bool { not @has_target() and @copy_set is none }
+
 type FreeKey = (Bool, Int, SlotId)
 
 data Copies { present: Int = 0, shelved: Int = 0 }
@@ -44,9 +46,10 @@ pub type Floor {
   pub readonly here: Size = 0,          // the cabinet that the operator is at
   pub readonly steps: List<Step> = [],  // the moves that have been rehearsed
   copies: Map<Text, Copies> = Map(),
-  free: SortedMap<FreeKey, ()> = SortedMap(),                   // by `free_key`
+  guarded: Set<Slot> = Set(),  // where a last copy may be, under another name
+  free: SortedMap<FreeKey, ()> = SortedMap(),  // by `free_key`
   pub readonly start: ProofOnly<Rows> = proof_only(SpecMap()),  // the records that it began from
-  pub readonly is_built: ProofOnly<Bool> = proof_only(false),   // `free` is empty until then.
+  pub readonly is_built: ProofOnly<Bool> = proof_only(false),  // `free` is empty until then.
 }
   // Each step is safe when its turn comes.
   claim replay.are_safe(@start, @capacity, @steps)
@@ -58,6 +61,7 @@ pub type Floor {
   claim has_only(after_steps(@start, @steps), @slots, @tapes)
   claim has_all_shelved(after_steps(@start, @steps), @tapes)
   claim @cart.size == safety.load(after_steps(@start, @steps))
+  claim if @is_built { guards_all(after_steps(@start, @steps), @guarded) }
   // Its parts agree with each other.
   claim has_unique_names(@slots, @tapes)
   claim occupants_agree(@slots, @tapes)
@@ -149,6 +153,15 @@ pub inline fn Floor.shelved_copies(self, tape: TapeId) -> Int? { @copies_of(tape
 
 pub fn Floor.room(self) -> Int { @capacity - @cart.size }
 
+// Returns whether this tape, once it's in this slot, has to stay there in case it's a last copy.
+pub inline fn Floor.would_keep(self, tape: TapeId, slot: SlotId) -> Bool {
+  @tapes[tape].is_anonymous() and @guarded.has(@slots[slot].label)
+}
+
+pub inline fn Floor.is_kept(self, tape: TapeId) -> Bool {
+  @tapes[tape].slot is some(slot) and @would_keep(tape, slot)
+}
+
 pub inline fn Floor.may_pick(self, tape: TapeId) -> Bool {
   claim if result and @tapes[tape].copy_set is some(name) {
     replay.has_another_shelved(after_steps(@start, @steps), @tapes[tape].barcode, name)
@@ -158,6 +171,7 @@ pub inline fn Floor.may_pick(self, tape: TapeId) -> Bool {
     and not @tapes[tape].is_busy
     and @room() > 0
     and @shelved_copies(tape) != 1
+    and not @is_kept(tape)
 }
 
 pub fn Floor.pick(edit self, tape: TapeId) {

@@ -5,11 +5,15 @@ import ./backlog { goal }
 import ./floor { Floor, SlotId, TapeId }
 import ./swaps
 
-// Returns why this tape can't leave its slot, if it can't.
+// Returns why this tape can't leave its slot for its target, if it can't.
 inline fn pin(floor: Floor, tape: TapeId) -> Hold? {
   if floor.tapes[tape].slot is none { return none }
   if floor.tapes[tape].is_busy { return :busy }
   if floor.present_copies(tape) == 1 { :only_copy } else { none }
+}
+
+inline fn is_pinned(floor: Floor, tape: TapeId) -> Bool {
+  pin(floor, tape) is not none or floor.is_kept(tape)
 }
 
 // Gives every tape a goal of its own, which no pinned tape is in the way of.
@@ -24,7 +28,7 @@ pub fn assign(edit floor: Floor) {
 
   for tape in floor.tape_ids() {
     slot = floor.tapes[tape].slot else continue
-    if pin(floor, tape) is none and not swaps.must_await_pair(floor, tape) { continue }
+    if not is_pinned(floor, tape) and not swaps.must_await_pair(floor, tape) { continue }
     if floor.slots[slot].wanted_by is some(blocked) { floor.set_goal(blocked, none) }
     floor.set_goal(tape, slot)
   }
@@ -159,6 +163,6 @@ pub fn hold(floor: Floor, id: TapeId) -> Hold? {
   target = try tape.target
   if slot == target { return none }
   if pin(floor, id) is some(reason) { return reason }
-  is_blocked = floor.slots[target].occupant is some(other) and pin(floor, other) is not none
+  is_blocked = floor.slots[target].occupant is some(other) and is_pinned(floor, other)
   if is_blocked { :target_blocked } else { :no_spare_slot }
 }

@@ -92,9 +92,10 @@ fn Route.advance(edit self) -> Bool {
     @pick(tape)
   } else if trips.delivery_at_best_stop(@floor) is some(tape) {
     @deliver(tape)
+  } else if swaps.leader_of_pair(@floor) is some(tape) {
+    @pick(tape)
   } else if not @floor.cart.is_empty() {
-    tangled = @floor.cart.find_where(tape => is_tangled(@floor, tape))
-    @park(@floor.cart[tangled else 0])
+    @make_room()
   } else if trips.first_load(@floor, @backlog) is some(tape) {
     @pick(tape)
   } else {
@@ -102,6 +103,22 @@ fn Route.advance(edit self) -> Bool {
   }
 
   true
+}
+
+// Nothing on the cart can be delivered, so one tape is parked. An anonymous one is the last choice,
+// since the only free slots may be ones that would keep it. The rest is then planned around it.
+fn Route.make_room(edit self) {
+  proved require not @floor.cart.is_empty()
+  claim never panics except [sorted.SortedMap.count_one_more]
+
+  chosen = @floor.cart.find_where(tape => is_tangled(@floor, tape))
+    else @floor.cart.find_where(tape => not @floor.tapes[tape].is_anonymous())
+  parked = @floor.cart[chosen else 0]
+  @park(parked)
+  if @floor.is_kept(parked) {
+    goals.assign(edit @floor)
+    @backlog = Backlog(@floor)
+  }
 }
 
 // No plan's own moves strand a pair, but a plan may begin with one. Its carried tape has to be
@@ -162,8 +179,8 @@ fn Route.park(edit self, tape: TapeId) {
 
   proof @floor.some_slot_is_empty(tape)
   avoided = swaps.slot_to_avoid(@floor, tape)
-  slot =
-    @floor.best_parking_slot(free => free != avoided) else panic("there's a slot for every tape")
+  slot = @floor.best_parking_slot(free => free != avoided and not @floor.would_keep(tape, free))
+    else panic("there's a slot for every tape")
   @move(tape, slot, floor => floor.put(tape, slot))
 }
 

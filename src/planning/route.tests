@@ -1,5 +1,5 @@
 import random
-import ../model { Name, Slot, SlotNumber, Tape }
+import ../model { Cabinet, Name, Slot, SlotNumber, Tape }
 import ../samples { all_slots, lab, random_lab, words }
 
 fn steps_for(state: State) -> Text { words(checked_plan(state).steps) }
@@ -113,6 +113,16 @@ fn lab_with_lost_copies(edit rng: random.Rng) -> State {
 test "no step picks a tape that may be a last copy, even from where it was parked" (seed: u64) {
   var rng = random.new(seed)
   for _ in 0..20 { _ = checked_plan(lab_with_lost_copies(edit rng)) }
+}
+
+test "an unlisted tape is parked where a last copy went missing only if nowhere else is free" {
+  var state = lab(1, [2], ["X1 cart", "T1 A-1 A-2"])
+  state.tapes.insert("T2", Tape { place: :missing(samples.slot("A-2")), copy_set: "x" })
+  expect steps_for(state) == "park X1 A-2" and make_plan(state).holds == [("T1", :target_blocked)]
+
+  state.cabinets.put("B", Cabinet { slots: 1 })
+  state.homes.put("X1", "A")
+  expect steps_for(state) == "park X1 B-1, pick T1 A-1, place T1 A-2, pick X1 B-1, park X1 A-1"
 }
 
 test "tapes move and are held just as if each broken slot had a busy tape" (seed: u64) {

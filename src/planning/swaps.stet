@@ -30,6 +30,21 @@ pub fn would_strand_pair(floor: Floor, tape: TapeId) -> Bool {
   floor.tapes[first].slot is none and are_pair(floor, first, second)
 }
 
+// If a carried tape's goal holds one that has only its pair ahead, returns that one, to go first.
+pub fn leader_of_pair(floor: Floor) -> TapeId? {
+  proved require floor.has_goals()
+  claim if result is some(tape) { floor.has_tape(tape) and floor.may_pick(tape) }
+  claim never panics
+
+  for carried in floor.cart {
+    second = blocker(floor, carried) else continue
+    first = blocker(floor, second) else continue
+    if has_only_its_pair_ahead(floor, second) and floor.may_pick(first) { return first }
+  }
+
+  none
+}
+
 // Returns the tape whose goal this one is in.
 fn follower(floor: Floor, tape: TapeId) -> TapeId? {
   floor.slots[try floor.tapes[tape].slot].wanted_by

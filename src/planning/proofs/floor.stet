@@ -126,7 +126,10 @@ spec fn stands_for(tape: FloorTape, row: Tape, slots: [FloorSlot]) -> Bool {
     none => row.place is :on_cart
   }
 
-  is_in_its_place and tape.copy_set == row.copy_set and tape.is_busy == row.is_busy
+  is_in_its_place
+    and tape.copy_set == row.copy_set
+    and tape.is_busy == row.is_busy
+    and tape.has_target() == (row.target is not none)
 }
 
 spec fn has_only(rows: Rows, slots: [FloorSlot], tapes: [FloorTape]) -> Bool {
@@ -140,6 +143,12 @@ spec fn has_all_shelved(rows: Rows, tapes: [FloorTape]) -> Bool {
     if rows.get(barcode)?.place is some(:shelved(_)) {
       any tape in tapes { tape.barcode == barcode }
     }
+  }
+}
+
+spec fn guards_all(rows: Rows, guarded: Set<Slot>) -> Bool {
+  every slot: Slot {
+    if replay.may_hide_last_copy(rows, slot) { guarded.has(slot) }
   }
 }
 
