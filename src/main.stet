@@ -6,10 +6,12 @@ import settings
 import system
 import server/config
 import server/http
+import server/rules
 import server/saved_state
 import ./access { Roster }
 import ./layout_routes
 import ./operator_routes
+import ./plan
 import ./report_routes
 import ./state { database }
 
@@ -35,6 +37,10 @@ fn main() {
   // Check the settings first, since opening the data may upgrade it, and that can't be undone.
   http_config.validate(host)
   with saved_state.Store = database.open() {
+    if plan.is_outdated(database.state()) {
+      database.change(rules.no_caller(), (state, _) => plan.revise(edit state))
+    }
+
     cores.each(config.core_count(port), _ => {
       http.serve(
         host,

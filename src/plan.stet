@@ -40,6 +40,17 @@ pub fn revise(edit state: State) {
   state.plan_revision = next_number(state.plan_revision)
 }
 
+// An older build may have saved a plan that picks a renamed last copy, or leads to a dead end.
+pub fn is_outdated(state: State) -> Bool {
+  for row in state.steps.all() {
+    step = row.value()
+    if step.action is :pick(barcode) and state.would_keep(barcode, step.slot) { return true }
+  }
+
+  holds = state.holds.all().to_list()
+  not holds.is_empty() and route.make_plan(state).holds != holds
+}
+
 fn replace_steps(edit stored: store.Table<Int, Step>, steps: [Step]) {
   claim in_order(stored) == steps
 

@@ -86,6 +86,7 @@ pub fn take_step(edit state: State) -> Step? {
   state.operator = "ann"
   outcome = scan.record(edit state, "ann", state.scan_number, step.slot, step.tape())
   expect outcome is :picked | :shelved
+  expect not plan.is_outdated(state)  // So a restart here would leave the plan alone.
   step
 }
 
