@@ -39,6 +39,13 @@ test "a tape whose target holds its busy duplicate doesn't make way, so the circ
   expect unsettled(state).is_empty()
 }
 
+test "a tape awaits its busy duplicate even if that one's target is broken" {
+  var state = lab(2, [4], ["T1 A-1 A-2 x", "T2 A-2 A-4 x", "T3 A-3 A-1"])
+  records.set_busy(edit state, "T2", true)
+  broken.set_mark(edit state, samples.slot("A-4"), true)
+  expect state.next_step() is none
+}
+
 test "a carried tape is parked in time, if delivering the rest would leave it in a swap" {
   var state = lab(2, [3], ["T1 cart A-2 x", "T2 A-2 A-1 x", "T3 cart A-3"])
   finish(edit state, is_restless: each(false, true))

@@ -59,7 +59,5 @@ pub fn must_await_pair(floor: Floor, tape: TapeId) -> Bool {
   if floor.has_slot_to_spare() { return false }
   target = floor.tapes[tape].target else return false
   other = floor.slots[target].occupant else return false
-  floor.tapes[other].is_busy
-    and floor.tapes[other].target is not none
-    and are_pair(floor, tape, other)
+  floor.tapes[other].is_busy and floor.tapes[other].has_target() and are_pair(floor, tape, other)
 }
