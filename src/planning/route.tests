@@ -125,6 +125,13 @@ test "an unlisted tape is parked where a last copy went missing only if nowhere 
   expect steps_for(state) == "park X1 B-1, pick T1 A-1, place T1 A-2, pick X1 B-1, park X1 A-1"
 }
 
+test "a circle with two unlisted tapes in a row is opened, though the spare slot would keep them" {
+  var state = lab(1, [3, 2], ["N1 cart", "N2 A-1", "T1 B-1 A-1", "T2 A-3 B-2"])
+  state.tapes.insert("T3", Tape { place: :missing(samples.slot("A-3")), copy_set: "x" })
+  state.homes.put("N1", "B")
+  expect checked_plan(state).holds.is_empty()
+}
+
 test "tapes move and are held just as if each broken slot had a busy tape" (seed: u64) {
   var rng = random.new(seed)
   for _ in 0..20 {

@@ -45,7 +45,9 @@ pub fn first_load(floor: Floor, backlog: Backlog) -> TapeId? {
       if backlog.leaving(floor, kind, tape => floor.may_pick(tape)) is some(tape) { return tape }
     }
 
-    if backlog.leaving(floor, :tangled, tape => floor.may_pick(tape)) is not none { return none }
+    if backlog.leaving(floor, :tangled, tape => opener_at(floor, tape) is not none) is not none {
+      return none
+    }
   }
 
   for kind in deliverable_kinds {
@@ -55,16 +57,19 @@ pub fn first_load(floor: Floor, backlog: Backlog) -> TapeId? {
   none
 }
 
-// Returns a tape to take out of the nearest circle. One with no target is better off going straight
-// to its goal, so the one ahead of it is taken instead.
+// Returns a tape to take out of the nearest circle.
 pub fn circle_opener(floor: Floor, backlog: Backlog) -> TapeId? {
   proved require backlog.is_for(floor)
   claim if result is some(tape) { floor.has_tape(tape) and floor.may_pick(tape) }
   claim never panics
 
-  tape = try backlog.nearest(floor, :tangled, each => floor.may_pick(each))
-  if floor.tapes[tape].has_target() { return tape }
-  if blocker(floor, tape) is some(ahead) and floor.may_pick(ahead) { ahead } else { tape }
+  opener_at(floor, try backlog.nearest(floor, :tangled, tape => opener_at(floor, tape) is not none))
+}
+
+// A tape with no target might be kept in the spare slot, so the one ahead of it goes instead.
+fn opener_at(floor: Floor, tape: TapeId) -> TapeId? {
+  opener = if floor.tapes[tape].has_target() { tape } else { try blocker(floor, tape) }
+  if floor.tapes[opener].has_target() and floor.may_pick(opener) { opener } else { none }
 }
 
 // Returns a tape that's worth loading before the next delivery. The best is one here that's going
