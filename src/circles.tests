@@ -52,6 +52,14 @@ test "a carried tape is parked in time, if delivering the rest would leave it in
   expect unsettled(state).is_empty()
 }
 
+test "a tape that makes way isn't put in a swap with a duplicate, even if one is on the cart" {
+  pair = each(["T1 cart A-1 x", "N1 A-1 - x"], ["T1 A-2 A-1 x", "N1 cart - x"])
+  var state = lab(2, [2, 2], [pair[0], pair[1], "T2 B-1 B-2", "N2 B-2"])
+  state.homes.put("N1", "A")
+  finish(edit state, is_restless: each(false, true))
+  expect unsettled(state).is_empty()
+}
+
 // Returns one of the 720 orders of six things.
 fn order_of_six(number: Size) -> List<Int> {
   var order = List<Int>(), rest = number

@@ -10,8 +10,18 @@ pub fn slot_to_avoid(floor: Floor, tape: TapeId) -> SlotId? {
   if other != tape and are_pair(floor, tape, other) { goal(floor, other) } else { none }
 }
 
+// With no spare slot, returns whether this tape and the other of its pair can only change places.
 pub fn is_in_swap(floor: Floor, tape: TapeId) -> Bool {
-  slot_to_avoid(floor, tape) is some(slot) and floor.tapes[tape].slot == slot
+  proved require floor.has_goals() and floor.has_tape(tape)
+  claim never panics
+
+  other = next_in_circle(floor, tape) else return false
+  other != tape and are_pair(floor, tape, other) and next_in_circle(floor, other) == tape
+}
+
+// A tape that's alone on the cart counts as being in the one free slot.
+fn next_in_circle(floor: Floor, tape: TapeId) -> TapeId? {
+  blocker(floor, tape) else if floor.cart is [alone] { alone } else { none }
 }
 
 // Returns whether the other of its pair is all that's between this tape and a free slot.
