@@ -67,7 +67,9 @@ fn house_at_home(edit floor: Floor) {
   proved require floor.is_built
   claim never panics except [sorted.SortedMap.count_one_more]
 
-  var waiting = without_goals(floor).reversed().group_by(tape => floor.home(tape))
+  // Those that have targets come last, since they'll be moving again.
+  displaced = without_goals(floor).sorted_by(tape => floor.tapes[tape].has_target())
+  var waiting = displaced.reversed().group_by(tape => floor.home(tape))
   if waiting.is_empty() { return }
   for slot in floor.spare_slots() + unwanted_occupied_slots(floor) {
     edit tapes = waiting.get(floor.slots[slot].label.cabinet) else continue

@@ -33,3 +33,8 @@ test "a displaced tape keeps the slot that the last plan gave it" {
   state.steps.insert(0, Step { action: :park("T2"), slot: samples.slot("A-4") })
   expect goals_in(state) == "A-2 A-4"
 }
+
+test "a cabinet's room goes to a tape with no target before one whose target is blocked" {
+  tapes = ["T1 A-1 B-1", "T2 A-2", "T3 B-1 - x", "T4 B-2 A-1", "T5 B-3 A-2"]
+  expect goals_in(lab(2, [3, 4], tapes)) == "B-4 A-3 B-1 A-1 A-2"
+}
