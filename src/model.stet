@@ -58,9 +58,6 @@ pub fn Tape.slot(self) -> Slot? {
   if @place is :shelved(slot) { slot } else { none }
 }
 
-// The planner has said nothing about it, so its barcode may be a made-up one.
-pub fn Tape.is_anonymous(self) -> Bool { @target is none and @copy_set is none }
-
 pub fn Tape.status(self) -> Status {
   claim (result is :on_cart) == (@place is :on_cart)
   claim (result is :missing) == (@place is :missing(_))

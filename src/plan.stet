@@ -42,9 +42,12 @@ pub fn revise(edit state: State) {
 
 // An older build may have saved a plan that picks a renamed last copy, or leads to a dead end.
 pub fn is_outdated(state: State) -> Bool {
+  guarded = state.guarded_slots()
   for row in state.steps.all() {
     step = row.value()
-    if step.action is :pick(barcode) and state.would_keep(barcode, step.slot) { return true }
+    if step.action is :pick(barcode) and guarded.has(step.slot) and state.is_anonymous(barcode) {
+      return true
+    }
   }
 
   holds = state.holds.all().to_list()

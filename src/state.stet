@@ -242,26 +242,48 @@ fn State.has_another_shelved(self, barcode: Str, copy_set: Str) -> Bool {
   @shelved_copies(copy_set) > Int(is_counted)
 }
 
-fn State.are_all_missing(self, copy_set: Str) -> Bool {
-  claim result == replay.are_all_missing(@tapes.contents(), copy_set)
-
-  carried = @tapes.all_with_key(it => it.status, Status.on_cart.name).values()
-  @shelved_copies(copy_set) == 0 and carried.all(tape => tape.copy_set != copy_set)
-}
-
-fn State.may_hide_last_copy(self, slot: Slot) -> Bool {
-  claim result == replay.may_hide_last_copy(@tapes.contents(), slot)
-
-  for lost in @tapes.all_with_key(it => it.missing_from, slot).values() {
-    if lost.copy_set is some(copy_set) and @are_all_missing(copy_set) { return true }
+// Returns the slots that an anonymous tape isn't picked from, in case it's a last copy.
+pub fn State.guarded_slots(self) -> Set<Slot> {
+  claim every slot: Slot {
+    result.has(slot) == replay.may_hide_last_copy(@tapes.contents(), slot)
   }
 
-  false
+  var present = Set<Text>(), guarded = Set<Slot>()
+  tapes = @tapes.all().values()
+  for done, tape in tapes {
+    invariant every name in present { not replay.are_all_missing(@tapes.contents(), name) }
+    invariant every each in tapes[..done] {
+      if each.place is not :missing(_) and each.copy_set is some(name) { present.has(name) }
+    }
+
+    if tape.place is not :missing(_) and tape.copy_set is some(name) { present.add(name) }
+  }
+
+  for done, tape in tapes {
+    invariant every label in guarded { replay.may_hide_last_copy(@tapes.contents(), label) }
+    invariant every lost in tapes[..done] {
+      if lost.place is :missing(some(label)) and lost.copy_set is some(name) {
+        present.has(name) or guarded.has(label)
+      }
+    }
+
+    :missing(some(slot)) = tape.place else continue
+    if tape.copy_set is some(name) and not present.has(name) { guarded.add(slot) }
+  }
+
+  guarded
 }
 
-// Returns whether this tape, once it's in this slot, has to stay there in case it's a last copy.
-pub fn State.would_keep(self, barcode: Str, slot: Slot) -> Bool {
-  @tapes.get(barcode) is some(tape) and tape.is_anonymous() and @may_hide_last_copy(slot)
+fn State.is_guarded(self, slot: Slot) -> Bool {
+  claim result == replay.may_hide_last_copy(@tapes.contents(), slot)
+
+  // The count nearly always saves reading every tape.
+  @tapes.count_by(it => it.missing_from, slot) > 0 and @guarded_slots().has(slot)
+}
+
+// Returns whether this tape has no target or copy set, as one with a made-up name wouldn't.
+pub fn State.is_anonymous(self, barcode: Str) -> Bool {
+  @tapes.get(barcode) is some(tape) and tape.target is none and tape.copy_set is none
 }
 
 pub spec fn in_order(steps: store.Table<Int, Step>) -> [Step] {
@@ -291,7 +313,7 @@ pub fn State.allows(self, step: Step) -> Bool {
     :pick(barcode) => {
       @occupant(step.slot) == barcode
         and @load_refusal(barcode) is none
-        and not @would_keep(barcode, step.slot)
+        and not (@is_anonymous(barcode) and @is_guarded(step.slot))
     }
     :place(barcode) | :park(barcode) => {
       @tapes.get(barcode)?.place is some(:on_cart) and @occupant(step.slot) is none

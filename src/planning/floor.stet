@@ -81,10 +81,13 @@ pub fn Floor.tape_ids(self) -> List<TapeId> {
 
 // Returns this tape's own cabinet. One that was put on the cart by hand has none.
 pub fn Floor.home(self, tape: TapeId) -> Name? {
+  proved require @has_tape(tape)
+  claim never panics
+
   @tapes[tape].came_from else @slots[try @tapes[tape].slot].label.cabinet
 }
 
-pub fn Floor.is_away(self, tape: TapeId, slot: SlotId) -> Bool {
+pub inline fn Floor.is_away(self, tape: TapeId, slot: SlotId) -> Bool {
   @home(tape) is some(cabinet) and cabinet != @slots[slot].label.cabinet
 }
 
@@ -95,8 +98,12 @@ fn free_key(slot: FloorSlot, id: SlotId) -> FreeKey {
 
 pub fn Floor.free_count(self) -> Int { @free.size }
 
-pub fn Floor.spare_slots(self) -> List<SlotId> {
-  @free.keys().filter(key => not key.0).map(key => key.2)
+pub fn Floor.empty_slots(self) -> List<SlotId> {
+  proved require @is_built
+  claim every id in result { @is_free(id) }
+  claim never panics
+
+  @free.keys().map(key => key.2)
 }
 
 // Returns whether a slot would be free if the cart were empty.
@@ -130,13 +137,15 @@ pub fn Floor.has_spare_slot_here(self) -> Bool {
 }
 
 // Returns the usual parking slot, unless that doesn't suit and another free one does.
-pub fn Floor.best_parking_slot(self, suits: fn(SlotId) -> Bool) -> SlotId? {
+pub inline fn Floor.best_parking_slot(self, suits: fn(SlotId) -> Bool) -> SlotId? {
   proved require @is_built
   claim if result is some(slot) { @is_free(slot) } else { @parking_slot() is none }
 
   usual = try @parking_slot()
   if suits(usual) { return usual }
   for entry in @free.iter() {
+    invariant _rest.is_valid() and every left in _rest.entries() { @is_free(left.key.2) }
+
     if suits(entry.key.2) { return entry.key.2 }
   }
 

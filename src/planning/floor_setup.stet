@@ -97,7 +97,7 @@ pub fn Floor.new(state: State) -> Floor {
     })
   }
 
-  floor.guarded = guarded_slots(state)
+  floor.guarded = state.guarded_slots()
   floor.free = floor.free_slots()
   floor.is_built = proof_only(true)
   floor
@@ -126,22 +126,6 @@ fn Floor.empty(state: State) -> Floor {
   }
 
   Floor { capacity: state.cart_capacity, slots, here }
-}
-
-fn guarded_slots(state: State) -> Set<Slot> {
-  claim guards_all(state.tapes.contents(), result)
-
-  var lost = List<(Slot, Text)>(), present = Set<Text>()
-  for tape in state.tapes.all().values() {
-    copy_set = tape.copy_set else continue
-    match tape.place {
-      :missing(some(slot)) => lost.push((slot, copy_set))
-      :missing(none) => {}
-      :shelved(_) | :on_cart => present.add(copy_set)
-    }
-  }
-
-  Set.of(lost.filter(((_, copy_set)) => not present.has(copy_set)).map(((slot, _)) => slot))
 }
 
 fn Floor.free_slots(self) -> SortedMap<FreeKey, ()> {

@@ -58,7 +58,7 @@ inline fn offer(edit floor: Floor, choice: fn(Floor, TapeId) -> SlotId?) {
   }
 }
 
-fn at_home(floor: Floor, tape: TapeId, slot: SlotId) -> SlotId? {
+inline fn at_home(floor: Floor, tape: TapeId, slot: SlotId) -> SlotId? {
   if floor.is_away(tape, slot) { none } else { slot }
 }
 
@@ -71,7 +71,13 @@ fn house_at_home(edit floor: Floor) {
   displaced = without_goals(floor).sorted_by(tape => floor.tapes[tape].has_target())
   var waiting = displaced.reversed().group_by(tape => floor.home(tape))
   if waiting.is_empty() { return }
-  for slot in floor.spare_slots() + unwanted_occupied_slots(floor) {
+  for slot in floor.empty_slots() + unwanted_occupied_slots(floor) {
+    invariant floor.is_built and floor.slots.size == (old floor).slots.size
+    invariant every _, tapes in waiting {
+      every tape in tapes { floor.has_tape(tape) }
+    }
+
+    if floor.slots[slot].wanted_by is not none { continue }
     edit tapes = waiting.get(floor.slots[slot].label.cabinet) else continue
     floor.set_goal(tapes.pop() else continue, slot)
   }

@@ -84,7 +84,7 @@ type Route { backlog: Backlog, floor: Floor }
 fn Route.advance(edit self) -> Bool {
   claim never panics except [sorted.SortedMap.count_one_more]
 
-  if stranded(@floor) is some(tape) {
+  if swaps.stranded(@floor) is some(tape) {
     @park(tape)
   } else if trips.delivery_here(@floor) is some(tape) {
     @deliver(tape)
@@ -105,31 +105,18 @@ fn Route.advance(edit self) -> Bool {
   true
 }
 
-// Nothing on the cart can be delivered, so one tape is parked. An anonymous one is the last choice,
-// since the only free slots may be ones that would keep it. The rest is then planned around it.
+// Nothing on the cart can be delivered, so one tape is parked. If its slot then keeps it, the rest
+// is planned around it.
 fn Route.make_room(edit self) {
   proved require not @floor.cart.is_empty()
   claim never panics except [sorted.SortedMap.count_one_more]
 
-  chosen = @floor.cart.find_where(tape => is_tangled(@floor, tape))
-    else @floor.cart.find_where(tape => not @floor.tapes[tape].is_anonymous())
-  parked = @floor.cart[chosen else 0]
-  @park(parked)
-  if @floor.is_kept(parked) {
+  tape = trips.tape_to_park(@floor)
+  @park(tape)
+  if @floor.is_kept(tape) {
     goals.assign(edit @floor)
     @backlog = Backlog(@floor)
   }
-}
-
-// No plan's own moves strand a pair, but a plan may begin with one. Its carried tape has to be
-// parked before the others are delivered, since their goals are the only slots that it can use.
-fn stranded(floor: Floor) -> TapeId? {
-  proved require floor.has_goals()
-  claim if result is some(tape) { floor.is_carried(tape) }
-  claim never panics
-
-  if floor.has_slot_to_spare() { return none }
-  floor.cart.first_where(tape => swaps.has_only_its_pair_ahead(floor, tape))
 }
 
 // All that's left, at least here, are circles that the cart can't turn by itself. Moving one tape
@@ -166,6 +153,7 @@ fn Route.deliver(edit self, tape: TapeId) {
 
 fn Route.pick(edit self, tape: TapeId) {
   proved require @floor.has_tape(tape) and @floor.may_pick(tape)
+  claim @floor.only_moved(old @floor, tape)
   claim never panics except [sorted.SortedMap.count_one_more]
 
   slot = @floor.tapes[tape].slot else panic("only a shelved tape is picked")
@@ -178,9 +166,7 @@ fn Route.park(edit self, tape: TapeId) {
   claim never panics except [sorted.SortedMap.count_one_more]
 
   proof @floor.some_slot_is_empty(tape)
-  avoided = swaps.slot_to_avoid(@floor, tape)
-  slot = @floor.best_parking_slot(free => free != avoided and not @floor.would_keep(tape, free))
-    else panic("there's a slot for every tape")
+  slot = trips.slot_to_park(@floor, tape) else panic("there's a slot for every tape")
   @move(tape, slot, floor => floor.put(tape, slot))
 }
 

@@ -31,13 +31,21 @@ pub fn has_only_its_pair_ahead(floor: Floor, tape: TapeId) -> Bool {
 
 // Returns whether picking this tape would leave one on the cart that has only its pair ahead.
 pub fn would_strand_pair(floor: Floor, tape: TapeId) -> Bool {
-  proved require floor.has_goals() and floor.has_tape(tape)
-  claim never panics
-
   if has_only_its_pair_ahead(floor, tape) { return true }
   second = follower(floor, tape) else return false
   first = follower(floor, second) else return false
   floor.tapes[first].slot is none and are_pair(floor, first, second)
+}
+
+// No plan's own moves strand a pair, but a plan may begin with one. Its carried tape has to be
+// parked before the others are delivered, since their goals are the only slots that it can use.
+pub fn stranded(floor: Floor) -> TapeId? {
+  proved require floor.has_goals()
+  claim if result is some(tape) { floor.is_carried(tape) }
+  claim never panics
+
+  if floor.has_slot_to_spare() { return none }
+  floor.cart.first_where(tape => has_only_its_pair_ahead(floor, tape))
 }
 
 // If a carried tape's goal holds one that has only its pair ahead, returns that one, to go first.
