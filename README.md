@@ -118,6 +118,7 @@ These are about the records, which are only as true as the planner's list and th
 - Only the operator on shift changes a known tape's place.
 - The cart is never overfilled, and a busy tape never goes on it.
 - A tape in a copy set goes on the cart only while another copy is in a slot. The cart never has a whole set, though the copy that's off it may be a missing one. A tape with no copy set has no such protection.
+- No step of the plan picks a tape with no target and no copy set from a slot that another went missing from, while all of that one's copy set is missing.
 - Every step of the plan is safe once those before it are done. It puts a tape only in an empty slot. It picks one only from the slot that it's in, and only if it isn't busy, the cart has room, and another of its copy set stays in a slot.
 - No tape is recorded in a broken slot, and no step names one. A broken slot awaits no check and isn't due.
 - A slot that's added during an audit becomes due, and a due slot can't be cut from its cabinet.
@@ -152,6 +153,9 @@ The next two lists are proved of the code that the routes call. That each route 
 
 **Only tested:**
 - That planning ends, that it gets the job done, and that every tape it leaves out of place is held for a true reason. An empty plan would be safe too. Generated laboratories show that jobs end, even with disordered shelves and a careless operator. If cartridges share a barcode, that takes an operator who relabels one when a check says to. Trips are grouped by rules of thumb, so they aren't the shortest possible.
+- That with a cart of 2 or more, every circle of three or more tapes that may move is finished with no spare slot, and the guide's own moves never leave a swap that it can't finish. Generated jobs try that with revisions, busy tapes and broken slots on the way.
+- That cabinets that each have a spare slot are finished one at a time if no tape has to change cabinet, and that a tape that makes way stays in its own cabinet if there's room.
+- That the slot of a renamed tape is freed as described, and that starting the server revises an older build's plan if it would pick one or lead to a dead end.
 - That a carried tape with no copy left in a slot is put down before any other move, if a slot is free.
 - That the routes show what's stored, that a planner's valid edit is accepted, that a cabinet or the cart gets its new size, and that the right slots get a `check`. Random requests compare the server with a plain version of the records.
 - Which slots a search makes due and when they're cleared, that a newly listed tape's slot becomes due, that due slots get their looks and in what order, when a look revises the plan, and an audit's findings. The plain version covers these too.
