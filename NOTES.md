@@ -42,7 +42,7 @@
 - A list that names a written-off tape gets `written_off` for the first such entry, whatever else is wrong with it or the other entries. Only a body that can't be read as a list, as with a slot that isn't written like `A-17`, gets its 400 first.
 - If there are more tapes than unbroken slots, the plan only unloads what it can, until slots are added or mended.
 - Every accepted edit by a planner revises the plan and raises `plan_revision`, even one that changes nothing.
-- A plan that an older build saved is revised when the server starts if it breaks rule 19, or has holds that differ from a new plan's. Otherwise it's kept until its next revision, even if it has needless walks or scatters tapes.
+- A plan that an older build saved is revised when the server starts if it breaks rule 19, or parks a tape in a swap that a new plan avoids. Otherwise it's kept until its next revision, even if it has needless walks or scatters tapes.
 - The cart holds one tape until the planner sizes it, and can't be made smaller than its load.
 - A cabinet can lose only slots that are empty, are no tape's target, await no check and aren't due for an audit or a search. It can't be removed.
 - A due slot may have no look, because a move scans it or its tape is busy. A scan of it out of turn that matches the records leaves the plan and `plan_revision` alone, unless the slot awaited a check.

@@ -43,15 +43,24 @@ pub fn revise(edit state: State) {
 // An older build may have saved a plan that picks a renamed last copy, or leads to a dead end.
 pub fn is_outdated(state: State) -> Bool {
   guarded = state.guarded_slots()
-  for row in state.steps.all() {
-    step = row.value()
-    if step.action is :pick(barcode) and guarded.has(step.slot) and state.is_anonymous(barcode) {
-      return true
+  var may_be_dead_end = false
+  for step in state.steps.all().values() {
+    match step.action {
+      :pick(barcode) => if guarded.has(step.slot) and state.is_anonymous(barcode) { return true }
+      :park(barcode) => if may_make_swap(state, barcode, step.slot) { may_be_dead_end = true }
+      :place(_) | :check | :look => {}
     }
   }
 
-  holds = state.holds.all().to_list()
-  not holds.is_empty() and route.make_plan(state).holds != holds
+  may_be_dead_end and route.make_plan(state).holds != state.holds.all().to_list()
+}
+
+// Returns whether this slot is the target of the tape's duplicate, and both are held.
+fn may_make_swap(state: State, barcode: Str, slot: Slot) -> Bool {
+  if not state.holds.has(barcode) { return false }
+  copy_set = state.tapes.get(barcode)?.copy_set else return false
+  other = state.wanted_by(slot) else return false
+  state.holds.has(other) and state.tapes.get(other)?.copy_set == copy_set
 }
 
 fn replace_steps(edit stored: store.Table<Int, Step>, steps: [Step]) {

@@ -25,3 +25,28 @@ test "an older build's plan is outdated if it leads to a dead end" {
   revise(edit state)
   expect not is_outdated(state)
 }
+
+test "a plan with no dead end isn't outdated, even if a new one would hold other tapes" {
+  var state = lab(
+    2,
+    [5],
+    [
+      "T1 A-1 A-4",
+      "T2 cart A-2 x",
+      "T3 A-2 A-3 x",
+      "P1 A-3 - y",
+      "P2 A-4 - z",
+    ],
+  )
+  save_steps(edit state, [
+    (:park("T2"), "A-5"),
+    (:pick("T3"), "A-2"),
+    (:pick("T1"), "A-1"),
+    (:park("T3"), "A-1"),
+    (:pick("T2"), "A-5"),
+    (:park("T1"), "A-5"),
+    (:place("T2"), "A-2"),
+  ])
+  for barcode in ["T1", "T3"] { state.holds.put(barcode, :target_blocked) }
+  expect not is_outdated(state)
+}
