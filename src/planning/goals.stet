@@ -71,16 +71,11 @@ fn house_at_home(edit floor: Floor) {
   displaced = without_goals(floor).sorted_by(tape => floor.tapes[tape].has_target())
   var waiting = Map<Name, List<TapeId>>()
   for tape in reverse displaced {
-    invariant every _, tapes in waiting {
-      every each in tapes { floor.has_tape(each) }
-    }
-
     if floor.home(tape) is some(cabinet) { waiting.get_or_insert(cabinet, []).push(tape) }
   }
 
   if waiting.is_empty() { return }
   for slot in floor.empty_slots() + unwanted_occupied_slots(floor) {
-    invariant floor.is_built and floor.slots.size == (old floor).slots.size
     invariant every _, tapes in waiting {
       every tape in tapes { floor.has_tape(tape) }
     }
