@@ -137,7 +137,7 @@ fn unwanted_occupied_slots(floor: Floor) -> List<SlotId> {
   occupied.filter(slot => floor.slots[slot].wanted_by is none)
 }
 
-// They get the spare slots, and then the unwanted ones that other tapes are leaving.
+// The rest get any cabinet's spare slots, and then the unwanted ones that are being left.
 fn house_the_displaced(edit floor: Floor) {
   proved require floor.is_built and floor.tapes.size <= floor.slots.size
   claim floor.has_goals()

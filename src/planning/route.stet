@@ -2,8 +2,8 @@
 //
 // It ends because a tape never leaves its goal, and a delivery is never far off. A tape is picked
 // only if it can then be delivered, to make way for a delivery, or to open a circle, which frees
-// another's goal. Parking happens only when nothing can be delivered, and empties the cart at
-// worst.
+// another's goal. Parking happens only when nothing can be delivered or a pair is stranded, and
+// empties the cart at worst.
 import sorted
 import server/store
 import ../model { Hold, Name, Step }

@@ -48,7 +48,7 @@ pub fn stranded(floor: Floor) -> TapeId? {
   floor.cart.first_where(tape => has_only_its_pair_ahead(floor, tape))
 }
 
-// If a carried tape's goal holds one that has only its pair ahead, returns that one, to go first.
+// If just a pair is between a carried tape and a free slot, returns the one that has to go first.
 pub fn leader_of_pair(floor: Floor) -> TapeId? {
   proved require floor.has_goals()
   claim if result is some(tape) { floor.has_tape(tape) and floor.may_pick(tape) }

@@ -144,7 +144,8 @@ fn kinds_that_fit(floor: Floor) -> List<Access> {
   }
 }
 
-// Returns whether a copy would still be in a slot once this tape, and then its blocker, are picked.
+// Returns whether this tape, and then its blocker, can be picked with a copy left in a slot and no
+// pair stranded.
 inline fn can_join(floor: Floor, tape: TapeId) -> Bool {
   claim if result { floor.may_pick(tape) }
 
