@@ -43,24 +43,26 @@ pub fn revise(edit state: State) {
 // An older build may have saved a plan that picks a renamed last copy, or leads to a dead end.
 pub fn is_outdated(state: State) -> Bool {
   guarded = state.guarded_slots()
-  var may_be_dead_end = false
+  var stuck = Map<Text, Slot>()  // where each held tape is last parked
   for step in state.steps.all().values() {
     match step.action {
       :pick(barcode) => if guarded.has(step.slot) and state.is_anonymous(barcode) { return true }
-      :park(barcode) => if may_make_swap(state, barcode, step.slot) { may_be_dead_end = true }
+      :park(barcode) => if state.holds.has(barcode) { stuck[barcode] = step.slot }
       :place(_) | :check | :look => {}
     }
   }
 
-  may_be_dead_end and route.make_plan(state).holds != state.holds.all().to_list()
+  stuck.keys().any(barcode => ends_in_swap(state, stuck, barcode))
+    and route.make_plan(state).holds != state.holds.all().to_list()
 }
 
-// Returns whether this slot is the target of the tape's duplicate, and both are held.
-fn may_make_swap(state: State, barcode: Str, slot: Slot) -> Bool {
-  if not state.holds.has(barcode) { return false }
-  copy_set = state.tapes.get(barcode)?.copy_set else return false
-  other = state.wanted_by(slot) else return false
-  state.holds.has(other) and state.tapes.get(other)?.copy_set == copy_set
+// Returns whether this tape and a duplicate are left in each other's targets.
+fn ends_in_swap(state: State, stuck: Map<Text, Slot>, barcode: Str) -> Bool {
+  tape = state.tapes.get(barcode) else return false
+  (name, other) = state.tapes.find(it => it.target, stuck[barcode]) else return false
+  tape.copy_set is not none
+    and other.copy_set == tape.copy_set
+    and (stuck.get(name) else other.slot()) == tape.target
 }
 
 fn replace_steps(edit stored: store.Table<Int, Step>, steps: [Step]) {
