@@ -1,8 +1,5 @@
 # Notes
 
-## Open questions
-- With no spare slot, should a circle be turned around a busy tape that's in its only duplicate's target? That would leave the two in a swap once it's released, against rule 18. So the duplicate stays put, and a tape or two behind it are held as `no_spare_slot` until the release.
-
 ## What must always hold
 1. Every tape has exactly one recorded place, or is listed as missing. No slot is recorded as holding two.
 2. The cart is never overfilled.
@@ -32,7 +29,7 @@
 - Once a tape is known, only the operator changes its place. A planner's list that has it somewhere else is refused, so an old list can't undo scans. A `null` slot fits a tape that's missing or on the cart.
 - A tape with no target, such as an unlisted one that a scan turns up, stays where it is unless another tape needs the slot. It then ends in another cabinet only if the plan leaves no empty, unbroken slot in its own.
 - A tape's own cabinet is the one that it set out from, until it has finished moving or is scanned somewhere unplanned. One that's reported `found` may be given a slot anywhere. A carried last copy can't wait for a slot to be vacated, so it goes home only if there's a spare slot there already.
-- A tape whose target holds one that can't move is parked, if its own slot is needed, so that the rest of its circle can finish. It stays put if no slot is spare, and the one in its target is its only duplicate, is busy and has a target.
+- A tape whose target holds one that can't move is parked, if its own slot is needed, so that the rest of its circle can finish. It stays put if no slot is spare, and the one in its target is its only duplicate, is busy and has a target. A tape or two behind it are then held as `no_spare_slot` until the release.
 - A busy tape keeps its slot even if that's scanned as empty, and counts as a copy that stays behind. It's busy until it's released. A tape that was already missing doesn't get its slot back by being marked busy.
 - Releasing a tape says that it's back in its slot, even if that was last scanned as empty, so its duplicate may then be picked.
 - If another tape is scanned in a tape's slot, that tape is missing, even if it's busy.
