@@ -4,21 +4,27 @@ import random { Rng }
 import tasks
 import server/access_test { Customer }
 import server/request_search
-import server/scenarios { Reply, TestClient, anonymous, as_user, kill, power_loss, start }
+import server/scenarios { Reply, TestClient, anonymous, as_user, kill, start }
 import ./plain_lab { PlainFinding, PlainLab, PlainStep, PlainTape }
+import ./scenes/helpers {
+  audit_of, awaits_release, broken_in, cancel_audit, expect_conflict, expect_no_change, restart,
+  set_cart, with_lab, findings_of, guide_and_plan, holds_shown, is_searching, mark_broken,
+  mark_busy, next_scan, on_shift, original_list, plan_in_words, plan_revision, resize, send_scan,
+  set_tapes, start_audit, start_search, with_pair, with_swap,
+}
 
 with scenarios
 
 fn token(name: Str) -> Text { "{name}-token-for-the-tests" }
 
 // Pat is a planner, and Ann and Bo are operators.
-fn with_server(scene: fn()) {
+pub fn with_server(scene: fn()) {
   planners = "PLANNER_TOKENS=pat:{token("pat")}"
   operators = "OPERATOR_TOKENS=ann:{token("ann")},bo:{token("bo")}"
   scenarios.run(main, settings: [planners, operators], scene)
 }
 
-fn client(name: Str) -> TestClient {
+pub fn client(name: Str) -> TestClient {
   as_user(name).with_header("authorization", "Bearer {token(name)}")
 }
 
@@ -34,31 +40,11 @@ test "only a planner adds a cabinet" {
 
 test "the limit on slots counts the cabinets from before a crash" {
   with_server(() => {
-    pat = client("pat")
-    expect pat.put("/cabinets/A", `{"slots":49999}`).status() == 200
+    expect resize("A", 49_999).status() == 200
     kill()
     start([])
-    expect pat.put("/cabinets/B", `{"slots":2}`).text_at("error") == "too_many_slots"
-    expect pat.put("/cabinets/B", `{"slots":1}`).status() == 200
-  })
-}
-
-fn set_tapes(entries: Str) -> Reply { client("pat").post("/tapes", "\{\"tapes\":[{entries}]}") }
-
-// T1 and T2 duplicate each other, and have to change places. T3 stays, and B-2 is the spare slot.
-fn with_swap(scene: fn()) {
-  with_server(() => {
-    for name in ["A", "B"] {
-      expect client("pat").put("/cabinets/{name}", `{"slots":2}`).status() == 200
-    }
-
-    reply = set_tapes("""
-      \{"barcode":"T1","slot":"A-1","target":"B-1","copy_set":"run7"},
-      \{"barcode":"T2","slot":"B-1","target":"A-1","copy_set":"run7"},
-      \{"barcode":"T3","slot":"A-2"}
-      """)
-    expect reply.status() == 200
-    scene()
+    expect_conflict(resize("B", 2), "too_many_slots")
+    expect resize("B", 1).status() == 200
   })
 }
 
@@ -122,12 +108,11 @@ test "a list with a bad entry is refused whole, and the entry is named" {
 
 test "a cabinet can only lose slots that are empty and unwanted" {
   with_swap(() => {
-    pat = client("pat")
-    expect pat.put("/cabinets/A", `{"slots":1}`).text_at("error") == "slot_in_use"
+    expect_conflict(resize("A", 1), "slot_in_use")
     _ = set_tapes(`{"barcode":"T3","target":"B-2"}`)
-    expect pat.put("/cabinets/B", `{"slots":1}`).text_at("error") == "slot_in_use"
+    expect_conflict(resize("B", 1), "slot_in_use")
     _ = set_tapes(`{"barcode":"T3","target":null}`)
-    expect pat.put("/cabinets/B", `{"slots":1}`).status() == 200
+    expect resize("B", 1).status() == 200
   })
 }
 
@@ -138,27 +123,21 @@ test "the plan is revised by each change to the layout" {
     expect first.text_at("steps.1.say") == "Park T1 in B-2, and scan it."
     expect pat.get("/plan?from={first.text_at("next")}").int_at("steps.size") == 4
 
-    expect pat.put("/cabinets/B", `{"slots":1}`).body
-      == `{"plan_revision":4,"steps_left":0,"held":2}`
+    expect resize("B", 1).body == `{"plan_revision":4,"steps_left":0,"held":2}`
     expect pat.get("/holds").json_at("holds.0") == `{"barcode":"T1","reason":"no_spare_slot"}`
 
     // With a larger cart and a third copy, they need no spare slot.
-    expect pat.put("/cart", `{"capacity":2}`).int_at("held") == 2
+    expect set_cart(2).int_at("held") == 2
     expect set_tapes(`{"barcode":"T3","copy_set":"run7"}`).int_at("steps_left") == 4
     expect pat.get("/holds").int_at("holds.size") == 0
   })
 }
 
-fn on_shift(name: Str) -> TestClient {
-  expect client(name).post("/shift", `{}`).text_at("operator") == name
-  client(name)
-}
-
 test "the cart is handed over, or taken over on purpose" {
   with_swap(() => {
     (ann, bo) = (on_shift("ann"), client("bo"))
-    expect bo.post("/shift", `{}`).text_at("error") == "cart_in_use"
-    expect bo.delete("/shift").text_at("error") == "not_your_shift"
+    expect_conflict(bo.post("/shift", `{}`), "cart_in_use")
+    expect_conflict(bo.delete("/shift"), "not_your_shift")
     expect ann.delete("/shift").json_at("operator") == "null"
     _ = on_shift("bo")
     expect ann.post("/shift", `{"take_over":true}`).text_at("step.say") == "Scan T1 in A-1."
@@ -176,29 +155,18 @@ test "when two operators reach for the cart, only one gets it" {
   })
 }
 
-// Returns the scan of an operator who does as the guide says.
-fn next_scan() -> Text {
-  guide = client("pat").get("/guide")
-  json.object()
-    .put("scan_number", guide.int_at("scan_number"))
-    .put("slot", guide.text_at("step.slot"))
-    .put("tape", guide.text_at("step.tape"))
-    .finish()
-}
-
 test "the next shift inherits the cart and the plan, even after a power loss" {
   with_swap(() => {
     ann = on_shift("ann")
     for _ in 0..3 { expect ann.post("/scans", next_scan()).status() == 200 }
     steps = ann.get("/plan").body
     _ = ann.delete("/shift")
-    power_loss()
-    start([])
+    restart()
 
     bo = client("bo")
     expect bo.post("/shift", `{}`).json_at("cart.tapes") == `["T2"]`
     expect bo.get("/plan").body == steps
-    expect ann.post("/scans", next_scan()).text_at("error") == "not_your_shift"
+    expect_conflict(ann.post("/scans", next_scan()), "not_your_shift")
     for _ in 0..3 { expect bo.post("/scans", next_scan()).status() == 200 }
     expect bo.get("/guide").text_at("progress") == "done"
     expect bo.get("/tapes/T1").text_at("slot") == "B-1"
@@ -251,29 +219,13 @@ test "only an explicit null in a real slot makes a tape missing, and a planner c
   })
 }
 
-// T1 and T2 are the two copies of some data, and T1 has to move.
-const original_list = """
-  \{"barcode":"T1","slot":"A-1","target":"A-3","copy_set":"r"},
-  \{"barcode":"T2","slot":"A-2","target":"A-2","copy_set":"r"}
-  """
-
-fn with_pair(scene: fn()) {
-  with_server(() => {
-    expect client("pat").put("/cart", `{"capacity":2}`).status() == 200
-    expect client("pat").put("/cabinets/A", `{"slots":4}`).status() == 200
-    expect set_tapes(original_list).status() == 200
-    _ = on_shift("ann")
-    scene()
-  })
-}
-
 fn write_off_t2() {
   expect send_scan("A-2", none).text_at("outcome") == "revised"
   expect client("pat").delete("/tapes/T2").status() == 200
 }
 
 fn expect_written_off(reply: Reply, index: Int) {
-  expect reply.status() == 409 and reply.text_at("error") == "written_off"
+  expect_conflict(reply, "written_off")
   expect reply.text_at("field") == "tapes[{index}].barcode"
   expect reply.text_at("message")
     == "tapes[{index}].barcode: That tape was written off. Take it off the list, or have it scanned into a slot if it has turned up."
@@ -290,18 +242,16 @@ test "an old list can't bring back a written-off tape, even after a restart" {
     expect_written_off(set_tapes(original_list), 1)
     expect ann.get("/tapes/T2").status() == 404
     expect ann.get("/guide").body == guide.body
-    expect ann.get("/holds").json_at("holds") == `[{"barcode":"T1","reason":"only_copy"}]`
+    expect holds_shown() == `[{"barcode":"T1","reason":"only_copy"}]`
 
-    power_loss()
-    start([])
+    restart()
     expect_written_off(set_tapes(`{"barcode":"T9","slot":"A-4"},{"barcode":"T2","slot":null}`), 1)
     expect ann.get("/tapes/T9").status() == 404
 
     scanned = send_scan("A-1", "T1")
     expect scanned.text_at("outcome") == "as_recorded"
       and scanned.json_at("guide.cart.tapes") == "[]"
-    found = ann.post("/tapes/T2/found", "")
-    expect found.status() == 409 and found.text_at("error") == "unknown_tape"
+    expect_conflict(ann.post("/tapes/T2/found", ""), "unknown_tape")
   })
 }
 
@@ -309,13 +259,13 @@ test "a scan brings back a written-off tape, which can be listed and written off
   with_pair(() => {
     ann = client("ann")
     expect send_scan("A-2", none).int_at("guide.missing") == 1
-    expect ann.put("/tapes/T2/busy", `{"busy":true}`).status() == 200
+    expect mark_busy("T2", true).status() == 200
     expect client("pat").delete("/tapes/T2").status() == 200
 
     expect send_scan("A-2", "T2").text_at("outcome") == "revised"
     expect ann.get("/tapes/T2").body
       == `{"barcode":"T2","status":"settled","slot":"A-2","missing_from":null,"target":null,"copy_set":null,"busy":false}`
-    expect ann.get("/holds").json_at("holds") == `[{"barcode":"T1","reason":"only_copy"}]`
+    expect holds_shown() == `[{"barcode":"T1","reason":"only_copy"}]`
     expect set_tapes(original_list).status() == 200
     expect ann.get("/guide").text_at("step.say") == "Scan T1 in A-1."
 
@@ -343,49 +293,33 @@ test "a written-off tape is named, whatever else is wrong with the list" {
 test "a busy tape holds up its swap until it's released" {
   with_swap(() => {
     ann = on_shift("ann")
-    expect ann.put("/tapes/T1/busy", `{"busy":true}`).text_at("progress") == "waiting"
-    expect ann.get("/holds").json_at("holds")
+    expect mark_busy("T1", true).text_at("progress") == "waiting"
+    expect holds_shown()
       == `[{"barcode":"T1","reason":"busy"},{"barcode":"T2","reason":"target_blocked"}]`
     expect client("bo").put("/tapes/T1/busy", `{"busy":false}`).int_at("steps_left") == 6
     _ = ann.post("/scans", next_scan())
-    expect ann.put("/tapes/T1/busy", `{"busy":true}`).text_at("error") == "on_cart"
+    expect_conflict(mark_busy("T1", true), "on_cart")
   })
-}
-
-fn guide_and_plan() -> List<Text> {
-  ["/guide", "/plan", "/holds"].map(path => copy client("ann").get(path).body)
-}
-
-fn mark_busy(barcode: Str, busy: Bool) -> Reply {
-  client("ann").put("/tapes/{barcode}/busy", json.object().put("busy", busy).finish())
-}
-
-fn expect_mark_is_ignored(barcode: Str, busy: Bool) {
-  before = guide_and_plan()
-  reply = mark_busy(barcode, busy)
-  expect reply.status() == 200 and reply.body == before[0]
-  expect guide_and_plan() == before
 }
 
 test "only a busy mark that changes the tape revises the plan" {
   with_pair(() => {
     for busy in [true, false] {
-      revision = client("ann").get("/guide").int_at("plan_revision")
+      revision = plan_revision()
       expect mark_busy("T2", busy).int_at("plan_revision") == revision + 1
-      expect_mark_is_ignored("T2", busy)
+      expect_no_change(() => mark_busy("T2", busy))
     }
 
     expect send_scan("A-1", "T1").text_at("outcome") == "picked"
-    expect_mark_is_ignored("T1", false)
-    refused = mark_busy("T1", true)
-    expect refused.status() == 409 and refused.text_at("error") == "on_cart"
+    expect_no_change(() => mark_busy("T1", false))
+    expect_conflict(mark_busy("T1", true), "on_cart")
     expect mark_busy("T9", false).status() == 404
   })
 }
 
 test "a busy mark that's sent several times at once revises the plan once" {
   with_pair(() => {
-    revision = client("ann").get("/guide").int_at("plan_revision")
+    revision = plan_revision()
     revisions = simulate(only: [], () => {
       tasks.map_index(3, _ => mark_busy("T1", true).int_at("plan_revision"))
     })
@@ -398,8 +332,8 @@ test "a tape that's lost from the cart is missing until it's found" {
   with_swap(() => {
     ann = on_shift("ann")
     _ = ann.post("/scans", next_scan())
-    expect client("bo").post("/tapes/T1/lost", "").text_at("error") == "not_your_shift"
-    expect ann.post("/tapes/T2/lost", "").text_at("error") == "not_on_cart"
+    expect_conflict(client("bo").post("/tapes/T1/lost", ""), "not_your_shift")
+    expect_conflict(ann.post("/tapes/T2/lost", ""), "not_on_cart")
     lost = ann.post("/tapes/T1/lost", "")
     expect lost.int_at("missing") == 1 and lost.int_at("cart.tapes.size") == 0
     found = ann.post("/tapes/T1/found", "")
@@ -412,11 +346,11 @@ test "a stray tape goes on the cart only if that's safe, and its slot is then ch
   with_swap(() => {
     ann = on_shift("ann")
     _ = ann.post("/scans", next_scan())
-    expect ann.post("/tapes/T3/found", "").text_at("error") == "cart_full"
-    _ = client("pat").put("/cart", `{"capacity":3}`)
-    expect ann.post("/tapes/T1/found", "").text_at("error") == "already_on_cart"
-    expect ann.post("/tapes/T2/found", "").text_at("error") == "last_copy"
-    expect ann.post("/tapes/T9/found", "").text_at("error") == "unknown_tape"
+    expect_conflict(ann.post("/tapes/T3/found", ""), "cart_full")
+    _ = set_cart(3)
+    expect_conflict(ann.post("/tapes/T1/found", ""), "already_on_cart")
+    expect_conflict(ann.post("/tapes/T2/found", ""), "last_copy")
+    expect_conflict(ann.post("/tapes/T9/found", ""), "unknown_tape")
     expect ann.post("/tapes/T3/found", "").json_at("cart.tapes") == `["T1","T3"]`
     expect ann.get("/plan").contains("Scan whatever is in A-2.")
   })
@@ -425,9 +359,9 @@ test "a stray tape goes on the cart only if that's safe, and its slot is then ch
 test "a busy tape that's found outside its slot is left where it is" {
   with_swap(() => {
     ann = on_shift("ann")
-    _ = ann.put("/tapes/T3/busy", `{"busy":true}`)
+    _ = mark_busy("T3", true)
     reply = ann.post("/tapes/T3/found", "")
-    expect reply.status() == 409 and reply.text_at("error") == "busy"
+    expect_conflict(reply, "busy")
     expect reply.text_at("message") == "That tape is in use. Leave it where it is."
   })
 }
@@ -439,12 +373,12 @@ test "whatever is reported about a busy tape, nobody is told to move it" {
   with_swap(() => {
     ann = on_shift("ann")
     expect ann.post("/scans", next_scan()).text_at("outcome") == "picked"
-    _ = client("pat").put("/cart", json.object().put("capacity", capacity).finish())
+    _ = set_cart(capacity)
     if is_missing {
       _ = send_scan(ann.get("/tapes/{barcode}").text_at("slot"), none)
     }
 
-    expect ann.put("/tapes/{barcode}/busy", `{"busy":true}`).status() == 200
+    expect mark_busy(barcode, true).status() == 200
 
     advice = match report {
       "found" | "lost" => ann.post("/tapes/{barcode}/{report}", "").text_at("message")
@@ -456,37 +390,11 @@ test "whatever is reported about a busy tape, nobody is told to move it" {
   })
 }
 
-fn start_audit(name: Str) -> Reply { client("pat").post("/cabinets/{name}/audit", "") }
-
-fn cancel_audit(name: Str) -> Reply { client("pat").delete("/cabinets/{name}/audit") }
-
-// Returns an audit's state and its count of due slots, as in "open 3".
-fn audit_of(name: Str) -> Text {
-  reply = client("ann").get("/cabinets/{name}/audit")
-  "{reply.text_at("state")} {reply.int_at("slots_due")}"
-}
-
-fn resize(name: Str, slots: Int) -> Reply {
-  client("pat").put("/cabinets/{name}", json.object().put("slots", slots).finish())
-}
-
-// Returns the plan, as in "pick A-1, place A-3, look A-2".
-fn plan_in_words() -> Text {
-  steps = json.decode<ShownPlan>(client("ann").get("/plan").body).steps
-  steps.map(step => "{step.action} {step.slot}").join(", ")
-}
-
-fn plan_revision() -> Int { client("ann").get("/guide").int_at("plan_revision") }
-
-fn expect_conflict(reply: Reply, code: Str) {
-  expect reply.status() == 409 and reply.text_at("error") == code
-}
-
 test "an audit looks in the slots that no move scans, and then finishes" {
   with_pair(() => {
     revision = plan_revision() + 1
     expect start_audit("A").int_at("plan_revision") == revision
-    expect plan_in_words() == "pick A-1, place A-3, look A-2, look A-4"
+    expect plan_in_words() == "pick T1 A-1, place T1 A-3, look A-2, look A-4"
     _ = send_scan("A-1", "T1")
     expect send_scan("A-3", "T1").json_at("guide.step")
       == `{"action":"look","tape":null,"slot":"A-2","say":"Scan whatever is in A-2."}`
@@ -502,7 +410,7 @@ test "a scan out of turn clears a due slot, and revises the plan only if it had 
     revision = start_audit("A").int_at("plan_revision")
     expect send_scan("A-3", none).int_at("guide.plan_revision") == revision
     expect send_scan("A-4", none).int_at("guide.plan_revision") == revision + 1
-    expect plan_in_words() == "pick A-1, place A-3, look A-2" and audit_of("A") == "open 2"
+    expect plan_in_words() == "pick T1 A-1, place T1 A-3, look A-2" and audit_of("A") == "open 2"
   })
 }
 
@@ -510,7 +418,7 @@ test "an audit waits until it has seen a busy tape" {
   with_pair(() => {
     _ = mark_busy("T2", true)
     _ = start_audit("A")
-    expect plan_in_words() == "pick A-1, place A-3, look A-4"
+    expect plan_in_words() == "pick T1 A-1, place T1 A-3, look A-4"
     for slot in ["A-1", "A-3"] { _ = send_scan(slot, "T1") }
     _ = send_scan("A-4", none)
     expect send_scan("A-2", none).text_at("guide.progress") == "waiting"
@@ -518,12 +426,8 @@ test "an audit waits until it has seen a busy tape" {
   })
 }
 
-fn awaits_release() -> Text { client("ann").get("/guide").json_at("awaits_release") }
-
 test "with no step left, the guide names the first busy tape that an audit waits for" {
-  with_server(() => {
-    _ = on_shift("ann")
-    for (name, slots) in [("B", 1), ("A", 10)] { _ = resize(name, slots) }
+  with_lab(1, [("B", 1), ("A", 10)], "", () => {
     tapes = [("T3", "A-9"), ("T2", "A-10"), ("T1", "B-1")]
     for (barcode, slot) in tapes {
       _ = send_scan(slot, barcode)
@@ -575,10 +479,6 @@ test "audits go by cabinet name and slot number, and each is cancelled alone" {
   })
 }
 
-fn findings_of(name: Str) -> Text {
-  client("ann").get("/cabinets/{name}/audit").json_at("findings")
-}
-
 test "findings are the revised scans of an open audit's own cabinet, up to its last" {
   with_swap(() => {
     _ = on_shift("ann")
@@ -588,8 +488,7 @@ test "findings are the revised scans of an open audit's own cabinet, up to its l
     _ = send_scan("A-2", "early")
     _ = send_scan("A-1", "T3")
     _ = send_scan("A-2", "late")
-    power_loss()
-    start([])
+    restart()
     _ = start_audit("B")
     expect audit_of("A") == "finished 0" and findings_of("B") == "[]"
     expect findings_of("A")
@@ -618,12 +517,6 @@ test "findings come in pages, oldest first, and never from another cabinet" {
     later = ann.get("/cabinets/B/audit?limit=1").text_at("next")
     expect ann.get("/cabinets/A/audit?from={later}").json_at("findings") == findings_of("A")
   })
-}
-
-fn start_search(barcode: Str) -> Reply { client("ann").post("/tapes/{barcode}/search", "") }
-
-fn is_searching() -> Bool {
-  client("ann").get("/guide").json_at("searching_for") != "null"
 }
 
 test "a search ends with its tape, by a cancellation, or when there's nowhere left to look" {
@@ -675,19 +568,15 @@ test "a search that's started just as its tape turns up sends nobody to look" {
 
 // Each part carries on from the one before.
 test "audits and searches, through a restart and a change of shift" {
-  with_server(() => {
-    _ = client("pat").put("/cart", `{"capacity":2}`)
-    _ = resize("A", 6)
-    _ = resize("B", 3)
-    _ = set_tapes("""
-      \{"barcode":"T1","slot":"A-1","target":"A-6","copy_set":"r"},
-      \{"barcode":"T2","slot":"A-2"},
-      \{"barcode":"T3","slot":"A-3","copy_set":"r"},
-      \{"barcode":"T4","slot":"A-4"},
-      \{"barcode":"T5","slot":"A-5"},
-      \{"barcode":"T6","slot":"B-1"}
-      """)
-    _ = on_shift("ann")
+  tapes = """
+    \{"barcode":"T1","slot":"A-1","target":"A-6","copy_set":"r"},
+    \{"barcode":"T2","slot":"A-2"},
+    \{"barcode":"T3","slot":"A-3","copy_set":"r"},
+    \{"barcode":"T4","slot":"A-4"},
+    \{"barcode":"T5","slot":"A-5"},
+    \{"barcode":"T6","slot":"B-1"}
+    """
+  with_lab(2, [("A", 6), ("B", 3)], tapes, () => {
     audit_begins()
     audit_misses_a_tape()
     search_is_handed_over()
@@ -699,7 +588,7 @@ test "audits and searches, through a restart and a change of shift" {
 
 fn audit_begins() {
   expect start_audit("A").status() == 200
-  expect plan_in_words() == "pick A-1, place A-6, look A-2, look A-3, look A-4, look A-5"
+  expect plan_in_words() == "pick T1 A-1, place T1 A-6, look A-2, look A-3, look A-4, look A-5"
   expect client("ann").get("/cabinets/A/audit").body
     == `{"state":"open","slots_due":6,"findings":[],"next":null}`
   expect_conflict(start_audit("A"), "audit_open")
@@ -732,8 +621,7 @@ fn search_is_handed_over() {
   expect plan_in_words() == "look A-3, {others}"
   expect_conflict(resize("B", 2), "slot_in_use")
   _ = send_scan("A-3", none)
-  power_loss()
-  start([])
+  restart()
   expect client("bo").post("/shift", `{"take_over":true}`).text_at("searching_for") == "T3"
   expect plan_in_words() == others
 }
@@ -757,7 +645,8 @@ fn last_copy_comes_before_a_search() {
   expect send_scan("A-6", "T1", by: "bo").text_at("outcome") == "picked"
   _ = send_scan("B-2", none, by: "bo")
   _ = start_search("T3")
-  expect plan_in_words() == "place A-1, look B-2, look B-1, look B-3, look A-3, look A-6, look A-7"
+  expect plan_in_words()
+    == "place T1 A-1, look B-2, look B-1, look B-3, look A-3, look A-6, look A-7"
   expect send_scan("A-1", "T1", by: "bo").text_at("outcome") == "shelved"
   _ = client("pat").delete("/tapes/T3")
   expect not is_searching() and client("bo").get("/guide").text_at("progress") == "done"
@@ -781,25 +670,6 @@ fn audit_is_cancelled() {
   expect audit_of("B") == "open 3" and findings_of("B") == "[]"
 }
 
-fn mark_broken(slot: Str, broken: Bool, by: Str = "bo") -> Reply {
-  client(by).put("/slots/{slot}/broken", json.object().put("broken", broken).finish())
-}
-
-data ShownSlot { slot: Text, broken: Bool }
-data ShownCabinet is Json { slots: List<ShownSlot> }
-
-fn broken_in(name: Str) -> List<Text> {
-  slots = json.decode<ShownCabinet>(client("ann").get("/cabinets/{name}").body).slots
-  slots.filter(shown => shown.broken).map(shown => copy shown.slot)
-}
-
-fn expect_slot_mark_is_ignored(slot: Str, broken: Bool) {
-  before = guide_and_plan()
-  reply = mark_broken(slot, broken)
-  expect reply.status() == 200 and reply.body == before[0]
-  expect guide_and_plan() == before
-}
-
 test "only a real slot with no tape recorded in it can be marked as broken" {
   with_pair(() => {
     for slot in ["A-5", "A-0", "A", "Z-1"] {
@@ -810,7 +680,7 @@ test "only a real slot with no tape recorded in it can be marked as broken" {
     _ = mark_busy("T2", true)
     _ = send_scan("A-2", none)
     expect_conflict(mark_broken("A-2", true), "slot_in_use")
-    expect_slot_mark_is_ignored("A-2", false)
+    expect_no_change(() => mark_broken("A-2", false))
     expect broken_in("A").is_empty()
   })
 }
@@ -821,7 +691,8 @@ test "a list may give a broken slot as a target, but puts no tape in it" {
     retarget = `{"barcode":"T1","target":"A-4"}`
     refused = set_tapes(retarget + `,{"barcode":"T3","slot":"A-4"}`)
     expect_conflict(refused, "slot_broken")
-    expect refused.text_at("field") == "tapes[1].slot" and plan_in_words() == "pick A-1, place A-3"
+    expect refused.text_at("field") == "tapes[1].slot"
+      and plan_in_words() == "pick T1 A-1, place T1 A-3"
     expect_conflict(set_tapes(`{"barcode":"T1","slot":"A-4"}`), "tape_elsewhere")
     expect set_tapes(retarget).int_at("held") == 1
     expect_conflict(resize("A", 3), "slot_in_use")
@@ -840,9 +711,7 @@ test "a slot loses its mark if a tape is seen in it, or it's cut" {
 }
 
 test "an audit doesn't wait for a broken slot, but isn't finished without it" {
-  with_server(() => {
-    _ = on_shift("ann")
-    _ = resize("A", 2)
+  with_lab(1, [("A", 2)], "", () => {
     if each(false, true) { _ = mark_broken("A-2", true) }
     _ = start_audit("A")
     for broken in [true, false] {
@@ -851,8 +720,7 @@ test "an audit doesn't wait for a broken slot, but isn't finished without it" {
     }
 
     expect send_scan("A-1", none).text_at("guide.progress") == "done"
-    power_loss()
-    start([])
+    restart()
     _ = send_scan("A-2", none)
     expect resize("A", 1).status() == 200 and audit_of("A") == "incomplete 0"
     _ = start_audit("A")
@@ -866,10 +734,8 @@ test "an audit doesn't wait for a broken slot, but isn't finished without it" {
 }
 
 test "an audit finishes if its broken slot is scanned or cut while it's open" {
-  with_server(() => {
+  with_lab(1, [("A", 2)], "", () => {
     way = each("scanned first", "scanned later", "cut")
-    _ = on_shift("ann")
-    _ = resize("A", 2)
     _ = start_audit("A")
     if way == "scanned first" { _ = send_scan("A-2", none) }
     _ = mark_broken("A-2", true)
@@ -915,14 +781,11 @@ test "a slot that's marked just as a tape is put in it has the tape, and no mark
 
 // Each part carries on from the one before.
 test "broken slots, through a swap, a restart, a search and an audit" {
-  with_server(() => {
-    _ = client("pat").put("/cart", `{"capacity":2}`)
-    _ = resize("A", 4)
-    _ = set_tapes("""
-      \{"barcode":"T1","slot":"A-1","target":"A-2","copy_set":"r"},
-      \{"barcode":"T2","slot":"A-2","target":"A-1","copy_set":"r"}
-      """)
-    _ = on_shift("ann")
+  tapes = """
+    \{"barcode":"T1","slot":"A-1","target":"A-2","copy_set":"r"},
+    \{"barcode":"T2","slot":"A-2","target":"A-1","copy_set":"r"}
+    """
+  with_lab(2, [("A", 4)], tapes, () => {
     parking_slot_breaks()
     refusals_change_nothing()
     target_breaks()
@@ -934,28 +797,15 @@ test "broken slots, through a swap, a restart, a search and an audit" {
   })
 }
 
-// Returns the plan, as in "check A-1, pick T1 A-3".
-fn plan_with_tapes() -> Text {
-  steps = json.decode<ShownPlan>(client("ann").get("/plan").body).steps
-  lines = steps.map(step => match step.tape {
-    some(tape) => "{step.action} {tape} {step.slot}"
-    none => "{step.action} {step.slot}"
-  })
-
-  lines.join(", ")
-}
-
-fn holds_shown() -> Text { client("ann").get("/holds").json_at("holds") }
-
 const t1_is_blocked = `[{"barcode":"T1","reason":"target_blocked"}]`
 
 fn parking_slot_breaks() {
   expect send_scan("A-1", "T1").text_at("guide.step.say") == "Park T1 in A-3, and scan it."
   revision = plan_revision()
   expect mark_broken("A-3", true).int_at("plan_revision") == revision + 1
-  expect plan_with_tapes() == "park T1 A-4, pick T2 A-2, place T2 A-1, pick T1 A-4, place T1 A-2"
+  expect plan_in_words() == "park T1 A-4, pick T2 A-2, place T2 A-1, pick T1 A-4, place T1 A-2"
   expect broken_in("A") == ["A-3"]
-  expect_slot_mark_is_ignored("A-3", true)
+  expect_no_change(() => mark_broken("A-3", true))
 }
 
 fn refusals_change_nothing() {
@@ -970,10 +820,9 @@ fn target_breaks() {
   ann = client("ann")
   for _ in 0..4 { _ = ann.post("/scans", next_scan()) }
   expect mark_broken("A-2", true).json_at("cart.tapes") == `["T1"]`
-  expect plan_with_tapes() == "park T1 A-4"
+  expect plan_in_words() == "park T1 A-4"
   expect send_scan("A-4", "T1").text_at("outcome") == "shelved"
-  power_loss()
-  start([])
+  restart()
   guide = ann.get("/guide")
   expect broken_in("A") == ["A-2", "A-3"] and guide.text_at("progress") == "waiting"
   expect holds_shown() == t1_is_blocked and ann.get("/tapes/T1").text_at("target") == "A-2"
@@ -984,7 +833,7 @@ fn target_is_mended() {
   expect send_scan("A-2", none).text_at("outcome") == "as_recorded"
   expect broken_in("A") == ["A-2", "A-3"]
   _ = mark_broken("A-2", false)
-  expect plan_with_tapes() == "pick T1 A-4, place T1 A-2"
+  expect plan_in_words() == "pick T1 A-4, place T1 A-2"
   _ = send_scan("A-4", "T1")
   expect send_scan("A-2", "T1").text_at("guide.progress") == "done" and broken_in("A") == ["A-3"]
 }
@@ -998,16 +847,16 @@ fn last_spare_slot_breaks() {
   expect resize("A", 3).status() == 200
   grown = resize("A", 4)
   expect broken_in("A") == ["A-3"] and grown.int_at("held") == 0 and grown.int_at("steps_left") == 6
-  expect plan_in_words().count("park") == 1 and plan_in_words().contains("park A-4")
+  expect plan_in_words().count("park") == 1 and plan_in_words().contains("park T1 A-4")
 }
 
 fn due_slot_breaks() {
   expect send_scan("A-2", none).int_at("guide.missing") == 1
   _ = start_search("T1")
-  expect plan_with_tapes() == "look A-2, look A-1, look A-4"
+  expect plan_in_words() == "look A-2, look A-1, look A-4"
   for broken in [true, false] {
     _ = mark_broken("A-4", broken)
-    expect plan_with_tapes() == "look A-2, look A-1"
+    expect plan_in_words() == "look A-2, look A-1"
   }
 
   expect send_scan("A-2", none).text_at("outcome") == "as_recorded"
@@ -1017,10 +866,10 @@ fn due_slot_breaks() {
 fn doubtful_slot_breaks() {
   expect send_scan("A-3", "T1").text_at("outcome") == "revised" and broken_in("A").is_empty()
   _ = send_scan("A-2", "T2")
-  expect plan_with_tapes() == "check A-1, pick T1 A-3, place T1 A-1"
+  expect plan_in_words() == "check A-1, pick T1 A-3, place T1 A-1"
   expect mark_broken("A-1", true).json_at("step") == "null" and holds_shown() == t1_is_blocked
   _ = mark_broken("A-1", false)
-  expect plan_with_tapes() == "pick T1 A-3, place T1 A-1"
+  expect plan_in_words() == "pick T1 A-3, place T1 A-1"
   _ = send_scan("A-3", "T1")
   expect send_scan("A-1", "T1").text_at("guide.progress") == "done"
 }
@@ -1028,7 +877,7 @@ fn doubtful_slot_breaks() {
 fn audit_awaits_releases() {
   for barcode in ["T1", "T2"] { _ = mark_busy(barcode, true) }
   _ = start_audit("A")
-  expect plan_with_tapes() == "look A-3, look A-4" and awaits_release() == "null"
+  expect plan_in_words() == "look A-3, look A-4" and awaits_release() == "null"
   _ = send_scan("A-3", none)
   expect send_scan("A-4", none).text_at("guide.progress") == "waiting"
   expect awaits_release() == `"T1"`
@@ -1038,22 +887,17 @@ fn audit_awaits_releases() {
 }
 
 test "a barcode that keeps turning up in two slots gets advice, through restarts and shifts" {
-  with_server(() => {
-    _ = client("pat").put("/cart", `{"capacity":2}`)
-    _ = resize("A", 4)
-    _ = set_tapes(`{"barcode":"T1","slot":"A-1"},{"barcode":"T2","slot":"A-4","target":"A-3"}`)
-    _ = on_shift("ann")
+  tapes = `{"barcode":"T1","slot":"A-1"},{"barcode":"T2","slot":"A-4","target":"A-3"}`
+  with_lab(2, [("A", 4)], tapes, () => {
     expect send_scan("A-2", "T1").text_at("guide.step.say") == "Scan whatever is in A-1."
-    power_loss()
-    start([])
+    restart()
 
     check = `{"action":"check","tape":null,"slot":"A-2","say":"T1 was seen in both A-1 and A-2. If each still has one, label the one in A-2 with an unused name. Scan whatever is in A-2."}`
     again = send_scan("A-1", "T1")
     expect again.text_at("outcome") == "revised" and again.json_at("guide.step") == check
-    power_loss()
-    start([])
+    restart()
     expect client("bo").post("/shift", `{"take_over":true}`).json_at("step") == check
-    _ = client("pat").put("/cart", `{"capacity":2}`)
+    _ = set_cart(2)
     expect client("bo").get("/plan").json_at("steps.0") == check
 
     _ = send_scan("A-2", each(some("X1"), none), by: "bo")
@@ -1071,15 +915,12 @@ fn expect_u1_is_blocked() {
 
 // T2 is missing, and its duplicate T1 has been scanned as X1. U1 needs that slot.
 fn with_renamed_copy(scene: fn()) {
-  with_server(() => {
-    _ = client("pat").put("/cart", `{"capacity":2}`)
-    _ = resize("A", 4)
-    _ = set_tapes("""
-      \{"barcode":"T1","slot":"A-1","copy_set":"r"},
-      \{"barcode":"T2","slot":"A-2","copy_set":"r"},
-      \{"barcode":"U1","slot":"A-3","target":"A-1"}
-      """)
-    _ = on_shift("ann")
+  tapes = """
+    \{"barcode":"T1","slot":"A-1","copy_set":"r"},
+    \{"barcode":"T2","slot":"A-2","copy_set":"r"},
+    \{"barcode":"U1","slot":"A-3","target":"A-1"}
+    """
+  with_lab(2, [("A", 4)], tapes, () => {
     _ = send_scan("A-2", none)
     expect send_scan("A-1", "X1").text_at("outcome") == "revised"
     scene()
@@ -1089,8 +930,7 @@ fn with_renamed_copy(scene: fn()) {
 test "a tape that may be a last copy under another name isn't picked" {
   with_renamed_copy(() => {
     expect_u1_is_blocked()
-    power_loss()
-    start([])
+    restart()
     expect_u1_is_blocked()
     expect set_tapes(`{"barcode":"X1","copy_set":"r"}`).status() == 200
     expect_u1_is_blocked()
@@ -1159,8 +999,8 @@ fn status_of(caller: TestClient, route: Str) -> Int {
 // Gives the search a working request for each route, to vary and to send in other orders.
 fn set_up_job(name: Str) -> Customer {
   (pat, ann) = (client("pat"), on_shift("ann"))
-  _ = pat.put("/cart", `{"capacity":2}`)
-  _ = pat.put("/cabinets/{name}", `{"slots":4}`)
+  _ = set_cart(2)
+  _ = resize(name, 4)
   for number in 1..=3 {
     entry = json.object()
       .put("barcode", "{name}{number}")
@@ -1179,7 +1019,7 @@ fn set_up_job(name: Str) -> Customer {
   _ = start_audit(name)
   for broken in [true, false] { _ = mark_broken("{name}-4", broken, by: "ann") }
   _ = pat.delete("/tapes/gone")
-  _ = ann.put("/tapes/{name}3/busy", `{"busy":true}`)
+  _ = mark_busy("{name}3", true)
   _ = ann.post("/tapes/{name}1/found", "")
   _ = ann.post("/tapes/{name}1/lost", "")
   _ = ann.post("/scans", next_scan())
@@ -1244,13 +1084,7 @@ fn expect_agreement(lab: PlainLab) -> List<PlainStep> {
   steps
 }
 
-data SentScan is Json { scan_number: Int, slot: Text, tape: Text?? }
 data SentEntry is Json { barcode: Text, slot: Text?, target: Text??, copy_set: Text?? }
-
-fn send_scan(slot: Str, seen: Text?, by: Str = "ann") -> Reply {
-  scan_number = client(by).get("/guide").int_at("scan_number")
-  client(by).post("/scans", json.encode(SentScan { scan_number, slot, tape: some(seen) }))
-}
 
 fn any_slot(edit rng: Rng) -> Text { "{["A", "B"][rng.below(2)]}-{1 + rng.below(3)}" }
 
@@ -1336,20 +1170,14 @@ fn change_both(edit lab: PlainLab, edit rng: Rng, steps: [PlainStep]) {
     0 => expect_answer(ann.post("/tapes/{barcode}/found", ""), lab.load_stray(barcode))
     1 => expect_answer(ann.post("/tapes/{barcode}/lost", ""), lab.unload(barcode, "missing"))
     2 => if lab.tapes.get(barcode)?.busy == busy {
-      expect_mark_is_ignored(barcode, busy)
+      expect_no_change(() => mark_busy(barcode, busy))
     } else {
       expect_answer(mark_busy(barcode, busy), lab.set_busy(barcode, busy))
     }
     3 => expect_answer(pat.delete("/tapes/{barcode}"), lab.write_off(barcode))
-    4 => {
-      reply = pat.put("/cart", json.object().put("capacity", size).finish())
-      expect_answer(reply, lab.try_edit(edited => { edited.capacity = size }))
-    }
+    4 => expect_answer(set_cart(size), lab.try_edit(edited => { edited.capacity = size }))
     5 => resize_in_both(edit lab, "B", size)
-    6 => {
-      power_loss()
-      start([])
-    }
+    6 => restart()
     7..=11 => list_in_both(edit lab, edit rng, barcode)
     12 => for missing in lab.tapes_in("missing") {
       expect_answer(pat.delete("/tapes/{missing}"), lab.write_off(missing))
