@@ -1,5 +1,6 @@
-// A plain version of the records, written from README.md and NOTES.md, which main.tests compares
-// with the server. It has no planner and no indexes. Each change returns whether it's accepted.
+// A plain version of the records, written from README.md and NOTES.md, which
+// scenes/comparison.tests compares with the server. It has no planner and no indexes. Each change
+// returns whether it's accepted.
 
 // A place is a slot's label, "cart" or "missing".
 pub data PlainTape { place: Text, target: Text? = none, copy_set: Text? = none, busy: Bool = false }
