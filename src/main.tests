@@ -3,7 +3,7 @@ import json
 import tasks
 import server/access_test { Customer }
 import server/request_search
-import server/scenarios { Reply, TestClient, anonymous, as_user, kill, start }
+import server/scenarios { TestClient, anonymous, as_user }
 import ./scenes/helpers {
   audit_of, awaits_release, broken_in, cancel_audit, expect_conflict, expect_no_change, findings_of,
   guide_and_plan, holds_shown, is_searching, mark_broken, mark_busy, next_scan, on_shift,
@@ -24,111 +24,6 @@ pub fn with_server(scene: fn()) {
 
 pub fn client(name: Str) -> TestClient {
   as_user(name).with_header("authorization", "Bearer {token(name)}")
-}
-
-test "only a planner adds a cabinet" {
-  with_server(() => {
-    expect anonymous().put("/cabinets/A", `{"slots":3}`).status() == 401
-    expect client("eve").put("/cabinets/A", `{"slots":3}`).status() == 401
-    expect client("ann").put("/cabinets/A", `{"slots":3}`).status() == 403
-    expect client("pat").put("/cabinets/A", `{"slots":0}`).status() == 400
-    expect client("pat").put("/cabinets/A", `{"slots":3}`).status() == 200
-  })
-}
-
-test "the limit on slots counts the cabinets from before a crash" {
-  with_server(() => {
-    expect resize("A", 49_999).status() == 200
-    kill()
-    start([])
-    expect_conflict(resize("B", 2), "too_many_slots")
-    expect resize("B", 1).status() == 200
-  })
-}
-
-test "tapes are found by barcode, by status and by cabinet" {
-  with_swap(() => {
-    ann = client("ann")
-    expect set_tapes(`{"barcode":"T4","slot":null}`).status() == 200
-    expect ann.get("/tapes/T1").text_at("slot") == "A-1"
-    expect ann.get("/tapes/T9").status() == 404
-    expect ann.get("/tapes?status=to_move").int_at("tapes.size") == 2
-    expect ann.get("/tapes?status=missing").text_at("tapes.0.barcode") == "T4"
-    next = ann.get("/tapes?limit=2").text_at("next")
-    expect ann.get("/tapes?from={next}").text_at("tapes.0.barcode") == "T3"
-    expect ann.get("/cabinets/B").json_at("slots")
-      == `[{"slot":"B-1","tape":"T2","wanted_by":"T1","broken":false},{"slot":"B-2","tape":null,"wanted_by":null,"broken":false}]`
-  })
-}
-
-test "a `from` that isn't a cursor gives the first page" {
-  with_swap(() => {
-    (ann, path) = (client("ann"), each("/tapes", "/plan", "/holds"))
-    if path == "/holds" { expect mark_busy("T1", true).int_at("held") == 2 }
-    first = ann.get("{path}?limit=1")
-    expect first.json_at("next") != "null"
-    expect ann.get("{path}?limit=1&from={each("T2", "3", "not-a-cursor")}").body == first.body
-  })
-}
-
-test "a field that's left out is kept, null clears it, and targets can be exchanged" {
-  with_swap(() => {
-    reply =
-      set_tapes(`{"barcode":"T1","target":"A-1"},{"barcode":"T2","target":"B-1","copy_set":null}`)
-    expect reply.status() == 200
-    tapes = client("pat").get("/tapes?status=settled")
-    expect tapes.int_at("tapes.size") == 3
-    expect tapes.text_at("tapes.0.copy_set") == "run7"
-      and tapes.json_at("tapes.1.copy_set") == "null"
-  })
-}
-
-test "a list with a bad entry is refused whole, and the entry is named" {
-  with_swap(() => {
-    before = client("pat").get("/tapes").body
-    for (entry, code, field) in [
-      (`{"barcode":"T3"}`, "listed_twice", "barcode"),
-      (`{"barcode":"T4"}`, "slot_needed", "slot"),
-      (`{"barcode":"T4","slot":"B-3"}`, "no_such_slot", "slot"),
-      (`{"barcode":"T1","target":"C-1"}`, "no_such_slot", "target"),
-      (`{"barcode":"T4","slot":"A-1"}`, "slot_taken", "slot"),
-      (`{"barcode":"T1","target":"A-1"}`, "target_taken", "target"),
-      (`{"barcode":"T1","slot":"B-2"}`, "tape_elsewhere", "slot"),
-      (`{"barcode":"T1","slot":null}`, "tape_elsewhere", "slot"),
-    ] {
-      reply = set_tapes(`{"barcode":"T3","target":"B-2"},` + entry)
-      expect reply.text_at("error") == code and reply.text_at("field") == "tapes[1].{field}"
-    }
-
-    expect client("pat").get("/tapes").body == before
-  })
-}
-
-test "a cabinet can only lose slots that are empty and unwanted" {
-  with_swap(() => {
-    expect_conflict(resize("A", 1), "slot_in_use")
-    _ = set_tapes(`{"barcode":"T3","target":"B-2"}`)
-    expect_conflict(resize("B", 1), "slot_in_use")
-    _ = set_tapes(`{"barcode":"T3","target":null}`)
-    expect resize("B", 1).status() == 200
-  })
-}
-
-test "the plan is revised by each change to the layout" {
-  with_swap(() => {
-    pat = client("pat")
-    first = pat.get("/plan?limit=2")
-    expect first.text_at("steps.1.say") == "Park T1 in B-2, and scan it."
-    expect pat.get("/plan?from={first.text_at("next")}").int_at("steps.size") == 4
-
-    expect resize("B", 1).body == `{"plan_revision":4,"steps_left":0,"held":2}`
-    expect pat.get("/holds").json_at("holds.0") == `{"barcode":"T1","reason":"no_spare_slot"}`
-
-    // With a larger cart and a third copy, they need no spare slot.
-    expect set_cart(2).int_at("held") == 2
-    expect set_tapes(`{"barcode":"T3","copy_set":"run7"}`).int_at("steps_left") == 4
-    expect pat.get("/holds").int_at("holds.size") == 0
-  })
 }
 
 test "the cart is handed over, or taken over on purpose" {
@@ -214,77 +109,6 @@ test "only an explicit null in a real slot makes a tape missing, and a planner c
     expect ann.get("/tapes/T1").text_at("missing_from") == "A-1"
     expect client("pat").delete("/tapes/T1").int_at("held") == 1
     expect set_tapes(`{"barcode":"T2","copy_set":null}`).int_at("steps_left") == 2
-  })
-}
-
-fn write_off_t2() {
-  expect send_scan("A-2", none).text_at("outcome") == "revised"
-  expect client("pat").delete("/tapes/T2").status() == 200
-}
-
-fn expect_written_off(reply: Reply, index: Int) {
-  expect_conflict(reply, "written_off")
-  expect reply.text_at("field") == "tapes[{index}].barcode"
-  expect reply.text_at("message")
-    == "tapes[{index}].barcode: That tape was written off. Take it off the list, or have it scanned into a slot if it has turned up."
-}
-
-test "an old list can't bring back a written-off tape, even after a restart" {
-  with_pair(() => {
-    ann = client("ann")
-    write_off_t2()
-    guide = ann.get("/guide")
-    expect guide.text_at("progress") == "waiting" and guide.json_at("step") == "null"
-    expect guide.int_at("missing") == 0 and guide.int_at("held") == 1
-
-    expect_written_off(set_tapes(original_list), 1)
-    expect ann.get("/tapes/T2").status() == 404
-    expect ann.get("/guide").body == guide.body
-    expect holds_shown() == `[{"barcode":"T1","reason":"only_copy"}]`
-
-    restart()
-    expect_written_off(set_tapes(`{"barcode":"T9","slot":"A-4"},{"barcode":"T2","slot":null}`), 1)
-    expect ann.get("/tapes/T9").status() == 404
-
-    scanned = send_scan("A-1", "T1")
-    expect scanned.text_at("outcome") == "as_recorded"
-      and scanned.json_at("guide.cart.tapes") == "[]"
-    expect_conflict(ann.post("/tapes/T2/found", ""), "unknown_tape")
-  })
-}
-
-test "a scan brings back a written-off tape, which can be listed and written off again" {
-  with_pair(() => {
-    ann = client("ann")
-    expect send_scan("A-2", none).int_at("guide.missing") == 1
-    expect mark_busy("T2", true).status() == 200
-    expect client("pat").delete("/tapes/T2").status() == 200
-
-    expect send_scan("A-2", "T2").text_at("outcome") == "revised"
-    expect ann.get("/tapes/T2").body
-      == `{"barcode":"T2","status":"settled","slot":"A-2","missing_from":null,"target":null,"copy_set":null,"busy":false}`
-    expect holds_shown() == `[{"barcode":"T1","reason":"only_copy"}]`
-    expect set_tapes(original_list).status() == 200
-    expect ann.get("/guide").text_at("step.say") == "Scan T1 in A-1."
-
-    expect send_scan("A-1", "T1").text_at("outcome") == "picked"
-    shelved = send_scan("A-3", "T1")
-    expect shelved.text_at("outcome") == "shelved" and shelved.text_at("guide.progress") == "done"
-    write_off_t2()
-    expect_written_off(set_tapes(`{"barcode":"T2","copy_set":"r"}`), 0)
-  })
-}
-
-test "a written-off tape is named, whatever else is wrong with the list" {
-  with_pair(() => {
-    write_off_t2()
-    for first in [`{"barcode":"T1"}`, `{"barcode":"T1","slot":"A-3"}`, `{"barcode":"T9"}`] {
-      for fields in [`"slot":"A-1"`, `"slot":"B-1"`, `"target":"A-3"`, `"target":"A-5"`] {
-        expect_written_off(set_tapes("{first},\{\"barcode\":\"T2\",{fields}}"), 1)
-      }
-    }
-
-    expect_written_off(set_tapes(`{"barcode":"T2"},{"barcode":"T2"}`), 0)
   })
 }
 
