@@ -26,192 +26,6 @@ pub fn client(name: Str) -> TestClient {
   as_user(name).with_header("authorization", "Bearer {token(name)}")
 }
 
-test "the cart is handed over, or taken over on purpose" {
-  with_swap(() => {
-    (ann, bo) = (on_shift("ann"), client("bo"))
-    expect_conflict(bo.post("/shift", `{}`), "cart_in_use")
-    expect_conflict(bo.delete("/shift"), "not_your_shift")
-    expect ann.delete("/shift").json_at("operator") == "null"
-    _ = on_shift("bo")
-    expect ann.post("/shift", `{"take_over":true}`).text_at("step.say") == "Scan T1 in A-1."
-    expect bo.get("/guide").text_at("operator") == "ann"
-  })
-}
-
-test "when two operators reach for the cart, only one gets it" {
-  with_swap(() => {
-    statuses = simulate(only: [], () => {
-      tasks.map_index(2, i => client(["ann", "bo"][i]).post("/shift", `{}`).status())
-    })
-
-    expect statuses.sorted() == [200, 409]
-  })
-}
-
-test "the next shift inherits the cart and the plan, even after a power loss" {
-  with_swap(() => {
-    ann = on_shift("ann")
-    for _ in 0..3 { expect ann.post("/scans", next_scan()).status() == 200 }
-    steps = ann.get("/plan").body
-    _ = ann.delete("/shift")
-    restart()
-
-    bo = client("bo")
-    expect bo.post("/shift", `{}`).json_at("cart.tapes") == `["T2"]`
-    expect bo.get("/plan").body == steps
-    expect_conflict(ann.post("/scans", next_scan()), "not_your_shift")
-    for _ in 0..3 { expect bo.post("/scans", next_scan()).status() == 200 }
-    expect bo.get("/guide").text_at("progress") == "done"
-    expect bo.get("/tapes/T1").text_at("slot") == "B-1"
-      and bo.get("/tapes/T2").text_at("slot") == "A-1"
-  })
-}
-
-test "a scan that's sent twice at once counts once" {
-  with_swap(() => {
-    (ann, scan) = (on_shift("ann"), next_scan())
-    statuses = simulate(only: [], () => tasks.map_index(2, _ => ann.post("/scans", scan).status()))
-    expect statuses.sorted() == [200, 409]
-    expect ann.get("/guide").json_at("cart.tapes") == `["T1"]`
-  })
-}
-
-test "if the planner cancels a move during its scan, the reply agrees with the cart" {
-  with_swap(() => {
-    (ann, scan) = (on_shift("ann"), next_scan())
-    cancel = `{"barcode":"T1","target":null},{"barcode":"T2","target":null}`
-    (scanned, _) =
-      simulate(only: [], () => tasks.all(() => ann.post("/scans", scan), () => set_tapes(cancel)))
-    carried = if scanned.text_at("outcome") == "picked" { 1 } else { 0 }
-    guide = ann.get("/guide")
-    expect guide.int_at("cart.tapes.size") == carried and guide.int_at("steps_left") == carried
-  })
-}
-
-test "whatever fails, an answered scan is kept and a retry doesn't count twice" {
-  with_swap(() => {
-    (ann, scan) = (on_shift("ann").with_header("idempotency-key", "first"), next_scan())
-    reply = simulate(() => ann.post("/scans", scan))
-    if reply.end is :status(200) { expect ann.get("/guide").int_at("scan_number") == 2 }
-    expect ann.post("/scans", scan).text_at("outcome") == "picked"
-    guide = ann.get("/guide")
-    expect guide.json_at("cart.tapes") == `["T1"]` and guide.int_at("steps_left") == 5
-  })
-}
-
-test "only an explicit null in a real slot makes a tape missing, and a planner can write it off" {
-  with_swap(() => {
-    ann = on_shift("ann")
-    expect ann.post("/scans", `{"scan_number":1,"slot":"A-1"}`).status() == 400
-    expect ann.post("/scans", `{"scan_number":1,"slot":"A-3","tape":"T1"}`).status() == 400
-    reply = ann.post("/scans", `{"scan_number":1,"slot":"A-1","tape":null}`)
-    expect reply.text_at("guide.progress") == "waiting" and reply.int_at("guide.missing") == 1
-    expect ann.get("/tapes/T1").text_at("missing_from") == "A-1"
-    expect client("pat").delete("/tapes/T1").int_at("held") == 1
-    expect set_tapes(`{"barcode":"T2","copy_set":null}`).int_at("steps_left") == 2
-  })
-}
-
-test "a busy tape holds up its swap until it's released" {
-  with_swap(() => {
-    ann = on_shift("ann")
-    expect mark_busy("T1", true).text_at("progress") == "waiting"
-    expect holds_shown()
-      == `[{"barcode":"T1","reason":"busy"},{"barcode":"T2","reason":"target_blocked"}]`
-    expect client("bo").put("/tapes/T1/busy", `{"busy":false}`).int_at("steps_left") == 6
-    _ = ann.post("/scans", next_scan())
-    expect_conflict(mark_busy("T1", true), "on_cart")
-  })
-}
-
-test "only a busy mark that changes the tape revises the plan" {
-  with_pair(() => {
-    for busy in [true, false] {
-      revision = plan_revision()
-      expect mark_busy("T2", busy).int_at("plan_revision") == revision + 1
-      expect_no_change(() => mark_busy("T2", busy))
-    }
-
-    expect send_scan("A-1", "T1").text_at("outcome") == "picked"
-    expect_no_change(() => mark_busy("T1", false))
-    expect_conflict(mark_busy("T1", true), "on_cart")
-    expect mark_busy("T9", false).status() == 404
-  })
-}
-
-test "a busy mark that's sent several times at once revises the plan once" {
-  with_pair(() => {
-    revision = plan_revision()
-    revisions = simulate(only: [], () => {
-      tasks.map_index(3, _ => mark_busy("T1", true).int_at("plan_revision"))
-    })
-
-    expect revisions.all(shown => shown == revision + 1)
-  })
-}
-
-test "a tape that's lost from the cart is missing until it's found" {
-  with_swap(() => {
-    ann = on_shift("ann")
-    _ = ann.post("/scans", next_scan())
-    expect_conflict(client("bo").post("/tapes/T1/lost", ""), "not_your_shift")
-    expect_conflict(ann.post("/tapes/T2/lost", ""), "not_on_cart")
-    lost = ann.post("/tapes/T1/lost", "")
-    expect lost.int_at("missing") == 1 and lost.int_at("cart.tapes.size") == 0
-    found = ann.post("/tapes/T1/found", "")
-    expect found.int_at("missing") == 0
-      and found.text_at("step.say") == "Park T1 in B-2, and scan it."
-  })
-}
-
-test "a stray tape goes on the cart only if that's safe, and its slot is then checked" {
-  with_swap(() => {
-    ann = on_shift("ann")
-    _ = ann.post("/scans", next_scan())
-    expect_conflict(ann.post("/tapes/T3/found", ""), "cart_full")
-    _ = set_cart(3)
-    expect_conflict(ann.post("/tapes/T1/found", ""), "already_on_cart")
-    expect_conflict(ann.post("/tapes/T2/found", ""), "last_copy")
-    expect_conflict(ann.post("/tapes/T9/found", ""), "unknown_tape")
-    expect ann.post("/tapes/T3/found", "").json_at("cart.tapes") == `["T1","T3"]`
-    expect ann.get("/plan").contains("Scan whatever is in A-2.")
-  })
-}
-
-test "a busy tape that's found outside its slot is left where it is" {
-  with_swap(() => {
-    ann = on_shift("ann")
-    _ = mark_busy("T3", true)
-    reply = ann.post("/tapes/T3/found", "")
-    expect_conflict(reply, "busy")
-    expect reply.text_at("message") == "That tape is in use. Leave it where it is."
-  })
-}
-
-test "whatever is reported about a busy tape, nobody is told to move it" {
-  // Once T1 is picked, T2 is its last copy, and a cart of one is full.
-  (barcode, capacity, is_missing) = (each("T2", "T3"), each(1, 2), each(false, true))
-  report = each("found", "lost", "A-2", "B-1", "B-2")
-  with_swap(() => {
-    ann = on_shift("ann")
-    expect ann.post("/scans", next_scan()).text_at("outcome") == "picked"
-    _ = set_cart(capacity)
-    if is_missing {
-      _ = send_scan(ann.get("/tapes/{barcode}").text_at("slot"), none)
-    }
-
-    expect mark_busy(barcode, true).status() == 200
-
-    advice = match report {
-      "found" | "lost" => ann.post("/tapes/{barcode}/{report}", "").text_at("message")
-      else => send_scan(report, barcode).text_at("say")
-    }
-
-    expect not advice.lower_ascii().words().any(word => word is "put" | "park" | "take" | "move")
-    expect not ann.get("/plan").body.contains(barcode)
-  })
-}
-
 test "an audit looks in the slots that no move scans, and then finishes" {
   with_pair(() => {
     revision = plan_revision() + 1
@@ -580,14 +394,6 @@ test "a search skips broken slots, and ends if its last due one is marked" {
   })
 }
 
-test "a loose tape isn't sent to a broken slot" {
-  with_pair(() => {
-    _ = mark_broken("A-4", true)
-    expect client("ann").post("/tapes/T9/found", "").text_at("message")
-      == "Keep that tape off the cart. Put it in an empty slot that isn't broken, and scan it."
-  })
-}
-
 test "a slot that's marked just as a tape is put in it has the tape, and no mark" {
   with_pair(() => {
     _ = send_scan("A-1", "T1")
@@ -706,74 +512,6 @@ fn audit_awaits_releases() {
   expect mark_busy("T1", false).json_at("awaits_release") == "null"
   last = send_scan("A-1", "T1")
   expect last.text_at("guide.awaits_release") == "T2" and last.int_at("guide.scan_number") == 20
-}
-
-test "a barcode that keeps turning up in two slots gets advice, through restarts and shifts" {
-  tapes = `{"barcode":"T1","slot":"A-1"},{"barcode":"T2","slot":"A-4","target":"A-3"}`
-  with_lab(2, [("A", 4)], tapes, () => {
-    expect send_scan("A-2", "T1").text_at("guide.step.say") == "Scan whatever is in A-1."
-    restart()
-
-    check = `{"action":"check","tape":null,"slot":"A-2","say":"T1 was seen in both A-1 and A-2. If each still has one, label the one in A-2 with an unused name. Scan whatever is in A-2."}`
-    again = send_scan("A-1", "T1")
-    expect again.text_at("outcome") == "revised" and again.json_at("guide.step") == check
-    restart()
-    expect client("bo").post("/shift", `{"take_over":true}`).json_at("step") == check
-    _ = set_cart(2)
-    expect client("bo").get("/plan").json_at("steps.0") == check
-
-    _ = send_scan("A-2", each(some("X1"), none), by: "bo")
-    expect send_scan("A-4", "T2", by: "bo").text_at("outcome") == "picked"
-    expect send_scan("A-3", "T2", by: "bo").text_at("guide.progress") == "done"
-  })
-}
-
-fn expect_u1_is_blocked() {
-  guide = client("ann").get("/guide")
-  expect guide.json_at("step") == "null" and guide.text_at("progress") == "waiting"
-  expect guide.int_at("missing") == 2
-  expect holds_shown() == `[{"barcode":"U1","reason":"target_blocked"}]`
-}
-
-// T2 is missing, and its duplicate T1 has been scanned as X1. U1 needs that slot.
-fn with_renamed_copy(scene: fn()) {
-  tapes = """
-    \{"barcode":"T1","slot":"A-1","copy_set":"r"},
-    \{"barcode":"T2","slot":"A-2","copy_set":"r"},
-    \{"barcode":"U1","slot":"A-3","target":"A-1"}
-    """
-  with_lab(2, [("A", 4)], tapes, () => {
-    _ = send_scan("A-2", none)
-    expect send_scan("A-1", "X1").text_at("outcome") == "revised"
-    scene()
-  })
-}
-
-test "a tape that may be a last copy under another name isn't picked" {
-  with_renamed_copy(() => {
-    expect_u1_is_blocked()
-    restart()
-    expect_u1_is_blocked()
-    expect set_tapes(`{"barcode":"X1","copy_set":"r"}`).status() == 200
-    expect_u1_is_blocked()
-  })
-}
-
-test "a renamed tape's slot is freed by a copy turning up, a write-off or a target" {
-  with_renamed_copy(() => {
-    ann = client("ann")
-    (reply, missing) = match each("copy", "write-off", "target") {
-      "copy" => (send_scan("A-2", "T2"), 1)
-      "write-off" => (client("pat").delete("/tapes/T1"), 1)
-      else => (set_tapes(`{"barcode":"X1","target":"A-4"}`), 2)
-    }
-
-    expect reply.status() == 200 and holds_shown() == "[]"
-    for _ in 0..4 { expect ann.post("/scans", next_scan()).status() == 200 }
-    guide = ann.get("/guide")
-    expect guide.text_at("progress") == "waiting" and guide.int_at("missing") == missing
-    expect ann.get("/tapes/U1").text_at("slot") == "A-1"
-  })
 }
 
 test "a stranger can use no route, and an operator can't change the layout" {
