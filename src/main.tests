@@ -66,6 +66,10 @@ fn status_of(caller: TestClient, route: Str) -> Int {
   caller.call(method, path, "").status()
 }
 
+test "the health check needs no token" {
+  with_server(() => { expect anonymous().get("/healthz").status() == 200 })
+}
+
 // Gives the search a working request for each route, to vary and to send in other orders.
 fn set_up_job(name: Str) -> Customer {
   (pat, ann) = (client("pat"), on_shift("ann"))

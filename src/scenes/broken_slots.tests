@@ -111,6 +111,26 @@ test "a slot that's marked just as a tape is put in it has the tape, and no mark
   })
 }
 
+test "with more tapes than unbroken slots, even a swap that fits on the cart waits" {
+  tapes = """
+    \{"barcode":"T1","slot":"A-1","target":"A-4"},
+    \{"barcode":"T2","slot":"A-2","target":"A-3"},
+    \{"barcode":"T3","slot":"A-3","target":"A-2"}
+    """
+  with_lab(3, [("A", 4)], tapes, () => {
+    ann = client("ann")
+    expect send_scan("A-1", "T1").text_at("outcome") == "picked"
+    for slot in ["A-1", "A-4"] { expect mark_broken(slot, true).status() == 200 }
+    guide = ann.get("/guide")
+    expect guide.json_at("step") == "null" and guide.json_at("cart.tapes") == `["T1"]`
+    expect guide.int_at("held") == 3 and holds_shown().count("no_spare_slot") == 3
+
+    _ = mark_broken("A-4", false)
+    for _ in 0..5 { expect ann.post("/scans", next_scan()).status() == 200 }
+    expect ann.get("/guide").text_at("progress") == "done"
+  })
+}
+
 // Each part carries on from the one before.
 test "broken slots, through a swap, a restart, a search and an audit" {
   tapes = """

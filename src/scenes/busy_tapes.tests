@@ -4,7 +4,7 @@ import server/scenarios
 import ../main { client }
 import ./helpers {
   expect_conflict, expect_no_change, holds_shown, mark_busy, next_scan, on_shift, plan_revision,
-  send_scan, set_cart, with_pair, with_swap,
+  send_scan, set_cart, with_lab, with_pair, with_swap,
 }
 
 with scenarios
@@ -78,5 +78,19 @@ test "whatever is reported about a busy tape, nobody is told to move it" {
 
     expect not advice.lower_ascii().words().any(word => word is "put" | "park" | "take" | "move")
     expect not ann.get("/plan").body.contains(barcode)
+  })
+}
+
+test "a released tape is back in its slot, even if that was scanned as empty" {
+  tapes = """
+    \{"barcode":"T1","slot":"A-1","target":"A-3","copy_set":"r"},
+    \{"barcode":"T2","slot":"A-2","copy_set":"r"}
+    """
+  with_lab(2, [("A", 3)], tapes, () => {
+    _ = mark_busy("T2", true)
+    expect send_scan("A-2", none).text_at("outcome") == "as_recorded"
+    expect mark_busy("T2", false).int_at("missing") == 0
+    expect client("ann").get("/tapes/T2").text_at("slot") == "A-2"
+    expect send_scan("A-1", "T1").text_at("outcome") == "picked"
   })
 }

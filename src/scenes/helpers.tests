@@ -40,6 +40,11 @@ pub const original_list = """
 
 pub fn with_pair(scene: fn()) { with_lab(2, [("A", 4)], original_list, scene) }
 
+// T1 has to move from A-1 to A-2, and A-3 is spare.
+pub fn with_one_move(scene: fn()) {
+  with_lab(2, [("A", 3)], `{"barcode":"T1","slot":"A-1","target":"A-2"}`, scene)
+}
+
 pub fn restart() {
   power_loss()
   start([])

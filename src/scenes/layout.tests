@@ -1,7 +1,11 @@
 // What a planner may change: the cabinets, the cart and the list of tapes.
+import json
 import server/scenarios { anonymous, kill, start }
 import ../main { client, with_server }
-import ./helpers { expect_conflict, resize, set_cart, set_tapes, with_swap }
+import ./helpers {
+  expect_conflict, guide_and_plan, plan_in_words, plan_revision, resize, send_scan, set_cart,
+  set_tapes, with_lab, with_one_move, with_swap,
+}
 
 with scenarios
 
@@ -82,5 +86,48 @@ test "the plan is revised by each change to the layout" {
     expect set_cart(2).int_at("held") == 2
     expect set_tapes(`{"barcode":"T3","copy_set":"run7"}`).int_at("steps_left") == 4
     expect pat.get("/holds").int_at("holds.size") == 0
+  })
+}
+
+test "an edit that changes nothing still revises the plan" {
+  with_one_move(() => {
+    revision = plan_revision()
+    reply = match each("cart", "cabinet", "list") {
+      "cart" => set_cart(2)
+      "cabinet" => resize("A", 3)
+      else => set_tapes("")
+    }
+
+    expect reply.int_at("plan_revision") == revision + 1
+    expect plan_in_words() == "pick T1 A-1, place T1 A-2"
+  })
+}
+
+test "two tapes can't be made one copy set while both are on the cart" {
+  tapes = """
+    \{"barcode":"T1","slot":"A-1","target":"B-1"},
+    \{"barcode":"T2","slot":"A-2","target":"B-2"}
+    """
+  with_lab(2, [("A", 3), ("B", 2)], tapes, () => {
+    expect send_scan("A-1", "T1").text_at("outcome") == "picked"
+    expect send_scan("A-2", "T2").text_at("outcome") == "picked"
+    before = guide_and_plan()
+    pair = `{"barcode":"T1","copy_set":"r"},{"barcode":"T2","copy_set":"r"}`
+    expect_conflict(set_tapes(pair), "all_copies_on_cart")
+    expect guide_and_plan() == before
+    expect send_scan("B-1", "T1").text_at("outcome") == "shelved"
+    expect set_tapes(pair).status() == 200 and plan_in_words() == "place T2 B-2"
+  })
+}
+
+test "cabinets are visited in the order of their names, as text" {
+  names = each(["C1", "C10", "C2"], ["C01", "C02", "C10"])
+  entries = names.map(name => {
+    json.object().put("barcode", name).put("slot", "{name}-1").put("target", "{name}-2").finish()
+  })
+
+  with_lab(2, names.reversed().map(name => (name, 2)), entries.join(","), () => {
+    moves = names.map(name => "pick {name} {name}-1, place {name} {name}-2")
+    expect plan_in_words() == moves.join(", ")
   })
 }

@@ -52,3 +52,12 @@ test "a renamed tape's slot is freed by a copy turning up, a write-off or a targ
     expect ann.get("/tapes/U1").text_at("slot") == "A-1"
   })
 }
+
+test "a renamed tape that's found outside its slot may go on the cart" {
+  with_renamed_copy(() => {
+    found = client("ann").post("/tapes/X1/found", "")
+    expect found.status() == 200 and found.json_at("cart.tapes") == `["X1"]`
+    expect found.int_at("held") == 0 and found.text_at("step.action") == "check"
+    expect found.text_at("step.say") == "Scan whatever is in A-1."
+  })
+}

@@ -1,7 +1,7 @@
 // The routes that only read the records.
 import server/scenarios
 import ../main { client }
-import ./helpers { mark_busy, set_tapes, with_swap }
+import ./helpers { mark_busy, set_tapes, with_one_move, with_swap }
 
 with scenarios
 
@@ -27,5 +27,13 @@ test "a `from` that isn't a cursor gives the first page" {
     first = ann.get("{path}?limit=1")
     expect first.json_at("next") != "null"
     expect ann.get("{path}?limit=1&from={each("T2", "3", "not-a-cursor")}").body == first.body
+  })
+}
+
+test "a page's limit and status have to be valid" {
+  with_one_move(() => {
+    for path in ["/plan?limit=0", "/plan?limit=1001", "/tapes?status=busy"] {
+      expect client("ann").get(path).status() == 400
+    }
   })
 }

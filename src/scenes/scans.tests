@@ -3,7 +3,8 @@ import tasks
 import server/scenarios
 import ../main { client }
 import ./helpers {
-  next_scan, on_shift, restart, send_scan, set_cart, set_tapes, with_lab, with_swap,
+  guide_and_plan, next_scan, on_shift, plan_in_words, restart, send_scan, set_cart, set_tapes,
+  start_search, with_lab, with_one_move, with_swap,
 }
 
 with scenarios
@@ -53,22 +54,51 @@ test "only an explicit null in a real slot makes a tape missing, and a planner c
   })
 }
 
+test "a scan of an invalid barcode is refused, and a barcode's case matters" {
+  with_one_move(() => {
+    before = guide_and_plan()
+    for barcode in ["T 1", "", "T".repeat(65)] {
+      expect send_scan("A-2", barcode).status() == 400 and guide_and_plan() == before
+    }
+
+    expect send_scan("A-3", "t1").text_at("outcome") == "revised"
+    ann = client("ann")
+    expect ann.get("/tapes/T1").text_at("slot") == "A-1"
+    expect ann.get("/tapes/t1").text_at("slot") == "A-3"
+  })
+}
+
+const check_with_advice = `{"action":"check","tape":null,"slot":"A-2","say":"T1 was seen in both A-1 and A-2. If each still has one, label the one in A-2 with an unused name. Scan whatever is in A-2."}`
+
 test "a barcode that keeps turning up in two slots gets advice, through restarts and shifts" {
   tapes = `{"barcode":"T1","slot":"A-1"},{"barcode":"T2","slot":"A-4","target":"A-3"}`
   with_lab(2, [("A", 4)], tapes, () => {
     expect send_scan("A-2", "T1").text_at("guide.step.say") == "Scan whatever is in A-1."
     restart()
 
-    check = `{"action":"check","tape":null,"slot":"A-2","say":"T1 was seen in both A-1 and A-2. If each still has one, label the one in A-2 with an unused name. Scan whatever is in A-2."}`
     again = send_scan("A-1", "T1")
-    expect again.text_at("outcome") == "revised" and again.json_at("guide.step") == check
+    expect again.text_at("outcome") == "revised"
+      and again.json_at("guide.step") == check_with_advice
     restart()
-    expect client("bo").post("/shift", `{"take_over":true}`).json_at("step") == check
+    expect client("bo").post("/shift", `{"take_over":true}`).json_at("step") == check_with_advice
     _ = set_cart(2)
-    expect client("bo").get("/plan").json_at("steps.0") == check
+    expect client("bo").get("/plan").json_at("steps.0") == check_with_advice
 
     _ = send_scan("A-2", each(some("X1"), none), by: "bo")
     expect send_scan("A-4", "T2", by: "bo").text_at("outcome") == "picked"
     expect send_scan("A-3", "T2", by: "bo").text_at("guide.progress") == "done"
+  })
+}
+
+test "a look that stands in for a check has no advice, which returns with the check" {
+  with_lab(2, [("A", 4)], `{"barcode":"T1","slot":"A-1"},{"barcode":"T2","slot":"A-4"}`, () => {
+    ann = client("ann")
+    _ = send_scan("A-4", none)
+    _ = send_scan("A-2", "T1")
+    expect send_scan("A-1", "T1").json_at("guide.step") == check_with_advice
+    expect start_search("T2").status() == 200
+    expect plan_in_words() == "look A-4, look A-3, look A-2"
+    expect ann.get("/plan").text_at("steps.2.say") == "Scan whatever is in A-2."
+    expect ann.delete("/search").json_at("step") == check_with_advice
   })
 }
