@@ -12,6 +12,7 @@ import ./samples { all_slots, random_lab }
 import ./scan { Outcome }
 import ./search
 import ./state { State }
+import ./upgrade
 
 // `shelves` and `cart` are where the tapes really are.
 type World { state: State, shelves: Map<Slot, Text> = Map(), cart: Set<Text> = Set() }
@@ -44,7 +45,7 @@ fn World.any_slot(self, edit rng: Rng) -> Slot {
 fn World.expect_safe(self, before: State) {
   var tx = saved_state.fake_tx("ann", Moment.epoch())
   saved_state.run_rules(before, @state, edit tx)
-  expect tx.broken_rule is none and not plan.is_outdated(@state)
+  expect tx.broken_rule is none and not upgrade.is_outdated(@state)
   expect Set.of(@state.cart()) == @cart and @cart.size <= @state.cart_capacity
   tapes = @state.tapes.all().to_map()
   for barcode in @cart {

@@ -14,6 +14,7 @@ import ./operator_routes
 import ./plan
 import ./report_routes
 import ./state { database }
+import ./upgrade
 
 fn add_routes(edit router: http.Router<Text>) {
   // A change and the revision of the plan are saved together, which takes a while at the largest
@@ -37,7 +38,7 @@ fn main() {
   // Check the settings first, since opening the data may upgrade it, and that can't be undone.
   http_config.validate(host)
   with saved_state.Store = database.open() {
-    if plan.is_outdated(database.state()) {
+    if upgrade.is_outdated(database.state()) {
       database.change(rules.no_caller(), (state, _) => plan.revise(edit state))
     }
 

@@ -4,6 +4,7 @@ import ./model { Cabinet, Capacity, Name, Slot, SlotNumber, Step, Tape }
 import ./plan
 import ./scan
 import ./state { State }
+import ./upgrade
 
 pub fn slot(label: Str) -> Slot { Slot.read(label) else panic("a test has a bad label") }
 
@@ -86,7 +87,7 @@ pub fn take_step(edit state: State) -> Step? {
   state.operator = "ann"
   outcome = scan.record(edit state, "ann", state.scan_number, step.slot, step.tape())
   expect outcome is :picked | :shelved
-  expect not plan.is_outdated(state)  // So a restart here would leave the plan alone.
+  expect not upgrade.is_outdated(state)  // So a restart here would leave the plan alone.
   step
 }
 

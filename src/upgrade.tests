@@ -1,11 +1,11 @@
-import ./model { Action, Tape }
+import ./model { Action, Step, Tape }
+import ./plan
 import ./samples { lab, slot }
 
 fn save_steps(edit state: State, steps: [(Action, Str)]) {
-  replace_steps(edit state.steps, steps.map(((action, label)) => Step {
-    action,
-    slot: slot(label),
-  }))
+  for number, (action, label) in steps {
+    state.steps.insert(number, Step { action, slot: slot(label) })
+  }
 }
 
 test "an older build's plan is outdated if any step picks a renamed last copy" {
@@ -13,7 +13,7 @@ test "an older build's plan is outdated if any step picks a renamed last copy" {
   state.tapes.insert("T1", Tape { place: :missing(slot("A-1")), copy_set: "x" })
   save_steps(edit state, [(:pick("U1"), "A-2"), (:pick("X1"), "A-1")])
   expect is_outdated(state)
-  revise(edit state)
+  plan.revise(edit state)
   expect not is_outdated(state)
 }
 
@@ -22,7 +22,7 @@ test "an older build's plan is outdated if it leads to a dead end" {
   save_steps(edit state, [(:place("T3"), "A-3"), (:park("T1"), "A-1")])
   for barcode in ["T1", "T2"] { state.holds.put(barcode, :no_spare_slot) }
   expect is_outdated(state)
-  revise(edit state)
+  plan.revise(edit state)
   expect not is_outdated(state)
 }
 
