@@ -1,6 +1,7 @@
 // A broken slot is out of the job, until its mark is cleared or a tape is seen in it.
 import error
 import ./audit
+import ./checks
 import ./model { Slot }
 import ./plan
 import ./replay
@@ -17,7 +18,7 @@ pub fn set_mark(edit state: State, slot: Slot, is_broken: Bool) {
 
   // Clearing a mark brings back no check, and makes nothing due.
   claim if not is_broken {
-    identical(state.doubtful_slots, old state.doubtful_slots)
+    checks.are_unchanged(old state, state)
       and identical(state.audit_due, old state.audit_due)
       and identical(state.search_due, old state.search_due)
   }
@@ -33,7 +34,7 @@ pub fn set_mark(edit state: State, slot: Slot, is_broken: Bool) {
   if state.is_broken(slot) == is_broken { return }
   if is_broken {
     state.broken_slots.put(slot, ())
-    state.drop_check(slot)
+    _ = checks.remove(edit state, slot)
     state.search_due.remove(slot)
     audit.skip(edit state, slot)
   } else {

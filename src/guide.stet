@@ -1,6 +1,7 @@
 // What the operator is shown.
 import json { Json }
 import ./audit
+import ./checks
 import ./model { Name, Slot, Status, Step }
 import ./state { State }
 
@@ -35,7 +36,7 @@ pub fn StepView.new(state: State, step: Step) -> StepView {
 
 fn words_for_check(state: State, slot: Slot) -> Text {
   scan = "Scan whatever is in {slot}."
-  repeat = state.doubts.get(slot)?.repeat else return scan
+  repeat = checks.repeat_at(state, slot) else return scan
   "{repeat.barcode} was seen in both {repeat.slot} and {slot}. "
     + "If each still has one, label the one in {slot} with an unused name. {scan}"
 }

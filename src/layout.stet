@@ -2,17 +2,16 @@
 import error
 import json { Json }
 import ./audit
+import ./checks
 import ./model { max_slots, max_tapes, Cabinet, Capacity, Name, Place, Slot, SlotNumber, Tape }
 import ./safety { records_are_sound }
 import ./search
 import ./state { put_tape, remove_slots, State }
 
 spec fn is_unused(state: State, slot: Slot) -> Bool {
-  state.doubtful_slots.row(slot) is none
-    and not safety.is_due(state, slot)
-    and every barcode: Text {
-      state.tapes.row(barcode)?.place != :shelved(slot) and state.tapes.row(barcode)?.target != slot
-    }
+  not safety.awaits_check(state, slot) and not safety.is_due(state, slot) and every barcode: Text {
+    state.tapes.row(barcode)?.place != :shelved(slot) and state.tapes.row(barcode)?.target != slot
+  }
 }
 
 // Adds a cabinet, or resizes one. If it fails, the caller has to discard the state.
@@ -30,7 +29,7 @@ pub fn set_cabinet(edit state: State, name: Name, slots: SlotNumber) {
       fail error.conflict("Slot {number} holds a tape, or is a tape's target.", code: "slot_in_use")
     }
 
-    if state.doubtful_slots.has(slot) or state.is_due(slot) {
+    if checks.is_awaited(state, slot) or state.is_due(slot) {
       fail error.conflict("Slot {number} has yet to be checked.", code: "slot_in_use")
     }
   }

@@ -1,4 +1,4 @@
-import ./samples { lab, slot }
+import ./samples { lab }
 
 test "the cart can't be made smaller than its load" {
   var state = lab(3, [1], ["T1 cart", "T2 cart"])
@@ -35,6 +35,6 @@ test "a written-off tape doesn't count toward the limit" {
 
 test "a slot that may hide a missing tape can't be removed" {
   var state = lab(1, [2], [])
-  state.doubtful_slots.put(slot("A-2"), ())
+  checks.add_without_reason(edit state, "A-2")
   expect set_cabinet(edit state, "A", 1) fails e and e.code == "slot_in_use"
 }

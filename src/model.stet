@@ -104,6 +104,8 @@ pub fn Step.tape(self) -> Text? {
 // elsewhere. There's more than one only if a planner has listed another there in the meantime.
 pub data Doubt { strays: List<Text> = [], repeat: Repeat? = none }
 
+pub fn Doubt.is_about(self, barcode: Str) -> Bool { @strays.has(barcode) }
+
 // The barcode was seen again in a slot that it seemed to have left, so two cartridges may have it.
 pub data Repeat { barcode: Text, slot: Slot }
 

@@ -1,6 +1,7 @@
 // Keeps the stored plan in step with the records.
 import sorted
 import server/store
+import ./checks
 import ./model { Slot, Step }
 import ./planning/floor { records_are_damaged }
 import ./planning/route
@@ -119,26 +120,26 @@ fn without_repeats(steps: [Step]) -> List<Step> {
   kept
 }
 
-// A cabinet's doubtful slots are checked before its first move, so before anything is put in one.
+// A cabinet's checks come before its first move, so before anything is put in one of their slots.
 // The cabinets that no move reaches come last. A look among the moves brings no check forward.
 fn with_checks(state: State, moves: [Step]) -> List<Step> {
   claim if safety.slots_exist(state) and can_follow(state, moves) { can_follow(state, result) }
   claim replay.moves_in(result) == replay.moves_in(moves)
   claim every step in result {
-    moves.has(step) or (step.action is :check and state.doubtful_slots.has(step.slot))
+    moves.has(step) or (step.action is :check and safety.awaits_check(state, step.slot))
   }
 
   spec (rows, capacity) = (state.tapes.contents(), state.cart_capacity)
-  doubtful = state.doubtful_slots.all().keys()
-  var unchecked = doubtful.group_by(slot => copy slot.cabinet), steps = List<Step>()
+  to_check = checks.slots(state)
+  var unchecked = to_check.group_by(slot => copy slot.cabinet), steps = List<Step>()
   for done, move in moves {
     invariant replay.moves_in(steps) == replay.moves_in(moves[..done])
     invariant every _, slots in unchecked {
-      every slot in slots { doubtful.has(slot) }
+      every slot in slots { to_check.has(slot) }
     }
 
     invariant every step in steps {
-      moves.has(step) or (step.action is :check and doubtful.has(step.slot))
+      moves.has(step) or (step.action is :check and to_check.has(step.slot))
     }
 
     if move.action is not :look and unchecked.swap_remove(move.slot.cabinet) is some(here) {
@@ -148,7 +149,7 @@ fn with_checks(state: State, moves: [Step]) -> List<Step> {
     steps.push(move)
   }
 
-  add_checks(edit steps, doubtful.filter(slot => unchecked.has(slot.cabinet)))
+  add_checks(edit steps, to_check.filter(slot => unchecked.has(slot.cabinet)))
   proof replay.checks_are_ignored(rows, capacity, moves)
   proof replay.checks_are_ignored(rows, capacity, steps)
   steps

@@ -3,7 +3,8 @@
 // Putting a tape on the cart is a decision, and may be refused. What was seen in a slot is a fact,
 // so it's always recorded.
 import error
-import ./model { Doubt, Place, Repeat, Slot, Tape }
+import ./checks
+import ./model { Place, Repeat, Slot, Tape }
 import ./plan
 import ./replay { plan_is_safe }
 import ./safety { records_are_sound }
@@ -45,15 +46,6 @@ fn set_place(edit tapes: Tapes, barcode: Str, place: Place) {
   put_tape(edit tapes, barcode, tape)
 }
 
-// The tape was recorded in this slot, and has turned up elsewhere.
-fn add_check(edit state: State, slot: Slot, barcode: Str, repeat: Repeat?) {
-  var doubt = state.doubts.get(slot) else Doubt {}
-  doubt.strays.push(barcode)
-  if repeat is not none { doubt.repeat = repeat }
-  state.doubts.put(slot, doubt)
-  state.doubtful_slots.put(slot, ())
-}
-
 pub fn load(edit state: State, barcode: Str) {
   claim succeeds == ((old state).load_refusal(barcode) is none)
   claim if records_are_sound(old state) { records_are_sound(state) }
@@ -89,7 +81,7 @@ pub fn shelve(edit state: State, barcode: Str, slot: Slot, is_back: Bool = false
 
   vacate(edit state, slot)
   if state.tapes.get(barcode)?.slot() is some(former) {
-    add_check(edit state, former, barcode, if is_back { Repeat { barcode, slot } } else { none })
+    checks.add(edit state, former, barcode, if is_back { Repeat { barcode, slot } } else { none })
   }
 
   set_place(edit state.tapes, barcode, :shelved(slot))
@@ -117,7 +109,7 @@ pub fn load_stray(edit state: State, barcode: Str) {
 
   former = state.tapes.get(barcode)?.slot()
   load(edit state, barcode)
-  if former is some(slot) { add_check(edit state, slot, barcode, none) }
+  if former is some(slot) { checks.add(edit state, slot, barcode) }
 }
 
 // The tape should be on the cart, and isn't.

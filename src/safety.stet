@@ -52,6 +52,10 @@ pub spec fn is_usable(state: State, slot: Slot) -> Bool {
   exists(state.cabinets, slot) and state.broken_slots.row(slot) is none
 }
 
+pub spec fn awaits_check(state: State, slot: Slot) -> Bool {
+  state.doubtful_slots.row(slot) is not none
+}
+
 pub spec fn is_due(state: State, slot: Slot) -> Bool {
   state.audit_due.row(slot) is not none or state.search_due.row(slot) is not none
 }
@@ -72,7 +76,7 @@ pub spec fn slots_exist(state: State) -> Bool {
   }
 
   to_scan = every slot: Slot {
-    if state.doubtful_slots.row(slot) is not none or is_due(state, slot) { is_usable(state, slot) }
+    if awaits_check(state, slot) or is_due(state, slot) { is_usable(state, slot) }
   }
 
   marked = every slot: Slot {

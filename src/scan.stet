@@ -4,6 +4,7 @@ import error
 import json { Json }
 import sorted
 import server/store
+import ./checks
 import ./model { Finding, Place, Slot, Step, Tape }
 import ./plan
 import ./planning/floor { records_are_damaged }
@@ -152,8 +153,7 @@ pub fn record(edit state: State, operator: Str, number: Int, slot: Slot, seen: T
 
   state.scan_number = next_number(number)
   state.last_cabinet = slot.cabinet
-  was_doubtful = state.doubtful_slots.has(slot)
-  strays = state.doubts.get(slot)?.strays else []
+  check = checks.remove(edit state, slot)
   was_due = state.is_due(slot)
   was_audited = state.is_auditing(slot.cabinet)  // Clearing the slot may finish the audit.
   clear_slot(edit state, slot, seen)
@@ -164,7 +164,7 @@ pub fn record(edit state: State, operator: Str, number: Int, slot: Slot, seen: T
 
   if matches_records(state, slot, seen) {
     // It no longer needs its check or its look.
-    if was_doubtful or (was_due and plan.has_look(state, slot)) { plan.revise(edit state) }
+    if check is not none or (was_due and plan.has_look(state, slot)) { plan.revise(edit state) }
     return :as_recorded
   }
 
@@ -174,7 +174,8 @@ pub fn record(edit state: State, operator: Str, number: Int, slot: Slot, seen: T
   }
 
   if seen is some(barcode) {
-    records.shelve(edit state, barcode, slot, is_back: strays.has(barcode))
+    is_back = check is some(doubt) and doubt.is_about(barcode)
+    records.shelve(edit state, barcode, slot, is_back)
   } else {
     records.vacate(edit state, slot)
   }
@@ -183,14 +184,13 @@ pub fn record(edit state: State, operator: Str, number: Int, slot: Slot, seen: T
   :revised
 }
 
-// The slot needs no more scans, unless an audit has yet to see its busy tape.
+// The slot is no longer due, unless an audit has yet to see its busy tape.
 fn clear_slot(edit state: State, slot: Slot, seen: Text?) {
   claim state.audit_due.differs_only_at(old state.audit_due, slot)
   claim state.audit_skipped.differs_only_at(old state.audit_skipped, slot)
   claim state.search_due.differs_only_at(old state.search_due, slot)
   claim if safety.seeks_only_missing(old state) { safety.seeks_only_missing(state) }
 
-  state.drop_check(slot)
   state.search_due.remove(slot)
   if seen is none and state.has_busy_tape(slot) { return }
   if state.is_auditing(slot.cabinet) { state.audit_skipped.remove(slot) }

@@ -81,12 +81,12 @@ test "a slot that's found empty needs no more checks, whether or not it was its 
   expect scan(edit state, "B-2", none) == :as_recorded
   expect steps_left(state) == "check B-1"
   expect scan(edit state, "B-1", none) == :as_recorded
-  expect steps_left(state) == "" and state.doubtful_slots.size() == 0
+  expect steps_left(state) == "" and checks.slots(state).is_empty()
 }
 
 test "a tape that was listed in a slot awaiting its check is missing if the check finds nothing" {
   var state = lab(1, [3], ["T1 A-1 A-2"])
-  state.doubtful_slots.put(slot("A-1"), ())
+  checks.add_without_reason(edit state, "A-1")
   plan.revise(edit state)
   expect steps_left(state) == "check A-1, pick T1 A-1, place T1 A-2"
   expect scan(edit state, "A-1", none) == :revised

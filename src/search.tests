@@ -1,5 +1,6 @@
+import ./checks
 import ./model { Tape }
-import ./samples { lab, slot, words }
+import ./samples { lab, words }
 
 fn plan_for(before: State, last_seen: Str) -> Text {
   var state = copy before
@@ -22,7 +23,7 @@ test "a search skips the slots that a cabinet doesn't have, or has lost" {
 
 test "only a last copy, and the checks before it, come before a search" {
   var state = lab(3, [3, 2], ["T1 cart A-1 x", "T2 cart A-2 x", "T3 B-2"])
-  for label in ["A-3", "B-1", "B-2"] { state.doubtful_slots.put(slot(label), ()) }
+  for label in ["A-3", "B-1", "B-2"] { checks.add_without_reason(edit state, label) }
   expect plan_for(state, "nowhere")
     == "check A-3, place T1 A-1, look A-2, look B-1, place T2 A-2, check B-2"
 }

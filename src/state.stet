@@ -16,9 +16,9 @@ pub type State {
   pub tapes: Tapes = store.Table(),                          // by barcode
   // The barcodes of tapes that were written off, and haven't been scanned since.
   pub written_off: store.Table<Text, ()> = store.Table(),
-  // Slots whose tapes turned up elsewhere. A missing tape is often in one, after a mix-up.
+  // The slots that await a check, and why. Use these two only through checks.stet.
   pub doubtful_slots: store.Table<Slot, ()> = store.Table(),
-  pub doubts: store.Table<Slot, Doubt> = store.Table(),  // why, except for those in older data
+  pub doubts: store.Table<Slot, Doubt> = store.Table(),
   // Slots that can't take a tape. They're out of the job, though one may still be a target.
   pub broken_slots: SlotSet = store.Table(),
   pub cart_capacity: Capacity = 1,
@@ -115,11 +115,6 @@ pub fn State.has_slot(self, slot: Slot) -> Bool {
 }
 
 pub fn State.is_broken(self, slot: Slot) -> Bool { @broken_slots.has(slot) }
-
-pub fn State.drop_check(edit self, slot: Slot) {
-  @doubtful_slots.remove(slot)
-  @doubts.remove(slot)
-}
 
 // Returns the barcode of the tape that's recorded in this slot.
 pub fn State.occupant(self, slot: Slot) -> Text? { (try @tapes.find(it => it.slot, slot)).0 }
