@@ -1,10 +1,10 @@
 // Jobs in laboratories that have no spare slot, where a careless move can't be undone.
 import random { Rng }
 import ./broken
+import ./busy
 import ./layout
 import ./model { Capacity, Name, SlotNumber, Tape }
 import ./plan
-import ./records
 import ./samples { all_slots, finish, lab, take_step }
 import ./state { State }
 
@@ -28,20 +28,20 @@ test "pairs of duplicates each move one slot along a full cabinet" {
 
 test "a tape whose target holds its busy duplicate doesn't make way, so the circle can be finished" {
   var state = pairs_bound_for(2, [1, 2, 3, 0])
-  records.set_busy(edit state, "T2", true)
+  busy.set_mark(edit state, "T2", true)
   finish(edit state, is_restless: false)
 
   // T3 and T4 are a pair too, so they can't move in just their own two slots.
   expect state.holds.all().to_list()
     == [("T1", :target_blocked), ("T2", :busy), ("T3", :no_spare_slot), ("T4", :no_spare_slot)]
-  records.set_busy(edit state, "T2", false)
+  busy.set_mark(edit state, "T2", false)
   finish(edit state, is_restless: false)
   expect unsettled(state).is_empty()
 }
 
 test "a tape awaits its busy duplicate even if that one's target is broken" {
   var state = lab(2, [4], ["T1 A-1 A-2 x", "T2 A-2 A-4 x", "T3 A-3 A-1"])
-  records.set_busy(edit state, "T2", true)
+  busy.set_mark(edit state, "T2", true)
   broken.set_mark(edit state, samples.slot("A-4"), true)
   expect state.next_step() is none
 }
@@ -120,9 +120,8 @@ fn interrupt(edit state: State, edit rng: Rng) {
   slot = slots[rng.below(slots.size)]
   if rng.below(3) == 0 {
     layout.set_cart_capacity(edit state, max(state.cart_load(), 2 + rng.below(3)))
-    plan.revise(edit state)
   } else if state.occupant(slot) is some(barcode) {
-    records.set_busy(edit state, barcode, not state.has_busy_tape(slot))
+    busy.set_mark(edit state, barcode, not state.has_busy_tape(slot))
   } else {
     broken.set_mark(edit state, slot, not state.is_broken(slot))
   }
@@ -137,7 +136,7 @@ fn run_interrupted_job(edit rng: Rng) {
     expect swapping_pairs(state).all(barcode => listed.has(barcode))
   }
 
-  for barcode in state.tapes.all().keys() { records.set_busy(edit state, barcode, false) }
+  for barcode in state.tapes.all().keys() { busy.set_mark(edit state, barcode, false) }
   for slot in all_slots(state) { broken.set_mark(edit state, slot, false) }
   finish(edit state, is_restless: rng.below(2) == 0)
   expect unsettled(state) == listed

@@ -4,6 +4,7 @@ import random { Rng }
 import server/saved_state
 import ./audit
 import ./broken
+import ./busy
 import ./guide { Guide }
 import ./model { Slot, Step }
 import ./plan
@@ -20,7 +21,10 @@ type World { state: State, shelves: Map<Slot, Text> = Map(), cart: Set<Text> = S
 fn World.new(edit rng: Rng) -> World {
   var world = World { state: random_lab(edit rng) }
   world.state.operator = "ann"
-  for barcode in world.state.cart() { records.lose(edit world.state, barcode) }
+  for barcode in world.state.cart() {
+    records.set_place(edit world.state.tapes, barcode, :missing(none))
+  }
+
   for (barcode, tape) in world.state.tapes.all().to_list() {
     if tape.place is :shelved(slot) { world.shelves[slot] = barcode }
   }
@@ -66,7 +70,7 @@ fn World.scan_slot(edit self, slot: Slot) {
 
 fn World.set_busy(edit self, barcode: Str, is_busy: Bool) {
   before = copy @state
-  records.set_busy(edit @state, barcode, is_busy)
+  busy.set_mark(edit @state, barcode, is_busy)
   @expect_safe(before)
 }
 

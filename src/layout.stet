@@ -1,9 +1,10 @@
-// What a planner may change.
+// What a planner may change. Every accepted edit revises the plan, even one that changes nothing.
 import error
 import json { Json }
 import ./audit
 import ./checks
 import ./model { max_slots, max_tapes, Cabinet, Capacity, Name, Place, Slot, SlotNumber, Tape }
+import ./plan
 import ./safety { records_are_sound }
 import ./search
 import ./state { put_tape, remove_slots, State }
@@ -44,6 +45,8 @@ pub fn set_cabinet(edit state: State, name: Name, slots: SlotNumber) {
   if state.cabinets.all().values().sum(cabinet => cabinet.slots) > max_slots {
     fail error.conflict("The cabinets may have {max_slots} slots in all.", code: "too_many_slots")
   }
+
+  plan.revise(edit state)
 }
 
 pub fn set_cart_capacity(edit state: State, capacity: Capacity) {
@@ -53,6 +56,7 @@ pub fn set_cart_capacity(edit state: State, capacity: Capacity) {
   }
 
   state.cart_capacity = capacity
+  plan.revise(edit state)
 }
 
 // Takes a missing tape off the records, such as one that was destroyed or a misread barcode.
@@ -73,6 +77,7 @@ pub fn write_off(edit state: State, barcode: Str) {
   search.end_for(edit state, barcode)
   proof safety.load_after_edit((old state).tapes.contents(), state.tapes.contents(), barcode)
   check_copies(state)
+  plan.revise(edit state)
 }
 
 fn check_copies(state: State) {
@@ -211,6 +216,7 @@ pub fn set_tapes(edit state: State, entries: [Entry]) {
 
   // Scans may have passed the limit already, which mustn't stop edits to the tapes that are known.
   if state.tapes.size() > max(max_tapes, known) { fail error.conflict("There are too many tapes.") }
+  plan.revise(edit state)
 }
 
 // An old list may be out of date in other ways too, but this is the refusal that it gets.

@@ -8,7 +8,6 @@ import ./audit
 import ./guide { Guide }
 import ./layout
 import ./model { Capacity, Name, SlotNumber }
-import ./plan
 import ./state { database, State }
 
 pub fn add_routes(edit router: http.Router<Text>) {
@@ -29,7 +28,6 @@ fn change_layout(
 ) -> Response {
   database.write(request, caller, (state, _) => {
     change(edit state)
-    plan.revise(edit state)
     http.json_of(200, PlanSummary {
       plan_revision: state.plan_revision,
       steps_left: state.steps.size(),

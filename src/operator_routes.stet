@@ -4,10 +4,10 @@ import json { Json }
 import server/http { Request, Response, SignedIn }
 import server/verbs { Verbs }
 import ./broken
+import ./busy
 import ./guide { Guide }
+import ./loose
 import ./model { Name, Slot }
-import ./plan
-import ./records
 import ./scan
 import ./search
 import ./shift
@@ -62,8 +62,7 @@ fn record_scan(caller: SignedIn<Text>, request: Request, sent: Scan) -> Response
 fn report_found(caller: SignedIn<Text>, request: Request, barcode: Name) -> Response {
   database.write(request, caller, (state, tx) => {
     shift.check_has_cart(state, tx.user_id)
-    records.load_stray(edit state, barcode) catch refusal { fail refused_stray(state, refusal) }
-    plan.revise(edit state)
+    loose.report_found(edit state, barcode) catch refusal { fail refused_stray(state, refusal) }
     http.json_of(200, Guide(state))
   })
 }
@@ -86,8 +85,7 @@ fn refused_stray(state: State, refusal: LoadRefusal) -> error.Error {
 fn report_lost(caller: SignedIn<Text>, request: Request, barcode: Name) -> Response {
   database.write(request, caller, (state, tx) => {
     shift.check_has_cart(state, tx.user_id)
-    records.lose(edit state, barcode)
-    plan.revise(edit state)
+    loose.report_lost(edit state, barcode)
     http.json_of(200, Guide(state))
   })
 }
@@ -97,7 +95,7 @@ data Busy is Json { busy: Bool }
 // This needs no shift, so that whatever runs the drives can call it too.
 fn set_busy(caller: SignedIn<Text>, request: Request, barcode: Name, sent: Busy) -> Response {
   database.write(request, caller, (state, _) => {
-    records.set_busy(edit state, barcode, sent.busy)
+    busy.set_mark(edit state, barcode, sent.busy)
     http.json_of(200, Guide(state))
   })
 }

@@ -1,4 +1,7 @@
 // Keeps the stored plan in step with the records.
+//
+// Each function that a route calls to change the records revises the plan itself, as its last act,
+// since only it knows whether that's needed. Routes never do, and nor do such a function's helpers.
 import sorted
 import server/store
 import ./checks
@@ -9,7 +12,7 @@ import ./replay { can_follow, plan_is_safe }
 import ./safety
 import ./state { in_order, next_number, State }
 
-// Replaces the plan. Call this in any change to the records, other than following the next step.
+// Replaces the plan with one for the records as they are now.
 pub fn revise(edit state: State) {
   claim if safety.records_are_sound(old state) { records_are_damaged never called }
   claim never panics except [

@@ -1,12 +1,10 @@
-// The ways in which an operator can change a tape's record.
+// The ways in which a tape's place can change. Each is only a part of a scan or a report, so none
+// of them revises the plan.
 //
 // Putting a tape on the cart is a decision, and may be refused. What was seen in a slot is a fact,
 // so it's always recorded.
-import error
 import ./checks
 import ./model { Place, Repeat, Slot, Tape }
-import ./plan
-import ./replay { plan_is_safe }
 import ./safety { records_are_sound }
 import ./search
 import ./state { put_tape, State, Tapes }
@@ -33,12 +31,12 @@ spec fn displaces(before: Tapes, after: Tapes, slot: Slot, seen: Text?) -> Bool 
 }
 
 // That tape has this place, and nothing else about any tape has changed.
-spec fn only_moves(before: Tapes, after: Tapes, barcode: Text, place: Place) -> Bool {
+pub spec fn only_moves(before: Tapes, after: Tapes, barcode: Text, place: Place) -> Bool {
   was = before.row(barcode) else Tape { place }
   after.differs_only_at(before, barcode) and after.row(barcode) == Tape { ..was, place }
 }
 
-fn set_place(edit tapes: Tapes, barcode: Str, place: Place) {
+pub fn set_place(edit tapes: Tapes, barcode: Str, place: Place) {
   claim only_moves(old tapes, tapes, barcode, place)
 
   var tape = tapes.get(barcode) else Tape { place }
@@ -100,53 +98,4 @@ pub fn vacate(edit state: State, slot: Slot) {
 
   barcode = state.occupant(slot) else return
   set_place(edit state.tapes, barcode, :missing(slot))
-}
-
-// The operator has come across this tape outside any slot, and wants to put it on the cart.
-pub fn load_stray(edit state: State, barcode: Str) {
-  claim if succeeds { only_moves(old state.tapes, state.tapes, barcode, :on_cart) }
-  claim if records_are_sound(old state) { records_are_sound(state) }
-
-  former = state.tapes.get(barcode)?.slot()
-  load(edit state, barcode)
-  if former is some(slot) { checks.add(edit state, slot, barcode) }
-}
-
-// The tape should be on the cart, and isn't.
-pub fn lose(edit state: State, barcode: Str) {
-  claim succeeds == ((old state).tapes.row(barcode)?.place is some(:on_cart))
-  claim if succeeds {
-    only_moves(old state.tapes, state.tapes, barcode, :missing(none))
-  }
-
-  claim if records_are_sound(old state) { records_are_sound(state) }
-
-  if error.found(state.tapes.get(barcode)).place is not :on_cart {
-    fail error.conflict("That tape isn't recorded as on the cart.", code: "not_on_cart")
-  }
-
-  set_place(edit state.tapes, barcode, :missing(none))
-}
-
-// Unlike the changes above, this revises the plan itself, since not every mark calls for that.
-pub fn set_busy(edit state: State, barcode: Str, is_busy: Bool) {
-  spec row = (old state).tapes.row(barcode)
-  claim succeeds == (row is some(was) and not (is_busy and was.place is :on_cart))
-  claim if succeeds and row is some(was) { state.tapes.row(barcode) == Tape { ..was, is_busy } }
-  claim state.tapes.differs_only_at(old state.tapes, barcode)
-  claim if records_are_sound(old state) { records_are_sound(state) }
-  claim if records_are_sound(old state) and plan_is_safe(old state) { plan_is_safe(state) }
-
-  // A mark that changes nothing about the tape changes nothing at all.
-  claim if state.tapes.row(barcode) == row { identical(state, old state) }
-
-  var tape = error.found(state.tapes.get(barcode))
-  if is_busy and tape.place is :on_cart {
-    fail error.conflict("That tape is on the cart. Scan it into a slot first.", code: "on_cart")
-  }
-
-  if tape.is_busy == is_busy { return }
-  tape.is_busy = is_busy
-  put_tape(edit state.tapes, barcode, tape)
-  plan.revise(edit state)
 }

@@ -1,3 +1,4 @@
+import ./busy
 import ./samples { lab, slot, words }
 
 fn scan(edit state: State, label: Str, seen: Text?) -> Outcome {
@@ -60,7 +61,7 @@ test "a revised plan starts where the operator is standing" {
 
 test "the rest of a circle is turned around a busy tape, whose empty slot is kept for it" {
   var state = lab(2, [4], ["T1 A-1 A-2", "T2 A-2 A-3", "T3 A-3 A-1"])
-  records.set_busy(edit state, "T1", true)
+  busy.set_mark(edit state, "T1", true)
   expect scan(edit state, "A-1", none) == :as_recorded
   expect steps_left(state) == "pick T3 A-3, park T3 A-4, pick T2 A-2, place T2 A-3"
 }

@@ -65,7 +65,7 @@ pub fn cancel(edit state: State) {
   plan.revise(edit state)
 }
 
-// Call this when a tape stops being missing. The caller revises the plan.
+// Call this when a tape stops being missing.
 pub fn end_for(edit state: State, barcode: Str) {
   if state.searching_for() == barcode { state.search_due.clear() }
 }
