@@ -8,6 +8,7 @@ import ./busy
 import ./guide { Guide }
 import ./loose
 import ./model { Name, Slot }
+import ./replies { guide_after }
 import ./scan
 import ./search
 import ./shift
@@ -33,17 +34,15 @@ fn show_guide(_: SignedIn<Text>, request: Request) -> Guide {
 data NewShift is Json { take_over: Bool = false }
 
 fn begin_shift(caller: SignedIn<Text>, request: Request, new: NewShift) -> Response {
-  database.write(request, caller, (state, tx) => {
-    shift.begin(edit state, tx.user_id, new.take_over)
-    http.json_of(200, Guide(state))
-  })
+  guide_after(
+    caller,
+    request,
+    (state, operator) => shift.begin(edit state, operator, new.take_over),
+  )
 }
 
 fn end_shift(caller: SignedIn<Text>, request: Request) -> Response {
-  database.write(request, caller, (state, tx) => {
-    shift.end(edit state, tx.user_id)
-    http.json_of(200, Guide(state))
-  })
+  guide_after(caller, request, (state, operator) => shift.end(edit state, operator))
 }
 
 // An empty slot is an explicit null, so that a forgotten field can't make a tape go missing.
@@ -60,10 +59,9 @@ fn record_scan(caller: SignedIn<Text>, request: Request, sent: Scan) -> Response
 }
 
 fn report_found(caller: SignedIn<Text>, request: Request, barcode: Name) -> Response {
-  database.write(request, caller, (state, tx) => {
-    shift.check_has_cart(state, tx.user_id)
+  guide_after(caller, request, (state, operator) => {
+    shift.check_has_cart(state, operator)
     loose.report_found(edit state, barcode) catch refusal { fail refused_stray(state, refusal) }
-    http.json_of(200, Guide(state))
   })
 }
 
@@ -83,10 +81,9 @@ fn refused_stray(state: State, refusal: LoadRefusal) -> error.Error {
 }
 
 fn report_lost(caller: SignedIn<Text>, request: Request, barcode: Name) -> Response {
-  database.write(request, caller, (state, tx) => {
-    shift.check_has_cart(state, tx.user_id)
+  guide_after(caller, request, (state, operator) => {
+    shift.check_has_cart(state, operator)
     loose.report_lost(edit state, barcode)
-    http.json_of(200, Guide(state))
   })
 }
 
@@ -94,31 +91,19 @@ data Busy is Json { busy: Bool }
 
 // This needs no shift, so that whatever runs the drives can call it too.
 fn set_busy(caller: SignedIn<Text>, request: Request, barcode: Name, sent: Busy) -> Response {
-  database.write(request, caller, (state, _) => {
-    busy.set_mark(edit state, barcode, sent.busy)
-    http.json_of(200, Guide(state))
-  })
+  guide_after(caller, request, (state, _) => busy.set_mark(edit state, barcode, sent.busy))
 }
 
 data Broken is Json { broken: Bool }
 
 fn set_broken(caller: SignedIn<Text>, request: Request, slot: Slot, sent: Broken) -> Response {
-  database.write(request, caller, (state, _) => {
-    broken.set_mark(edit state, slot, sent.broken)
-    http.json_of(200, Guide(state))
-  })
+  guide_after(caller, request, (state, _) => broken.set_mark(edit state, slot, sent.broken))
 }
 
 fn start_search(caller: SignedIn<Text>, request: Request, barcode: Name) -> Response {
-  database.write(request, caller, (state, _) => {
-    search.start(edit state, barcode)
-    http.json_of(200, Guide(state))
-  })
+  guide_after(caller, request, (state, _) => search.start(edit state, barcode))
 }
 
 fn cancel_search(caller: SignedIn<Text>, request: Request) -> Response {
-  database.write(request, caller, (state, _) => {
-    search.cancel(edit state)
-    http.json_of(200, Guide(state))
-  })
+  guide_after(caller, request, (state, _) => search.cancel(edit state))
 }
