@@ -177,31 +177,7 @@ pub fn set_tapes(edit state: State, entries: [Entry]) {
 
   check_none_written_off(state, entries)
   known = state.tapes.size()
-  var listed = Set<Text>()
-  for index, entry in entries {
-    invariant every done in entries[..index] {
-      listed.has(done.barcode) and is_recorded(state, done)
-    }
-
-    invariant changes_only_what_is_listed(old state, state, entries)
-    invariant clears_nothing(old state, state)
-    invariant new_slots_are_listed(old state, state, entries)
-
-    // The prover can find these two, but only by a long search.
-    invariant safety.load(state.tapes.contents()) == safety.load((old state).tapes.contents())
-    invariant if safety.slots_exist(old state) { safety.slots_exist(state) }
-
-    if listed.has(entry.barcode) {
-      fail about(
-        index,
-        "barcode",
-        error.bad_request("That tape is listed twice.", code: "listed_twice"),
-      )
-    }
-
-    listed.add(entry.barcode)
-    set_tape(edit state, index, entry)
-  }
+  set_each_tape(edit state, entries)
 
   // Clashes are looked for last, so that one request can exchange two tapes' targets.
   for index, entry in reverse entries {
@@ -230,6 +206,36 @@ fn check_none_written_off(state: State, entries: [Entry]) {
       code: "written_off",
     ),
   )
+}
+
+// This is apart from `set_tapes` so that `listed` is freed before the revision, which needs the
+// memory.
+inline fn set_each_tape(edit state: State, entries: [Entry]) {
+  var listed = Set<Text>()
+  for index, entry in entries {
+    invariant every done in entries[..index] {
+      listed.has(done.barcode) and is_recorded(state, done)
+    }
+
+    invariant changes_only_what_is_listed(old state, state, entries)
+    invariant clears_nothing(old state, state)
+    invariant new_slots_are_listed(old state, state, entries)
+
+    // The prover can find these two, but only by a long search.
+    invariant safety.load(state.tapes.contents()) == safety.load((old state).tapes.contents())
+    invariant if safety.slots_exist(old state) { safety.slots_exist(state) }
+
+    if listed.has(entry.barcode) {
+      fail about(
+        index,
+        "barcode",
+        error.bad_request("That tape is listed twice.", code: "listed_twice"),
+      )
+    }
+
+    listed.add(entry.barcode)
+    set_tape(edit state, index, entry)
+  }
 }
 
 fn set_tape(edit state: State, index: Int, entry: Entry) {
