@@ -116,6 +116,8 @@ pub fn State.has_slot(self, slot: Slot) -> Bool {
 
 pub fn State.is_broken(self, slot: Slot) -> Bool { @broken_slots.has(slot) }
 
+pub fn State.is_usable(self, slot: Slot) -> Bool { @has_slot(slot) and not @is_broken(slot) }
+
 // Returns the barcode of the tape that's recorded in this slot.
 pub fn State.occupant(self, slot: Slot) -> Text? { (try @tapes.find(it => it.slot, slot)).0 }
 
@@ -302,7 +304,7 @@ pub fn State.allows(self, step: Step) -> Bool {
     every barcode: Text { @tapes.row(barcode)?.place != :shelved(step.slot) }
   }
 
-  if not @has_slot(step.slot) or @is_broken(step.slot) { return false }
+  if not @is_usable(step.slot) { return false }
   match step.action {
     :check | :look => true
     :pick(barcode) => {

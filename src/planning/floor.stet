@@ -7,6 +7,7 @@ import ../model { max_slots, Action, Cabinet, Capacity, Name, Slot, Step, Tape }
 import ../replay { after_steps }
 import ../safety { Rows }
 import ../state { State }
+import ./last_plan { LastPlan }
 
 pub type TapeId = index of Floor.tapes
 pub type SlotId = index of Floor.slots

@@ -1,7 +1,9 @@
 import ../samples { lab, words }
 
+pub fn floor_of(state: State) -> Floor { Floor(state, LastPlan(state)) }
+
 test "rehearsed moves become steps, and leave a copy in a slot" {
-  var floor = Floor(lab(3, [3], ["T1 A-1 A-3 x", "T2 A-2 - x", "T3 missing - x"]))
+  var floor = floor_of(lab(3, [3], ["T1 A-1 A-3 x", "T2 A-2 - x", "T3 missing - x"]))
   [first, second] = floor.tape_ids() else panic("a missing tape isn't on the floor")
   floor.pick(first)
   expect not floor.may_pick(second)
@@ -12,7 +14,7 @@ test "rehearsed moves become steps, and leave a copy in a slot" {
 }
 
 test "a tape is parked in a spare slot before one that another tape wants" {
-  var floor = Floor(lab(1, [1, 3], ["T1 B-1 B-2", "T2 B-2 B-3", "T3 B-3 B-1"]))
+  var floor = floor_of(lab(1, [1, 3], ["T1 B-1 B-2", "T2 B-2 B-3", "T3 B-3 B-1"]))
   floor.pick(floor.tape_ids()[0])
   expect not floor.may_pick(floor.tape_ids()[1])
   floor.put_down(floor.cart[0])
@@ -20,7 +22,7 @@ test "a tape is parked in a spare slot before one that another tape wants" {
 }
 
 test "a tape stays on the cart if every slot is taken" {
-  var floor = Floor(lab(1, [1], ["T1 cart A-1", "T2 A-1"]))
+  var floor = floor_of(lab(1, [1], ["T1 cart A-1", "T2 A-1"]))
   floor.put_down(floor.cart[0])
   expect floor.steps.is_empty() and floor.cart.size == 1
 }

@@ -14,7 +14,8 @@ pub fn records_are_damaged(state: State) -> never {
   panic("the records break a rule, so there's no safe plan")
 }
 
-pub fn Floor.new(state: State) -> Floor {
+// It takes the last plan so that its memory is freed before the new one is made.
+pub fn Floor.new(state: State, take last_plan: LastPlan) -> Floor {
   claim result.is_copy_of(state) and result.is_built
 
   var floor = Floor.empty(state), ids = Map<Slot, SlotId>()
@@ -22,16 +23,6 @@ pub fn Floor.new(state: State) -> Floor {
   for id: SlotId, slot in floor.slots { ids[slot.label] = id }
   prove every label: Slot {
     if safety.is_usable(state, label) { ids.has(label) }
-  }
-
-  homes = state.homes.all().to_map()
-  var parking = Map<Text, SlotId>(), pickups = Set<(Text, Slot)>()
-  for row in state.steps.all() {
-    invariant every _, id in parking { Int(id) < floor.slots.size }
-
-    step = row.value()
-    if step.action is :park(barcode) and ids.get(step.slot) is some(id) { parking[barcode] = id }
-    if step.action is :pick(barcode) and homes.has(barcode) { pickups.add((barcode, step.slot)) }
   }
 
   for row in state.tapes.all() {
@@ -75,14 +66,6 @@ pub fn Floor.new(state: State) -> Floor {
     proof safety.load_of_part(floor.start, state.tapes.contents())
     if floor.cart.size > floor.capacity { records_are_damaged(state) }
 
-    // A tape that has turned up somewhere unplanned belongs to that cabinet now.
-    var came_from = homes.get(row.key())
-    if came_from is not none
-        and tape.slot() is some(label)
-        and not pickups.has((row.key(), label)) {
-      came_from = none
-    }
-
     proof floor.tapes_fit()
     floor.add(tape, FloorTape {
       barcode: row.key(),
@@ -90,8 +73,12 @@ pub fn Floor.new(state: State) -> Floor {
       has_broken_target: tape.target is not none and target is none,
       copy_set: tape.copy_set,
       is_busy: tape.is_busy,
-      earlier_parking: parking.get(row.key()),
-      came_from,
+      earlier_parking: if last_plan.parking_of(row.key()) is some(label) {
+        ids.get(label)
+      } else {
+        none
+      },
+      came_from: last_plan.home_of(row.key(), tape),
       slot,
       goal: target,
     })

@@ -1,10 +1,11 @@
 import ../model { Step }
 import ../samples { lab }
 import ../state { State }
+import ./floor { floor_of }
 
 // Returns the tapes' goals, in the order of their barcodes.
 fn goals_in(state: State) -> Text {
-  var floor = Floor(state)
+  var floor = floor_of(state)
   assign(edit floor)
   floor.tapes.filter_map(tape => "{floor.slots[try tape.goal].label}").join(" ")
 }
@@ -23,7 +24,7 @@ test "an only copy stays, and holds up just the tape that wants its slot" {
 }
 
 test "each tape that's left out of place has a reason" {
-  floor = Floor(lab(1, [3], ["T1 A-1 A-2 x", "T2 A-2 A-1", "T3 A-3 A-3 y", "T4 cart"]))
+  floor = floor_of(lab(1, [3], ["T1 A-1 A-2 x", "T2 A-2 A-1", "T3 A-3 A-3 y", "T4 cart"]))
   expected: List<Hold?> = [:only_copy, :target_blocked, none, :no_spare_slot]
   expect floor.tape_ids().map(tape => hold(floor, tape)) == expected
 }

@@ -9,9 +9,10 @@ import server/store
 import ../model { Hold, Name, Step }
 import ../replay
 import ../state { State }
-import ./backlog { Backlog, blocker, destination, goal, is_tangled }
+import ./backlog { Backlog, blocker, destination, goal }
 import ./floor { records_are_damaged, Floor, SlotId, TapeId }
 import ./goals
+import ./last_plan { LastPlan }
 import ./swaps
 import ./trips
 
@@ -35,7 +36,7 @@ pub fn make_plan(state: State) -> Plan {
   claim every step in result.steps { step.action is not :look }
   claim result.urgent <= result.steps.size
 
-  var floor = Floor(state)
+  var floor = Floor(state, LastPlan(state))
 
   // A carried tape's duplicates may have gone missing since it was picked.
   unload(edit floor, (now, tape) => now.shelved_copies(tape) == 0)
