@@ -110,8 +110,8 @@ pub fn Floor.empty_slots(self) -> List<SlotId> {
 // Returns whether a slot would be free if the cart were empty.
 pub fn Floor.has_slot_to_spare(self) -> Bool { @tapes.size < @slots.size }
 
-// Returns the next spare slot on the way round the cabinets, or failing that any free one.
-pub fn Floor.parking_slot(self) -> SlotId? {
+// Returns a spare slot if there is one, and otherwise one that a tape wants.
+pub fn Floor.first_free_slot(self) -> SlotId? {
   proved require @is_built
   claim never panics
   claim if result is some(slot) { @is_free(slot) }
@@ -125,32 +125,42 @@ pub fn Floor.parking_slot(self) -> SlotId? {
     if slot.occupant is none { @free.has(free_key(slot, SlotId.at(@slots, at))) }
   }
 
-  first = try @free.first()
-  start = SlotId.at(@slots, 0)
-  ahead = @free.iter().at_least((false, @here, start)).less_than((true, 0, start)).first()
-  (ahead else first).key.2
+  (try @free.first()).key.2
 }
 
-pub fn Floor.has_spare_slot_here(self) -> Bool {
+pub inline fn Floor.first_free_slot_where(self, suits: fn(SlotId) -> Bool) -> SlotId? {
   proved require @is_built
+  claim if result is some(slot) { @is_free(slot) }
 
-  @parking_slot() is some(id) and @slots[id].wanted_by is none and @slots[id].cabinet == @here
-}
-
-// Returns the usual parking slot, unless that doesn't suit and another free one does.
-pub inline fn Floor.best_parking_slot(self, suits: fn(SlotId) -> Bool) -> SlotId? {
-  proved require @is_built
-  claim if result is some(slot) { @is_free(slot) } else { @parking_slot() is none }
-
-  usual = try @parking_slot()
-  if suits(usual) { return usual }
   for entry in @free.iter() {
     invariant _rest.is_valid() and every left in _rest.entries() { @is_free(left.key.2) }
 
     if suits(entry.key.2) { return entry.key.2 }
   }
 
-  usual
+  none
+}
+
+// Returns the next slot that's free and unwanted, on the operator's way round the cabinets.
+pub fn Floor.next_spare_slot(self) -> SlotId? {
+  proved require @is_built
+  claim never panics
+  claim if result is some(slot) { @is_free(slot) and @slots[slot].wanted_by is none }
+  claim if result is none {
+    every slot in @slots { slot.occupant is not none or slot.wanted_by is not none }
+  }
+
+  first = try @first_free_slot()
+  if @slots[first].wanted_by is not none { return none }
+  start = SlotId.at(@slots, 0)
+  ahead = @free.iter().at_least((false, @here, start)).less_than((true, 0, start)).first()
+  ahead?.key.2 else first
+}
+
+pub fn Floor.has_spare_slot_here(self) -> Bool {
+  proved require @is_built
+
+  @next_spare_slot() is some(id) and @slots[id].cabinet == @here
 }
 
 inline fn Floor.copies_of(self, tape: TapeId) -> Copies? { @copies.get(try @tapes[tape].copy_set) }
@@ -226,17 +236,6 @@ pub fn Floor.put(edit self, tape: TapeId, slot: SlotId) {
 fn count_shelved(edit copies: Map<Text, Copies>, tape: FloorTape, change: Int) {
   copy_set = tape.copy_set else return
   copies.get_or_insert(copy_set, Copies {}).shelved += change
-}
-
-// Puts a carried tape in its goal if that's free, and otherwise wherever there's room, if anywhere.
-pub fn Floor.put_down(edit self, tape: TapeId) {
-  proved require @is_built and @is_carried(tape)
-  claim @only_moved(old self, tape)
-  claim never panics
-
-  if @tapes[tape].goal is some(goal) and @slots[goal].occupant is none { return @put(tape, goal) }
-  chosen = @best_parking_slot(id => @slots[id].wanted_by is none and not @is_away(tape, id))
-  if chosen is some(slot) { @put(tape, slot) }
 }
 
 pub fn Floor.set_goal(edit self, tape: TapeId, goal: SlotId?) {

@@ -155,7 +155,7 @@ fn house_the_displaced(edit floor: Floor) {
     invariant are_unwanted_and_occupied(floor, leaving)
 
     proof floor.some_slot_is_unwanted(tape)
-    if floor.parking_slot() is some(spare) and floor.slots[spare].wanted_by is none {
+    if floor.next_spare_slot() is some(spare) {
       floor.set_goal(tape, spare)
     } else {
       floor.set_goal(tape, leaving.pop() else panic("there's a slot for every tape"))

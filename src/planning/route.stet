@@ -13,6 +13,7 @@ import ./backlog { Backlog, blocker, destination, goal }
 import ./floor { records_are_damaged, Floor, SlotId, TapeId }
 import ./goals
 import ./last_plan { LastPlan }
+import ./parking
 import ./swaps
 import ./trips
 
@@ -67,6 +68,7 @@ pub fn make_plan(state: State) -> Plan {
   Plan { steps: floor.steps, urgent, holds, homes }
 }
 
+// Puts down the carried tapes that should be, as far as there are free slots.
 fn unload(edit floor: Floor, should: fn(Floor, TapeId) -> Bool) {
   proved require floor.is_built
 
@@ -74,7 +76,8 @@ fn unload(edit floor: Floor, should: fn(Floor, TapeId) -> Bool) {
   for done, tape in carried {
     invariant every left in carried[done..] { floor.is_carried(left) }
 
-    if should(floor, tape) { floor.put_down(tape) }
+    if not should(floor, tape) { continue }
+    if parking.slot_for_unloading(floor, tape) is some(slot) { floor.put(tape, slot) }
   }
 }
 
@@ -167,7 +170,7 @@ fn Route.park(edit self, tape: TapeId) {
   claim never panics except [sorted.SortedMap.count_one_more]
 
   proof @floor.some_slot_is_empty(tape)
-  slot = trips.slot_to_park(@floor, tape) else panic("there's a slot for every tape")
+  slot = parking.slot_on_the_way(@floor, tape) else panic("there's a slot for every tape")
   @move(tape, slot, floor => floor.put(tape, slot))
 }
 

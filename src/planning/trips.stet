@@ -1,7 +1,7 @@
 // Chooses what to load and where to go next, so that there's little walking. These are rules of
 // thumb, and don't find the shortest route.
 import ./backlog { Access, Backlog, are_copies, blocker, destination, is_tangled }
-import ./floor { Floor, SlotId, TapeId }
+import ./floor { Floor, TapeId }
 import ./swaps
 
 const deliverable_kinds = [Access.open, Access.exchange, Access.snagged]
@@ -81,20 +81,6 @@ pub fn tape_to_park(floor: Floor) -> TapeId {
   chosen = floor.cart.find_where(tape => is_tangled(floor, tape))
     else floor.cart.find_where(tape => not floor.tapes[tape].is_anonymous())
   floor.cart[chosen else 0]
-}
-
-// Returns a free slot, and if possible one that this tape can be fetched from again.
-pub fn slot_to_park(floor: Floor, tape: TapeId) -> SlotId? {
-  proved require floor.is_built and floor.has_goals() and floor.has_tape(tape)
-  claim if result is some(slot) { floor.is_free(slot) }
-  claim if result is none {
-    every slot in floor.slots { slot.occupant is not none }
-  }
-
-  claim never panics
-
-  avoided = swaps.slot_to_avoid(floor, tape)
-  floor.best_parking_slot(slot => slot != avoided and not floor.would_keep(tape, slot))
 }
 
 // Returns a tape that's worth loading before the next delivery. The best is one here that's going
