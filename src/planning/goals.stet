@@ -2,7 +2,7 @@
 import sorted
 import ../model { Hold, Name }
 import ./backlog { goal }
-import ./floor { Floor, SlotId, TapeId }
+import ./floor { Floor, FloorTape, SlotId, TapeId }
 import ./swaps
 
 // Returns why this tape can't leave its slot for its target, if it can't.
@@ -16,14 +16,43 @@ inline fn is_pinned(floor: Floor, tape: TapeId) -> Bool {
   pin(floor, tape) is not none or floor.is_kept(tape)
 }
 
+// Which cabinets a tape may be given a slot in.
+type Reach = own_cabinet | any_cabinet
+
 // Gives every tape a goal of its own, which no pinned tape is in the way of.
 //
-// A tape whose target holds a pinned one still makes way for the tape that needs its slot.
-// Otherwise one pinned tape could hold up a circle of thousands.
+// A tape that has no target, or can't have it, gets the first of these that no other tape wants:
+// 1. The slot that it's in.
+// 2. The one that the last plan gave it, or else each revision could undo the last step.
+// 3. A spare slot, or failing that one that's being left.
+//
+// All three are tried in its own cabinet before any is tried elsewhere, so that a cabinet's own
+// tapes come before visitors. But if no slot will be left empty, the second holds in any cabinet.
 pub fn assign(edit floor: Floor) {
   require floor.tapes.size <= floor.slots.size
   proved require floor.is_built
   claim floor.has_goals()
+  claim never panics except [sorted.SortedMap.count_one_more]
+
+  leave_pinned_tapes(edit floor)
+  is_full = not floor.has_slot_to_spare()
+  may_swap = if is_full { displaced_tapes(floor) } else { [] }  // A spare slot undoes any swap.
+  for reach in Reach.all {
+    offer(edit floor, reach, tape => tape.slot)
+    offer(edit floor, if is_full { :any_cabinet } else { reach }, tape => tape.earlier_parking)
+    match reach {
+      :own_cabinet => house_at_home(edit floor)
+      :any_cabinet => house_anywhere(edit floor)
+    }
+  }
+
+  undo_swaps(edit floor, may_swap)
+}
+
+// A tape whose target holds a pinned one loses that goal, so it still makes way for the tape that
+// needs its slot. Otherwise one pinned tape could hold up a circle of thousands.
+fn leave_pinned_tapes(edit floor: Floor) {
+  proved require floor.is_built
   claim never panics except [sorted.SortedMap.count_one_more]
 
   for tape in floor.tape_ids() {
@@ -32,39 +61,34 @@ pub fn assign(edit floor: Floor) {
     if floor.slots[slot].wanted_by is some(blocked) { floor.set_goal(blocked, none) }
     floor.set_goal(tape, slot)
   }
+}
 
-  offer(edit floor, (now, tape) => at_home(now, tape, try now.tapes[tape].slot))
-  displaced = without_goals(floor)
-
-  // A displaced tape keeps the slot that it was given, or each revision could undo the last step.
-  // But if any slot will be left empty, every cabinet's own tapes come before visitors.
-  offer(edit floor, (now, tape) => {
-    slot = try now.tapes[tape].earlier_parking
-    if now.has_slot_to_spare() { at_home(now, tape, slot) } else { slot }
+// Returns the tapes that have no goal, and can't have their very first choice.
+inline fn displaced_tapes(floor: Floor) -> List<TapeId> {
+  without_goals(floor).filter(tape => {
+    slot = floor.tapes[tape].slot else return true
+    not may_have(floor, tape, slot, :own_cabinet)
   })
-
-  house_at_home(edit floor)
-  offer(edit floor, (now, tape) => now.tapes[tape].slot)
-  offer(edit floor, (now, tape) => now.tapes[tape].earlier_parking)
-  house_the_displaced(edit floor)
-  if not floor.has_slot_to_spare() { undo_swaps(edit floor, displaced) }
 }
 
-// Gives each tape that has no goal its choice of slot, if no other tape wants that.
-inline fn offer(edit floor: Floor, choice: fn(Floor, TapeId) -> SlotId?) {
+inline fn may_have(floor: Floor, tape: TapeId, slot: SlotId, reach: Reach) -> Bool {
+  floor.slots[slot].wanted_by is none and (reach is :any_cabinet or not floor.is_away(tape, slot))
+}
+
+// Gives each tape that has no goal its choice of slot, if it may have that.
+inline fn offer(edit floor: Floor, reach: Reach, choice: fn(FloorTape) -> SlotId?) {
   for tape in without_goals(floor) {
-    slot = choice(floor, tape) else continue
-    if floor.slots[slot].wanted_by is none { floor.set_goal(tape, slot) }
+    slot = choice(floor.tapes[tape]) else continue
+    if may_have(floor, tape, slot, reach) { floor.set_goal(tape, slot) }
   }
-}
-
-inline fn at_home(floor: Floor, tape: TapeId, slot: SlotId) -> SlotId? {
-  if floor.is_away(tape, slot) { none } else { slot }
 }
 
 // A cabinet's displaced tapes get its spare slots, and then the unwanted ones that are being left.
 fn house_at_home(edit floor: Floor) {
   proved require floor.is_built
+
+  // `set_goal` may add to the map of free slots, whose count could in theory overflow. The prover
+  // says that this `except` isn't needed, but the proof fails without it.
   claim never panics except [sorted.SortedMap.count_one_more]
 
   // Those that have targets come last, since they'll be moving again.
@@ -83,23 +107,6 @@ fn house_at_home(edit floor: Floor) {
     if floor.slots[slot].wanted_by is not none { continue }
     edit tapes = waiting.get(floor.slots[slot].label.cabinet) else continue
     floor.set_goal(tapes.pop() else continue, slot)
-  }
-}
-
-// A tape that was given the slot of the duplicate that displaces it trades with another.
-fn undo_swaps(edit floor: Floor, displaced: [TapeId]) {
-  proved require floor.is_built and floor.has_goals()
-  proved require every tape in displaced { floor.has_tape(tape) }
-  claim floor.has_goals()
-  claim never panics except [sorted.SortedMap.count_one_more]
-
-  for at, tape in displaced {
-    other = displaced[(at + 1) % displaced.size]
-    if other == tape or not swaps.is_in_swap(floor, tape) { continue }
-    (mine, theirs) = (goal(floor, tape), goal(floor, other))
-    floor.set_goal(other, none)
-    floor.set_goal(tape, theirs)
-    floor.set_goal(other, mine)
   }
 }
 
@@ -138,7 +145,7 @@ fn unwanted_occupied_slots(floor: Floor) -> List<SlotId> {
 }
 
 // The rest get any cabinet's spare slots, and then the unwanted ones that are being left.
-fn house_the_displaced(edit floor: Floor) {
+fn house_anywhere(edit floor: Floor) {
   proved require floor.is_built and floor.tapes.size <= floor.slots.size
   claim floor.has_goals()
   claim never panics except [sorted.SortedMap.count_one_more]
@@ -160,6 +167,23 @@ fn house_the_displaced(edit floor: Floor) {
     } else {
       floor.set_goal(tape, leaving.pop() else panic("there's a slot for every tape"))
     }
+  }
+}
+
+// A tape that was given the slot of the duplicate that displaces it trades with another.
+fn undo_swaps(edit floor: Floor, displaced: [TapeId]) {
+  proved require floor.is_built and floor.has_goals()
+  proved require every tape in displaced { floor.has_tape(tape) }
+  claim floor.has_goals()
+  claim never panics except [sorted.SortedMap.count_one_more]
+
+  for at, tape in displaced {
+    other = displaced[(at + 1) % displaced.size]
+    if other == tape or not swaps.is_in_swap(floor, tape) { continue }
+    (mine, theirs) = (goal(floor, tape), goal(floor, other))
+    floor.set_goal(other, none)
+    floor.set_goal(tape, theirs)
+    floor.set_goal(other, mine)
   }
 }
 
