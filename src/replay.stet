@@ -45,7 +45,7 @@ pub spec fn are_all_missing(rows: Rows, copy_set: Text) -> Bool {
 
 // A tape went missing from this slot, and all of its duplicates are missing too. A tape that's in
 // it, and that the planner has said nothing about, may be that last copy under another name.
-pub spec fn may_hide_last_copy(rows: Rows, slot: Slot) -> Bool {
+pub spec fn may_hold_renamed_copy(rows: Rows, slot: Slot) -> Bool {
   any barcode: Text {
     rows.get(barcode) is some(lost)
       and lost.place == :missing(slot)
@@ -61,7 +61,7 @@ pub spec fn is_safe(rows: Rows, capacity: Int, step: Step) -> Bool {
       tape = rows.get(barcode) else return false
       leaves_a_copy = match tape.copy_set {
         some(name) => has_another_shelved(rows, barcode, name)
-        none => tape.target is not none or not may_hide_last_copy(rows, step.slot)
+        none => tape.target is not none or not may_hold_renamed_copy(rows, step.slot)
       }
 
       tape.place == :shelved(step.slot)

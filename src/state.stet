@@ -239,13 +239,14 @@ fn State.has_another_shelved(self, barcode: Str, copy_set: Str) -> Bool {
   @shelved_copies(copy_set) > Int(is_counted)
 }
 
-// Returns the slots that an anonymous tape isn't picked from, in case it's a last copy.
-pub fn State.guarded_slots(self) -> Set<Slot> {
+// Returns the slots that may hold a renamed copy, which is the last copy of some data under a
+// made-up name. A tape that may be renamed isn't picked from one.
+pub fn State.renamed_copy_slots(self) -> Set<Slot> {
   claim every slot: Slot {
-    result.has(slot) == replay.may_hide_last_copy(@tapes.contents(), slot)
+    result.has(slot) == replay.may_hold_renamed_copy(@tapes.contents(), slot)
   }
 
-  var present = Set<Text>(), guarded = Set<Slot>()
+  var present = Set<Text>(), slots = Set<Slot>()
   tapes = @tapes.all().values()
   for done, tape in tapes {
     invariant every name in present { not replay.are_all_missing(@tapes.contents(), name) }
@@ -257,29 +258,29 @@ pub fn State.guarded_slots(self) -> Set<Slot> {
   }
 
   for done, tape in tapes {
-    invariant every label in guarded { replay.may_hide_last_copy(@tapes.contents(), label) }
+    invariant every label in slots { replay.may_hold_renamed_copy(@tapes.contents(), label) }
     invariant every lost in tapes[..done] {
       if lost.place is :missing(some(label)) and lost.copy_set is some(name) {
-        present.has(name) or guarded.has(label)
+        present.has(name) or slots.has(label)
       }
     }
 
     :missing(some(slot)) = tape.place else continue
-    if tape.copy_set is some(name) and not present.has(name) { guarded.add(slot) }
+    if tape.copy_set is some(name) and not present.has(name) { slots.add(slot) }
   }
 
-  guarded
+  slots
 }
 
-fn State.is_guarded(self, slot: Slot) -> Bool {
-  claim result == replay.may_hide_last_copy(@tapes.contents(), slot)
+fn State.may_hold_renamed_copy(self, slot: Slot) -> Bool {
+  claim result == replay.may_hold_renamed_copy(@tapes.contents(), slot)
 
   // The count nearly always saves reading every tape.
-  @tapes.count_by(it => it.missing_from, slot) > 0 and @guarded_slots().has(slot)
+  @tapes.count_by(it => it.missing_from, slot) > 0 and @renamed_copy_slots().has(slot)
 }
 
 // Returns whether this tape has no target or copy set, as one with a made-up name wouldn't.
-pub fn State.is_anonymous(self, barcode: Str) -> Bool {
+pub fn State.may_be_renamed(self, barcode: Str) -> Bool {
   @tapes.get(barcode) is some(tape) and tape.target is none and tape.copy_set is none
 }
 
@@ -310,7 +311,7 @@ pub fn State.allows(self, step: Step) -> Bool {
     :pick(barcode) => {
       @occupant(step.slot) == barcode
         and @load_refusal(barcode) is none
-        and not (@is_anonymous(barcode) and @is_guarded(step.slot))
+        and not (@may_be_renamed(barcode) and @may_hold_renamed_copy(step.slot))
     }
     :place(barcode) | :park(barcode) => {
       @tapes.get(barcode)?.place is some(:on_cart) and @occupant(step.slot) is none

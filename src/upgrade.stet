@@ -5,11 +5,13 @@ import ./state { State }
 
 // An older build may have saved a plan that picks a renamed last copy, or leads to a dead end.
 pub fn is_outdated(state: State) -> Bool {
-  guarded = state.guarded_slots()
+  renamed_copy_slots = state.renamed_copy_slots()
   var stuck = Map<Text, Slot>()  // where each held tape is last parked
   for step in state.steps.all().values() {
     match step.action {
-      :pick(barcode) => if guarded.has(step.slot) and state.is_anonymous(barcode) { return true }
+      :pick(barcode) => if renamed_copy_slots.has(step.slot) and state.may_be_renamed(barcode) {
+        return true
+      }
       :park(barcode) => if state.holds.has(barcode) { stuck[barcode] = step.slot }
       :place(_) | :check | :look => {}
     }

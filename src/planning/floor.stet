@@ -33,7 +33,7 @@ pub data FloorTape {
 
 pub fn FloorTape.has_target(self) -> Bool { @target is not none or @has_broken_target }
 
-pub fn FloorTape.is_anonymous(self) -> Bool { not @has_target() and @copy_set is none }
+pub fn FloorTape.may_be_renamed(self) -> Bool { not @has_target() and @copy_set is none }
 
 type FreeKey = (Bool, Int, SlotId)
 
@@ -47,10 +47,10 @@ pub type Floor {
   pub readonly here: Size = 0,          // the cabinet that the operator is at
   pub readonly steps: List<Step> = [],  // the moves that have been rehearsed
   copies: Map<Text, Copies> = Map(),
-  guarded: Set<Slot> = Set(),  // where a last copy may be, under another name
-  free: SortedMap<FreeKey, ()> = SortedMap(),  // by `free_key`
+  renamed_copy_slots: Set<Slot> = Set(),
+  free: SortedMap<FreeKey, ()> = SortedMap(),                   // by `free_key`
   pub readonly start: ProofOnly<Rows> = proof_only(SpecMap()),  // the records that it began from
-  pub readonly is_built: ProofOnly<Bool> = proof_only(false),  // `free` is empty until then.
+  pub readonly is_built: ProofOnly<Bool> = proof_only(false),   // `free` is empty until then.
 }
   // Each step is safe when its turn comes.
   claim replay.are_safe(@start, @capacity, @steps)
@@ -62,7 +62,9 @@ pub type Floor {
   claim has_only(after_steps(@start, @steps), @slots, @tapes)
   claim has_all_shelved(after_steps(@start, @steps), @tapes)
   claim @cart.size == safety.load(after_steps(@start, @steps))
-  claim if @is_built { guards_all(after_steps(@start, @steps), @guarded) }
+  claim if @is_built {
+    has_renamed_copy_slots(after_steps(@start, @steps), @renamed_copy_slots)
+  }
   // Its parts agree with each other.
   claim has_unique_names(@slots, @tapes)
   claim occupants_agree(@slots, @tapes)
@@ -174,12 +176,12 @@ pub inline fn Floor.shelved_copies(self, tape: TapeId) -> Int? { @copies_of(tape
 pub fn Floor.room(self) -> Int { @capacity - @cart.size }
 
 // Returns whether this tape, once it's in this slot, has to stay there in case it's a last copy.
-pub inline fn Floor.would_keep(self, tape: TapeId, slot: SlotId) -> Bool {
-  @tapes[tape].is_anonymous() and @guarded.has(@slots[slot].label)
+pub inline fn Floor.would_count_as_renamed_copy(self, tape: TapeId, slot: SlotId) -> Bool {
+  @tapes[tape].may_be_renamed() and @renamed_copy_slots.has(@slots[slot].label)
 }
 
-pub inline fn Floor.is_kept(self, tape: TapeId) -> Bool {
-  @tapes[tape].slot is some(slot) and @would_keep(tape, slot)
+pub inline fn Floor.counts_as_renamed_copy(self, tape: TapeId) -> Bool {
+  @tapes[tape].slot is some(slot) and @would_count_as_renamed_copy(tape, slot)
 }
 
 pub inline fn Floor.may_pick(self, tape: TapeId) -> Bool {
@@ -191,7 +193,7 @@ pub inline fn Floor.may_pick(self, tape: TapeId) -> Bool {
     and not @tapes[tape].is_busy
     and @room() > 0
     and @shelved_copies(tape) != 1
-    and not @is_kept(tape)
+    and not @counts_as_renamed_copy(tape)
 }
 
 pub fn Floor.pick(edit self, tape: TapeId) {

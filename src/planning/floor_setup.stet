@@ -84,7 +84,7 @@ pub fn Floor.new(state: State, take last_plan: LastPlan) -> Floor {
     })
   }
 
-  floor.guarded = state.guarded_slots()
+  floor.renamed_copy_slots = state.renamed_copy_slots()
   floor.free = floor.free_slots()
   floor.is_built = proof_only(true)
   floor

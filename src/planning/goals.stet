@@ -13,7 +13,7 @@ inline fn pin(floor: Floor, tape: TapeId) -> Hold? {
 }
 
 inline fn is_pinned(floor: Floor, tape: TapeId) -> Bool {
-  pin(floor, tape) is not none or floor.is_kept(tape)
+  pin(floor, tape) is not none or floor.counts_as_renamed_copy(tape)
 }
 
 // Which cabinets a tape may be given a slot in.

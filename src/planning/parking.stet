@@ -25,7 +25,7 @@ pub fn slot_on_the_way(floor: Floor, tape: TapeId) -> SlotId? {
   claim never panics
 
   avoided = swaps.slot_to_avoid(floor, tape)
-  choose(floor, slot => slot != avoided and not floor.would_keep(tape, slot))
+  choose(floor, slot => slot != avoided and not floor.would_count_as_renamed_copy(tape, slot))
 }
 
 // Returns the next spare slot if that suits, or else the first free one that does. If none suits,

@@ -109,15 +109,15 @@ fn Route.advance(edit self) -> Bool {
   true
 }
 
-// Nothing on the cart can be delivered, so one tape is parked. If its slot then keeps it, the rest
-// is planned around it.
+// Nothing on the cart can be delivered, so one tape is parked. If it counts as a renamed copy in
+// that slot, it can't leave again, so the rest is planned around it.
 fn Route.make_room(edit self) {
   proved require not @floor.cart.is_empty()
   claim never panics except [sorted.SortedMap.count_one_more]
 
   tape = trips.tape_to_park(@floor)
   @park(tape)
-  if @floor.is_kept(tape) {
+  if @floor.counts_as_renamed_copy(tape) {
     goals.assign(edit @floor)
     @backlog = Backlog(@floor)
   }

@@ -66,20 +66,22 @@ pub fn circle_opener(floor: Floor, backlog: Backlog) -> TapeId? {
   opener_at(floor, try backlog.nearest(floor, :tangled, tape => opener_at(floor, tape) is not none))
 }
 
-// A tape with no target might be kept in the spare slot, so the one ahead of it goes instead.
+// A tape with no target might count as a renamed copy in the spare slot, and have to stay there. So
+// the one ahead of it goes instead.
 fn opener_at(floor: Floor, tape: TapeId) -> TapeId? {
   opener = if floor.tapes[tape].has_target() { tape } else { try blocker(floor, tape) }
   if floor.tapes[opener].has_target() and floor.may_pick(opener) { opener } else { none }
 }
 
-// An anonymous tape is the last choice, since the only free slots may be ones that would keep it.
+// A tape that may be renamed is the last choice, since it might count as a renamed copy in every
+// slot that's free.
 pub fn tape_to_park(floor: Floor) -> TapeId {
   proved require floor.has_goals() and not floor.cart.is_empty()
   claim floor.is_carried(result)
   claim never panics
 
   chosen = floor.cart.find_where(tape => is_tangled(floor, tape))
-    else floor.cart.find_where(tape => not floor.tapes[tape].is_anonymous())
+    else floor.cart.find_where(tape => not floor.tapes[tape].may_be_renamed())
   floor.cart[chosen else 0]
 }
 

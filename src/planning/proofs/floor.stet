@@ -146,9 +146,9 @@ spec fn has_all_shelved(rows: Rows, tapes: [FloorTape]) -> Bool {
   }
 }
 
-spec fn guards_all(rows: Rows, guarded: Set<Slot>) -> Bool {
+spec fn has_renamed_copy_slots(rows: Rows, slots: Set<Slot>) -> Bool {
   every slot: Slot {
-    if replay.may_hide_last_copy(rows, slot) { guarded.has(slot) }
+    if replay.may_hold_renamed_copy(rows, slot) { slots.has(slot) }
   }
 }
 
