@@ -100,8 +100,8 @@ pub fn Step.tape(self) -> Text? {
   }
 }
 
-// Why a slot awaits a check. `strays` are the tapes that were recorded in it, and turned up
-// elsewhere. There's more than one only if a planner has listed another there in the meantime.
+// Why a slot awaits a check. `strays` is the saved name for the tapes that were recorded in it, and
+// turned up elsewhere. There's more than one only if a planner has listed another there since.
 pub data Doubt { strays: List<Text> = [], repeat: Repeat? = none }
 
 pub fn Doubt.is_about(self, barcode: Str) -> Bool { @strays.has(barcode) }

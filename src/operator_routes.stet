@@ -61,11 +61,13 @@ fn record_scan(caller: SignedIn<Text>, request: Request, sent: Scan) -> Response
 fn report_found(caller: SignedIn<Text>, request: Request, barcode: Name) -> Response {
   guide_after(caller, request, (state, operator) => {
     shift.check_has_cart(state, operator)
-    loose.report_found(edit state, barcode) catch refusal { fail refused_stray(state, refusal) }
+    loose.report_found(edit state, barcode) catch refusal {
+      fail refused_loose_tape(state, refusal)
+    }
   })
 }
 
-fn refused_stray(state: State, refusal: LoadRefusal) -> error.Error {
+fn refused_loose_tape(state: State, refusal: LoadRefusal) -> error.Error {
   match refusal {
     :already_on_cart => error.conflict("That tape belongs on the cart.", code: "{refusal}")
     :busy => error.conflict("That tape is in use. Leave it where it is.", code: "{refusal}")

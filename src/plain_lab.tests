@@ -14,8 +14,8 @@ pub data PlainAudit {
   findings: List<PlainFinding> = [],
 }
 
-// The tapes that turned up away from a slot since its check was added, and what's said before it.
-pub data PlainCheck { strays: List<Text> = [], advice: Text = "" }
+// The tapes that turned up elsewhere since a slot's check was added, and what's said before it.
+pub data PlainCheck { turned_up: List<Text> = [], advice: Text = "" }
 
 pub data PlainLab {
   capacity: Int = 1,
@@ -54,10 +54,10 @@ pub fn PlainLab.load(edit self, barcode: Str) -> Bool {
   true
 }
 
-fn PlainLab.add_check(edit self, slot: Str, stray: Str) {
+fn PlainLab.add_check(edit self, slot: Str, barcode: Str) {
   if not @slots_to_check.has(slot) { @latest_checks[slot] = PlainCheck {} }
   @slots_to_check.add(slot)
-  @latest_checks[slot].strays.push(stray)
+  @latest_checks[slot].turned_up.push(barcode)
 }
 
 pub fn PlainLab.words_for(self, action: Str, slot: Str) -> Text {
@@ -65,7 +65,7 @@ pub fn PlainLab.words_for(self, action: Str, slot: Str) -> Text {
   "{advice}Scan whatever is in {slot}."
 }
 
-pub fn PlainLab.load_stray(edit self, barcode: Str) -> Bool {
+pub fn PlainLab.load_loose(edit self, barcode: Str) -> Bool {
   former = copy @tapes.get(barcode)?.place else return false
   if not @load(barcode) { return false }
   if @slots.has(former) { @add_check(former, barcode) }
@@ -89,7 +89,7 @@ pub fn PlainLab.see(edit self, slot: Str, seen: Text?) -> Bool {
   barcode = seen else return true
   if copy @tapes.get(barcode)?.place is some(former) and @slots.has(former) {
     @add_check(former, barcode)
-    if awaited_check and @latest_checks[slot].strays.has(barcode) {
+    if awaited_check and @latest_checks[slot].turned_up.has(barcode) {
       @latest_checks[former].advice = "{barcode} was seen in both {slot} and {former}. If each still has one, label the one in {former} with an unused name. "
     }
   }

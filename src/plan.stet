@@ -40,7 +40,7 @@ pub fn revise(edit state: State) {
   state.holds.clear()
   for (barcode, hold) in plan.holds { state.holds.put(barcode, hold) }
   state.homes.clear()
-  for (barcode, cabinet) in plan.homes { state.homes.put(barcode, cabinet) }
+  for (barcode, cabinet) in plan.own_cabinets { state.homes.put(barcode, cabinet) }
   state.plan_revision = next_number(state.plan_revision)
 }
 

@@ -37,7 +37,7 @@ fn slots_near(state: State, last_seen: Slot?) -> List<Slot> {
   slots
 }
 
-// Returns the slots that may look empty, which is where strays get put.
+// Returns the slots that may look empty, which is where misplaced tapes get put.
 fn gaps(state: State) -> List<Slot> {
   claim every slot in result { safety.exists(state.cabinets, slot) }
 

@@ -40,7 +40,7 @@ pub type State {
   // The plan. A step is removed once it's done, so the first is the operator's instruction.
   pub steps: store.Table<Int, Step> = store.Table(),
   pub holds: store.Table<Text, Hold> = store.Table(),  // by barcode
-  // The cabinet that each tape with no target set out from, for those that the plan moves.
+  // The own cabinet of each tape with no target that the plan moves. It keeps its saved name.
   pub homes: store.Table<Text, Name> = store.Table(),
   pub plan_revision: Int = 0,
 }

@@ -26,7 +26,7 @@ pub data FloorTape {
   copy_set: Text?,
   is_busy: Bool,
   earlier_parking: SlotId?,  // where the plan that's being replaced would have last parked it
-  came_from: Name?,  // the cabinet that it set out from, if it has no target
+  own_cabinet: Name?,  // noted once a tape with no target has set out
   slot: SlotId? = none,  // none while it's on the cart
   goal: SlotId? = none,  // where this plan leaves it, which is its target unless that can't be had
 }
@@ -82,16 +82,17 @@ pub fn Floor.tape_ids(self) -> List<TapeId> {
   List.filled_by(@tapes.size, index => TapeId.at(@tapes, index))
 }
 
-// Returns this tape's own cabinet. One that was put on the cart by hand has none.
-pub fn Floor.home(self, tape: TapeId) -> Name? {
+// A tape's own cabinet is the one that it set out from, or else the one that it's in. A loose tape
+// that was put on the cart has none.
+pub fn Floor.own_cabinet(self, tape: TapeId) -> Name? {
   proved require @has_tape(tape)
   claim never panics
 
-  @tapes[tape].came_from else @slots[try @tapes[tape].slot].label.cabinet
+  @tapes[tape].own_cabinet else @slots[try @tapes[tape].slot].label.cabinet
 }
 
-pub inline fn Floor.is_away(self, tape: TapeId, slot: SlotId) -> Bool {
-  @home(tape) is some(cabinet) and cabinet != @slots[slot].label.cabinet
+pub inline fn Floor.is_outside_own_cabinet(self, tape: TapeId, slot: SlotId) -> Bool {
+  @own_cabinet(tape) is some(cabinet) and cabinet != @slots[slot].label.cabinet
 }
 
 // Spare slots, which no tape wants, sort before the other free ones.
@@ -203,7 +204,7 @@ pub fn Floor.pick(edit self, tape: TapeId) {
   claim (old self).tapes[tape].slot is some(slot) and @is_free(slot)
   claim never panics except [sorted.SortedMap.count_one_more]
 
-  if not @tapes[tape].has_target() { @tapes[tape].came_from = @home(tape) }
+  if not @tapes[tape].has_target() { @tapes[tape].own_cabinet = @own_cabinet(tape) }
   slot = @tapes[tape].slot.take() else panic("a tape that may be picked is in a slot")
   @slots[slot].occupant = none
   _ = @free.put(free_key(@slots[slot], slot), ())

@@ -78,7 +78,7 @@ pub fn Floor.new(state: State, take last_plan: LastPlan) -> Floor {
       } else {
         none
       },
-      came_from: last_plan.home_of(row.key(), tape),
+      own_cabinet: last_plan.own_cabinet_of(row.key(), tape),
       slot,
       goal: target,
     })

@@ -41,8 +41,8 @@ pub fn assign(edit floor: Floor) {
     offer(edit floor, reach, tape => tape.slot)
     offer(edit floor, if is_full { :any_cabinet } else { reach }, tape => tape.earlier_parking)
     match reach {
-      :own_cabinet => house_at_home(edit floor)
-      :any_cabinet => house_anywhere(edit floor)
+      :own_cabinet => house_in_own_cabinet(edit floor)
+      :any_cabinet => house_in_any_cabinet(edit floor)
     }
   }
 
@@ -72,7 +72,8 @@ inline fn displaced_tapes(floor: Floor) -> List<TapeId> {
 }
 
 inline fn may_have(floor: Floor, tape: TapeId, slot: SlotId, reach: Reach) -> Bool {
-  floor.slots[slot].wanted_by is none and (reach is :any_cabinet or not floor.is_away(tape, slot))
+  floor.slots[slot].wanted_by is none
+    and (reach is :any_cabinet or not floor.is_outside_own_cabinet(tape, slot))
 }
 
 // Gives each tape that has no goal its choice of slot, if it may have that.
@@ -84,7 +85,7 @@ inline fn offer(edit floor: Floor, reach: Reach, choice: fn(FloorTape) -> SlotId
 }
 
 // A cabinet's displaced tapes get its spare slots, and then the unwanted ones that are being left.
-fn house_at_home(edit floor: Floor) {
+fn house_in_own_cabinet(edit floor: Floor) {
   proved require floor.is_built
 
   // `set_goal` may add to the map of free slots, whose count could in theory overflow. The prover
@@ -95,7 +96,7 @@ fn house_at_home(edit floor: Floor) {
   displaced = without_goals(floor).sorted_by(tape => floor.tapes[tape].has_target())
   var waiting = Map<Name, List<TapeId>>()
   for tape in reverse displaced {
-    if floor.home(tape) is some(cabinet) { waiting.get_or_insert(cabinet, []).push(tape) }
+    if floor.own_cabinet(tape) is some(cabinet) { waiting.get_or_insert(cabinet, []).push(tape) }
   }
 
   if waiting.is_empty() { return }
@@ -145,7 +146,7 @@ fn unwanted_occupied_slots(floor: Floor) -> List<SlotId> {
 }
 
 // The rest get any cabinet's spare slots, and then the unwanted ones that are being left.
-fn house_anywhere(edit floor: Floor) {
+fn house_in_any_cabinet(edit floor: Floor) {
   proved require floor.is_built and floor.tapes.size <= floor.slots.size
   claim floor.has_goals()
   claim never panics except [sorted.SortedMap.count_one_more]

@@ -11,7 +11,10 @@ pub fn slot_for_unloading(floor: Floor, tape: TapeId) -> SlotId? {
   claim never panics
 
   if floor.tapes[tape].goal is some(goal) and floor.slots[goal].occupant is none { return goal }
-  choose(floor, slot => floor.slots[slot].wanted_by is none and not floor.is_away(tape, slot))
+  choose(
+    floor,
+    slot => floor.slots[slot].wanted_by is none and not floor.is_outside_own_cabinet(tape, slot),
+  )
 }
 
 // For a tape that's parked on the way to its goal. A slot suits if it can be fetched from there.

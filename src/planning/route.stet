@@ -22,7 +22,7 @@ pub data Plan {
   steps: List<Step>,
   urgent: Size,
   holds: List<(Text, Hold)>,
-  homes: List<(Text, Name)>,
+  own_cabinets: List<(Text, Name)>,
 }
 
 pub fn make_plan(state: State) -> Plan {
@@ -53,10 +53,10 @@ pub fn make_plan(state: State) -> Plan {
     floor = route.floor
   }
 
-  var holds = List<(Text, Hold)>(), homes = List<(Text, Name)>()
+  var holds = List<(Text, Hold)>(), own_cabinets = List<(Text, Name)>()
   for id: TapeId, tape in floor.tapes {
     if goals.hold(floor, id) is some(hold) { holds.push((tape.barcode, hold)) }
-    if tape.came_from is some(cabinet) { homes.push((tape.barcode, cabinet)) }
+    if tape.own_cabinet is some(cabinet) { own_cabinets.push((tape.barcode, cabinet)) }
   }
 
   proof replay.order_of_rows_is_ignored(
@@ -65,7 +65,7 @@ pub fn make_plan(state: State) -> Plan {
     floor.capacity,
     floor.steps,
   )
-  Plan { steps: floor.steps, urgent, holds, homes }
+  Plan { steps: floor.steps, urgent, holds, own_cabinets }
 }
 
 // Puts down the carried tapes that should be, as far as there are free slots.

@@ -144,7 +144,7 @@ test "broken slots, through a swap, a restart, a search and an audit" {
     target_is_mended()
     last_spare_slot_breaks()
     due_slot_breaks()
-    doubtful_slot_breaks()
+    slot_to_check_breaks()
     audit_awaits_releases()
   })
 }
@@ -215,7 +215,7 @@ fn due_slot_breaks() {
   expect send_scan("A-1", "T2").text_at("outcome") == "as_recorded" and not is_searching()
 }
 
-fn doubtful_slot_breaks() {
+fn slot_to_check_breaks() {
   expect send_scan("A-3", "T1").text_at("outcome") == "revised" and broken_in("A").is_empty()
   _ = send_scan("A-2", "T2")
   expect plan_in_words() == "check A-1, pick T1 A-3, place T1 A-1"

@@ -148,7 +148,7 @@ fn change_both(edit lab: PlainLab, edit rng: Rng, steps: [PlainStep]) {
   (pat, ann) = (client("pat"), client("ann"))
   (barcode, size, busy) = ("T{rng.below(7)}", 1 + rng.below(3), rng.below(2) == 0)
   match rng.below(25) {
-    0 => expect_answer(ann.post("/tapes/{barcode}/found", ""), lab.load_stray(barcode))
+    0 => expect_answer(ann.post("/tapes/{barcode}/found", ""), lab.load_loose(barcode))
     1 => expect_answer(ann.post("/tapes/{barcode}/lost", ""), lab.unload(barcode, "missing"))
     2 => if lab.tapes.get(barcode)?.busy == busy {
       expect_no_change(() => mark_busy(barcode, busy))

@@ -21,7 +21,7 @@ test "a tape that's lost from the cart is missing until it's found" {
   })
 }
 
-test "a stray tape goes on the cart only if that's safe, and its slot is then checked" {
+test "a loose tape goes on the cart only if that's safe, and its slot is then checked" {
   with_swap(() => {
     ann = on_shift("ann")
     _ = ann.post("/scans", next_scan())
