@@ -1,5 +1,6 @@
 // A service that guides an operator through rearranging tapes, one scan at a time. NOTES.md lists
-// what must always hold, and `State.rules` in state.stet enforces it on every change.
+// what must always hold, and README.md says which of that is proved and which is only tested.
+// `State.rules` in rules.stet checks every change against the rules on the stored data.
 
 import cores
 import settings

@@ -1,4 +1,6 @@
-// The stored data, and the rules that every change to it has to keep.
+// The stored data, and the questions that are asked of it.
+part rules, rules/audits, rules/cart, rules/tapes, rules/write_offs
+
 import server/saved_state { Tx }
 import server/store
 import ./model {
@@ -138,36 +140,8 @@ pub fn State.is_auditing(self, cabinet: Str) -> Bool {
   @slots_to_audit(cabinet) > 0
 }
 
-fn State.is_skipped_as_broken(self, slot: Slot) -> Bool {
-  @is_broken(slot) and @audit_skipped.has(slot)
-}
-
-// Returns whether all the cabinet's slots after this number are due for its audit, or skipped.
-fn State.is_all_due(self, cabinet: Str, after: Size) -> Bool {
-  claim result == every slot: Slot {
-    if slot.cabinet == cabinet and slot.number > after and safety.exists(@cabinets, slot) {
-      @audit_due.row(slot) is not none or @is_skipped_as_broken(slot)
-    }
-  }
-
-  name = Name.of(cabinet) else return true
-  for index in after..(@cabinets.get(name)?.slots else 0) {
-    slot = Slot { cabinet: name, number: index + 1 }
-    if not @audit_due.has(slot) and not @is_skipped_as_broken(slot) { return false }
-  }
-
-  true
-}
-
 pub fn State.searching_for(self) -> Text? {
   if @search_due.size() > 0 { @last_sought } else { none }
-}
-
-fn State.seeks_only_missing(self) -> Bool {
-  claim result == safety.seeks_only_missing(self)
-
-  @search_due.size() == 0
-    or (@last_sought is some(barcode) and @tapes.get(barcode)?.place is some(:missing(_)))
 }
 
 pub fn State.is_due(self, slot: Slot) -> Bool { @audit_due.has(slot) or @search_due.has(slot) }
@@ -327,10 +301,6 @@ pub fn State.allows_next_step(self) -> Bool {
   @allows(step)
 }
 
-fn is_busy_on_cart(row: Tape?) -> Bool {
-  row is some(tape) and tape.is_busy and tape.place is :on_cart
-}
-
 // Losing the cart wouldn't lose any duplicated data. This is stated from the rows alone, so that it
 // doesn't share a mistake with the indexes.
 pub spec fn State.survives_losing_cart(self) -> Bool {
@@ -350,165 +320,3 @@ pub spec fn State.has_copy_off_cart(self, copy_set: Str) -> Bool {
 }
 
 pub proof fn new_state_is_safe() { claim State {}.survives_losing_cart() }
-
-pub State is saved_state.Stored {
-  fn rules(before: State, after: State, edit tx: Tx) {
-    State {
-      cabinets,
-      tapes,
-      written_off,
-      doubtful_slots: _,
-      doubts: _,
-      broken_slots,
-      cart_capacity,
-      operator: _,
-      scan_number,
-      last_cabinet,
-      audits,
-      audit_due,
-      audit_skipped,
-      findings: _,
-      last_sought: _,
-      search_due: _,
-      steps: _,
-      holds: _,
-      homes: _,
-      plan_revision: _,
-    } = after
-
-    none_dropped = tapes.all_changes(before.tapes, (_, was, now) => {
-      now is not none or was?.place is some(:missing(_))
-    })
-
-    kept_none_dropped = tx.keeps_rule("only a missing tape can be written off", none_dropped)
-    proved require kept_none_dropped
-
-    stay_off = tapes.all_changes(before.tapes, (barcode, was, now) => match (was, now) {
-      (some(_), none) => written_off.has(barcode)
-      (none, some(_)) => not written_off.has(barcode)
-      else => true
-    })
-
-    kept_stay_off = tx.keeps_rule("a tape that leaves the records stays written off", stay_off)
-    proved require kept_stay_off
-
-    is_scan = before.operator == tx.user_id and scan_number != before.scan_number
-    seen_again = written_off.all_changes(before.written_off, (barcode, _, now) => {
-      now is not none or (is_scan and tapes.get(barcode)?.place is some(:shelved(_)))
-    })
-
-    kept_seen_again = tx.keeps_rule("only a scan in a slot ends a write-off", seen_again)
-    proved require kept_seen_again
-
-    copy_stays = tapes.all_changes(before.tapes, (_, was, now) => {
-      tape = now else return true
-      copy_set = tape.copy_set else return true
-      tape.place is not :on_cart
-        or was?.place is some(:on_cart)
-        or after.shelved_copies(copy_set) > 0
-    })
-
-    kept_copy_stays =
-      tx.keeps_rule("a tape is loaded only while a duplicate is in a slot", copy_stays)
-    proved require kept_copy_stays
-
-    busy_stay = tapes.all_changes(before.tapes, (_, was, now) => {
-      is_busy_on_cart(was) or not is_busy_on_cart(now)
-    })
-
-    kept_busy_stay = tx.keeps_rule("a busy tape is never on the cart", busy_stay)
-    proved require kept_busy_stay
-
-    by_operator = before.operator == tx.user_id
-      or tapes.all_changes(before.tapes, (_, was, now) => {
-        tape = now else return true
-        if was is some(former) { tape.place == former.place } else { tape.place is not :on_cart }
-      })
-
-    kept_by_operator = tx.keeps_rule("only the operator who has the cart moves a tape", by_operator)
-    proved require kept_by_operator
-
-    load_fits = after.cart_load() <= cart_capacity
-    nothing_loaded = tapes.all_changes(before.tapes, (_, was, now) => {
-      now?.place is not some(:on_cart) or was?.place is some(:on_cart)
-    })
-
-    // Only loading a tape or resizing the cart could overfill it.
-    kept_load_fits = tx.keeps_rule(
-      "the cart is never overfilled",
-      load_fits or (nothing_loaded and cart_capacity == before.cart_capacity),
-    )
-    proved require kept_load_fits
-
-    kept_limit = tx.keeps_rule(
-      "only a scan adds a tape past the limit",
-      tapes.size() <= max(max_tapes, before.tapes.size()) or scan_number != before.scan_number,
-    )
-    proved require kept_limit
-
-    all_due = audits.all_changes(before.audits, (name, _, now) => {
-      now is some(audit) and (audit.is_cancelled or after.is_all_due(name, 0))
-    })
-      and cabinets.all_changes(before.cabinets, (name, was, _) => {
-        not before.is_auditing(name) or after.is_all_due(name, was?.slots else 0)
-      })
-
-    kept_all_due = tx.keeps_rule("an audit takes in every slot, even one that's added", all_due)
-    proved require kept_all_due
-
-    stay_due = audit_due.all_changes(before.audit_due, (slot, _, now) => {
-      now is not none
-        or (is_scan and last_cabinet == slot.cabinet)
-        or audits.get(slot.cabinet)?.is_cancelled == true
-        or after.is_skipped_as_broken(slot)
-    })
-
-    kept_stay_due = tx.keeps_rule("only scans in its cabinet finish an audit", stay_due)
-    proved require kept_stay_due
-
-    stay_skipped = audit_skipped.all_changes(before.audit_skipped, (slot, _, now) => {
-      now is not none
-        or (is_scan and last_cabinet == slot.cabinet)
-        or audit_due.has(slot)
-        or not after.has_slot(slot)
-    })
-
-    kept_stay_skipped =
-      tx.keeps_rule("an audit doesn't forget a slot that it skipped", stay_skipped)
-    proved require kept_stay_skipped
-
-    kept_search = tx.keeps_rule(
-      "only a missing tape is searched for",
-      after.seeks_only_missing() or not before.seeks_only_missing(),
-    )
-    proved require kept_search
-
-    broken_are_empty = tapes.all_changes(before.tapes, (_, was, now) => {
-      slot = now?.slot() else return true
-      was?.slot() == slot or not broken_slots.has(slot)
-    })
-      and broken_slots.all_changes(before.broken_slots, (slot, _, now) => {
-        now is none or tapes.count_by(it => it.slot, slot) == 0
-      })
-
-    kept_empty = tx.keeps_rule("no tape is recorded in a broken slot", broken_are_empty)
-    proved require kept_empty
-
-    tx.guard_rule("the cart never carries all the copies", not after.carries_all_copies())
-    is_safe = after.allows_next_step()
-    tx.guard_rule("the next instruction is safe", is_safe)
-
-    // A new server starts out with all of these, so those two guards never refuse a change.
-    if not tx.skips_proof {
-      proved require if before.survives_losing_cart() { after.survives_losing_cart() }
-      proved require if safety.seeks_only_missing(before) and replay.has_no_stale_look(before) {
-        replay.has_no_stale_look(after)
-      }
-
-      proved require if safety.records_are_sound(before) { safety.records_are_sound(after) }
-      proved require if safety.records_are_sound(before) and replay.plan_is_safe(before) {
-        replay.plan_is_safe(after) and is_safe
-      }
-    }
-  }
-}

@@ -150,7 +150,7 @@ test "an audit begins with every slot due, and an added slot becomes due" {
   })
 }
 
-test "only a scan in its cabinet finishes an audit" {
+test "a scan clears a due slot only in its own cabinet" {
   var before = lab(1, [1, 1], [])
   audit.start(edit before, "A")
   before.operator = "ann"
