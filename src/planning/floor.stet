@@ -84,7 +84,7 @@ pub fn Floor.tape_ids(self) -> List<TapeId> {
 
 // A tape's own cabinet is the one that it set out from, or else the one that it's in. A loose tape
 // that was put on the cart has none.
-pub fn Floor.own_cabinet(self, tape: TapeId) -> Name? {
+pub fn Floor.own_cabinet(self, tape: TapeId) -> read Name? {
   proved require @has_tape(tape)
   claim never panics
 
