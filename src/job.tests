@@ -10,7 +10,7 @@ import ./model { Slot, Step }
 import ./plan
 import ./records
 import ./samples { all_slots, random_lab }
-import ./scan { Outcome }
+import ./scan
 import ./search
 import ./state { State }
 import ./upgrade

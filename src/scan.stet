@@ -5,7 +5,7 @@ import json { Json }
 import sorted
 import server/store
 import ./checks
-import ./model { Finding, Place, Slot, Step, Tape }
+import ./model { Finding, Place, Slot, Step }
 import ./plan
 import ./planning/floor { records_are_damaged }
 import ./records

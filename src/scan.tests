@@ -1,4 +1,5 @@
 import ./busy
+import ./model { Tape }
 import ./samples { lab, slot, words }
 
 fn scan(edit state: State, label: Str, seen: Text?) -> Outcome {

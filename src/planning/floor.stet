@@ -3,7 +3,7 @@
 part floor_setup, proofs/floor
 
 import sorted { SortedMap }
-import ../model { max_slots, Action, Cabinet, Capacity, Name, Slot, Step, Tape }
+import ../model { max_slots, Action, Capacity, Name, Slot, Step, Tape }
 import ../replay { after_steps }
 import ../safety { Rows }
 import ../state { State }

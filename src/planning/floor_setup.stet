@@ -14,7 +14,7 @@ pub fn records_are_damaged(state: State) -> never {
   panic("the records break a rule, so there's no safe plan")
 }
 
-// It takes the last plan so that its memory is freed before the new one is made.
+// Taking `last_plan` frees its memory before any move is rehearsed.
 pub fn Floor.new(state: State, take last_plan: LastPlan) -> Floor {
   claim result.is_copy_of(state) and result.is_built
 

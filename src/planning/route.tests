@@ -1,5 +1,5 @@
 import random
-import ../model { Cabinet, Name, Slot, SlotNumber, Tape }
+import ../model { Cabinet, Name, SlotNumber, Tape }
 import ../samples { all_slots, lab, random_lab, words }
 
 fn steps_for(state: State) -> Text { words(checked_plan(state).steps) }
