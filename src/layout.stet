@@ -46,6 +46,8 @@ pub fn set_cabinet(edit state: State, name: Name, slots: SlotNumber) {
     fail error.conflict("The cabinets may have {max_slots} slots in all.", code: "too_many_slots")
   }
 
+  // Without this step, the claim is proved only by a longer search.
+  prove if records_are_sound(old state) { records_are_sound(state) }
   plan.revise(edit state)
 }
 
